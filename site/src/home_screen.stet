@@ -1,0 +1,6 @@
+// The first screen.
+import ./layout { Shell }
+
+view HomeScreen() at "/" in Shell {
+  <h1>"The renewal drive"</h1>
+}

@@ -1,0 +1,57 @@
+// The forms for a member's details.
+import editing { Draft }
+import widgets/dialog
+import widgets/toasts
+import ../../share/details { Details }
+import ./layout { Field }
+import ../../src/roster
+
+// This stays open after each member, since the secretary usually has several to enter.
+pub view NewMemberDialog(on.close) {
+  var draft = Draft<Details>.blank()
+
+  <dialog.Dialog aria-label="New member" on.close={on.close()}>
+    <form
+      edits={edit @draft}
+      key={1}
+      on.submit={
+        _ = await Server.roster.add(form)
+        toasts.show("Added {@draft.name.text().trim()}.", kind: :success)
+        form.reset()
+        Window.focus("member-name")
+      }
+    >
+      <h2>"New member"</h2>
+      <MemberFields member={edit @draft}/>
+      <footer>
+        <button type="button" on.click={on.close()}>"Done"</button>
+        <button class="primary">"Add"</button>
+      </footer>
+    </form>
+  </dialog.Dialog>
+}
+
+view MemberFields(edit member: Draft<Details>) {
+  <Field
+    label="Name"
+    id="member-name"
+    value={edit @member.name}
+    required
+    autofocus
+    autocomplete="off"
+  />
+  <Field
+    label="Phone"
+    hint="Only you and their caller will see this."
+    type="tel"
+    value={edit @member.phone}
+    autocomplete="off"
+  />
+  <Field label="Renewal due" type="date" value={edit @member.due} required/>
+  <Field
+    label="Hint"
+    hint="Helps volunteers put a face to the name. They can all see it."
+    placeholder="Comes on Tuesday evenings"
+    value={edit @member.hint}
+  />
+}
