@@ -13,6 +13,13 @@ h1 { font-size: 2rem }
 h2 { font-size: 1.25rem }
 .brand { font-family: var(--font-heading) }
 .me { flex-wrap: nowrap; color: inherit; text-decoration: none }
+.columns.top { align-items: start }
+
+/* A person's initials and name, with a line under it */
+.person { display: flex; align-items: center; gap: .75rem; min-width: 0 }
+.person > div { display: grid; min-width: 0; overflow-wrap: anywhere }
+.person strong { font-weight: 600 }
+.person small { color: var(--muted-foreground) }
 
 /* Signing in */
 .porch { display: grid; gap: 2rem; max-width: 27rem; margin-inline: auto; padding: 8vh 1.25rem }
@@ -25,4 +32,4 @@ h2 { font-size: 1.25rem }
 .sign-in-again[open] { display: grid; gap: 1rem }
 .sign-in-again > .row { order: -1 }
 .sign-in-again::backdrop { background: var(--background) }
-fieldset[name=code] { display: contents }
+.porch h1 { font-size: 1.35rem }

@@ -1,41 +1,25 @@
-// Joining, signing in, and a user's own account.
-import calls
+// Signing in, and a user's own account. Nobody can join by themselves, since every volunteer sees
+// the members' names.
+import calls { Edit }
 import server/backend { Password, Session, User }
-import ../share/joining { anyone_may_join }
-import ./account_mail
-import ./roles { Role }
-import ./state { database, State }
+import ../share/details { Name }
+import ./access
+import ./state { database, State, Volunteer }
 
-pub type UserName = state.UserName
-
-pub fn name_of(db: State, user_id: Str) -> Text { db.names.get(user_id) else "" }
-
-pub data Me { name: UserName, is_secretary: Bool }
+pub data Me { name: Name, is_secretary: Bool }
 
 export query me(user: User, db: State) -> Me {
-  Me { name: name_of(db, user.id), is_secretary: user.role >= Role.staff.rank() }
+  Me { name: access.own_row(db, user).name, is_secretary: access.is_secretary(user) }
 }
 
-export query is_admin(user: User) -> Bool { user.role >= Role.admin.rank() }
+// The sign-in form asks this, so that it can say why nobody can get into a new server.
+export query has_secretary(_user: User?, db: State) -> Bool by anyone { db.volunteers.size() > 0 }
 
-// The page calls this twice: the first call mails a code, and the second brings it. Without that, a
-// stranger could take someone's address, and be given their records by staff who go by it. The
-// function that's passed last runs in the transaction that adds the user. It can refuse them or
-// save rows.
-export mutation join(
-  edit session: Session,
-  name: UserName,
-  email: Text,
-  password: Password,
-  code: Text?,
-) by anyone {
-  safe to repeat
-
-  if not anyone_may_join { fail calls.forbidden("You need an invitation to join.") }
-  account_mail.check_can_send()
-  backend.sign_up_with_code(edit session, email, password, code, database, (draft, user) => {
-    draft.state.names.insert(user.id, name)
-  })
+export mutation rename(user: User, edit db: State, change: Edit<Name>) -> Name {
+  saved = access.own_row(db, user)
+  name = change.over(saved.name)
+  db.volunteers.put(user.id, Volunteer { ..saved, name })
+  name
 }
 
 export mutation sign_in(edit session: Session, email: Text, password: Password) by anyone {

@@ -5,7 +5,7 @@ import ./main { play }
 
 test "the secretary adds a member, but not without a name" with scenarios, test_tabs {
   play(() => {
-    tab = signed_in("admin").open_tab("/members")
+    tab = signed_in("sue").open_tab("/members")
     expect tab.is_visible("No members yet. Add those whose renewals are due.")
     tab.click("Add a member")
     tab.type("Name", " ")

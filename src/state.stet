@@ -5,22 +5,24 @@ import server/members
 import server/saved_state
 import server/store
 import ../share/details { Hint, Name, Phone }
-import ./roles { Role }
+import ./roles { secretary_rank }
 
-// A form shows the message that follows each `where`.
-pub type UserName = Text
-  where not it.is_blank() and it.char_count() <= 100, "Enter a name of up to 100 characters."
+// Everyone who has an account, including the secretary. One who has stepped down isn't active.
+pub data Volunteer { name: Name, is_active: Bool = true }
 
 // Someone whose renewal is due. Members have no accounts.
 pub data Member { name: Name, phone: Phone, due: time.Date, hint: Hint }
 
 pub type State {
-  // By user id. Show these to others, and not email addresses.
-  pub names: store.Table<Text, UserName> = store.Table(),
-  pub members: store.Table<Text, Member> = store.Table(),  // by id
+  pub volunteers: store.Table<Text, Volunteer> = store.Table(),  // by account id
+  pub members: store.Table<Text, Member> = store.Table(),        // by id
 }
 
 pub State is store.Tables
+
+pub fn State.name_of(self, volunteer_id: Str) -> Text {
+  @volunteers.get(volunteer_id)?.name else ""
+}
 
 pub const database = saved_state.Database<State>.new()
 
@@ -29,33 +31,31 @@ pub const store_options: saved_state.Options = saved_state.Options {
   members: members.Options {
     token_transport: :cookie,
     names: :confirmed_emails,
-    // So that an admin who leaves can be removed by another. Any admin can then demote or disable
-    // the rest, so say that in your README.
-    top_role: Role.admin.rank(),
+    top_role: secretary_rank,  // A secretary who leaves can then be removed by the next one.
   },
 }
 
 pub State is saved_state.Stored {
   keeps_members = true
   keeps_jobs = true
-  staff_role = Role.staff.rank()  // The lowest rank for an export that takes `Staff`.
+  staff_role = secretary_rank  // The lowest rank for an export that takes `Staff`.
 
   // This runs after every change, whichever mutation, job or sign-up made it. If a rule is broken,
   // nothing is saved. To add a rule, copy one of these, and test it in state.tests.
   fn rules(before: State, after: State, edit tx: saved_state.Tx) {
     // A new table won't compile until it's listed here. Give it a rule, or write `name: _`.
-    State { names, members: roster } = after
+    State { volunteers, members: roster } = after
 
-    only_own_name = names.all_changes(before.names, (member_id, _, _) => member_id == tx.user_id)
+    only_own_row = volunteers.all_changes(before.volunteers, (id, _, _) => id == tx.user_id)
     tx.guard_rule(
-      "only staff can set someone else's name",
-      only_own_name or tx.role >= Role.staff.rank(),
+      "only the secretary changes another volunteer",
+      only_own_row or tx.role >= secretary_rank,
     )
 
     is_roster_unchanged = roster.all_changes(before.members, (_, _, _) => false)
     tx.guard_rule(
       "only the secretary changes the list of members",
-      is_roster_unchanged or tx.role >= Role.staff.rank(),
+      is_roster_unchanged or tx.role >= secretary_rank,
     )
   }
 }

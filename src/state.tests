@@ -10,10 +10,12 @@ fn is_allowed(user_id: Str, role: Int = 0, make_edit: fn(edit State)) -> Bool {
   tx.broken_rule is none  // It's an Error, whose text() is the rule's message, or else its name.
 }
 
-test "only staff can set someone else's name" {
-  expect is_allowed("ann", current => current.names.put("ann", "Ann"))
-  expect not is_allowed("bo", current => current.names.put("ann", "Ann"))
-  expect is_allowed("bo", Role.staff.rank(), current => current.names.put("ann", "Ann"))
+test "only the secretary changes another volunteer" {
+  expect is_allowed("ann", current => current.volunteers.put("ann", Volunteer { name: "Ann" }))
+  expect not is_allowed("bo", current => current.volunteers.put("ann", Volunteer { name: "Ann" }))
+  expect is_allowed("bo", secretary_rank, current => current.volunteers.put("ann", Volunteer {
+    name: "Ann",
+  }))
 }
 
 fn someone() -> Member {
@@ -21,6 +23,6 @@ fn someone() -> Member {
 }
 
 test "only the secretary changes the list of members" {
-  expect is_allowed("sue", Role.staff.rank(), current => current.members.put("mo", someone()))
+  expect is_allowed("sue", secretary_rank, current => current.members.put("mo", someone()))
   expect not is_allowed("ann", current => current.members.put("mo", someone()))
 }

@@ -6,9 +6,9 @@ import ./account_screen
 import ./home_screen
 import ./layout { Porch }
 import ./members_screen
-import ./people_screen
 import ./reset_screens
 import ./sign_in { SignInForm }
+import ./volunteers_screen
 
 // The page's settings, which an ordinary app leaves as they are.
 const config = site.Config {}

@@ -48,7 +48,7 @@ pub view Shell(children: view()) in Layout {
       <nav>
         if @me.is_secretary {
           <NavLink to="members"><Icon name={icons.book_user}/>"Members"</NavLink>
-          <NavLink to="people"><Icon name={icons.users}/>"People"</NavLink>
+          <NavLink to="volunteers"><Icon name={icons.users}/>"Volunteers"</NavLink>
         }
       </nav>
       <a class="row me" href="/account" aria-label="Your account">

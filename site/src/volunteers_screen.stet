@@ -1,0 +1,120 @@
+// The secretary's list of volunteers, and the form that invites another.
+import icons { Icon }
+import widgets/dialog
+import widgets/menus { Menu, MenuItem }
+import widgets/toasts
+import ../../src/people { Person }
+import ./layout { Field, Shell }
+import ./parts { PersonTag }
+
+view VolunteersScreen() at "/volunteers" in Shell {
+  live everyone = await Server.people.list()
+  var is_inviting = false
+
+  <title>"Volunteers"</title>
+  <header>
+    <hgroup>
+      <h1>"Volunteers"</h1>
+      <p>"The more people you ask, the fewer members will be left without a friend."</p>
+    </hgroup>
+    <button class="primary" on.click={@is_inviting = true}>
+      <Icon name={icons.user_plus}/>"Invite a volunteer"
+    </button>
+  </header>
+  <ul class="list volunteers">
+    for person in @everyone { <VolunteerRow person={person}/> }
+  </ul>
+  if @is_inviting { <InviteDialog on.close={@is_inviting = false}/> }
+}
+
+view VolunteerRow(person: Person) {
+  <li tabindex="-1">
+    <PersonTag name={person.name} note={person.email}/>
+    if person.role is :secretary { <span class="badge primary">"Secretary"</span> }
+    if person.is_invited { <span class="badge warning">"Invited"</span> }
+    if person.is_disabled { <span class="badge">"Stepped down"</span> }
+    <ManageMenu person={person}/>
+  </li>
+}
+
+view ManageMenu(person: Person) {
+  action promote() {
+    skip if running
+
+    detail = "They will be able to read every reason for leaving, and to demote you."
+    if await dialog.confirm("Make {person.name} a secretary?", detail, accept: "Make secretary") {
+      await Server.people.set_role(person.id, :secretary)
+    }
+  }
+
+  action step_down() {
+    skip if running
+
+    detail =
+      "They won't be able to sign in or be suggested. Their calls stay until you take them back."
+    if await dialog.confirm("Has {person.name} stepped down?", detail, accept: "Sign them out") {
+      await Server.people.set_disabled(person.id, true)
+    }
+  }
+
+  <Menu class="ghost icon" aria-label="Manage {person.name}" disabled={not person.may_change}>
+    view label() { <Icon name={icons.ellipsis}/> }
+    if person.role is :secretary {
+      <MenuItem on.click={await Server.people.set_role(person.id, :volunteer)}>
+        "Make a volunteer"
+      </MenuItem>
+    } else {
+      <MenuItem on.click={promote()}>"Make a secretary"</MenuItem>
+    }
+    if person.is_invited {
+      <MenuItem on.click={await Server.people.withdraw(person.id)}>
+        "Withdraw the invitation"
+      </MenuItem>
+    } else if person.is_disabled {
+      <MenuItem on.click={await Server.people.set_disabled(person.id, false)}>
+        "Bring back"
+      </MenuItem>
+    } else {
+      <MenuItem on.click={step_down()}>"Mark as stepped down"</MenuItem>
+    }
+  </Menu>
+}
+
+view InviteDialog(on.close) {
+  <dialog.Dialog aria-label="New volunteer" on.close={on.close()}>
+    <form
+      on.submit={
+        await Server.people.invite(form)
+        toasts.show("The invitation is on its way.", kind: :success)
+        on.close()
+      }
+    >
+      <h2>"New volunteer"</h2>
+      <Field label="Their name" name="name" required autocomplete="off"/>
+      <Field
+        label="Their email"
+        hint="We'll send a link to choose a password. Invite them again if it gets lost."
+        name="email"
+        type="email"
+        required
+        autocomplete="off"
+      />
+      <div>
+        <label>
+          "Their role"
+          <select name="role" value="volunteer">
+            <option value="volunteer">"Volunteer"</option>
+            <option value="secretary">"Secretary"</option>
+          </select>
+        </label>
+        <small class="muted">
+          "A secretary can read every reason for leaving, and can demote you."
+        </small>
+      </div>
+      <footer>
+        <button type="button" on.click={on.close()}>"Cancel"</button>
+        <button class="primary">"Send invitation"</button>
+      </footer>
+    </form>
+  </dialog.Dialog>
+}
