@@ -1,28 +1,52 @@
-// What the server saves, and the rules that it follows. Rows are held in memory, and each change is
-// synced to a log on disk before the reply is sent.
+// What the server saves, and the rules that every change has to keep. rules.stet spells each one
+// out.
 import time
 import server/members
+import server/private_rows { Private }
 import server/saved_state
 import server/store
+import ../share/answers { Limit, Reason, Status }
 import ../share/details { Hint, Name, Phone }
 import ./roles { secretary_rank }
+import ./rules
 
-// Everyone who has an account, including the secretary. One who has stepped down isn't active.
-pub data Volunteer { name: Name, is_active: Bool = true }
+// Everyone who has an account, including the secretary. `limit` is none until they've said how many
+// calls they can make, and one who has stepped down isn't active.
+pub data Volunteer { name: Name, limit: Limit? = none, is_active: Bool = true }
 
 // Someone whose renewal is due. Members have no accounts.
 pub data Member { name: Name, phone: Phone, due: time.Date, hint: Hint }
 
+// A volunteer's word that they know a member. One who has handed the call back still knows the
+// member, but isn't suggested for them again.
+pub data Tick { will_call: Bool = true }
+
+// A call that the secretary has confirmed. A welcome is for a member whom nobody knew at the time.
+pub data PhoneCall { caller_id: Text, is_welcome: Bool }
+
+pub data CallIndexes { caller: store.Index<Text> }
+
+pub CallIndexes is store.Indexes<Text, PhoneCall> {
+  fn add_keys(edit self, _member_id: Text, call: PhoneCall) { @caller.add(call.caller_id) }
+}
+
+// The latest news of a member.
+pub data Outcome { status: Status, recorded: Moment }
+
 pub type State {
   pub volunteers: store.Table<Text, Volunteer> = store.Table(),  // by account id
   pub members: store.Table<Text, Member> = store.Table(),        // by id
+  pub ticks: store.Table<(Text, Text), Tick> = store.Table(),    // by member and volunteer
+
+  // These are by member, so nobody can have two callers.
+  pub calls: store.Table<Text, PhoneCall, store.InMemory, CallIndexes> = store.Table(),
+  pub outcomes: store.Table<Text, Outcome> = store.Table(),
+
+  // A reason's owner is the member's caller, or "" if they left without a call.
+  pub reasons: store.Table<Text, Private<Reason>> = store.Table(),
 }
 
 pub State is store.Tables
-
-pub fn State.name_of(self, volunteer_id: Str) -> Text {
-  @volunteers.get(volunteer_id)?.name else ""
-}
 
 pub const database = saved_state.Database<State>.new()
 
@@ -38,24 +62,98 @@ pub const store_options: saved_state.Options = saved_state.Options {
 pub State is saved_state.Stored {
   keeps_members = true
   keeps_jobs = true
-  staff_role = secretary_rank  // The lowest rank for an export that takes `Staff`.
+  staff_role = secretary_rank
 
-  // This runs after every change, whichever mutation, job or sign-up made it. If a rule is broken,
-  // nothing is saved. To add a rule, copy one of these, and test it in state.tests.
+  // Who may change what. Each `proved require` holds for every mutation, even one that's added
+  // later.
   fn rules(before: State, after: State, edit tx: saved_state.Tx) {
-    // A new table won't compile until it's listed here. Give it a rule, or write `name: _`.
-    State { volunteers, members: roster } = after
+    // A new table won't compile until it's listed here, as a reminder to give it a rule.
+    State { volunteers: _, members: _, ticks: _, calls: _, outcomes: _, reasons: _ } = after
+    is_secretary = tx.role >= secretary_rank
 
-    only_own_row = volunteers.all_changes(before.volunteers, (id, _, _) => id == tx.user_id)
+    // This one isn't proved, since the server itself adds the first secretary.
     tx.guard_rule(
       "only the secretary changes another volunteer",
-      only_own_row or tx.role >= secretary_rank,
+      is_secretary or rules.only_own_row(before, after, tx.user_id),
     )
 
-    is_roster_unchanged = roster.all_changes(before.members, (_, _, _) => false)
-    tx.guard_rule(
+    kept_roster = tx.keeps_rule(
       "only the secretary changes the list of members",
-      is_roster_unchanged or tx.role >= secretary_rank,
+      is_secretary or rules.same_members(before, after),
     )
+    proved require kept_roster
+
+    kept_ticks = tx.keeps_rule(
+      "only you can say whom you know",
+      rules.only_own_ticks(before, after, tx.user_id),
+    )
+    proved require kept_ticks
+
+    kept_offers =
+      tx.keeps_rule("only you can set your limit", rules.only_own_limit(before, after, tx.user_id))
+    proved require kept_offers
+
+    kept_callers =
+      tx.keeps_rule("a confirmed call never changes hands", rules.no_call_moves(before, after))
+    proved require kept_callers
+
+    kept_calls = tx.keeps_rule(
+      "only the secretary gives out a call, or ends someone else's",
+      is_secretary or rules.only_hands_back(before, after, tx.user_id),
+    )
+    proved require kept_calls
+
+    kept_news = tx.keeps_rule(
+      "only the caller and the secretary record how a call went",
+      is_secretary or rules.only_own_outcomes(before, after, tx.user_id),
+    )
+    proved require kept_news
   }
+
+  // How the tables agree. A release also tests these on the rows that it starts with.
+  fn invariants(before: State, after: State, edit checks: saved_state.Checks) {
+    kept_friends = checks.keeps_rule(
+      "only a welcome comes from a stranger",
+      rules.callers_are_friends(before, after),
+    )
+    proved require kept_friends
+
+    kept_limits = checks.keeps_rule(
+      "nobody has more calls than they offered to make",
+      rules.within_limits(before, after),
+    )
+    proved require kept_limits
+
+    kept_reasons = checks.keeps_rule(
+      "a reason belongs to the caller of a member who left",
+      rules.reasons_fit(before, after),
+    )
+    proved require kept_reasons
+  }
+}
+
+// ## Looking things up
+
+pub fn State.name_of(self, volunteer_id: Str) -> Text {
+  @volunteers.get(volunteer_id)?.name else ""
+}
+
+pub fn State.is_active(self, volunteer_id: Str) -> Bool {
+  @volunteers.get(volunteer_id)?.is_active else false
+}
+
+// Someone who hasn't said how many calls they can make gets none.
+pub fn State.limit_of(self, volunteer_id: Str) -> Limit {
+  volunteer = @volunteers.get(volunteer_id) else return 0
+  volunteer.limit else 0
+}
+
+pub fn State.call_count(self, volunteer_id: Str) -> Int {
+  @calls.count_by(it => it.caller, volunteer_id)
+}
+
+pub fn State.caller_of(self, member_id: Str) -> Text? { @calls.get(member_id)?.caller_id }
+
+pub fn State.status_of(self, member_id: Str) -> Status {
+  @outcomes.get(member_id)?.status else :due
 }

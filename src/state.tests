@@ -1,28 +1,110 @@
-// These tests break each rule in `State.rules` on purpose. The mutations never do, so nothing else
-// would notice if a rule were weakened or removed. The same works for a rule that you add.
+// These tests break each rule on purpose. The mutations never do, so nothing else would notice if
+// a rule were weakened or removed.
 
-// Returns whether the rules let `user_id` make this edit, starting from a State that is empty.
-fn is_allowed(user_id: Str, role: Int = 0, make_edit: fn(edit State)) -> Bool {
-  before = State {}
-  var after = copy before, tx = saved_state.fake_tx(user_id, Moment.epoch(), role)
-  make_edit(edit after)
-  saved_state.run_rules(before, after, edit tx)
-  tx.broken_rule is none  // It's an Error, whose text() is the rule's message, or else its name.
-}
+// Ann offered two calls, and has Mo and Ned, who has left. Bo offered two and has none. Both know
+// Mo, Ned and Pat, and nobody knows Una.
+fn sample_state() -> State {
+  var sample = State {}
+  for id in ["ann", "bo"] { offer(edit sample, id, 2) }
+  for id in ["mo", "ned", "pat", "una"] { sample.members.put(id, someone()) }
+  for id in ["mo", "ned", "pat"] {
+    sample.ticks.put((id, "ann"), Tick {})
+    sample.ticks.put((id, "bo"), Tick {})
+  }
 
-test "only the secretary changes another volunteer" {
-  expect is_allowed("ann", current => current.volunteers.put("ann", Volunteer { name: "Ann" }))
-  expect not is_allowed("bo", current => current.volunteers.put("ann", Volunteer { name: "Ann" }))
-  expect is_allowed("bo", secretary_rank, current => current.volunteers.put("ann", Volunteer {
-    name: "Ann",
-  }))
+  for id in ["mo", "ned"] { give(edit sample, id, "ann") }
+  mark(edit sample, "ned", :left)
+  explain(edit sample, "ned", "ann", "Too dear")
+  sample
 }
 
 fn someone() -> Member {
-  Member { name: "Mo", phone: "", due: time.date(Moment.epoch()), hint: "" }
+  Member { name: "Someone", phone: "", due: time.date(Moment.epoch()), hint: "" }
+}
+
+fn offer(edit db: State, id: Str, limit: Limit) {
+  db.volunteers.put(id, Volunteer { name: "Someone", limit })
+}
+
+fn give(edit db: State, member_id: Str, caller_id: Str, is_welcome: Bool = false) {
+  db.calls.put(member_id, PhoneCall { caller_id, is_welcome })
+}
+
+fn mark(edit db: State, member_id: Str, status: Status) {
+  db.outcomes.put(member_id, Outcome { status, recorded: Moment.epoch() })
+}
+
+fn explain(edit db: State, member_id: Str, owner: Str, note: answers.Note = "") {
+  db.reasons.put(member_id, Private(owner, Reason { cause: :cost, note }))
+}
+
+// Returns whether the rules let this user make this edit. Sue is the secretary.
+fn is_allowed(user_id: Str, make_edit: fn(edit State)) -> Bool {
+  before = sample_state()
+  role = if user_id == "sue" { secretary_rank } else { 0 }
+  var after = copy before, tx = saved_state.fake_tx(user_id, Moment.epoch(), role)
+  make_edit(edit after)
+  saved_state.run_rules(before, after, edit tx)
+  tx.broken_rule is none
+}
+
+test "only the secretary changes another volunteer" {
+  retired = Volunteer { name: "Ann", limit: 2, is_active: false }
+  expect is_allowed(each("ann", "sue"), db => db.volunteers.put("ann", retired))
+  expect not is_allowed("bo", db => db.volunteers.put("ann", retired))
 }
 
 test "only the secretary changes the list of members" {
-  expect is_allowed("sue", secretary_rank, current => current.members.put("mo", someone()))
-  expect not is_allowed("ann", current => current.members.put("mo", someone()))
+  expect is_allowed("sue", db => db.members.put("zed", someone()))
+  expect not is_allowed("ann", db => db.members.put("zed", someone()))
+  expect not is_allowed("ann", db => db.members.remove("una"))
+}
+
+test "only you can say whom you know" {
+  expect is_allowed("bo", db => db.ticks.put(("una", "bo"), Tick {}))
+  other = each("ann", "sue")
+  expect not is_allowed(other, db => db.ticks.put(("una", "bo"), Tick {}))
+  expect not is_allowed(other, db => db.ticks.remove(("pat", "bo")))
+}
+
+test "only you can set your limit" {
+  expect is_allowed("bo", db => offer(edit db, "bo", 9))
+  expect not is_allowed(each("ann", "sue"), db => offer(edit db, "bo", 9))
+}
+
+test "a confirmed call never changes hands" {
+  expect not is_allowed("sue", db => give(edit db, "mo", "bo"))
+}
+
+test "only the secretary gives out a call, or ends someone else's" {
+  expect is_allowed("sue", db => give(edit db, "pat", "bo"))
+  expect not is_allowed("bo", db => give(edit db, "pat", "bo"))
+  expect is_allowed(each("ann", "sue"), db => db.calls.remove("mo"))
+  expect not is_allowed("bo", db => db.calls.remove("mo"))
+}
+
+test "only the caller and the secretary record how a call went" {
+  expect is_allowed(each("ann", "sue"), db => mark(edit db, "mo", :renewed))
+  expect not is_allowed("bo", db => mark(edit db, "mo", :renewed))
+  expect not is_allowed("bo", db => explain(edit db, "ned", "ann"))
+}
+
+test "only a welcome comes from a stranger" {
+  expect is_allowed("sue", db => give(edit db, "una", "bo", is_welcome: true))
+  expect not is_allowed("sue", db => give(edit db, "una", "bo"))
+  expect not is_allowed("ann", db => db.ticks.remove(("mo", "ann")))
+}
+
+test "nobody has more calls than they offered to make" {
+  expect not is_allowed("sue", db => give(edit db, "pat", "ann"))
+  expect not is_allowed("sue", db => give(edit db, "una", "ann", is_welcome: true))
+  expect not is_allowed("ann", db => offer(edit db, "ann", 1))
+}
+
+test "a reason belongs to the caller of a member who left" {
+  expect is_allowed("sue", db => explain(edit db, "ned", "ann"))
+  expect not is_allowed("sue", db => explain(edit db, "ned", "bo"))
+  expect not is_allowed("sue", db => explain(edit db, "mo", "ann"))
+  expect not is_allowed("sue", db => mark(edit db, "ned", :renewed))
+  expect not is_allowed("sue", db => db.calls.remove("ned"))
 }

@@ -1,0 +1,29 @@
+// What volunteers tell the app: how many calls they can make, and how each one went.
+
+pub type Limit = Int where 0 <= it <= 999, "Enter a number from 0 to 999."
+
+// Where a member's renewal stands.
+pub table Status | label: Str {
+  due            | "Not called yet"
+  no_answer      | "No answer"
+  thinking       | "Thinking it over"
+  renewed        | "Renewed"
+  left           | "Left"
+}
+
+pub fn Status.is_decided(self) -> Bool { self is :renewed | :left }
+
+pub table Cause | label: Str {
+  cost          | "The cost"
+  no_time       | "No time"
+  moved         | "Moved away"
+  health        | "Health"
+  unwelcome     | "Didn't feel at home"
+  other         | "Something else"
+  unsaid        | "Would rather not say"
+}
+
+pub type Note = Text where it.char_count() <= 1_000, "Keep this to 1,000 characters."
+
+// Why a member left.
+pub data Reason { cause: Cause, note: Note }

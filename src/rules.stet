@@ -1,0 +1,88 @@
+// The tests behind the rules in state.stet. Each compares the State before a change with the State
+// after it, and looks only at the rows that changed.
+import ./state { PhoneCall, State }
+
+// ## Who may change what
+
+pub fn only_own_row(before: State, after: State, user_id: Str) -> Bool {
+  after.volunteers.all_changes(before.volunteers, (id, _, _) => id == user_id)
+}
+
+pub fn same_members(before: State, after: State) -> Bool {
+  after.members.all_changes(before.members, (_, _, _) => false)
+}
+
+// Everyone's ticks go when a member is removed.
+pub fn only_own_ticks(before: State, after: State, user_id: Str) -> Bool {
+  after.ticks.all_changes(before.ticks, ((member_id, volunteer_id), _, tick) => {
+    volunteer_id == user_id or (tick is none and not after.members.has(member_id))
+  })
+}
+
+pub fn only_own_limit(before: State, after: State, user_id: Str) -> Bool {
+  after.volunteers.all_changes(before.volunteers, (id, _, volunteer) => {
+    id == user_id or volunteer is none or after.limit_of(id) == before.limit_of(id)
+  })
+}
+
+pub fn no_call_moves(before: State, after: State) -> Bool {
+  after.calls.all_changes(before.calls, (_, old_call, new_call) => {
+    old_call is none or new_call is none or old_call == new_call
+  })
+}
+
+pub fn only_hands_back(before: State, after: State, user_id: Str) -> Bool {
+  after.calls.all_changes(before.calls, (_, old_call, new_call) => {
+    old_call?.caller_id == user_id and new_call is none
+  })
+}
+
+pub fn only_own_outcomes(before: State, after: State, user_id: Str) -> Bool {
+  after.outcomes.all_changes(before.outcomes, (id, _, _) => before.caller_of(id) == user_id)
+    and after.reasons.all_changes(before.reasons, (id, _, _) => before.caller_of(id) == user_id)
+}
+
+// ## How the tables agree
+
+// This can be broken by adding a call, or by removing a tick.
+pub fn callers_are_friends(before: State, after: State) -> Bool {
+  calls_have_ticks = after.calls.all_changes(before.calls, (member_id, _, new_call) => {
+    call = new_call else return true
+    call.is_welcome or after.ticks.has((member_id, call.caller_id))
+  })
+
+  needed_ticks_stay = after.ticks.all_changes(before.ticks, ((member_id, caller_id), _, tick) => {
+    tick is not none or after.calls.get(member_id) != PhoneCall { caller_id, is_welcome: false }
+  })
+
+  calls_have_ticks and needed_ticks_stay
+}
+
+// This can be broken by adding a call, or by lowering a limit.
+pub fn within_limits(before: State, after: State) -> Bool {
+  new_calls_fit = after.calls.all_new_values(
+    before.calls,
+    call => call.caller_id,
+    id => after.call_count(id) <= after.limit_of(id),
+  )
+
+  new_limits_fit = after.volunteers.all_changes(before.volunteers, (id, _, _) => {
+    after.limit_of(id) >= before.limit_of(id) or after.call_count(id) <= after.limit_of(id)
+  })
+
+  new_calls_fit and new_limits_fit
+}
+
+// Whoever owns a reason can read it, so its owner has to be right.
+pub fn reasons_fit(before: State, after: State) -> Bool {
+  after.reasons.all_changes(before.reasons, (id, _, _) => reason_fits(after, id))
+    and after.outcomes.all_changes(before.outcomes, (id, _, _) => reason_fits(after, id))
+    and after.calls.all_changes(before.calls, (id, _, _) => {
+      reason_fits(after, id) or not reason_fits(before, id)
+    })
+}
+
+fn reason_fits(db: State, member_id: Str) -> Bool {
+  reason = db.reasons.get(member_id) else return true
+  db.status_of(member_id) is :left and reason.owner == (db.caller_of(member_id) else "")
+}
