@@ -7,6 +7,7 @@
   --font-heading: "Iowan Old Style", "Palatino Linotype", Palatino, Georgia, serif;
   --font-size: 15px;
   --radius: 10px;
+  --wash: color-mix(in oklab, var(--primary) 8%, var(--card));
 }
 
 h1 { font-size: 2rem }
@@ -33,3 +34,19 @@ h2 { font-size: 1.25rem }
 .sign-in-again > .row { order: -1 }
 .sign-in-again::backdrop { background: var(--background) }
 .porch h1 { font-size: 1.35rem }
+
+/* Who I know */
+.offer { display: flex; flex-flow: row wrap; align-items: center; gap: .75rem; max-width: none; background: var(--wash) }
+.offer hgroup { flex: 1 1 16rem }
+.offer input { width: 6rem }
+.offer .form-error { flex-basis: 100% }
+.toolbar { --gap: .75rem 1.25rem }
+.toolbar input[type=search] { flex: 0 1 18rem }
+.tiles { display: grid; grid-template-columns: repeat(auto-fill, minmax(min(15rem, 100%), 1fr)); gap: .6rem; padding: 0; list-style: none }
+.tile { display: grid; border: 1px solid var(--border); border-radius: var(--radius); background: var(--card) }
+.tile:hover, .tile.ticked { border-color: var(--primary-text) }
+.tile.ticked { background: var(--wash) }
+.tile label { display: flex; align-items: center; gap: .85rem; width: auto; min-height: 5.5rem; padding: .5rem 1rem; cursor: pointer }
+.tile label > span { display: grid; gap: .1rem; justify-items: start; overflow-wrap: anywhere }
+.tile input { flex: none; width: 1.35rem; height: 1.35rem }
+.tile > button { margin: -.75rem 1rem .6rem 3.2rem; justify-self: start }

@@ -1,5 +1,6 @@
 // Who may see and do what. Queries and mutations get their rows from these functions, and don't
 // test the user themselves. A function that takes `Staff` is for the secretary alone.
+import calls
 import server/backend { Staff, User }
 import ./roles { secretary_rank }
 import ./state { Member, State, Volunteer }
@@ -9,6 +10,27 @@ pub fn is_secretary(user: User) -> Bool { user.role >= secretary_rank }
 pub fn own_row(db: State, user: User) -> Volunteer {
   db.volunteers.get(user.id) else panic("every account is added with a volunteer's row")
 }
+
+fn saved_member(db: State, id: Str) -> Member {
+  db.members.get(id) else fail calls.not_found("That member is no longer in the drive.")
+}
+
+// ## What every volunteer sees
+
+// Enough of a member to recognize them.
+pub data Face { id: Text, name: Text, hint: Text }
+
+pub fn face(db: State, _user: User, id: Str) -> Face {
+  saved = saved_member(db, id)
+  Face { id, name: saved.name, hint: saved.hint }
+}
+
+// The members who haven't decided yet.
+pub fn faces(db: State, user: User) -> List<Face> {
+  db.undecided_ids().map(id => face(db, user, id))
+}
+
+// ## What the secretary sees
 
 pub fn all_members(db: State, _secretary: Staff) -> List<(Text, Member)> {
   db.members.all().to_list()

@@ -2,6 +2,7 @@ import server/access_test { Customer }
 import server/scenarios { anonymous }
 import server/two_worlds
 import ./account { signed_in }
+import ./club { add_member, offer }
 import ./main { play }
 import ./people { invited }
 
@@ -9,7 +10,12 @@ import ./people { invited }
 // each export by itself, so what the app is meant to share is listed here.
 test "each route keeps users apart" with scenarios {
   set_time_limit(5m)
-  access_test.run(play, set_up_users, [:shared("/_calls/reset/*")])
+  access_test.run(play, set_up_users, [
+    :shared("/_calls/reset/*"),
+    // Every volunteer sees every name, and may tick it.
+    :shared_reply("/_calls/ticks/list"),
+    :shared_input("/_calls/ticks/set_known", "member_id"),
+  ])
 }
 
 // The test above lets a `:shared` route send anything. This one plays a scene twice, changing only
@@ -33,6 +39,8 @@ fn set_up_users(name: Str) -> Customer {
   ((volunteer, _), (signed_out, _)) = (invited(name), invited("old-{name}"))
   expect signed_out.post("/_calls/sign_out", "").status() == 204
   (sue, (leaver, leaver_id)) = (signed_in("sue"), invited("left-{name}", :secretary))
+  member_id = add_member(sue, "Friend of {name}", "2027-03-10", "555 {name}")
+  offer(volunteer, 3, [member_id])
   Customer {
     people: [volunteer],
     staff: [copy sue],

@@ -157,3 +157,13 @@ pub fn State.caller_of(self, member_id: Str) -> Text? { @calls.get(member_id)?.c
 pub fn State.status_of(self, member_id: Str) -> Status {
   @outcomes.get(member_id)?.status else :due
 }
+
+// The ids of the active volunteers who know this member.
+pub fn State.acquaintances(self, member_id: Str) -> List<Text> {
+  ticked_by = @ticks.all().under(member_id).keys().map(((_, volunteer_id)) => volunteer_id)
+  ticked_by.filter(id => @is_active(id))
+}
+
+pub fn State.undecided_ids(self) -> List<Text> {
+  @members.all().keys().filter(id => not @status_of(id).is_decided())
+}
