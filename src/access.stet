@@ -1,6 +1,7 @@
 // Who may see and do what. Queries and mutations get their rows from these functions, and don't
 // test the user themselves. A function that takes `Staff` is for the secretary alone.
 import calls
+import extra/text_order
 import server/backend { Staff, User }
 import ./roles { secretary_rank }
 import ./state { Member, State, Volunteer }
@@ -34,4 +35,13 @@ pub fn faces(db: State, user: User) -> List<Face> {
 
 pub fn all_members(db: State, _secretary: Staff) -> List<(Text, Member)> {
   db.members.all().to_list()
+}
+
+pub fn member(db: State, _secretary: Staff, id: Str) -> Member { saved_member(db, id) }
+
+// They're in the order of their names.
+pub fn active_volunteers(db: State, _secretary: Staff) -> List<(Text, Volunteer)> {
+  var active = db.volunteers.all().to_list().filter(((_, volunteer)) => volunteer.is_active)
+  text_order.sort_by(edit active, ((_, volunteer)) => volunteer.name)
+  active
 }

@@ -4,6 +4,7 @@ import server/two_worlds
 import ./account { signed_in }
 import ./club { add_member, offer }
 import ./main { play }
+import ./pairing { pair }
 import ./people { invited }
 
 // This fails if a user can see or change what's another's, or use what's the secretary's. It finds
@@ -36,15 +37,16 @@ test "only the secretary can tell what a volunteer's email address is" with scen
 // This is called for each of two users, on one server. If the test can't make an export work, it
 // prints a line to add here, and a release waits for that.
 fn set_up_users(name: Str) -> Customer {
-  ((volunteer, _), (signed_out, _)) = (invited(name), invited("old-{name}"))
+  ((volunteer, volunteer_id), (signed_out, _)) = (invited(name), invited("old-{name}"))
   expect signed_out.post("/_calls/sign_out", "").status() == 204
   (sue, (leaver, leaver_id)) = (signed_in("sue"), invited("left-{name}", :secretary))
   member_id = add_member(sue, "Friend of {name}", "2027-03-10", "555 {name}")
   offer(volunteer, 3, [member_id])
+  sue.send(Server.pairing.choose(pair(member_id, volunteer_id)))
   Customer {
     people: [volunteer],
     staff: [copy sue],
-    staff_only: ["/_calls/people/*", "/_calls/roster/*"],
+    staff_only: ["/_calls/pairing/*", "/_calls/people/*", "/_calls/roster/*"],
     refused: [(signed_out, "/_calls/account/me")],
     leavers: [(leaver, sue.new_call(Server.people.set_disabled(leaver_id, true)))],
   }

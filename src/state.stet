@@ -144,12 +144,23 @@ pub fn State.is_active(self, volunteer_id: Str) -> Bool {
 
 // Someone who hasn't said how many calls they can make gets none.
 pub fn State.limit_of(self, volunteer_id: Str) -> Limit {
+  // The rules and the code both call this, so only this claim would notice a mistake in it.
+  claim if @volunteers.row(volunteer_id) is some(saved) and saved.limit is some(offered) {
+    result == offered
+  } else {
+    result == 0
+  }
+
   volunteer = @volunteers.get(volunteer_id) else return 0
   volunteer.limit else 0
 }
 
 pub fn State.call_count(self, volunteer_id: Str) -> Int {
   @calls.count_by(it => it.caller, volunteer_id)
+}
+
+pub fn State.room_of(self, volunteer_id: Str) -> Size {
+  max(0, @limit_of(volunteer_id) - @call_count(volunteer_id))
 }
 
 pub fn State.caller_of(self, member_id: Str) -> Text? { @calls.get(member_id)?.caller_id }

@@ -1,0 +1,101 @@
+import tasks
+import server/scenarios { TestClient }
+import ./club { offer, small_club }
+import ./main { play }
+import ./people
+import ./ticks
+
+with scenarios
+
+pub fn pair(member_id: Str, caller_id: Str) -> Pair { Pair { member_id, caller_id } }
+
+pub fn suggested_pairs(sue: TestClient) -> List<Pair> {
+  candidates = sue.send(Server.pairing.board()).candidates
+  candidates.filter_map(member => member.suggested.map(friend => pair(member.id, friend.id)))
+}
+
+pub fn confirm_all(sue: TestClient) {
+  sue.send(Server.pairing.confirm(Seen.of(suggested_pairs(sue))))
+}
+
+// Ann's, Bo's and then the secretary's own.
+pub fn call_counts(sue: TestClient) -> List<Int> {
+  sue.send(Server.pairing.board()).loads.map(load => load.confirmed)
+}
+
+test "a confirmed call stays put, even when moving it would help someone less known" {
+  play(() => {
+    club = small_club()
+    club.sue.send(Server.pairing.choose(pair(club.mo, club.bo_id)))
+    expect suggested_pairs(club.sue) == [pair(club.ned, club.ann_id), pair(club.quin, club.ann_id)]
+  })
+}
+
+test "not even the secretary can pair strangers, pass a limit or move a call" {
+  play(() => {
+    club = small_club()
+    expect club.sue.send(Server.pairing.choose(pair(club.ned, club.bo_id))) fails e
+      and e.message == "bo doesn't know Ned."
+    club.sue.send(Server.pairing.choose(pair(club.mo, club.bo_id)))
+    expect club.sue.send(Server.pairing.choose(pair(club.pat, club.bo_id))) fails e
+      and e.message == "bo has no room for another call."
+    expect club.sue.send(Server.pairing.choose(pair(club.mo, club.ann_id))) fails e
+      and e.message == "bo is already calling Mo."
+  })
+}
+
+test "nothing is confirmed if one of the suggestions is out of date" {
+  play(() => {
+    club = small_club()
+    seen = Seen.of(suggested_pairs(club.sue))
+    club.bo.send(Server.ticks.set_known(club.pat, false))
+    expect club.sue.send(Server.pairing.confirm(seen)) fails e
+      and e.message.contains("nothing was confirmed")
+    expect call_counts(club.sue) == [0, 0, 0]
+  })
+}
+
+test "a caller can't untick their member, or offer fewer calls than they have" {
+  play(() => {
+    club = small_club()
+    confirm_all(club.sue)
+    expect club.ann.send(Server.ticks.set_known(club.ned, false)) fails e
+      and e.message.starts_with("You're Ned's caller.")
+    expect offer(club.ann, 1) fails e
+      and e.message.starts_with("You've already been given 2 calls.")
+  })
+}
+
+test "someone who has stepped down keeps their calls, and gets no more" {
+  play(() => {
+    club = small_club()
+    club.sue.send(Server.pairing.choose(pair(club.mo, club.ann_id)))
+    club.sue.send(Server.people.set_disabled(club.ann_id, true))
+    expect suggested_pairs(club.sue) == [pair(club.pat, club.bo_id)]
+    expect club.sue.send(Server.pairing.choose(pair(club.ned, club.ann_id))) fails e
+      and e.message == "That volunteer has stepped down."
+  })
+}
+
+test "of three members who are given Bo's one call at once, exactly one gets it" {
+  play(() => {
+    simulate(only: [], () => {
+      club = small_club()
+      wanted = [club.mo, club.pat, club.quin].map(id => Server.pairing.choose(pair(id, club.bo_id)))
+      replies = tasks.map_index(wanted.size, i => club.sue.post_call(wanted[i]))
+      expect replies.count(reply => reply.status() == 200) == 1
+      expect call_counts(club.sue) == [0, 1, 0]
+    })
+  })
+}
+
+test "suggestions are confirmed once, even if the server crashes or its disk fails" {
+  play(() => {
+    club = small_club()
+    confirming = Server.pairing.confirm(Seen.of(suggested_pairs(club.sue)))
+    same_call = club.sue.with_header("idempotency-key", "confirm-all")
+    _ = simulate(() => same_call.post_call(confirming))
+    same_call.send(confirming)
+    expect call_counts(club.sue) == [2, 1, 0]
+  })
+}
