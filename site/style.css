@@ -50,3 +50,28 @@ h2 { font-size: 1.25rem }
 .tile label > span { display: grid; gap: .1rem; justify-items: start; overflow-wrap: anywhere }
 .tile input { flex: none; width: 1.35rem; height: 1.35rem }
 .tile > button { margin: -.75rem 1rem .6rem 3.2rem; justify-self: start }
+
+/* A main column with a card beside it */
+.with-aside { display: grid; grid-template-columns: minmax(0, 1fr); gap: 2rem; align-items: start }
+@media (min-width: 72rem) { .with-aside { grid-template-columns: minmax(0, 1fr) 18rem } }
+
+/* Bars */
+.bar { display: flex; height: .5rem; border-radius: 1rem; overflow: hidden; background: var(--border); print-color-adjust: exact }
+.solid { background: var(--primary-text) }
+.striped { background: repeating-linear-gradient(135deg, var(--primary-text) 0 1.5px, var(--wash) 1.5px 4px) }
+.key { display: inline-block; flex: none; width: .7rem; height: .7rem; border-radius: 3px }
+.legend { display: flex; align-items: center; gap: .4rem; font-size: .85rem; color: var(--muted-foreground) }
+.legend .key:not(:first-child) { margin-inline-start: .75rem }
+.load { display: grid; grid-template-columns: 1fr auto; gap: .3rem .5rem; align-items: baseline }
+.load strong { font-weight: 500 }
+.load small { color: var(--muted-foreground) }
+.load .bar { grid-column: 1 / -1 }
+
+/* Lists of members */
+.list:empty { display: none }
+.who { display: grid; overflow-wrap: anywhere }
+.who a { justify-self: start; font-weight: 600; color: inherit; text-decoration: none }
+.who a:hover { text-decoration: underline }
+.actions { display: flex; flex-wrap: wrap; align-items: center; gap: .4rem }
+.suggestions > li > :is(.who, .person), .waiting .who { flex: 1 1 8rem }
+.waiting p { flex: 2 1 14rem }

@@ -72,7 +72,7 @@ export mutation confirm(secretary: Staff, edit db: State, seen: Seen<List<Pair>>
   for pair in seen.value { give_call(edit db, secretary, pair, is_welcome: false) }
 }
 
-// Gives the call to a friend of the secretary's own choosing.
+// Confirms one call, whether it's to the suggested friend or to another.
 export mutation choose(secretary: Staff, edit db: State, pair: Pair) {
   give_call(edit db, secretary, pair, is_welcome: false)
 }

@@ -1,4 +1,5 @@
 import tasks
+import test_tabs { css }
 import server/scenarios { TestClient }
 import ./club { offer, small_club }
 import ./main { play }
@@ -96,6 +97,52 @@ test "suggestions are confirmed once, even if the server crashes or its disk fai
     same_call = club.sue.with_header("idempotency-key", "confirm-all")
     _ = simulate(() => same_call.post_call(confirming))
     same_call.send(confirming)
+    expect call_counts(club.sue) == [2, 1, 0]
+  })
+}
+
+// ## Through the page
+
+test "the secretary sees the least known first, and confirms one and then the rest" with test_tabs {
+  play(() => {
+    tab = small_club().sue.open_tab("/suggestions")
+    expect tab.texts(css(".suggestions .who a")) == ["Ned", "Pat", "Mo"]
+    expect tab.texts(css(".suggestions .due"))
+      == ["9 days overdue", "Due Mar 20, 2027", "Due Mar 10, 2027"]
+    expect tab.texts(css(".suggestions .person strong")) == ["ann", "bo", "ann"]
+    expect tab.texts(css(".suggestions .person small"))
+      == ["Their only friend", "Their only friend", "One of 2 friends"]
+    expect tab.texts(css(".waiting .who a")) == ["Quin"]
+
+    tab.click("Confirm bo for Pat")
+    expect tab.texts(css(".load small")) == ["0 + 2 of 2", "1 + 0 of 1", "Hasn't said yet"]
+    expect tab.is_visible("ann is needed for others and bo is full.")
+    tab.click("Confirm all 2")
+    expect tab.texts(css(".load small")) == ["2 + 0 of 2", "1 + 0 of 1", "Hasn't said yet"]
+    expect tab.is_visible("Nothing to confirm")
+  })
+}
+
+test "the secretary chooses another friend, and the other suggestions follow" with test_tabs {
+  play(() => {
+    tab = small_club().sue.open_tab("/suggestions")
+    tab.click("Another friend for Mo")
+    tab.click("Confirm bo instead")
+    expect tab.texts(css(".suggestions .who a")) == ["Ned", "Quin"]
+    expect tab.texts(css(".waiting .who a")) == ["Pat"]
+  })
+}
+
+test "Confirm all stops once if the suggestions changed while nobody was looking" with test_tabs {
+  play(() => {
+    club = small_club()
+    tab = club.sue.open_tab("/suggestions")
+    tab.hide()
+    club.bo.send(Server.ticks.set_known(club.una, true))
+    tab.show()
+    tab.click("Confirm all 3")
+    expect tab.has_text(css("body"), "has changed since") and call_counts(club.sue) == [0, 0, 0]
+    tab.click("Confirm all 3")
     expect call_counts(club.sue) == [2, 1, 0]
   })
 }

@@ -8,6 +8,7 @@ import ./layout { Porch }
 import ./members_screen
 import ./reset_screens
 import ./sign_in { SignInForm }
+import ./suggestions_screen
 import ./ticks_screen
 import ./volunteers_screen
 

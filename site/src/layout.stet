@@ -4,6 +4,7 @@ import icons { Icon }
 import router
 import widgets/dialog
 import widgets/toasts
+import widgets/tooltips
 import ../../src/account
 import ./sign_in { SignInAgain }
 
@@ -17,6 +18,7 @@ pub view Layout(children: view()) {
     children()
     <dialog.ConfirmDialog/>
     <toasts.ToastList/>
+    <tooltips.Tooltips/>
   </div>
 
   // The last title wins, and the screen's may be private.
@@ -47,6 +49,7 @@ pub view Shell(children: view()) in Layout {
       <a class="brand" href="/"><Icon name={icons.phone_call}/>"A Call From a Friend"</a>
       <nav>
         if @me.is_secretary {
+          <NavLink to="suggestions"><Icon name={icons.handshake}/>"Suggestions"</NavLink>
           <NavLink to="members"><Icon name={icons.book_user}/>"Members"</NavLink>
           <NavLink to="volunteers"><Icon name={icons.users}/>"Volunteers"</NavLink>
         }

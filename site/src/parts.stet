@@ -1,5 +1,7 @@
 // Small pieces that several screens draw.
 import avatar { Avatar }
+import locale
+import time
 
 pub view PersonTag(name: Str, note: Str = "") {
   <div class="person">
@@ -8,5 +10,26 @@ pub view PersonTag(name: Str, note: Str = "") {
       <strong>{name}</strong>
       if not note.is_empty() { <small>{note}</small> }
     </div>
+  </div>
+}
+
+// The date is judged by the reader's own calendar.
+pub view DueDate(due: time.Date) {
+  var today = locale.local_date(Clock.now())
+  live days_late = time.days_between(due, @today else due)
+
+  if @days_late > 0 {
+    <small class="due danger">"{@days_late.with_noun("day", "days")} overdue"</small>
+  } else if @days_late == 0 {
+    <small class="due warning">"Due today"</small>
+  } else {
+    <small class="due muted">"Due {locale.date(due)}"</small>
+  }
+}
+
+pub view EmptyState(title: Str, children: view()) {
+  <div class="empty">
+    <h2>{title}</h2>
+    <p>children()</p>
   </div>
 }
