@@ -7,6 +7,7 @@
   --font-heading: "Iowan Old Style", "Palatino Linotype", Palatino, Georgia, serif;
   --font-size: 15px;
   --radius: 10px;
+  --amber: light-dark(#96570a, #e9b15c);
   --wash: color-mix(in oklab, var(--primary) 8%, var(--card));
 }
 
@@ -38,6 +39,7 @@ h2 { font-size: 1.25rem }
 /* Who I know */
 .offer { display: flex; flex-flow: row wrap; align-items: center; gap: .75rem; max-width: none; background: var(--wash) }
 .offer hgroup { flex: 1 1 16rem }
+.offer button { align-self: center }
 .offer input { width: 6rem }
 .offer .form-error { flex-basis: 100% }
 .toolbar { --gap: .75rem 1.25rem }
@@ -48,6 +50,7 @@ h2 { font-size: 1.25rem }
 .tile.ticked { background: var(--wash) }
 .tile label { display: flex; align-items: center; gap: .85rem; width: auto; min-height: 5.5rem; padding: .5rem 1rem; cursor: pointer }
 .tile label > span { display: grid; gap: .1rem; justify-items: start; overflow-wrap: anywhere }
+.tile small { color: var(--muted-foreground) }
 .tile input { flex: none; width: 1.35rem; height: 1.35rem }
 .tile > button { margin: -.75rem 1rem .6rem 3.2rem; justify-self: start }
 
@@ -69,6 +72,10 @@ h2 { font-size: 1.25rem }
 
 /* Lists of members */
 .list:empty { display: none }
+.list > li { flex-wrap: wrap; align-items: center }
+.list > li > :is(.actions, svg) { flex: none; align-self: center }
+.due.danger { color: var(--destructive); font-weight: 500 }
+.due.warning { color: var(--amber); font-weight: 500 }
 .who { display: grid; overflow-wrap: anywhere }
 .who a { justify-self: start; font-weight: 600; color: inherit; text-decoration: none }
 .who a:hover { text-decoration: underline }

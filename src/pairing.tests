@@ -111,7 +111,7 @@ test "the secretary sees the least known first, and confirms one and then the re
       == ["9 days overdue", "Due Mar 20, 2027", "Due Mar 10, 2027"]
     expect tab.texts(css(".suggestions .person strong")) == ["ann", "bo", "ann"]
     expect tab.texts(css(".suggestions .person small"))
-      == ["Their only friend", "Their only friend", "One of 2 friends"]
+      == ["Nobody else knows them", "Nobody else knows them", "One of 2 who know them"]
     expect tab.texts(css(".waiting .who a")) == ["Quin"]
 
     tab.click("Confirm bo for Pat")

@@ -69,9 +69,9 @@ view SuggestionRow(member: Candidate, caller: Friend) {
       name={caller.name}
       note={
         if @others.is_empty() {
-          "Their only friend"
+          "Nobody else knows them"
         } else {
-          "One of {member.friends.size} friends"
+          "One of {member.friends.size} who know them"
         }
       }
     />
