@@ -82,3 +82,12 @@ h2 { font-size: 1.25rem }
 .actions { display: flex; flex-wrap: wrap; align-items: center; gap: .4rem }
 .suggestions > li > :is(.who, .person), .waiting .who { flex: 1 1 8rem }
 .waiting p { flex: 2 1 14rem }
+
+/* A card for each member */
+.cards { display: grid; grid-template-columns: repeat(auto-fill, minmax(min(22rem, 100%), 1fr)); gap: 1rem; padding: 0; list-style: none }
+.cards:empty { display: none }
+.cards > li { display: flex; flex-direction: column; justify-content: space-between; gap: .85rem }
+.spread { justify-content: space-between }
+.stranger .who a { font-size: 1.15rem }
+.stranger > button { align-self: start }
+.stranger.alone { border: 1px dashed var(--amber); background: color-mix(in oklab, var(--amber) 5%, var(--card)) }

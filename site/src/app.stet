@@ -11,6 +11,7 @@ import ./sign_in { SignInForm }
 import ./suggestions_screen
 import ./ticks_screen
 import ./volunteers_screen
+import ./welcome_screen
 
 // The page's settings, which an ordinary app leaves as they are.
 const config = site.Config {}

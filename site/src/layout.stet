@@ -50,6 +50,7 @@ pub view Shell(children: view()) in Layout {
       <nav>
         if @me.is_secretary {
           <NavLink to="suggestions"><Icon name={icons.handshake}/>"Suggestions"</NavLink>
+          <NavLink to="welcome"><Icon name={icons.hand_heart}/>"Welcome"</NavLink>
           <NavLink to="members"><Icon name={icons.book_user}/>"Members"</NavLink>
           <NavLink to="volunteers"><Icon name={icons.users}/>"Volunteers"</NavLink>
         }

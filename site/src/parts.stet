@@ -2,6 +2,7 @@
 import avatar { Avatar }
 import locale
 import time
+import ../../share/answers { Status }
 
 pub view PersonTag(name: Str, note: Str = "") {
   <div class="person">
@@ -32,4 +33,15 @@ pub view EmptyState(title: Str, children: view()) {
     <h2>{title}</h2>
     <p>children()</p>
   </div>
+}
+
+table tone(status: Status) -> Literal {
+  :due                    => "muted"
+  :no_answer or :thinking => "warning"
+  :renewed                => "success"
+  :left                   => "danger"
+}
+
+pub view StatusBadge(status: Status) {
+  <span class="badge {tone(status)}">{status.label}</span>
 }

@@ -1,0 +1,51 @@
+// The members whom nobody knows, and who is going to welcome each.
+import time
+import server/backend { Staff }
+import ../share/answers { Status }
+import ./access
+import ./pairing { Load, Pair }
+import ./plan
+import ./state { State }
+
+pub data Stranger {
+  key id: Text,
+  name: Text,
+  hint: Text,
+  due: time.Date,
+  caller: Text?,
+  status: Status,
+}
+
+// `free` has the volunteers who have room for another call. `unheard` names those who haven't said
+// how many calls they can make, and so probably haven't ticked anyone either.
+pub data WelcomeList { strangers: List<Stranger>, free: List<Load>, unheard: List<Text> }
+
+export query list(secretary: Staff, db: State) -> WelcomeList {
+  loads = pairing.loads(db, secretary, plan.suggestions(db).values())
+  strangers = unknown_ids(db).map(id => stranger(db, secretary, id))
+  WelcomeList {
+    strangers: strangers.sorted_by(member => member.due),
+    free: loads.filter(load => db.room_of(load.id) > 0),
+    unheard: loads.filter(load => load.limit is none).map(load => load.name),
+  }
+}
+
+fn unknown_ids(db: State) -> List<Text> {
+  db.undecided_ids().filter(id => db.acquaintances(id).is_empty())
+}
+
+fn stranger(db: State, secretary: Staff, id: Text) -> Stranger {
+  member = access.member(db, secretary, id)
+  Stranger {
+    id,
+    name: member.name,
+    hint: member.hint,
+    due: member.due,
+    caller: db.caller_of(id).map(caller_id => db.name_of(caller_id)),
+    status: db.status_of(id),
+  }
+}
+
+export mutation ask(secretary: Staff, edit db: State, pair: Pair) {
+  pairing.give_call(edit db, secretary, pair, is_welcome: true)
+}
