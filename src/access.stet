@@ -3,6 +3,8 @@
 import calls
 import extra/text_order
 import server/backend { Staff, User }
+import server/private_rows
+import ../share/answers { Reason }
 import ./roles { secretary_rank }
 import ./state { Member, State, Volunteer }
 
@@ -29,6 +31,35 @@ pub fn face(db: State, _user: User, id: Str) -> Face {
 // The members who haven't decided yet.
 pub fn faces(db: State, user: User) -> List<Face> {
   db.undecided_ids().map(id => face(db, user, id))
+}
+
+// ## What a member's caller and the secretary see
+
+// The whole member, with their phone number.
+pub fn member_to_call(db: State, user: User, id: Str) -> Member {
+  claim if succeeds {
+    user.role >= secretary_rank or db.calls.row(id)?.caller_id == user.id
+  }
+
+  saved = saved_member(db, id)
+  if not is_secretary(user) and db.caller_of(id) != user.id {
+    fail calls.forbidden("That isn't one of your calls.")
+  }
+
+  saved
+}
+
+// This is the only way to look inside a reason, as main.stet claims. That its owner is the member's
+// caller is one of State's invariants.
+pub fn reason(db: State, user: User, member_id: Str) -> Reason? {
+  claim (result is not none)
+    == (db.reasons.row(member_id) is some(row)
+      and (row.owner == user.id or user.role >= secretary_rank))
+
+  stored = try db.reasons.get(member_id)
+  reader = private_rows.read_as(if is_secretary(user) { stored.owner } else { user.id })
+  saved = try stored.read(reader)
+  Reason { cause: saved.cause, note: saved.note }
 }
 
 // ## What the secretary sees

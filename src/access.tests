@@ -1,11 +1,17 @@
+import calls { Seen }
 import server/access_test { Customer }
-import server/scenarios { anonymous }
+import server/scenarios { TestClient, anonymous }
 import server/two_worlds
+import ../share/answers { Reason }
+import ../share/details { Details }
 import ./account { signed_in }
-import ./club { add_member, offer }
+import ./calling { Standing, club_with_calls, lost_job, seen_by }
+import ./club { Club, add_member, day, offer }
 import ./main { play }
 import ./pairing { pair }
 import ./people { invited }
+import ./roster
+import ./ticks
 
 // This fails if a user can see or change what's another's, or use what's the secretary's. It finds
 // each export by itself, so what the app is meant to share is listed here.
@@ -40,9 +46,8 @@ fn set_up_users(name: Str) -> Customer {
   ((volunteer, volunteer_id), (signed_out, _)) = (invited(name), invited("old-{name}"))
   expect signed_out.post("/_calls/sign_out", "").status() == 204
   (sue, (leaver, leaver_id)) = (signed_in("sue"), invited("left-{name}", :secretary))
-  member_id = add_member(sue, "Friend of {name}", "2027-03-10", "555 {name}")
-  offer(volunteer, 3, [member_id])
-  sue.send(Server.pairing.choose(pair(member_id, volunteer_id)))
+  work_through_calls(sue, volunteer, volunteer_id, name)
+  work_through_calls(sue, leaver, leaver_id, "left-{name}")
   Customer {
     people: [volunteer],
     staff: [copy sue],
@@ -50,4 +55,56 @@ fn set_up_users(name: Str) -> Customer {
     refused: [(signed_out, "/_calls/account/me")],
     leavers: [(leaver, sue.new_call(Server.people.set_disabled(leaver_id, true)))],
   }
+}
+
+// Bo knows Mo too, but Ann has the call.
+test "only the caller and the secretary can tell why a member left" with scenarios {
+  set_time_limit(5m)
+  two_worlds.run(play, worlds => {
+    Club { ann, bo, mo, .. } = club_with_calls()
+    seen = seen_by(ann, mo)
+    _ = worlds.secretly_either(
+      owner: ann,
+      outsiders: [copy bo, anonymous()],
+      () => ann.post_call(Server.calling.record_leaving(seen, lost_job)),
+      () => ann.post_call(Server.calling.record_leaving(seen, Reason { cause: :health, note: "" })),
+    )
+
+    pry(bo, seen_by(ann, mo))
+  })
+}
+
+test "a volunteer can't tell a member's phone number, even after ticking them" with scenarios {
+  set_time_limit(5m)
+  two_worlds.run(play, worlds => {
+    (sue, (bo, _)) = (signed_in("sue"), invited("bo"))
+    mo = Details { name: "Mo", phone: "555 0101", due: day("2027-03-10"), hint: "" }
+    _ = worlds.secretly_either(
+      owner: sue,
+      outsiders: [copy bo, anonymous()],
+      () => sue.post_call(Server.roster.add(mo)),
+      () => sue.post_call(Server.roster.add(Details { ..mo, phone: "555 0199" })),
+    )
+
+    offer(bo, 1, [bo.send(Server.ticks.list()).rows[0].face.id])
+  })
+}
+
+// The test can't make up a Standing that's current, so the scene tries these itself.
+fn pry(outsider: TestClient, seen: Seen<Standing>) {
+  _ = outsider.post_call(Server.calling.record(seen, :renewed))
+  _ = outsider.post_call(Server.calling.record_leaving(seen, lost_job))
+  _ = outsider.post_call(Server.calling.release(seen))
+}
+
+// Has the volunteer use each of their mutations, so that the test has an example of it.
+fn work_through_calls(sue: TestClient, volunteer: TestClient, volunteer_id: Str, name: Str) {
+  ids = [1, 2, 3].map(n => add_member(sue, "Friend {n} of {name}", "2027-03-10", "555 {name}"))
+  offer(volunteer, 5, ids)
+  for id in ids { sue.send(Server.pairing.choose(pair(id, volunteer_id))) }
+  reason = Reason { cause: :cost, note: "Told {name} in confidence" }
+  volunteer.send(Server.calling.record_leaving(seen_by(volunteer, ids[0]), reason))
+  volunteer.send(Server.calling.record(seen_by(volunteer, ids[1]), :thinking))
+  volunteer.send(Server.calling.release(seen_by(volunteer, ids[2])))
+  volunteer.send(Server.ticks.set_known(ids[2], false))
 }

@@ -8,13 +8,18 @@ import ../share/details { Details, Name }
 import ./access
 import ./state { Member, State }
 
-pub data MemberRow { key id: Text, name: Text, hint: Text, due: time.Date }
+pub data MemberRow { key id: Text, name: Text, hint: Text, phone: Text, due: time.Date }
 
 pub MemberRow is fields.Fields
 
 export query list(secretary: Staff, db: State) -> List<MemberRow> {
-  access.all_members(db, secretary)
-    .map(((id, member)) => MemberRow { id, name: member.name, hint: member.hint, due: member.due })
+  access.all_members(db, secretary).map(((id, member)) => MemberRow {
+    id,
+    name: member.name,
+    hint: member.hint,
+    phone: member.phone,
+    due: member.due,
+  })
 }
 
 export mutation add(_: Staff, edit db: State, edit tx: Tx, entered: Details) -> Text {

@@ -5,7 +5,7 @@ import server/members
 import server/private_rows { Private }
 import server/saved_state
 import server/store
-import ../share/answers { Limit, Reason, Status }
+import ../share/answers { Cause, Limit, Note, Status }
 import ../share/details { Hint, Name, Phone }
 import ./roles { secretary_rank }
 import ./rules
@@ -33,6 +33,8 @@ pub CallIndexes is store.Indexes<Text, PhoneCall> {
 // The latest news of a member.
 pub data Outcome { status: Status, recorded: Moment }
 
+pub data SavedReason { cause: Cause, note: Note }
+
 pub type State {
   pub volunteers: store.Table<Text, Volunteer> = store.Table(),  // by account id
   pub members: store.Table<Text, Member> = store.Table(),        // by id
@@ -43,7 +45,7 @@ pub type State {
   pub outcomes: store.Table<Text, Outcome> = store.Table(),
 
   // A reason's owner is the member's caller, or "" if they left without a call.
-  pub reasons: store.Table<Text, Private<Reason>> = store.Table(),
+  pub reasons: store.Table<Text, Private<SavedReason>> = store.Table(),
 }
 
 pub State is store.Tables

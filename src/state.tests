@@ -34,8 +34,8 @@ fn mark(edit db: State, member_id: Str, status: Status) {
   db.outcomes.put(member_id, Outcome { status, recorded: Moment.epoch() })
 }
 
-fn explain(edit db: State, member_id: Str, owner: Str, note: answers.Note = "") {
-  db.reasons.put(member_id, Private(owner, Reason { cause: :cost, note }))
+fn explain(edit db: State, member_id: Str, owner: Str, note: Note = "") {
+  db.reasons.put(member_id, Private(owner, SavedReason { cause: :cost, note }))
 }
 
 // Returns whether the rules let this user make this edit. Sue is the secretary.

@@ -1,0 +1,95 @@
+// Making a call: what the caller needs to know, and recording how it went.
+import calls { Seen }
+import server/backend { Tx, User }
+import server/private_rows { Private }
+import ../share/answers { Reason, Status }
+import ../share/details { Details }
+import ./access
+import ./state { Outcome, SavedReason, State }
+
+// Where a member stood when someone pressed a button. Nothing is saved if this has changed since.
+pub data Standing { member_id: Text, caller_id: Text?, status: Status, recorded: Moment? }
+
+// What the caller and the secretary see of a member.
+pub data CallSheet { standing: Standing, details: Details, is_welcome: Bool, reason: Reason? }
+
+pub data MyCalls { limit: Int?, sheets: List<CallSheet> }
+
+export query mine(user: User, db: State) -> MyCalls {
+  member_ids = db.calls.all_with_key(it => it.caller, user.id).keys()
+  sheets = member_ids.map(id => call_sheet(db, user, id))
+  MyCalls {
+    limit: access.own_row(db, user).limit,
+    sheets: sheets.sorted_by(sheet => sheet.details.due),
+  }
+}
+
+pub fn call_sheet(db: State, user: User, member_id: Text) -> CallSheet {
+  member = access.member_to_call(db, user, member_id)
+  CallSheet {
+    standing: standing_of(db, member_id),
+    details: Details { name: member.name, phone: member.phone, due: member.due, hint: member.hint },
+    is_welcome: db.calls.get(member_id)?.is_welcome else false,
+    reason: access.reason(db, user, member_id),
+  }
+}
+
+pub fn standing_of(db: State, member_id: Text) -> Standing {
+  Standing {
+    member_id,
+    caller_id: db.caller_of(member_id),
+    status: db.status_of(member_id),
+    recorded: db.outcomes.get(member_id)?.recorded,
+  }
+}
+
+// Returns the member's id, if the user may act on them and their screen was up to date.
+fn checked_id(db: State, user: User, seen: Seen<Standing>) -> Text {
+  id = seen.value.member_id
+  _ = access.member_to_call(db, user, id)
+  seen.check_unchanged(standing_of(db, id))
+  id
+}
+
+// Recording `:due` undoes an answer. Any reason for leaving is erased with the answer that it
+// explained.
+export mutation record(
+  user: User,
+  edit db: State,
+  edit tx: Tx,
+  seen: Seen<Standing>,
+  status: Status,
+) {
+  id = checked_id(db, user, seen)
+  if status is :left { fail calls.invalid("Say why they're leaving.") }
+  db.outcomes.put(id, Outcome { status, recorded: tx.now })
+  db.reasons.remove(id)
+}
+
+export mutation record_leaving(
+  user: User,
+  edit db: State,
+  edit tx: Tx,
+  seen: Seen<Standing>,
+  reason: Reason,
+) {
+  id = checked_id(db, user, seen)
+  db.outcomes.put(id, Outcome { status: :left, recorded: tx.now })
+  saved = SavedReason { cause: reason.cause, note: reason.note }
+  db.reasons.put(id, Private(db.caller_of(id) else "", saved))
+}
+
+// The caller hands a call back, or the secretary takes it back.
+export mutation release(user: User, edit db: State, seen: Seen<Standing>) {
+  id = checked_id(db, user, seen)
+  if db.status_of(id).is_decided() {
+    fail calls.invalid("That call is finished, so it stays with its caller.")
+  }
+
+  // Otherwise the call would be suggested straight back to them.
+  if db.caller_of(id) == user.id {
+    _ = db.ticks.update((id, user.id), tick => { tick.will_call = false })
+  }
+
+  db.calls.remove(id)
+}

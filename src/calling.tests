@@ -1,0 +1,93 @@
+import tasks
+import server/scenarios { TestClient, anonymous, kill, start }
+import ./club { Club, small_club }
+import ./main { play }
+import ./pairing { confirm_all, pair, suggested_pairs }
+import ./ticks
+
+with scenarios
+
+// Ann is calling Ned and Mo, and Bo is calling Pat.
+pub fn club_with_calls() -> Club {
+  club = small_club()
+  confirm_all(club.sue)
+  club
+}
+
+pub fn sheet_of(caller: TestClient, member_id: Str) -> CallSheet {
+  sheets = caller.send(Server.calling.mine()).sheets
+  sheets.first_where(sheet => sheet.standing.member_id == member_id) else panic("not their call")
+}
+
+pub fn seen_by(caller: TestClient, member_id: Str) -> Seen<Standing> {
+  Seen.of(sheet_of(caller, member_id).standing)
+}
+
+pub const lost_job = Reason { cause: :cost, note: "Lost his job" }
+
+test "a reason survives a restart, and is erased if the member stays after all" {
+  play(() => {
+    Club { ann, ned, .. } = club_with_calls()
+    ann.send(Server.calling.record_leaving(seen_by(ann, ned), lost_job))
+    kill()
+    start([])
+    expect sheet_of(ann, ned).reason == lost_job
+    ann.send(Server.calling.record(seen_by(ann, ned), :renewed))
+    expect sheet_of(ann, ned).reason is none
+  })
+}
+
+test "another volunteer can't record or end a call, even for someone they know" {
+  play(() => {
+    Club { ann, bo, mo, .. } = club_with_calls()
+    seen = seen_by(ann, mo)
+    for attempt in [
+      Server.calling.record(seen, :renewed),
+      Server.calling.record_leaving(seen, lost_job),
+      Server.calling.release(seen),
+    ] {
+      expect bo.send(attempt) fails e and e.message == "That isn't one of your calls."
+      expect anonymous().send(attempt) fails e and e.kind is :signed_out
+    }
+  })
+}
+
+test "a call that's handed back is suggested to someone else, until it's offered again" {
+  play(() => {
+    Club { sue, ann, ann_id, mo, quin, .. } = club_with_calls()
+    ann.send(Server.calling.release(seen_by(ann, mo)))
+    expect suggested_pairs(sue) == [pair(quin, ann_id)]
+    expect sue.send(Server.pairing.choose(pair(mo, ann_id))) fails e
+      and e.message == "ann has handed this call back."
+    ann.send(Server.ticks.set_known(mo, true))
+    expect suggested_pairs(sue) == [pair(mo, ann_id)]
+  })
+}
+
+test "a finished call stays with its caller, and still counts toward their limit" {
+  play(() => {
+    Club { sue, ann, mo, .. } = club_with_calls()
+    expect ann.send(Server.calling.record(seen_by(ann, mo), :left)) fails e
+      and e.message == "Say why they're leaving."
+    ann.send(Server.calling.record(seen_by(ann, mo), :renewed))
+    expect sue.send(Server.calling.release(seen_by(ann, mo))) fails e
+      and e.message.contains("is finished")
+    expect suggested_pairs(sue).is_empty()
+  })
+}
+
+test "if the caller and the secretary record different answers at once, only one is saved" {
+  play(() => {
+    simulate(only: [], () => {
+      Club { sue, ann, mo, .. } = club_with_calls()
+      seen = seen_by(ann, mo)
+      attempts = [
+        (copy sue, Server.calling.record(seen, :renewed)),
+        (copy ann, Server.calling.record_leaving(seen, lost_job)),
+      ]
+      is_saved = tasks.map_index(2, i => attempts[i].0.post_call(attempts[i].1).status() == 200)
+      expect is_saved[0] != is_saved[1]
+      expect (sheet_of(ann, mo).standing.status is :left) == is_saved[1]
+    })
+  })
+}
