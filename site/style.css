@@ -91,3 +91,15 @@ h2 { font-size: 1.25rem }
 .stranger .who a { font-size: 1.15rem }
 .stranger > button { align-self: start }
 .stranger.alone { border: 1px dashed var(--amber); background: color-mix(in oklab, var(--amber) 5%, var(--card)) }
+.call { display: flex; flex-direction: column; gap: .85rem }
+.call > .spread:first-child { flex-wrap: nowrap; align-items: start }
+.call .badge { flex: none }
+.call .person strong { font-size: 1.1rem }
+.call.finished { align-self: start; background: none }
+.phone { display: inline-flex; align-items: center; gap: .5rem; font-size: 1.35rem; font-weight: 600; text-decoration: none }
+.answers { display: grid; grid-template-columns: 1fr 1fr; gap: .5rem; margin-top: auto }
+.answers button { min-height: 2.5rem }
+.inset { padding: .7rem .9rem; border-radius: var(--radius); background: var(--wash); overflow-wrap: anywhere }
+.reason { display: grid; gap: .25rem; background: var(--muted); white-space: pre-line }
+.small-print, .small-print button { font-size: .85rem; color: var(--muted-foreground) }
+.causes { display: grid; grid-template-columns: repeat(auto-fill, minmax(11rem, 1fr)); gap: .6rem }

@@ -1,9 +1,11 @@
 import tasks
-import server/scenarios { TestClient, anonymous, kill, start }
+import test_tabs { css }
+import server/scenarios { TestClient, anonymous, becomes_true, kill, start, wait }
 import ./club { Club, small_club }
 import ./main { play }
 import ./pairing { confirm_all, pair, suggested_pairs }
 import ./ticks
+import ./welcome
 
 with scenarios
 
@@ -89,5 +91,69 @@ test "if the caller and the secretary record different answers at once, only one
       expect is_saved[0] != is_saved[1]
       expect (sheet_of(ann, mo).standing.status is :left) == is_saved[1]
     })
+  })
+}
+
+// ## Through the page
+
+test "a volunteer works through their calls, and undoes a mistake" with test_tabs {
+  play(() => {
+    tab = club_with_calls().ann.open_tab("/calls")
+    expect tab.texts(css(".call .person strong")) == ["Ned", "Mo"]
+    expect tab.texts(css(".phone")) == ["555 0102", "555 0101"]
+    tab.click("No answer from Ned")
+    tab.click("Mo is thinking it over")
+    expect tab.texts(css(".call .badge")) == ["No answer", "Thinking it over"]
+
+    tab.click("Ned is leaving")
+    tab.click("Moved away")
+    tab.type("Anything more? (optional)", "Gone to Leeds")
+    tab.click("Record it")
+    expect tab.is_visible("1 of 2 finished. The most urgent come first.")
+    expect tab.texts(css(".call .person strong")) == ["Mo", "Ned"]
+    expect tab.texts(css(".reason strong, .reason p")) == ["Moved away", "Gone to Leeds"]
+    tab.click("Mo is renewing")
+    expect tab.is_visible("All finished. Thank you!")
+
+    tab.click("Undo Ned's answer")
+    tab.click("Reopen")
+    expect tab.texts(css(".call .badge")) == ["Not called yet", "Renewed"]
+    expect tab.count(css(".reason")) == 0
+  })
+}
+
+test "a volunteer hands a call back, and then offers to make it after all" with test_tabs {
+  play(() => {
+    club = club_with_calls()
+    tab = club.ann.open_tab("/calls")
+    tab.click("Hand back Ned")
+    tab.click(css("dialog .primary"))
+    expect tab.texts(css(".call .person strong")) == ["Mo"]
+    expect club.sue.open_tab("/suggestions").is_visible("ann handed it back.")
+    tab.click("Who I know")
+    expect tab.texts(css(".tile:has(.primary) strong")) == ["Mo"]
+    tab.click("Offer to call Ned after all")
+    expect suggested_pairs(club.sue) == [pair(club.ned, club.ann_id)]
+  })
+}
+
+test "an answer is saved, whatever the network does" with test_tabs {
+  play(() => {
+    tab = club_with_calls().bo.open_tab("/calls")
+    tab.set_network(each(:lost_request(1), :lost_reply(1), :repeat(5s)))
+    tab.click("Pat is renewing")
+    wait(45s)
+    expect tab.texts(css(".call .badge")) == ["Renewed"]
+    expect not tab.has_text(css("body"), "has changed")
+  })
+}
+
+test "a volunteer sees no call until the secretary confirms it" with test_tabs {
+  play(() => {
+    club = small_club()
+    tab = club.bo.open_tab("/calls")
+    expect tab.is_visible("No calls yet")
+    club.sue.send(Server.welcome.ask(pair(club.una, club.bo_id)))
+    expect becomes_true(15s, () => tab.has_text(css("main"), "A personal welcome."))
   })
 }

@@ -3,6 +3,7 @@
 import calls { CallError }
 import site
 import ./account_screen
+import ./calls_screen
 import ./home_screen
 import ./layout { Porch }
 import ./members_screen

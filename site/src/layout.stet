@@ -54,6 +54,7 @@ pub view Shell(children: view()) in Layout {
           <NavLink to="members"><Icon name={icons.book_user}/>"Members"</NavLink>
           <NavLink to="volunteers"><Icon name={icons.users}/>"Volunteers"</NavLink>
         }
+        <NavLink to="calls"><Icon name={icons.phone}/>"My calls"</NavLink>
         <NavLink to="who-i-know"><Icon name={icons.list_checks}/>"Who I know"</NavLink>
       </nav>
       <a class="row me" href="/account" aria-label="Your account">
