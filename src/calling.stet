@@ -28,7 +28,7 @@ pub fn call_sheet(db: State, user: User, member_id: Text) -> CallSheet {
   member = access.member_to_call(db, user, member_id)
   CallSheet {
     standing: standing_of(db, member_id),
-    details: Details { name: member.name, phone: member.phone, due: member.due, hint: member.hint },
+    details: member.details(),
     is_welcome: db.calls.get(member_id)?.is_welcome else false,
     reason: access.reason(db, user, member_id),
   }

@@ -1,14 +1,25 @@
 // The secretary's list of the members whose renewals are due.
-import calls
+import calls { Edit, Seen }
 import fields
 import time
 import unicode
-import server/backend { Staff, Tx }
+import server/backend { Staff, Tx, User }
+import ../share/answers { Status }
 import ../share/details { Details, Name }
 import ./access
+import ./calling { CallSheet, Standing }
+import ./pairing
 import ./state { Member, State }
 
-pub data MemberRow { key id: Text, name: Text, hint: Text, phone: Text, due: time.Date }
+pub data MemberRow {
+  key id: Text,
+  name: Text,
+  hint: Text,
+  due: time.Date,
+  known_by: Int,
+  caller: Text,
+  status: Status,
+}
 
 pub MemberRow is fields.Fields
 
@@ -17,18 +28,66 @@ export query list(secretary: Staff, db: State) -> List<MemberRow> {
     id,
     name: member.name,
     hint: member.hint,
-    phone: member.phone,
     due: member.due,
+    known_by: db.acquaintances(id).size,
+    caller: db.caller_name(id) else "",
+    status: db.status_of(id),
   })
 }
 
+pub data MemberFile { sheet: CallSheet, caller: Text?, known_by: List<Text> }
+
+export query one(secretary: Staff, db: State, id: Text) -> MemberFile {
+  MemberFile {
+    sheet: calling.call_sheet(db, User.of_staff(secretary), id),
+    caller: db.caller_name(id),
+    known_by: pairing.friends_of(db, id).map(friend => friend.name),
+  }
+}
+
 export mutation add(_: Staff, edit db: State, edit tx: Tx, entered: Details) -> Text {
-  id = tx.new_id()
-  db.members.insert(id, to_member(entered))
+  (id, member) = (tx.new_id(), to_member(entered))
+  check_not_listed(db, id, member)
+  db.members.insert(id, member)
   id
+}
+
+export mutation update(
+  secretary: Staff,
+  edit db: State,
+  id: Text,
+  change: Edit<Details>,
+) -> Details {
+  member = to_member(change.over(access.member(db, secretary, id).details()))
+  check_not_listed(db, id, member)
+  db.members.put(id, member)
+  member.details()
+}
+
+export mutation remove(_: Staff, edit db: State, seen: Seen<Standing>) {
+  id = seen.value.member_id
+  if not db.members.has(id) { return }
+  seen.check_unchanged(calling.standing_of(db, id))
+  erase(edit db, id)
+}
+
+// Removes a member, and all that's been said about them.
+pub fn erase(edit db: State, id: Text) {
+  db.members.remove(id)
+  db.calls.remove(id)
+  db.outcomes.remove(id)
+  db.reasons.remove(id)
+  for (_, volunteer_id) in db.ticks.all().under(id).keys() { db.ticks.remove((id, volunteer_id)) }
 }
 
 fn to_member(entered: Details) -> Member {
   name = Name.of(unicode.trim(entered.name)) else fail calls.invalid("Enter a name.")
   Member { name, phone: entered.phone, due: entered.due, hint: entered.hint }
+}
+
+fn check_not_listed(db: State, id: Str, member: Member) {
+  if db.members.find(it => it.identity, member.identity()) is some((other_id, other))
+      and other_id != id {
+    fail calls.invalid("{other.name} is already on the list, with the same phone number.")
+  }
 }

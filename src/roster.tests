@@ -1,7 +1,11 @@
 import test_tabs { css }
 import server/scenarios
 import ./account { signed_in }
+import ./calling { club_with_calls, lost_job, seen_by, sheet_of }
+import ./club { Club, add_member, small_club }
 import ./main { play }
+import ./pairing { pair, suggested_pairs }
+import ./ticks
 
 test "the secretary adds a member, but not without a name" with scenarios, test_tabs {
   play(() => {
@@ -15,7 +19,80 @@ test "the secretary adds a member, but not without a name" with scenarios, test_
 
     tab.type("Name", " Mo Farrow ")
     tab.click("Add")
-    expect tab.texts(css("tbody td")) == ["Mo Farrow", "Mar 31, 2027"]
+    expect tab.texts(css("tbody td"))
+      == ["Mo Farrow", "Mar 31, 2027", "Nobody", "", "Not called yet"]
     expect tab.value("Name") == ""
+  })
+}
+
+test "nobody is listed twice, though two members can share a name" with scenarios {
+  play(() => {
+    sue = small_club().sue
+    expect add_member(sue, " MO", "2027-05-01", "555-0101") fails e
+      and e.message.starts_with("Mo is already on the list")
+    _ = add_member(sue, "Mo", "2027-05-01", "555 0199")
+  })
+}
+
+test "the table shows each member's acquaintances, caller and status" with scenarios, test_tabs {
+  play(() => {
+    Club { sue, ann, mo, .. } = club_with_calls()
+    ann.send(Server.calling.record(seen_by(ann, mo), :renewed))
+    expect sue.open_tab("/members").texts(css("tbody td")).chunks(5).map(row => row.join(" | "))
+      == [
+        "Mo | Mar 10, 2027 | 2 | ann | Renewed",
+        "Ned | Feb 20, 2027 | 1 | ann | Not called yet",
+        "Pat | Mar 20, 2027 | 1 | bo | Not called yet",
+        "Quin | Apr 10, 2027 | 2 |  | Not called yet",
+        "Una | Mar 1, 2027 | Nobody |  | Not called yet",
+      ]
+  })
+}
+
+test "the secretary reads a reason, and then removes the member with their call"
+    with scenarios, test_tabs {
+  play(() => {
+    Club { sue, ann, mo, .. } = club_with_calls()
+    earlier = seen_by(ann, mo)
+    ann.send(Server.calling.record_leaving(earlier, lost_job))
+    expect sue.send(Server.roster.remove(earlier)) fails e and e.code == "changed_elsewhere"
+
+    tab = sue.open_tab("/members")
+    tab.click("Mo")
+    expect tab.is_visible("Lost his job")
+    expect tab.texts(css("aside strong")) == ["ann", "ann", "bo"]
+    tab.click("Remove")
+    tab.click("Remove them")
+    expect tab.texts(css(".row-link")) == ["Ned", "Pat", "Quin", "Una"]
+    expect ann.send(Server.calling.mine()).sheets.size == 1
+  })
+}
+
+test "a caller gets a corrected number, and loses it when the call is taken back"
+    with scenarios, test_tabs {
+  play(() => {
+    Club { sue, bo, pat, .. } = club_with_calls()
+    (tab, seen) = (sue.open_tab("/members/{pat}"), seen_by(bo, pat))
+    tab.click("Edit")
+    tab.type("Phone", "555 0777")
+    tab.click("Save")
+    expect sheet_of(bo, pat).details.phone == "555 0777"
+
+    tab.click("Take back Pat")
+    tab.click(css("dialog .primary"))
+    expect bo.send(Server.calling.mine()).sheets.is_empty()
+    expect bo.send(Server.calling.record(seen, :renewed)) fails e and e.kind is :forbidden
+  })
+}
+
+test "a member who renews without a call is no longer suggested or offered to tick"
+    with scenarios, test_tabs {
+  play(() => {
+    Club { sue, bo, bo_id, pat, .. } = small_club()
+    sue.open_tab("/members/{pat}").click("Pat is renewing")
+    expect suggested_pairs(sue).all(suggested => suggested.member_id != pat)
+    expect bo.send(Server.ticks.list()).rows.size == 4
+    expect sue.send(Server.pairing.choose(pair(pat, bo_id))) fails e
+      and e.message == "Pat has already decided."
   })
 }

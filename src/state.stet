@@ -1,12 +1,13 @@
 // What the server saves, and the rules that every change has to keep. rules.stet spells each one
 // out.
 import time
+import unicode
 import server/members
 import server/private_rows { Private }
 import server/saved_state
 import server/store
 import ../share/answers { Cause, Limit, Note, Status }
-import ../share/details { Hint, Name, Phone }
+import ../share/details { Details, Hint, Name, Phone }
 import ./roles { secretary_rank }
 import ./rules
 
@@ -16,6 +17,22 @@ pub data Volunteer { name: Name, limit: Limit? = none, is_active: Bool = true }
 
 // Someone whose renewal is due. Members have no accounts.
 pub data Member { name: Name, phone: Phone, due: time.Date, hint: Hint }
+
+pub fn Member.details(self) -> Details {
+  Details { name: @name, phone: @phone, due: @due, hint: @hint }
+}
+
+// Two entries are the same person if the name and the digits of the phone number match.
+pub fn Member.identity(self) -> Text {
+  digits = @phone.bytes.filter(byte => byte.is_digit())
+  "{digits.utf8_lossy()} {unicode.name_key(@name)}"
+}
+
+pub data MemberIndexes { identity: store.Index<Text> }
+
+pub MemberIndexes is store.Indexes<Text, Member> {
+  fn add_keys(edit self, _id: Text, member: Member) { @identity.add_unique(member.identity()) }
+}
 
 // A volunteer's word that they know a member. One who has handed the call back still knows the
 // member, but isn't suggested for them again.
@@ -37,8 +54,8 @@ pub data SavedReason { cause: Cause, note: Note }
 
 pub type State {
   pub volunteers: store.Table<Text, Volunteer> = store.Table(),  // by account id
-  pub members: store.Table<Text, Member> = store.Table(),        // by id
-  pub ticks: store.Table<(Text, Text), Tick> = store.Table(),    // by member and volunteer
+  pub members: store.Table<Text, Member, store.InMemory, MemberIndexes> = store.Table(),  // by id
+  pub ticks: store.Table<(Text, Text), Tick> = store.Table(),  // by member and volunteer
 
   // These are by member, so nobody can have two callers.
   pub calls: store.Table<Text, PhoneCall, store.InMemory, CallIndexes> = store.Table(),
@@ -166,6 +183,10 @@ pub fn State.room_of(self, volunteer_id: Str) -> Size {
 }
 
 pub fn State.caller_of(self, member_id: Str) -> Text? { @calls.get(member_id)?.caller_id }
+
+pub fn State.caller_name(self, member_id: Str) -> Text? {
+  @caller_of(member_id).map(id => @name_of(id))
+}
 
 pub fn State.status_of(self, member_id: Str) -> Status {
   @outcomes.get(member_id)?.status else :due

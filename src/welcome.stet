@@ -41,7 +41,7 @@ fn stranger(db: State, secretary: Staff, id: Text) -> Stranger {
     name: member.name,
     hint: member.hint,
     due: member.due,
-    caller: db.caller_of(id).map(caller_id => db.name_of(caller_id)),
+    caller: db.caller_name(id),
     status: db.status_of(id),
   }
 }

@@ -6,6 +6,7 @@ import ./account_screen
 import ./calls_screen
 import ./home_screen
 import ./layout { Porch }
+import ./member_screen
 import ./members_screen
 import ./reset_screens
 import ./sign_in { SignInForm }

@@ -32,12 +32,21 @@ pub view CallCard(sheet: CallSheet, is_mine: Bool) {
     skip if running
 
     detail = "They will wait for another caller."
-    if await dialog.confirm("{@release_label} the call to {@member.name}?", detail, accept: @release_label) {
+    if await dialog.confirm(
+      "{@release_label} the call to {@member.name}?",
+      detail,
+      accept: @release_label,
+    ) {
       await Server.calling.release(@decision.seen)
     }
   }
 
-  <article class="card call" class.finished={@status.is_decided()} aria-label={@member.name} tabindex="-1">
+  <article
+    class="card call"
+    class.finished={@status.is_decided()}
+    aria-label={@member.name}
+    tabindex="-1"
+  >
     <div class="row spread">
       <PersonTag name={@member.name} note={@member.hint}/>
       <StatusBadge status={@status}/>
@@ -49,18 +58,27 @@ pub view CallCard(sheet: CallSheet, is_mine: Bool) {
         <DueDate due={@member.due}/>
       </div>
       if sheet.is_welcome {
-        <p class="inset">"A personal welcome. None of us knew them, so say hello before you mention renewing."</p>
+        <p class="inset">
+          "A personal welcome. None of us knew them, so say hello before you mention renewing."
+        </p>
       }
-      <Answers name={@member.name} on.pick={if value is :left { @is_leaving = true } else { record(value) }}/>
+      <Answers
+        name={@member.name}
+        on.pick={if value is :left { @is_leaving = true } else { record(value) }}
+      />
     }
     <div class="row small-print">
       if sheet.standing.recorded is some(recorded) {
         <span>"Updated " <RelativeTime at={recorded} is_past={true}/></span>
       }
       if @status.is_decided() {
-        <button class="link end" aria-label="Undo {@member.name}'s answer" on.click={record(:due)}>"Undo"</button>
+        <button class="link end" aria-label="Undo {@member.name}'s answer" on.click={record(:due)}>
+          "Undo"
+        </button>
       } else if sheet.standing.caller_id is not none {
-        <button class="link end" aria-label="{@release_label} {@member.name}" on.click={release()}>{@release_label}</button>
+        <button class="link end" aria-label="{@release_label} {@member.name}" on.click={release()}>
+          {@release_label}
+        </button>
       }
     </div>
     if @is_leaving {
@@ -85,10 +103,18 @@ view PhoneLink(number: Str) {
 
 view Answers(name: Str, on.pick: Status) {
   <div class="answers">
-    <button aria-label="No answer from {name}" on.click={on.pick(:no_answer)}><Icon name={icons.phone_missed}/>"No answer"</button>
-    <button aria-label="{name} is thinking it over" on.click={on.pick(:thinking)}><Icon name={icons.hourglass}/>"Thinking it over"</button>
-    <button aria-label="{name} is leaving" on.click={on.pick(:left)}><Icon name={icons.door_open}/>"Leaving"</button>
-    <button class="primary" aria-label="{name} is renewing" on.click={on.pick(:renewed)}><Icon name={icons.check}/>"Renewing"</button>
+    <button aria-label="No answer from {name}" on.click={on.pick(:no_answer)}>
+      <Icon name={icons.phone_missed}/>"No answer"
+    </button>
+    <button aria-label="{name} is thinking it over" on.click={on.pick(:thinking)}>
+      <Icon name={icons.hourglass}/>"Thinking it over"
+    </button>
+    <button aria-label="{name} is leaving" on.click={on.pick(:left)}>
+      <Icon name={icons.door_open}/>"Leaving"
+    </button>
+    <button class="primary" aria-label="{name} is renewing" on.click={on.pick(:renewed)}>
+      <Icon name={icons.check}/>"Renewing"
+    </button>
   </div>
 }
 

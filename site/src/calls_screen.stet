@@ -25,9 +25,13 @@ view CallsScreen() at "/calls" in Shell {
       <a class="button primary" href="/who-i-know">"Tick the people you know"</a>
     </EmptyState>
   } else if @mine.sheets.is_empty() {
-    <EmptyState title="No calls yet">"They'll appear here once the secretary has confirmed them."</EmptyState>
+    <EmptyState title="No calls yet">
+      "They'll appear here once the secretary has confirmed them."
+    </EmptyState>
   }
   <div class="cards">
-    for sheet in @open_first key sheet.standing.member_id { <CallCard sheet={sheet} is_mine={true}/> }
+    for sheet in @open_first key sheet.standing.member_id {
+      <CallCard sheet={sheet} is_mine={true}/>
+    }
   </div>
 }

@@ -31,6 +31,28 @@ pub view NewMemberDialog(on.close) {
   </dialog.Dialog>
 }
 
+pub view EditMemberDialog(id: Text, member: Details, on.close) {
+  var draft = Draft.of(member)
+
+  <dialog.Dialog aria-label="Edit member" on.close={on.close()}>
+    <form
+      edits={edit @draft}
+      key={id}
+      on.submit={
+        await Server.roster.update(id, form)
+        on.close()
+      }
+    >
+      <h2>"Edit member"</h2>
+      <MemberFields member={edit @draft}/>
+      <footer>
+        <button type="button" on.click={on.close()}>"Cancel"</button>
+        <button class="primary">"Save"</button>
+      </footer>
+    </form>
+  </dialog.Dialog>
+}
+
 view MemberFields(edit member: Draft<Details>) {
   <Field
     label="Name"

@@ -1,14 +1,23 @@
 // The secretary's table of every member in the drive.
 import icons { Icon }
 import locale
-import extra/data_table { DataTable, column }
-import ../../src/roster
+import extra/data_table { DataTable, FilterOption, column }
+import ../../share/answers { Status }
+import ../../src/roster { MemberRow }
 import ./layout { Shell }
 import ./member_forms { NewMemberDialog }
+import ./parts { StatusBadge }
 
 view MembersScreen() at "/members" in Shell {
   live members = await Server.roster.list()
-  live columns = [column("name", "Member"), column("due", "Due")]
+  live statuses = Status.all.map(status => FilterOption { value: status.name, label: status.label })
+  live columns = [
+    column("name", "Member", also_shows: ["hint"]),
+    column("due", "Due"),
+    column("known_by", "Known by"),
+    column("caller", "Caller", filter: true),
+    column("status", "Status", options: @statuses),
+  ]
   live table = data_table.table(@members, member => member.id, @columns, default_sort: "name")
   var is_adding = false
 
@@ -24,12 +33,18 @@ view MembersScreen() at "/members" in Shell {
     label="Members"
     empty="No members yet. Add those whose renewals are due."
   >
-    view cell(member, field) {
-      match field {
-        "due" => "{locale.date(member.due)}"
-        else => "{member.name}"
-      }
-    }
+    view cell(member, field) { <MemberCell member={member} field={field}/> }
   </DataTable>
   if @is_adding { <NewMemberDialog on.close={@is_adding = false}/> }
+}
+
+view MemberCell(member: MemberRow, field: Str) {
+  match field {
+    "name" => <a class="row-link" href="/members/{member.id}">{member.name}</a>
+    "due" => "{locale.date(member.due)}"
+    "known_by" if member.known_by == 0 => <span class="badge warning">"Nobody"</span>
+    "known_by" => "{member.known_by}"
+    "caller" => "{member.caller}"
+    else => <StatusBadge status={member.status}/>
+  }
 }

@@ -61,7 +61,7 @@ view SuggestionRow(member: Candidate, caller: Friend) {
 
   <li>
     <div class="who">
-      <a href="/members">{member.name}</a>
+      <a href="/members/{member.id}">{member.name}</a>
       <DueDate due={member.due}/>
     </div>
     <Icon name={icons.arrow_right} class="muted wide-only"/>
@@ -121,7 +121,7 @@ view WaitingList(waiting: List<Candidate>) {
           member.friends.map(friend => obstacle(friend) else "{friend.name} is needed for others")
         <li>
           <div class="who">
-            <a href="/members">{member.name}</a>
+            <a href="/members/{member.id}">{member.name}</a>
             <DueDate due={member.due}/>
           </div>
           <p class="muted">"{locale.list(reasons)}."</p>

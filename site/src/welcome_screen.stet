@@ -34,7 +34,7 @@ view WelcomeScreen() at "/welcome" in Shell {
 view StrangerCard(member: Stranger, free: List<Load>) {
   <li class="card stranger" class.alone={member.caller is none} tabindex="-1">
     <div class="who">
-      <a href="/members">{member.name}</a>
+      <a href="/members/{member.id}">{member.name}</a>
       <DueDate due={member.due}/>
     </div>
     <p class="muted">{member.hint}</p>
