@@ -63,6 +63,7 @@ fn Matching.spare_of(self, volunteer: Str) -> Size { @spare.get(volunteer) else 
 
 // Finds the member a caller, or a different one, and returns whether it could. `tried` has the full
 // volunteers whom this search has already tried to relieve.
+// allow(may-not-terminate): each level adds a volunteer to `tried`, so it ends when they run out.
 fn Matching.place(edit self, member: Text, edit tried: Set<Text>) -> Bool {
   claim identical(@needs, old @needs) and identical(@room, old @room)
 

@@ -4,8 +4,9 @@ import time
 import extra/text_order
 import server/backend { Staff }
 import ./access
+import ./assignment
 import ./plan
-import ./state { PhoneCall, State }
+import ./state { State }
 
 pub data Pair { member_id: Text, caller_id: Text }
 
@@ -69,39 +70,10 @@ export mutation confirm(secretary: Staff, edit db: State, seen: Seen<List<Pair>>
     "The suggestions have just changed, so nothing was confirmed. Please look again.",
   )
 
-  for pair in seen.value { give_call(edit db, secretary, pair, is_welcome: false) }
+  assignment.give_calls(edit db, secretary, seen.value)
 }
 
 // Confirms one call, whether it's to the suggested friend or to another.
 export mutation choose(secretary: Staff, edit db: State, pair: Pair) {
-  give_call(edit db, secretary, pair, is_welcome: false)
-}
-
-// Every call is given out here.
-pub fn give_call(edit db: State, secretary: Staff, pair: Pair, is_welcome: Bool) {
-  // Giving out a call leaves every confirmed one as it was.
-  claim every id: Text {
-    if (old db).calls.row(id) is some(call) { db.calls.row(id) == call }
-  }
-
-  Pair { member_id, caller_id } = pair
-  (member, caller) = (access.member(db, secretary, member_id).name, db.name_of(caller_id))
-  if db.status_of(member_id).is_decided() { fail calls.invalid("{member} has already decided.") }
-  if db.caller_of(member_id) is some(earlier) {
-    fail calls.invalid("{db.name_of(earlier)} is already calling {member}.")
-  }
-
-  if not db.is_active(caller_id) { fail calls.invalid("That volunteer has stepped down.") }
-  if is_welcome {
-    if not db.acquaintances(member_id).is_empty() {
-      fail calls.invalid("Someone knows {member} now, so look for them under Suggestions.")
-    }
-  } else {
-    tick = db.ticks.get((member_id, caller_id))
-      else fail calls.invalid("{caller} doesn't know {member}.")
-    if not tick.will_call { fail calls.invalid("{caller} has handed this call back.") }
-  }
-
-  if db.room_of(caller_id) == 0 { fail calls.invalid("{caller} has no room for another call.") }
-  db.calls.put(member_id, PhoneCall { caller_id, is_welcome })
+  assignment.give_call(edit db, secretary, pair, is_welcome: false)
 }

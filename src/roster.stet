@@ -4,12 +4,13 @@ import fields
 import time
 import unicode
 import server/backend { Staff, Tx, User }
+import server/store
 import ../share/answers { Status }
 import ../share/details { Details, Name }
 import ./access
 import ./calling { CallSheet, Standing }
 import ./pairing
-import ./state { Member, State }
+import ./state { Member, State, Tick }
 
 pub data MemberRow {
   key id: Text,
@@ -77,7 +78,23 @@ pub fn erase(edit db: State, id: Text) {
   db.calls.remove(id)
   db.outcomes.remove(id)
   db.reasons.remove(id)
-  for (_, volunteer_id) in db.ticks.all().under(id).keys() { db.ticks.remove((id, volunteer_id)) }
+  erase_ticks(edit db.ticks, id)
+}
+
+fn erase_ticks(edit ticks: store.Table<(Text, Text), Tick>, member_id: Text) {
+  claim every key: (Text, Text) {
+    identical(ticks.row(key), (old ticks).row(key))
+      or (key.0 == member_id and ticks.row(key) is none)
+  }
+
+  for (_, volunteer_id) in ticks.all().under(member_id).keys() {
+    invariant every key: (Text, Text) {
+      identical(ticks.row(key), (old ticks).row(key))
+        or (key.0 == member_id and ticks.row(key) is none)
+    }
+
+    ticks.remove((member_id, volunteer_id))
+  }
 }
 
 fn to_member(entered: Details) -> Member {

@@ -96,3 +96,16 @@ test "a member who renews without a call is no longer suggested or offered to ti
       and e.message == "Pat has already decided."
   })
 }
+
+test "the secretary can remove a member straight after recording their answer"
+    with scenarios, test_tabs {
+  play(() => {
+    Club { sue, una, .. } = small_club()
+    tab = sue.open_tab("/members/{una}")
+    for button in ["Una is leaving", "Health", "Record it", "Remove", "Remove them"] {
+      tab.click(button)
+    }
+
+    expect tab.texts(css(".row-link")) == ["Mo", "Ned", "Pat", "Quin"]
+  })
+}

@@ -3,6 +3,7 @@ import time
 import server/backend { Staff }
 import ../share/answers { Status }
 import ./access
+import ./assignment
 import ./pairing { Load, Pair }
 import ./plan
 import ./state { State }
@@ -47,5 +48,5 @@ fn stranger(db: State, secretary: Staff, id: Text) -> Stranger {
 }
 
 export mutation ask(secretary: Staff, edit db: State, pair: Pair) {
-  pairing.give_call(edit db, secretary, pair, is_welcome: true)
+  assignment.give_call(edit db, secretary, pair, is_welcome: true)
 }

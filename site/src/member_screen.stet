@@ -13,12 +13,12 @@ import ./parts { PersonTag }
 view MemberScreen(id: Text) at "/members/{id}" in Shell {
   live file = await Server.roster.one(id)
   live member = @file.sheet.details
+  live decision = calls.deciding_on(@file.sheet.standing)
   var is_editing = false
 
   action remove() {
     skip if running
 
-    seen = calls.Seen.of(@file.sheet.standing)
     detail = "Their ticks, their call and any reason for leaving will be erased too."
     if await dialog.confirm(
       "Remove {@member.name}?",
@@ -26,7 +26,7 @@ view MemberScreen(id: Text) at "/members/{id}" in Shell {
       accept: "Remove them",
       is_destructive: true,
     ) {
-      await Server.roster.remove(seen)
+      await Server.roster.remove(@decision.seen)
       router.push("/members")
     }
   }

@@ -1,0 +1,83 @@
+// Gives calls to volunteers, or says why it can't. The claims here are what the proofs of State's
+// rules need to know.
+import calls
+import server/backend { Staff }
+import ./access
+import ./pairing { Pair }
+import ./state { PhoneCall, State }
+
+pub fn give_call(edit db: State, secretary: Staff, pair: Pair, is_welcome: Bool) {
+  claim identical(db, State { ..old db, calls: db.calls })
+  claim if fails { identical(db, old db) }
+  claim db.calls.differs_only_at((old db).calls, pair.member_id)
+  claim if succeeds {
+    (old db).calls.row(pair.member_id) is none
+      and not (old db).status_of(pair.member_id).is_decided()
+      and (is_welcome or (old db).ticks.row((pair.member_id, pair.caller_id)) is not none)
+      and db.calls.row(pair.member_id) == PhoneCall { caller_id: pair.caller_id, is_welcome }
+      and calls_held(db, pair.caller_id) <= (old db).limit_of(pair.caller_id)
+  }
+
+  claim every id: Text {
+    id == pair.caller_id or calls_held(db, id) == calls_held(old db, id)
+  }
+
+  check_can_give(db, secretary, pair, is_welcome)
+  db.calls.put(pair.member_id, PhoneCall { caller_id: pair.caller_id, is_welcome })
+}
+
+fn check_can_give(db: State, secretary: Staff, pair: Pair, is_welcome: Bool) {
+  Pair { member_id, caller_id } = pair
+  (member, caller) = (access.member(db, secretary, member_id).name, db.name_of(caller_id))
+  if db.status_of(member_id).is_decided() { fail calls.invalid("{member} has already decided.") }
+  if db.caller_of(member_id) is some(earlier) {
+    fail calls.invalid("{db.name_of(earlier)} is already calling {member}.")
+  }
+
+  if not db.is_active(caller_id) { fail calls.invalid("That volunteer has stepped down.") }
+  if is_welcome {
+    if not db.acquaintances(member_id).is_empty() {
+      fail calls.invalid("Someone knows {member} now, so look for them under Suggestions.")
+    }
+  } else {
+    tick = db.ticks.get((member_id, caller_id))
+      else fail calls.invalid("{caller} doesn't know {member}.")
+    if not tick.will_call { fail calls.invalid("{caller} has handed this call back.") }
+  }
+
+  if db.room_of(caller_id) == 0 { fail calls.invalid("{caller} has no room for another call.") }
+}
+
+pub fn give_calls(edit db: State, secretary: Staff, pairs: [Pair]) {
+  claim identical(db, State { ..old db, calls: db.calls })
+  claim every id: Text { is_kept_or_fairly_given(old db, db, id) }
+  claim every id: Text { is_kept_or_within_limit(old db, db, id) }
+
+  for pair in pairs {
+    invariant identical(db, State { ..old db, calls: db.calls })
+    invariant every id: Text { is_kept_or_fairly_given(old db, db, id) }
+    invariant every id: Text { is_kept_or_within_limit(old db, db, id) }
+
+    give_call(edit db, secretary, pair, is_welcome: false)
+  }
+}
+
+spec fn calls_held(db: State, caller_id: Text) -> Int {
+  db.calls.rows_with(it => it.caller, caller_id).size()
+}
+
+spec fn is_kept_or_fairly_given(before: State, after: State, member_id: Text) -> Bool {
+  identical(after.calls.row(member_id), before.calls.row(member_id))
+    or (before.calls.row(member_id) is none
+      and not before.status_of(member_id).is_decided()
+      and after.calls.row(member_id) is some(call)
+      and before.ticks.row((member_id, call.caller_id)) is not none)
+}
+
+spec fn is_kept_or_within_limit(before: State, after: State, member_id: Text) -> Bool {
+  if before.calls.row(member_id) is none and after.calls.row(member_id) is some(call) {
+    calls_held(after, call.caller_id) <= before.limit_of(call.caller_id)
+  } else {
+    true
+  }
+}
