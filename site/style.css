@@ -103,3 +103,22 @@ h2 { font-size: 1.25rem }
 .reason { display: grid; gap: .25rem; background: var(--muted); white-space: pre-line }
 .small-print, .small-print button { font-size: .85rem; color: var(--muted-foreground) }
 .causes { display: grid; grid-template-columns: repeat(auto-fill, minmax(11rem, 1fr)); gap: .6rem }
+
+/* The overview */
+.drive { display: grid; gap: 1.25rem; margin-bottom: 1rem; padding: clamp(1.25rem, 3vw, 2rem) }
+.drive .bar { height: 1.5rem; gap: 2px; border-radius: .5rem }
+.headline { font: 1.5rem/1.2 var(--font-heading) }
+.headline strong { font-size: 3.5rem; line-height: 1; color: var(--primary-text) }
+.stages { display: grid; grid-template-columns: repeat(auto-fit, minmax(8.75rem, 1fr)); gap: 1rem }
+.stages dt { display: flex; align-items: center; gap: .45rem; font-weight: 400; color: var(--muted-foreground) }
+.stages dd { margin: 0; font-size: 1.6rem; font-weight: 600 }
+.stage-renewed { background: var(--primary-text) }
+.stage-left { background: #b85c50 }
+.stage-being_called { background: #7fa9c9 }
+.stage-needs_caller { background: light-dark(#c9c4b8, #6b675f) }
+.stage-unknown { background: #e5a83f }
+.next-steps { --gap: .6rem }
+.step { display: flex; align-items: center; justify-content: space-between; gap: 1rem; padding: .85rem 1rem; border-radius: var(--radius); background: var(--wash); color: inherit; font-weight: 500; text-decoration: none }
+.step:hover, .step svg { color: var(--primary-text) }
+.step ~ p { display: none }
+.cause { display: grid; gap: .25rem; overflow-wrap: anywhere }

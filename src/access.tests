@@ -19,6 +19,7 @@ test "each route keeps users apart" with scenarios {
   set_time_limit(5m)
   access_test.run(play, set_up_users, [
     :shared("/_calls/reset/*"),
+    :shared_reply("/_calls/overview/get"),  // It has the totals for the whole drive.
     // Every volunteer sees every name, and may tick it.
     :shared_reply("/_calls/ticks/list"),
     :shared_input("/_calls/ticks/set_known", "member_id"),

@@ -4,6 +4,7 @@ import server/http
 import ./account
 import ./account_mail
 import ./calling
+import ./overview
 import ./pairing
 import ./people
 import ./reset
@@ -23,6 +24,7 @@ pub fn config() -> http.Config {
 pub fn add(edit router: backend.Router) {
   account.add_routes(edit router)
   calling.add_routes(edit router)
+  overview.add_routes(edit router)
   pairing.add_routes(edit router)
   people.add_routes(edit router)
   reset.add_routes(edit router)

@@ -4,10 +4,10 @@ import calls { CallError }
 import site
 import ./account_screen
 import ./calls_screen
-import ./home_screen
 import ./layout { Porch }
 import ./member_screen
 import ./members_screen
+import ./overview_screen
 import ./reset_screens
 import ./sign_in { SignInForm }
 import ./suggestions_screen

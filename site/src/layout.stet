@@ -48,6 +48,7 @@ pub view Shell(children: view()) in Layout {
     <header>
       <a class="brand" href="/"><Icon name={icons.phone_call}/>"A Call From a Friend"</a>
       <nav>
+        <NavLink to=""><Icon name={icons.house}/>"Overview"</NavLink>
         if @me.is_secretary {
           <NavLink to="suggestions"><Icon name={icons.handshake}/>"Suggestions"</NavLink>
           <NavLink to="welcome"><Icon name={icons.hand_heart}/>"Welcome"</NavLink>

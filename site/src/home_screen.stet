@@ -1,6 +1,0 @@
-// The first screen.
-import ./layout { Shell }
-
-view HomeScreen() at "/" in Shell {
-  <h1>"The renewal drive"</h1>
-}
