@@ -76,6 +76,7 @@ h2 { font-size: 1.25rem }
 .list > li > :is(.actions, svg) { flex: none; align-self: center }
 .due.danger { color: var(--destructive); font-weight: 500 }
 .due.warning { color: var(--amber); font-weight: 500 }
+.pasted { min-height: 9rem; max-height: 40vh; white-space: pre; overflow: auto }
 .who { display: grid; overflow-wrap: anywhere }
 .who a { justify-self: start; font-weight: 600; color: inherit; text-decoration: none }
 .who a:hover { text-decoration: underline }

@@ -10,6 +10,7 @@ import ../share/details { Details, Name }
 import ./access
 import ./calling { CallSheet, Standing }
 import ./pairing
+import ./pasted
 import ./state { Member, State, Tick }
 
 pub data MemberRow {
@@ -51,6 +52,29 @@ export mutation add(_: Staff, edit db: State, edit tx: Tx, entered: Details) -> 
   check_not_listed(db, id, member)
   db.members.insert(id, member)
   id
+}
+
+pub data Added { count: Int = 0, skipped: Int = 0 }
+
+export mutation add_pasted(
+  _: Staff,
+  edit db: State,
+  edit tx: Tx,
+  rows: Text,
+  usual_due: time.Date?,
+) -> Added {
+  var added = Added {}
+  for entered in pasted.read_members(rows, usual_due) {
+    member = to_member(entered)
+    if db.members.find(it => it.identity, member.identity()) is none {
+      db.members.insert(tx.new_id(), member)
+      added.count += 1
+    } else {
+      added.skipped += 1
+    }
+  }
+
+  added
 }
 
 export mutation update(

@@ -109,3 +109,20 @@ test "the secretary can remove a member straight after recording their answer"
     expect tab.texts(css(".row-link")) == ["Mo", "Ned", "Pat", "Quin"]
   })
 }
+
+test "a pasted list is added whole or not at all, without those already listed"
+    with scenarios, test_tabs {
+  play(() => {
+    tab = small_club().sue.open_tab("/members")
+    tab.click("Paste a list")
+    tab.type("One member on each line", "Vi,555 0106,2027-05-01\nMo,555 0101\nWes\nWes")
+    tab.click("Add them all")
+    expect tab.is_visible("Mo has no due date. Choose one below.")
+    expect tab.count(css(".row-link")) == 5
+
+    tab.type("Due date for rows that have none", "2027-06-01")
+    tab.click("Add them all")
+    expect tab.is_visible("Added 2 members. Skipped 2 already on the list.")
+    expect tab.texts(css(".row-link")) == ["Mo", "Ned", "Pat", "Quin", "Una", "Vi", "Wes"]
+  })
+}

@@ -31,6 +31,43 @@ pub view NewMemberDialog(on.close) {
   </dialog.Dialog>
 }
 
+pub view PasteDialog(on.close) {
+  <dialog.Dialog aria-label="Pasted members" on.close={on.close()}>
+    <form
+      on.submit={
+        added = await Server.roster.add_pasted(form)
+        var news = "Added {added.count.with_noun("member", "members")}."
+        if added.skipped > 0 { news += " Skipped {added.skipped} already on the list." }
+        toasts.show(news, kind: :success)
+        on.close()
+      }
+    >
+      <hgroup>
+        <h2>"Paste from a spreadsheet"</h2>
+        <p class="muted">
+          "The columns are name, phone, due date and hint. Only the name is needed. Every volunteer sees the hint."
+        </p>
+      </hgroup>
+      <div>
+        <label>
+          "One member on each line"
+          <textarea
+            class="pasted"
+            name="rows"
+            placeholder="Mo Farrow, 555 0101, 2027-03-31, Tuesdays"
+            required
+          ></textarea>
+        </label>
+      </div>
+      <Field label="Due date for rows that have none" name="usual_due" type="date"/>
+      <footer>
+        <button type="button" on.click={on.close()}>"Cancel"</button>
+        <button class="primary">"Add them all"</button>
+      </footer>
+    </form>
+  </dialog.Dialog>
+}
+
 pub view EditMemberDialog(id: Text, member: Details, on.close) {
   var draft = Draft.of(member)
 

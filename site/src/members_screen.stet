@@ -5,7 +5,7 @@ import extra/data_table { DataTable, FilterOption, column }
 import ../../share/answers { Status }
 import ../../src/roster { MemberRow }
 import ./layout { Shell }
-import ./member_forms { NewMemberDialog }
+import ./member_forms { NewMemberDialog, PasteDialog }
 import ./parts { StatusBadge }
 
 view MembersScreen() at "/members" in Shell {
@@ -20,10 +20,14 @@ view MembersScreen() at "/members" in Shell {
   ]
   live table = data_table.table(@members, member => member.id, @columns, default_sort: "name")
   var is_adding = false
+  var is_pasting = false
 
   <title>"Members"</title>
   <header>
     <hgroup><h1>"Members"</h1><p>"Everyone whose renewal is due."</p></hgroup>
+    <button on.click={@is_pasting = true}>
+      <Icon name={icons.clipboard_paste}/>"Paste a list"
+    </button>
     <button class="primary" on.click={@is_adding = true}>
       <Icon name={icons.plus}/>"Add a member"
     </button>
@@ -35,6 +39,7 @@ view MembersScreen() at "/members" in Shell {
   >
     view cell(member, field) { <MemberCell member={member} field={field}/> }
   </DataTable>
+  if @is_pasting { <PasteDialog on.close={@is_pasting = false}/> }
   if @is_adding { <NewMemberDialog on.close={@is_adding = false}/> }
 }
 

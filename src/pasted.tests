@@ -1,0 +1,23 @@
+fn summary(text: Str) -> List<Text> {
+  members = read_members(text, time.Date.parse("2027-03-31"))
+  members.map(member => "{member.name}|{member.phone}|{member.due}|{member.hint}")
+}
+
+expect summary("Mo") == ["Mo||2027-03-31|"]
+
+expect summary("Name,Phone\r\n Mo , 555\r\n,\r\nNed,,2020-01-02,\"Tall, bearded\"")
+  == ["Mo|555|2027-03-31|", "Ned||2020-01-02|Tall, bearded"]
+
+expect summary("Farrow, Mo\t555\t\t\t") == ["Farrow, Mo|555|2027-03-31|"]
+expect summary(`Maurice "Mo" Farrow`) == [`Maurice "Mo" Farrow||2027-03-31|`]
+
+expect summary(" \n") fails e and e.message == "Paste at least one name."
+expect summary(",555") fails e and e.message.starts_with("Begin each row with a name")
+expect summary("Farrow, Mo") fails e and e.message.ends_with("should be a phone number.")
+expect summary("Mo,555,3/4/27") fails e and e.message == "Write Mo's due date like 2027-03-31."
+expect summary("Mo,555,,Tall,bearded") fails e and e.message.ends_with("more than four columns.")
+expect read_members("Mo", none) fails e and e.message.starts_with("Mo has no due date.")
+
+test "any text is either read or refused" (text: Text) {
+  expect (summary(text) catch _ { return }).size > 0
+}
