@@ -3,6 +3,7 @@ import server/backend
 import server/http
 import ./account
 import ./account_mail
+import ./call_mail
 import ./calling
 import ./overview
 import ./pairing
@@ -33,6 +34,7 @@ pub fn add(edit router: backend.Router) {
   welcome.add_routes(edit router)
   backend.add_sign_out(edit router, database)
   router.background(() => account_mail.send_links(database))
+  router.background(() => call_mail.send_queued())
 }
 
 // Says who sent each request.

@@ -8,6 +8,7 @@ import server/saved_state
 import server/store
 import ../share/answers { Cause, Limit, Note, Status }
 import ../share/details { Details, Hint, Name, Phone }
+import ./call_mail
 import ./roles { secretary_rank }
 import ./rules
 
@@ -82,6 +83,10 @@ pub State is saved_state.Stored {
   keeps_members = true
   keeps_jobs = true
   staff_role = secretary_rank
+
+  fn add_to_change(before: State, edit after: State, edit tx: saved_state.Tx) {
+    call_mail.queue(before, after, edit tx)
+  }
 
   // Who may change what. Each `proved require` holds for every mutation, even one that's added
   // later.
