@@ -52,7 +52,10 @@ fn set_up_users(name: Str) -> Customer {
   Customer {
     people: [volunteer],
     staff: [copy sue],
-    staff_only: ["/_calls/pairing/*", "/_calls/people/*", "/_calls/roster/*", "/_calls/welcome/*"],
+    staff_only: [
+      "/_calls/next_drive/*", "/_calls/pairing/*", "/_calls/people/*", "/_calls/roster/*",
+      "/_calls/welcome/*",
+    ],
     refused: [(signed_out, "/_calls/account/me")],
     leavers: [(leaver, sue.new_call(Server.people.set_disabled(leaver_id, true)))],
   }

@@ -5,6 +5,7 @@ import ./account
 import ./account_mail
 import ./call_mail
 import ./calling
+import ./next_drive
 import ./overview
 import ./pairing
 import ./people
@@ -25,6 +26,7 @@ pub fn config() -> http.Config {
 pub fn add(edit router: backend.Router) {
   account.add_routes(edit router)
   calling.add_routes(edit router)
+  next_drive.add_routes(edit router)
   overview.add_routes(edit router)
   pairing.add_routes(edit router)
   people.add_routes(edit router)

@@ -7,6 +7,7 @@ import ./calls_screen
 import ./layout { Porch }
 import ./member_screen
 import ./members_screen
+import ./next_drive_screen
 import ./overview_screen
 import ./reset_screens
 import ./sign_in { SignInForm }

@@ -10,6 +10,11 @@ view OverviewScreen() at "/" in Shell {
   <title>"The renewal drive"</title>
   <header>
     <h1>"The renewal drive"</h1>
+    if @drive.desk is not none {
+      <a class="button ghost" href="/next-drive">
+        <Icon name={icons.calendar_sync}/>"Next year's drive"
+      </a>
+    }
   </header>
   <Progress tallies={@drive.tallies}/>
   <div class="columns top">
