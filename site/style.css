@@ -68,6 +68,7 @@ h2 { font-size: 1.25rem }
 .load { display: grid; grid-template-columns: 1fr auto; gap: .3rem .5rem; align-items: baseline }
 .load strong { font-weight: 500 }
 .load small { color: var(--muted-foreground) }
+.volunteers .load { flex: 0 1 18rem }
 .load .bar { grid-column: 1 / -1 }
 
 /* Lists of members */

@@ -25,7 +25,7 @@ pub fn queue(before: State, after: State, edit tx: Tx) {
 }
 
 fn has_untried_call(db: State, caller_id: Str) -> Bool {
-  db.calls.all_with_key(it => it.caller, caller_id).keys().any(id => db.status_of(id) is :due)
+  db.called_by(caller_id).any(id => db.status_of(id) is :due)
 }
 
 // Runs until the server stops. account_mail logs what's wrong with the settings.

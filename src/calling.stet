@@ -16,8 +16,7 @@ pub data CallSheet { standing: Standing, details: Details, is_welcome: Bool, rea
 pub data MyCalls { limit: Int?, sheets: List<CallSheet> }
 
 export query mine(user: User, db: State) -> MyCalls {
-  member_ids = db.calls.all_with_key(it => it.caller, user.id).keys()
-  sheets = member_ids.map(id => call_sheet(db, user, id))
+  sheets = db.called_by(user.id).map(id => call_sheet(db, user, id))
   MyCalls {
     limit: access.own_row(db, user).limit,
     sheets: sheets.sorted_by(sheet => sheet.details.due),

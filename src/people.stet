@@ -34,7 +34,10 @@ pub data Person {
   is_invited: Bool,
   is_disabled: Bool,
   may_change: Bool,
+  effort: Effort,
 }
+
+pub data Effort { tick_count: Int, limit: Int?, call_count: Int, finished_count: Int }
 
 export query list(secretary: Staff) -> List<Person> {
   database.members().list().items.map(account => Person {
@@ -45,7 +48,18 @@ export query list(secretary: Staff) -> List<Person> {
     is_invited: account.invited,
     is_disabled: account.disabled,
     may_change: account.id != secretary.id,
+    effort: effort_of(database.state(), account.id),
   })
+}
+
+fn effort_of(db: State, id: Text) -> Effort {
+  member_ids = db.called_by(id)
+  Effort {
+    tick_count: db.members.all().keys().count(member_id => db.ticks.has((member_id, id))),
+    limit: db.volunteers.get(id)?.limit,
+    call_count: member_ids.size,
+    finished_count: member_ids.count(member_id => db.status_of(member_id).is_decided()),
+  }
 }
 
 // Adds an account, and mails them a link. Until they've used it, inviting them again sends a new

@@ -1,6 +1,8 @@
-import test_tabs { open_tab }
+import test_tabs { css, open_tab }
 import server/scenarios { TestClient, anonymous, checkpoint }
 import ./account { mailed_code, signed_in }
+import ./calling { club_with_calls, seen_by }
+import ./club { Club, offer }
 import ./main { play }
 import ./people
 import ./reset
@@ -57,5 +59,41 @@ test "a secretary can disable another, even the first, but not themselves" with 
     ann.send(Server.people.set_disabled(id_of(ann, "sue"), true))
     expect first.send(Server.people.list()) fails e and e.kind is :signed_out
     expect ann.send(Server.people.set_disabled(ann_id, true)) fails e and e.kind is :forbidden
+  })
+}
+
+test "the secretary sees how far each volunteer has got" with scenarios, test_tabs {
+  play(() => {
+    Club { sue, ann, mo, .. } = club_with_calls()
+    offer(ann, 5)
+    ann.send(Server.calling.record(seen_by(ann, mo), :renewed))
+    expect sue.open_tab("/volunteers").texts(css(".load small")) == [
+      "Knows 0, no offer yet",
+      "Knows 3, offered 5",
+      "1 of 2 finished",
+      "Knows 3, offered 1",
+      "0 of 1 finished",
+    ]
+  })
+}
+
+test "a volunteer is offered none of the secretary's screens, and is refused each"
+    with scenarios, test_tabs {
+  play(() => {
+    Club { bo, mo, .. } = club_with_calls()
+    tab = bo.open_tab("/")
+    expect tab.texts(css("nav a")) == ["Overview", "My calls", "Who I know"]
+    screens: List<Text> = [
+      "suggestions",
+      "welcome",
+      "members",
+      "members/{mo}",
+      "volunteers",
+      "next-drive",
+    ]
+    for screen in screens {
+      tab.visit("/{screen}")
+      expect tab.texts(css("h1")) == ["That page is for the club's secretary."]
+    }
   })
 }

@@ -183,6 +183,11 @@ pub fn State.call_count(self, volunteer_id: Str) -> Int {
   @calls.count_by(it => it.caller, volunteer_id)
 }
 
+// The ids of the members whose calls this volunteer has, finished or not.
+pub fn State.called_by(self, volunteer_id: Str) -> List<Text> {
+  @calls.all_with_key(it => it.caller, volunteer_id).keys()
+}
+
 pub fn State.room_of(self, volunteer_id: Str) -> Size {
   max(0, @limit_of(volunteer_id) - @call_count(volunteer_id))
 }

@@ -26,7 +26,15 @@ view ErrorPage(error: CallError) at else in Porch {
   if error.kind is :signed_out and not Server.session_ended {
     <SignInForm/>
   } else {
-    <h1>{error.message}</h1>
-    <a href="/">"Back to the drive"</a>
+    <div class="card stack">
+      <h1>
+        if error.kind is :forbidden {
+          "That page is for the club's secretary."
+        } else {
+          "{error.message}"
+        }
+      </h1>
+      <a href="/">"Back to the drive"</a>
+    </div>
   }
 }

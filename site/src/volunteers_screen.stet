@@ -3,7 +3,7 @@ import icons { Icon }
 import widgets/dialog
 import widgets/menus { Menu, MenuItem }
 import widgets/toasts
-import ../../src/people { Person }
+import ../../src/people { Effort, Person }
 import ./layout { Field, Shell }
 import ./parts { PersonTag }
 
@@ -33,8 +33,24 @@ view VolunteerRow(person: Person) {
     if person.role is :secretary { <span class="badge primary">"Secretary"</span> }
     if person.is_invited { <span class="badge warning">"Invited"</span> }
     if person.is_disabled { <span class="badge">"Stepped down"</span> }
+    <EffortBar effort={person.effort}/>
     <ManageMenu person={person}/>
   </li>
+}
+
+view EffortBar(effort: Effort) {
+  live offer = if effort.limit is some(limit) { "offered {limit}" } else { "no offer yet" }
+
+  <div class="load">
+    <small>"Knows {effort.tick_count}, {@offer}"</small>
+    if effort.call_count > 0 {
+      <small>"{effort.finished_count} of {effort.call_count} finished"</small>
+      <div class="bar" aria-hidden="true">
+        <span class="solid" style.flex-grow="{effort.finished_count}"></span>
+        <span style.flex-grow="{effort.call_count - effort.finished_count}"></span>
+      </div>
+    }
+  </div>
 }
 
 view ManageMenu(person: Person) {
