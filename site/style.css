@@ -14,14 +14,17 @@
 h1 { font-size: 2rem }
 h2 { font-size: 1.25rem }
 .brand { font-family: var(--font-heading) }
+/* The secretary has seven links, which only just fit on a phone. */
+@media (max-width: 30rem) { .shell nav:has(a:nth-child(7)) a { font-size: .6rem } }
 .me { flex-wrap: nowrap; color: inherit; text-decoration: none }
+.alert { max-width: none }
 .columns.top { align-items: start }
 
 /* A person's initials and name, with a line under it */
 .person { display: flex; align-items: center; gap: .75rem; min-width: 0 }
 .person > div { display: grid; min-width: 0; overflow-wrap: anywhere }
 .person strong { font-weight: 600 }
-.person small { color: var(--muted-foreground) }
+.person small { color: var(--muted-foreground); white-space: normal }
 
 /* Signing in */
 .porch { display: grid; gap: 2rem; max-width: 27rem; margin-inline: auto; padding: 8vh 1.25rem }
@@ -34,7 +37,7 @@ h2 { font-size: 1.25rem }
 .sign-in-again[open] { display: grid; gap: 1rem }
 .sign-in-again > .row { order: -1 }
 .sign-in-again::backdrop { background: var(--background) }
-.porch h1 { font-size: 1.35rem }
+.porch h1 { margin: 0; font-size: 1.35rem }
 
 /* Who I know */
 .offer { display: flex; flex-flow: row wrap; align-items: center; gap: .75rem; max-width: none; background: var(--wash) }
@@ -92,9 +95,11 @@ h2 { font-size: 1.25rem }
 .spread { justify-content: space-between }
 .stranger .who a { font-size: 1.15rem }
 .stranger > button { align-self: start }
-.stranger.alone { border: 1px dashed var(--amber); background: color-mix(in oklab, var(--amber) 5%, var(--card)) }
+.stranger.alone { border: 1px dashed var(--amber); background: color-mix(in oklab, #e5a83f 9%, var(--card)) }
 .call { display: flex; flex-direction: column; gap: .85rem }
 .call > .spread:first-child { flex-wrap: nowrap; align-items: start }
+.call > *, .drive > *, .stranger > *, .reason > * { margin-block: 0 }
+.small-print:empty { display: none }
 .call .badge { flex: none }
 .call .person strong { font-size: 1.1rem }
 .call.finished { align-self: start; background: none }
@@ -107,7 +112,8 @@ h2 { font-size: 1.25rem }
 .causes { display: grid; grid-template-columns: repeat(auto-fill, minmax(11rem, 1fr)); gap: .6rem }
 
 /* The overview */
-.drive { display: grid; gap: 1.25rem; margin-bottom: 1rem; padding: clamp(1.25rem, 3vw, 2rem) }
+.drive { display: grid; gap: 1.25rem; padding: clamp(1.25rem, 3vw, 2rem) }
+.drive + .columns { margin-top: 2.25rem; gap: 2.5rem }
 .drive .bar { height: 1.5rem; gap: 2px; border-radius: .5rem }
 .headline { font: 1.5rem/1.2 var(--font-heading) }
 .headline strong { font-size: 3.5rem; line-height: 1; color: var(--primary-text) }

@@ -58,7 +58,7 @@ test "a server with no settings starts, and says that it needs a secretary"
 test "signing out clears every tab" with scenarios, test_tabs {
   play(() => {
     tab = open_tab("/")
-    expect tab.count(css(".alert")) == 0
+    expect tab.is_visible("A Call From a Friend") and tab.count(css(".alert")) == 0
     sign_in_by_form(tab, "sue", "a-password")
     open_tab("/account").click("Sign out")
     expect tab.is_visible("Sign in") and not tab.is_visible("Members")

@@ -4,7 +4,7 @@ import calls { CallError }
 import site
 import ./account_screen
 import ./calls_screen
-import ./layout { Porch }
+import ./layout { Doorway, Layout }
 import ./member_screen
 import ./members_screen
 import ./next_drive_screen
@@ -21,20 +21,22 @@ const config = site.Config {}
 
 // This takes a screen's place if there's no such address, or if a query that the screen awaits is
 // refused.
-view ErrorPage(error: CallError) at else in Porch {
-  // If a session has just ended, the layout is already offering a sign-in.
-  if error.kind is :signed_out and not Server.session_ended {
-    <SignInForm/>
-  } else {
-    <div class="card stack">
-      <h1>
-        if error.kind is :forbidden {
-          "That page is for the club's secretary."
-        } else {
-          "{error.message}"
-        }
-      </h1>
-      <a href="/">"Back to the drive"</a>
-    </div>
-  }
+view ErrorPage(error: CallError) at else in Layout {
+  <Doorway>
+    // If a session has just ended, the layout is already offering a sign-in.
+    if error.kind is :signed_out and not Server.session_ended {
+      <SignInForm/>
+    } else {
+      <div class="card stack">
+        <h1>
+          if error.kind is :forbidden {
+            "That page is for the club's secretary."
+          } else {
+            "{error.message}"
+          }
+        </h1>
+        <a href="/">"Back to the drive"</a>
+      </div>
+    }
+  </Doorway>
 }

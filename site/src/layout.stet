@@ -26,7 +26,10 @@ pub view Layout(children: view()) {
 }
 
 // Goes around the screens that need no account.
-pub view Porch(children: view()) in Layout {
+pub view Porch(children: view()) in Layout { <Doorway>children()</Doorway> }
+
+// The error page draws this itself, since it takes the place of any inner layout.
+pub view Doorway(children: view()) {
   <main class="porch">
     <div class="pitch">
       <Icon name={icons.phone_call}/>

@@ -113,7 +113,9 @@ view WaitingList(waiting: List<Candidate>) {
   <section class="stack">
     <hgroup>
       <h2>"No friend is free"</h2>
-      <p class="muted">"Ask one of their friends to offer another call."</p>
+      <p class="muted">
+        "Ask a friend to offer another call, or open the member and ring them yourself."
+      </p>
     </hgroup>
     <ul class="list waiting">
       for member in waiting {
