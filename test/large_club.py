@@ -1,0 +1,107 @@
+#!/usr/bin/env python3
+"""Runs a drive of 2,000 members through the built server, from pasting them to confirming calls."""
+import http.client
+import json
+import os
+import random
+import re
+import subprocess
+import tempfile
+import time
+import uuid
+from pathlib import Path
+
+MEMBERS, VOLUNTEERS, TICKS_EACH, LIMIT = 2000, 8, 500, 200
+PASSWORD = "a-long-password"
+PORT = int(os.environ["PORT"])
+
+
+class Client:
+    cookie = ""
+
+    def call(self, export, **arguments):
+        connection = http.client.HTTPConnection("127.0.0.1", PORT, timeout=60)
+        headers = {
+            "content-type": "application/json",
+            "origin": f"http://127.0.0.1:{PORT}",
+            "idempotency-key": str(uuid.uuid4()),
+            "cookie": self.cookie,
+        }
+        connection.request("POST", f"/_calls/{export}", json.dumps(arguments), headers)
+        reply = connection.getresponse()
+        body = reply.read()
+        connection.close()
+        assert reply.status < 300, (export, reply.status, body)
+        if cookies := reply.headers.get_all("set-cookie"):
+            self.cookie = "; ".join(cookie.split(";")[0] for cookie in cookies)
+        return json.loads(body or "null")
+
+
+def eventually(attempt):
+    for _ in range(300):
+        try:
+            return attempt()
+        except (ConnectionRefusedError, IndexError):
+            time.sleep(0.1)
+    return attempt()
+
+
+def signed_in(name):
+    client = Client()
+    client.call("account/sign_in", email=f"{name}@example.com", password=PASSWORD)
+    return client
+
+
+def invited(secretary, number, log):
+    name = f"volunteer{number}"
+    secretary.call("people/invite", name=name, email=f"{name}@example.com", role="volunteer")
+    code = eventually(lambda: re.findall(r"/reset#([\w.-]+)", log.read_text())[number])
+    Client().call("reset/set_password", code=code, password=PASSWORD)
+    return signed_in(name)
+
+
+def run_drive(log):
+    sue = eventually(lambda: signed_in("sue"))
+    rows = "\n".join(f"Member {n},555 {n},2027-03-31,Comes on Tuesdays" for n in range(MEMBERS))
+    assert sue.call("roster/add_pasted", rows=rows)["count"] == MEMBERS
+    ids = [member["id"] for member in sue.call("roster/list")]
+
+    known = set()
+    for number in range(VOLUNTEERS):
+        volunteer = invited(sue, number, log)
+        volunteer.call("ticks/set_limit", change={"was": None, "now": LIMIT})
+        for member_id in random.Random(number).sample(ids, TICKS_EACH):
+            volunteer.call("ticks/set_known", member_id=member_id, is_known=True)
+            known.add(member_id)
+
+    started = time.monotonic()
+    candidates = sue.call("pairing/board")["candidates"]
+    print(f"The suggestions took {time.monotonic() - started:.2f} s.")
+    pairs = [
+        {"member_id": member["id"], "caller_id": member["suggested"]["id"]}
+        for member in candidates
+        if member.get("suggested")
+    ]
+    sue.call("pairing/confirm", seen=pairs)
+    loads = sue.call("pairing/board")["loads"]
+    assert [load["confirmed"] for load in loads] == [0] + [LIMIT] * VOLUNTEERS
+    assert {member["id"] for member in sue.call("welcome/list")["strangers"]} == set(ids) - known
+
+
+with tempfile.TemporaryDirectory() as folder:
+    log = Path(folder, "log")
+    settings = {
+        "DATA": f"{folder}/data",
+        "ADMIN_EMAIL": "sue@example.com",
+        "ADMIN_PASSWORD": PASSWORD,
+        "SMTP": "log",
+    }
+    with log.open("w") as output:
+        server = subprocess.Popen(
+            [os.environ["PROGRAM"]], env=os.environ | settings, stdout=output, stderr=output
+        )
+        try:
+            run_drive(log)
+        finally:
+            server.terminate()
+            server.wait()
