@@ -192,7 +192,12 @@ pub fn State.room_of(self, volunteer_id: Str) -> Size {
   max(0, @limit_of(volunteer_id) - @call_count(volunteer_id))
 }
 
-pub fn State.caller_of(self, member_id: Str) -> Text? { @calls.get(member_id)?.caller_id }
+pub fn State.caller_of(self, member_id: Str) -> Text? {
+  // The rules share this too, and it decides who can read a reason.
+  claim if @calls.row(member_id) is some(call) { result == call.caller_id } else { result is none }
+
+  @calls.get(member_id)?.caller_id
+}
 
 pub fn State.caller_name(self, member_id: Str) -> Text? {
   @caller_of(member_id).map(id => @name_of(id))
