@@ -29,10 +29,23 @@ A *member* is someone whose renewal is due, and has no account. *Volunteers* and
 - A suggestion never pairs strangers.
 - A suggestion never takes a volunteer past their limit, even if every suggestion is confirmed.
 - A suggestion never moves a confirmed call.
-- The members with the fewest acquaintances are placed first. Nobody goes without a caller so that someone better known can have one.
+- The members with the fewest acquaintances are placed first. No member goes without a suggestion so that someone better known can have one.
 - A member whom nobody knows is never in a suggestion, and is on the welcome list until they decide.
 - A member has one caller at most, who knows them unless the call is a personal welcome.
 - Nobody has more calls than they offered to make.
 - A confirmed call never changes hands. Only its caller or the secretary can end it.
 
 ## Other rules that a user would notice
+
+- Of two members who are equally well known, the one who is due sooner is placed first, and then the one who was entered first.
+- A call is suggested to the friend with the most room left. Suggestions are shuffled if that fits another member in, so they can change until they're confirmed.
+- "Confirm all" confirms nothing if any suggestion has changed since it was shown.
+- Someone who hands a call back still counts as knowing the member, but isn't given them again until they offer to be.
+- A volunteer can't untick someone they're calling as a friend, or lower their limit below the calls they have.
+- A volunteer who steps down no longer counts as knowing anyone. Their calls stay until the secretary takes them back.
+- The secretary can record an answer for a member who has no caller.
+- Leaving needs a reason, which may be "Would rather not say". Undoing the answer erases it.
+- Every volunteer sees the drive's totals, so could work out that a member has left, though not why.
+- Two members can't have both the same name and the same phone number. A pasted list skips such repeats, and one bad row stops all of it. Its dates are written like 2027-03-31.
+- A volunteer is emailed when they're given a call, unless they already have one that they haven't tried.
+- Starting the next drive removes those who left, and makes those who renewed due a year later. Ticks, hand-backs, limits and unfinished calls stay.
