@@ -80,9 +80,9 @@ test "a finished call stays with its caller, and still counts toward their limit
 
 test "if the caller and the secretary record different answers at once, only one is saved" {
   play(() => {
+    Club { sue, ann, mo, .. } = club_with_calls()
+    seen = seen_by(ann, mo)
     simulate(only: [], () => {
-      Club { sue, ann, mo, .. } = club_with_calls()
-      seen = seen_by(ann, mo)
       attempts = [
         (copy sue, Server.calling.record(seen, :renewed)),
         (copy ann, Server.calling.record_leaving(seen, lost_job)),

@@ -1,5 +1,6 @@
 // A small club for the scenes to start from.
 import calls { Edit }
+import test_tabs { BrowserTab, css }
 import time
 import server/scenarios { TestClient }
 import ../share/answers { Limit }
@@ -53,4 +54,12 @@ pub fn offer(volunteer: TestClient, limit: Limit, known_ids: [Text] = []) {
   earlier = volunteer.send(Server.ticks.list()).limit
   _ = volunteer.send(Server.ticks.set_limit(Edit.of(earlier, some(limit))))
   for id in known_ids { volunteer.send(Server.ticks.set_known(id, true)) }
+}
+
+// The relative width of each part of the bar that's in this element.
+pub fn bar_widths(tab: BrowserTab, selector: Str) -> List<Int> {
+  List.filled_by(tab.count(css("{selector} .bar span")), i => {
+    style = tab.attribute(css("{selector} .bar span:nth-child({i + 1})"), "style") else ""
+    style.replace("flex-grow:", "").replace(";", "").trim().to_int() else panic("it has no width")
+  })
 }

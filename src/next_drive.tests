@@ -11,6 +11,7 @@ test "the next drive keeps those who renewed, drops those who left, and leaves t
     ann.send(Server.calling.record(seen_by(ann, mo), :renewed))
     sue.open_tab("/members/{una}").click("Una is renewing")
     earlier = Seen.of(sue.send(Server.next_drive.finished()))
+    expect ann.send(Server.next_drive.start(earlier)) fails e and e.kind is :forbidden
     ann.send(Server.calling.record_leaving(seen_by(ann, ned), lost_job))
     expect sue.send(Server.next_drive.start(earlier)) fails e and e.code == "changed_elsewhere"
 

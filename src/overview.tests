@@ -2,7 +2,7 @@ import test_tabs { css }
 import server/scenarios
 import ./account { signed_in }
 import ./calling { club_with_calls, lost_job, seen_by }
-import ./club { Club, add_member, offer, small_club }
+import ./club { Club, add_member, bar_widths, offer, small_club }
 import ./main { play }
 import ./people
 
@@ -45,6 +45,7 @@ test "everyone sees the totals, and only the secretary sees the reasons" with te
     expect home.texts(css(".stages dt"))
       == ["Renewed", "Left", "Being called", "Need a caller", "Need a welcomer"]
     expect home.texts(css(".stages dd")) == ["2", "1", "0", "1", "3"]
+    expect bar_widths(home, ".drive") == [2, 1, 1, 3]
     expect office.texts(css(".cause > *")) == ["The cost (1)", "Pat · Lost his job"]
     expect not home.received_text().contains("Lost his job")
     expect ann.send(Server.overview.get()).desk is none

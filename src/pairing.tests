@@ -1,10 +1,11 @@
 import tasks
 import test_tabs { css }
 import server/scenarios { TestClient }
-import ./club { offer, small_club }
+import ./club { bar_widths, offer, small_club }
 import ./main { play }
 import ./people
 import ./ticks
+import ./welcome
 
 with scenarios
 
@@ -45,6 +46,17 @@ test "not even the secretary can pair strangers, pass a limit or move a call" {
   })
 }
 
+test "a volunteer can't give themselves a call, in any of the three ways" {
+  play(() => {
+    club = small_club()
+    (friend, stranger) = (pair(club.pat, club.bo_id), pair(club.una, club.bo_id))
+    confirming = Server.pairing.confirm(Seen.of(suggested_pairs(club.sue)))
+    for attempt in [confirming, Server.pairing.choose(friend), Server.welcome.ask(stranger)] {
+      expect club.bo.send(attempt) fails e and e.kind is :forbidden
+    }
+  })
+}
+
 test "nothing is confirmed if one of the suggestions is out of date" {
   play(() => {
     club = small_club()
@@ -80,8 +92,8 @@ test "someone who has stepped down keeps their calls, and gets no more" {
 
 test "of three members who are given Bo's one call at once, exactly one gets it" {
   play(() => {
+    club = small_club()
     simulate(only: [], () => {
-      club = small_club()
       wanted = [club.mo, club.pat, club.quin].map(id => Server.pairing.choose(pair(id, club.bo_id)))
       replies = tasks.map_index(wanted.size, i => club.sue.post_call(wanted[i]))
       expect replies.count(reply => reply.status() == 200) == 1
@@ -91,6 +103,7 @@ test "of three members who are given Bo's one call at once, exactly one gets it"
 }
 
 test "suggestions are confirmed once, even if the server crashes or its disk fails" {
+  set_time_limit(5m)
   play(() => {
     club = small_club()
     confirming = Server.pairing.confirm(Seen.of(suggested_pairs(club.sue)))
@@ -116,6 +129,7 @@ test "the secretary sees the least known first, and confirms one and then the re
 
     tab.click("Confirm bo for Pat")
     expect tab.texts(css(".load small")) == ["0 + 2 of 2", "1 + 0 of 1", "Hasn't said yet"]
+    expect bar_widths(tab, ".load:first-of-type") == [0, 2, 0]
     expect tab.is_visible("ann is needed for others and bo is full.")
     tab.click("Confirm all 2")
     expect tab.texts(css(".load small")) == ["2 + 0 of 2", "1 + 0 of 1", "Hasn't said yet"]

@@ -2,7 +2,7 @@ import test_tabs { css, open_tab }
 import server/scenarios { TestClient, anonymous, checkpoint }
 import ./account { mailed_code, signed_in }
 import ./calling { club_with_calls, seen_by }
-import ./club { Club, offer }
+import ./club { Club, bar_widths, offer }
 import ./main { play }
 import ./people
 import ./reset
@@ -67,7 +67,9 @@ test "the secretary sees how far each volunteer has got" with scenarios, test_ta
     Club { sue, ann, mo, .. } = club_with_calls()
     offer(ann, 5)
     ann.send(Server.calling.record(seen_by(ann, mo), :renewed))
-    expect sue.open_tab("/volunteers").texts(css(".load small")) == [
+    tab = sue.open_tab("/volunteers")
+    expect bar_widths(tab, ".volunteers li:nth-child(3)") == [0, 1]
+    expect tab.texts(css(".load small")) == [
       "Knows 0, no offer yet",
       "Knows 3, offered 5",
       "1 of 2 finished",
