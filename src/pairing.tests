@@ -160,3 +160,15 @@ test "Confirm all stops once if the suggestions changed while nobody was looking
     expect call_counts(club.sue) == [2, 1, 0]
   })
 }
+
+test "a member whose only friend offers no calls waits, and isn't taken for a stranger"
+    with test_tabs {
+  play(() => {
+    club = small_club()
+    offer(club.bo, 0)
+    tab = club.sue.open_tab("/suggestions")
+    expect tab.texts(css(".waiting .who a")) == ["Pat", "Quin"]
+    expect tab.texts(css(".waiting p"))[0] == "bo hasn't offered any calls."
+    expect club.sue.send(Server.welcome.list()).strangers.size == 1
+  })
+}
