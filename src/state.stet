@@ -11,6 +11,7 @@ import ../share/details { Details, Hint, Name, Phone }
 import ./call_mail
 import ./roles { secretary_rank }
 import ./rules
+import ./terms
 
 // Everyone who has an account, including the secretary. `limit` is none until they've said how many
 // calls they can make, and one who has stepped down isn't active.
@@ -208,11 +209,18 @@ pub fn State.status_of(self, member_id: Str) -> Status {
 }
 
 // The ids of the active volunteers who know this member.
-pub fn State.acquaintances(self, member_id: Str) -> List<Text> {
-  ticked_by = @ticks.all().under(member_id).keys().map(((_, volunteer_id)) => volunteer_id)
+pub fn State.acquaintances(self, member_id: Text) -> List<Text> {
+  claim every id: Text { result.has(id) == terms.knows(self, id, member_id) }
+  claim result.is_empty() == terms.nobody_knows(self, member_id)
+  claim result.all_distinct(id => id)
+
+  ticked_by = @ticks.keys_in(:under(member_id)).map(((_, volunteer_id)) => volunteer_id)
   ticked_by.filter(id => @is_active(id))
 }
 
 pub fn State.undecided_ids(self) -> List<Text> {
+  claim every id: Text { result.has(id) == terms.is_undecided(self, id) }
+  claim result.all_distinct(id => id)
+
   @members.all().keys().filter(id => not @status_of(id).is_decided())
 }

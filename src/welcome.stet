@@ -7,6 +7,7 @@ import ./assignment
 import ./pairing { Load, Pair }
 import ./plan
 import ./state { State }
+import ./terms { is_undecided, nobody_knows }
 
 pub data Stranger {
   key id: Text,
@@ -22,6 +23,14 @@ pub data Stranger {
 pub data WelcomeList { strangers: List<Stranger>, free: List<Load>, unheard: List<Text> }
 
 export query list(secretary: Staff, db: State) -> WelcomeList {
+  // It has each undecided member whom nobody knows, once, and nobody else.
+  claim succeeds and every id: Text {
+    result.strangers.any(member => member.id == id)
+      == (is_undecided(db, id) and nobody_knows(db, id))
+  }
+
+  claim succeeds and result.strangers.all_distinct(member => member.id)
+
   loads = pairing.loads(db, secretary, plan.suggestions(db).values())
   strangers = unknown_ids(db).map(id => stranger(db, secretary, id))
   WelcomeList {

@@ -1,0 +1,22 @@
+// The words of NOTES.md, for claims to use. Each is defined from the saved rows alone, and calls
+// none of the app's code, so that a slip there can't change a claim along with what it judges.
+import ./state { State }
+
+pub spec fn is_undecided(db: State, member_id: Text) -> Bool {
+  db.members.row(member_id) is not none
+    and db.outcomes.row(member_id)?.status is not some(:renewed | :left)
+}
+
+pub spec fn is_active(db: State, volunteer_id: Text) -> Bool {
+  db.volunteers.row(volunteer_id) is some(volunteer) and volunteer.is_active
+}
+
+// Someone who has handed the call back still knows the member. Someone who has stepped down
+// doesn't.
+pub spec fn knows(db: State, volunteer_id: Text, member_id: Text) -> Bool {
+  is_active(db, volunteer_id) and db.ticks.row((member_id, volunteer_id)) is not none
+}
+
+pub spec fn nobody_knows(db: State, member_id: Text) -> Bool {
+  every volunteer_id: Text { not knows(db, volunteer_id, member_id) }
+}
