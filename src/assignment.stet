@@ -5,6 +5,7 @@ import server/backend { Staff }
 import ./access
 import ./pairing { Pair }
 import ./state { PhoneCall, State }
+import ./terms { calls_held }
 
 pub fn give_call(edit db: State, secretary: Staff, pair: Pair, is_welcome: Bool) {
   claim identical(db, State { ..old db, calls: db.calls })
@@ -60,10 +61,6 @@ pub fn give_calls(edit db: State, secretary: Staff, pairs: [Pair]) {
 
     give_call(edit db, secretary, pair, is_welcome: false)
   }
-}
-
-spec fn calls_held(db: State, caller_id: Text) -> Int {
-  db.calls.rows_with(it => it.caller, caller_id).size()
 }
 
 spec fn is_kept_or_fairly_given(before: State, after: State, member_id: Text) -> Bool {

@@ -36,12 +36,14 @@ pub fn suggest(needs: Map<Text, Need>, room: Map<Text, Size>) -> Map<Text, Text>
 // The members who have no caller, with the least known first. Of equals, the one who is due sooner
 // goes first, and then the one who was entered sooner.
 pub fn placing_order(needs: Map<Text, Need>) -> List<Text> {
-  var waiting = List<(Int, time.Date, Text)>()
-  for member, need in needs {
-    if not need.has_caller { waiting.push((need.acquaintance_count, need.due, member)) }
+  claim every member: Text {
+    result.has(member) == (needs.get(member)?.has_caller == false)
   }
 
-  waiting.sorted().map(((_, _, member)) => member)
+  claim result.all_distinct(member => member)
+
+  waiting = needs.keys().filter(member => not needs[member].has_caller)
+  waiting.sorted_by(member => (needs[member].acquaintance_count, needs[member].due, member[..]))
 }
 
 // The suggestions so far, by member. `spare` is what's left of each volunteer's room.

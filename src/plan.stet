@@ -1,6 +1,7 @@
 // The suggestions for the drive as it stands. They aren't saved, so they're never out of date.
 import ./matching { Need }
 import ./state { State }
+import ./terms { calls_held, calls_offered, is_undecided, is_willing, needs_caller }
 
 // Returns each suggested caller's id, by member.
 pub fn suggestions(db: State) -> Map<Text, Text> {
@@ -9,23 +10,31 @@ pub fn suggestions(db: State) -> Map<Text, Text> {
     db.ticks.row((member_id, caller_id)) is not none and db.calls.row(member_id) is none
   }
 
+  // Nor is it for a member who has decided, or to a friend who has stepped down or handed it back.
+  claim every member_id, caller_id in result {
+    needs_caller(db, member_id) and is_willing(db, caller_id, member_id)
+  }
+
   // A volunteer's confirmed and suggested calls together are within their limit.
   claim every _, caller_id in result {
-    db.call_count(caller_id) + result.values().count(id => id == caller_id)
-      <= db.limit_of(caller_id)
+    calls_held(db, caller_id) + result.values().count(id => id == caller_id)
+      <= calls_offered(db, caller_id)
   }
 
   matching.suggest(needs(db), room(db))
 }
 
 // The ids of the undecided members who have no caller, with the least known first.
-pub fn without_callers(db: State) -> List<Text> { matching.placing_order(needs(db)) }
+pub fn without_callers(db: State) -> List<Text> {
+  claim every id: Text { result.has(id) == needs_caller(db, id) }
+  claim result.all_distinct(id => id)
+
+  matching.placing_order(needs(db))
+}
 
 fn needs(db: State) -> Map<Text, Need> {
-  claim every id, need in result {
-    need.has_caller == (db.calls.row(id) is not none)
-      and every friend in need.friends { db.ticks.row((id, friend)) is not none }
-  }
+  claim every id: Text { result.has(id) == is_undecided(db, id) }
+  claim every id, need in result { is_need_of(db, id, need) }
 
   var found = Map<Text, Need>()
   for id in db.undecided_ids() { found[id] = need_of(db, id) }
@@ -33,8 +42,7 @@ fn needs(db: State) -> Map<Text, Need> {
 }
 
 fn need_of(db: State, id: Text) -> Need {
-  claim result.has_caller == (db.calls.row(id) is not none)
-  claim every friend in result.friends { db.ticks.row((id, friend)) is not none }
+  claim is_need_of(db, id, result)
 
   acquaintances = db.acquaintances(id)
   Need {
@@ -45,8 +53,15 @@ fn need_of(db: State, id: Text) -> Need {
   }
 }
 
+spec fn is_need_of(db: State, id: Text, need: Need) -> Bool {
+  need.has_caller == (db.calls.row(id) is not none)
+    and every friend: Text { need.friends.has(friend) == is_willing(db, friend, id) }
+}
+
 fn room(db: State) -> Map<Text, Size> {
-  claim every id, free in result { free == db.room_of(id) }
+  claim every id: Text {
+    (result.get(id) else 0) == max(0, calls_offered(db, id) - calls_held(db, id))
+  }
 
   var found = Map<Text, Size>()
   for id in db.volunteers.all().keys() { found[id] = db.room_of(id) }

@@ -189,7 +189,10 @@ pub fn State.called_by(self, volunteer_id: Str) -> List<Text> {
   @calls.all_with_key(it => it.caller, volunteer_id).keys()
 }
 
-pub fn State.room_of(self, volunteer_id: Str) -> Size {
+pub fn State.room_of(self, volunteer_id: Text) -> Size {
+  claim result
+    == max(0, terms.calls_offered(self, volunteer_id) - terms.calls_held(self, volunteer_id))
+
   max(0, @limit_of(volunteer_id) - @call_count(volunteer_id))
 }
 

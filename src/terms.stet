@@ -20,3 +20,24 @@ pub spec fn knows(db: State, volunteer_id: Text, member_id: Text) -> Bool {
 pub spec fn nobody_knows(db: State, member_id: Text) -> Bool {
   every volunteer_id: Text { not knows(db, volunteer_id, member_id) }
 }
+
+pub spec fn needs_caller(db: State, member_id: Text) -> Bool {
+  is_undecided(db, member_id) and db.calls.row(member_id) is none
+}
+
+// They know the member, haven't stepped down, and haven't handed this call back.
+pub spec fn is_willing(db: State, volunteer_id: Text, member_id: Text) -> Bool {
+  is_active(db, volunteer_id)
+    and db.ticks.row((member_id, volunteer_id)) is some(tick)
+    and tick.will_call
+}
+
+pub spec fn calls_offered(db: State, volunteer_id: Text) -> Int {
+  volunteer = db.volunteers.row(volunteer_id) else return 0
+  volunteer.limit else 0
+}
+
+// Finished calls count too.
+pub spec fn calls_held(db: State, volunteer_id: Text) -> Int {
+  db.calls.rows_with(it => it.caller, volunteer_id).size()
+}
