@@ -3,6 +3,8 @@
 // Members are placed one at a time, beginning with those whom the fewest people know. If all of a
 // member's friends are full, earlier suggestions are shuffled to make room, but none is dropped. So
 // as many members as possible get a caller, and it's the better known who have to wait.
+part matching_proof
+
 import time
 
 // A member who hasn't decided. `friends` are the acquaintances who are willing to call them.
@@ -24,13 +26,64 @@ pub fn suggest(needs: Map<Text, Need>, room: Map<Text, Size>) -> Map<Text, Text>
   // Nobody is asked to make a call that they never offered.
   claim every _, caller in result { room.get(caller) is some(offered) and offered > 0 }
 
+  // Any other plan that reaches a member whom this one leaves out drops someone who comes first.
+  claim every rival: Map<Text, Text> {
+    if is_possible(needs, room, rival) {
+      every member, _ in rival {
+        result.has(member) or drops_someone_ahead(needs, result, rival, member)
+      }
+    }
+  }
+
   var matching = Matching { needs, room, spare: room }, tried = Set<Text>()
-  for member in placing_order(needs) {
+  order = placing_order(needs)
+  for at, member in order {
+    invariant identical(matching.needs, needs) and identical(matching.room, room)
+    invariant matching.are_full(tried) and matching.are_stuck(tried, Set())
+    invariant every placed, _ in matching.callers { order[..at].has(placed) }
+    invariant every done in order[..at] { is_fairly_treated(needs, room, matching.callers, done) }
+
     // A search that fails changes nothing, so the next needn't try the same volunteers.
-    if matching.place(member, edit tried) { tried = Set() }
+    if matching.place(member, edit tried) {
+      tried = Set()
+    } else {
+      proof is_crowded_out(matching, tried, member)
+    }
   }
 
   matching.callers
+}
+
+// A plan gives some of the waiting members a friend each, and takes nobody past their room.
+pub spec fn is_possible(
+  needs: Map<Text, Need>,
+  room: Map<Text, Size>,
+  plan: Map<Text, Text>,
+) -> Bool {
+  are_friends = every member, caller in plan {
+    needs.get(member) is some(need) and need.friends.has(caller) and not need.has_caller
+  }
+
+  are_friends and every volunteer: Text {
+    plan.values().count(caller => caller == volunteer) <= (room.get(volunteer) else 0)
+  }
+}
+
+pub spec fn drops_someone_ahead(
+  needs: Map<Text, Need>,
+  plan: Map<Text, Text>,
+  rival: Map<Text, Text>,
+  member: Text,
+) -> Bool {
+  any dropped, _ in plan {
+    comes_before(needs, dropped, member) and not rival.has(dropped)
+  }
+}
+
+pub spec fn comes_before(needs: Map<Text, Need>, first: Text, second: Text) -> Bool {
+  needs.get(first) is some(a)
+    and needs.get(second) is some(b)
+    and (a.acquaintance_count, a.due, first) < (b.acquaintance_count, b.due, second)
 }
 
 // The members who have no caller, with the least known first. Of equals, the one who is due sooner
@@ -41,6 +94,9 @@ pub fn placing_order(needs: Map<Text, Need>) -> List<Text> {
   }
 
   claim result.all_distinct(member => member)
+  claim every j in 0..result.size {
+    every i in 0..j { comes_before(needs, result[i], result[j]) }
+  }
 
   waiting = needs.keys().filter(member => not needs[member].has_caller)
   waiting.sorted_by(member => (needs[member].acquaintance_count, needs[member].due, member[..]))
@@ -67,7 +123,13 @@ fn Matching.spare_of(self, volunteer: Str) -> Size { @spare.get(volunteer) else 
 // volunteers whom this search has already tried to relieve.
 // allow(may-not-terminate): each level adds a volunteer to `tried`, so it ends when they run out.
 fn Matching.place(edit self, member: Text, edit tried: Set<Text>) -> Bool {
+  proved require @are_full(tried)
+  proved require if @callers.get(member) is some(caller) { tried.has(caller) }
   claim identical(@needs, old @needs) and identical(@room, old @room)
+  claim if result { is_placed(old self, self, member, old tried) }
+  claim if not result {
+    identical(self, old self) and @is_dead_end(member, tried, old tried)
+  }
 
   need = copy (@needs.get(member) else return false)
   if need.has_caller { return false }
@@ -78,12 +140,23 @@ fn Matching.place(edit self, member: Text, edit tried: Set<Text>) -> Bool {
     return true
   }
 
-  for friend in need.friends {
+  for at, friend in need.friends {
+    invariant identical(self, old self) and @are_full(tried) and @are_stuck(tried, old tried)
+    invariant every done in need.friends[..at] { tried.has(done) }
+
     if not tried.add(friend) { continue }
-    for other in @members_of(friend) {
+    spec tried_so_far = tried
+    others = @members_of(friend)
+    for moved, other in others {
+      invariant identical(self, old self) and @are_full(tried) and @are_stuck(tried, tried_so_far)
+      invariant every done in others[..moved] { @has_only_friends_in(done, tried) }
+
       _ = @place(other, edit tried)
       if @spare_of(friend) > 0 {
+        spec shuffled = self
+        prove is_placed(old self, shuffled, other, tried_so_far)
         @give(member, friend)
+        proof chain_grows(old self, shuffled, self, member, other, friend, old tried, tried_so_far)
         return true
       }
     }
@@ -93,6 +166,8 @@ fn Matching.place(edit self, member: Text, edit tried: Set<Text>) -> Bool {
 }
 
 fn Matching.members_of(self, volunteer: Str) -> List<Text> {
+  claim every member: Text { result.has(member) == (@callers.get(member) == volunteer) }
+
   @callers.filter((_, caller) => caller == volunteer).keys()
 }
 
@@ -102,6 +177,7 @@ fn Matching.give(edit self, member: Text, volunteer: Text) {
     and not need.has_caller
   proved require @spare_of(volunteer) > 0
   claim identical(@needs, old @needs) and identical(@room, old @room)
+  claim is_given(old self, self, member, volunteer)
 
   @spare.get_or_insert(volunteer, 0) -= 1
   if @callers.get(member) is some(relieved) { @spare.get_or_insert(relieved, 0) += 1 }
