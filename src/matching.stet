@@ -26,6 +26,13 @@ pub fn suggest(needs: Map<Text, Need>, room: Map<Text, Size>) -> Map<Text, Text>
   // Nobody is asked to make a call that they never offered.
   claim every _, caller in result { room.get(caller) is some(offered) and offered > 0 }
 
+  // Nobody is left waiting while a friend has a call to spare.
+  claim every member, need in needs {
+    need.has_caller or result.has(member) or every friend in need.friends {
+      result.values().count(caller => caller == friend) == (room.get(friend) else 0)
+    }
+  }
+
   // Any other plan that reaches a member whom this one leaves out drops someone who comes first.
   claim every rival: Map<Text, Text> {
     if is_possible(needs, room, rival) {
@@ -41,6 +48,10 @@ pub fn suggest(needs: Map<Text, Need>, room: Map<Text, Size>) -> Map<Text, Text>
     invariant identical(matching.needs, needs) and identical(matching.room, room)
     invariant matching.are_full(tried) and matching.are_stuck(tried, Set())
     invariant every placed, _ in matching.callers { order[..at].has(placed) }
+    invariant every done in order[..at] {
+      matching.callers.has(done) or matching.has_no_free_friend(done)
+    }
+
     invariant every done in order[..at] { is_fairly_treated(needs, room, matching.callers, done) }
 
     // A search that fails changes nothing, so the next needn't try the same volunteers.

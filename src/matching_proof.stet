@@ -17,6 +17,12 @@ spec fn Matching.has_only_friends_in(self, member: Text, group: Set<Text>) -> Bo
   }
 }
 
+spec fn Matching.has_no_free_friend(self, member: Text) -> Bool {
+  if @needs.get(member) is some(need) {
+    every friend in need.friends { (@spare.get(friend) else 0) == 0 }
+  }
+}
+
 // The group has grown from `earlier`, and none who joined it can pass a call to someone outside.
 spec fn Matching.are_stuck(self, group: Set<Text>, earlier: Set<Text>) -> Bool {
   (every volunteer in earlier { group.has(volunteer) }) and every member, caller in @callers {
@@ -28,8 +34,7 @@ spec fn Matching.is_dead_end(self, member: Text, tried: Set<Text>, earlier: Set<
   @are_full(tried) and @are_stuck(tried, earlier) and @has_only_friends_in(member, tried)
 }
 
-// The member has a new caller, and nobody is dropped. Those in `tried` lose only this member, and
-// gain none.
+// The member has a new caller, and nobody is dropped. Those in `tried` lose only this member.
 spec fn is_placed(before: Matching, after: Matching, member: Text, tried: Set<Text>) -> Bool {
   none_is_dropped = every other: Text {
     after.callers.has(other) == (other == member or before.callers.has(other))
@@ -39,11 +44,16 @@ spec fn is_placed(before: Matching, after: Matching, member: Text, tried: Set<Te
     if other != member and tried.has(caller) { after.callers.get(other) == caller }
   }
 
-  only_caller_is_relieved = every volunteer in tried {
-    ((after.spare.get(volunteer) else 0) > 0) == (before.callers.get(member) == volunteer)
+  caller_gains_room = every volunteer in tried {
+    if before.callers.get(member) == volunteer { (after.spare.get(volunteer) else 0) > 0 }
   }
 
-  none_is_dropped and others_stay and only_caller_is_relieved
+  no_other_gains_room = every volunteer: Text {
+    (after.spare.get(volunteer) else 0)
+      <= (before.spare.get(volunteer) else 0) + Int(before.callers.get(member) == volunteer)
+  }
+
+  none_is_dropped and others_stay and caller_gains_room and no_other_gains_room
 }
 
 spec fn is_given(before: Matching, after: Matching, member: Text, friend: Text) -> Bool {

@@ -216,9 +216,31 @@ pub fn State.acquaintances(self, member_id: Text) -> List<Text> {
   claim every id: Text { result.has(id) == terms.knows(self, id, member_id) }
   claim result.is_empty() == terms.nobody_knows(self, member_id)
   claim result.all_distinct(id => id)
+  claim result.size == terms.acquaintance_count(self, member_id) by {
+    lists_each_once(self, member_id, result)
+  }
 
-  ticked_by = @ticks.keys_in(:under(member_id)).map(((_, volunteer_id)) => volunteer_id)
-  ticked_by.filter(id => @is_active(id))
+  @ticked_by(member_id).filter(id => @is_active(id))
+}
+
+fn State.ticked_by(self, member_id: Text) -> List<Text> {
+  claim every id: Text { result.has(id) == (@ticks.row((member_id, id)) is not none) }
+  claim result.all_distinct(id => id)
+
+  keys = @ticks.keys_in(:under(member_id))
+  prove every key in keys { key == (member_id, key.1) }
+  keys.map(((_, volunteer_id)) => volunteer_id)
+}
+
+proof fn lists_each_once(db: State, member_id: Text, ids: [Text]) {
+  require ids.all_distinct(id => id)
+  require every id: Text { ids.has(id) == terms.knows(db, id, member_id) }
+  claim ids.size == terms.acquaintance_count(db, member_id)
+
+  counted =
+    db.volunteers.entries().filter(((id, _)) => terms.knows(db, id, member_id)).map(((id, _)) => id)
+  pigeonhole(ids, id => id, counted)
+  pigeonhole(counted, id => id, ids)
 }
 
 pub fn State.undecided_ids(self) -> List<Text> {

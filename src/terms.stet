@@ -41,3 +41,16 @@ pub spec fn calls_offered(db: State, volunteer_id: Text) -> Int {
 pub spec fn calls_held(db: State, volunteer_id: Text) -> Int {
   db.calls.rows_with(it => it.caller, volunteer_id).size()
 }
+
+pub spec fn acquaintance_count(db: State, member_id: Text) -> Int {
+  db.volunteers.entries().count(((volunteer_id, _)) => knows(db, volunteer_id, member_id))
+}
+
+// The less known comes first, then the one who is due sooner, and then the one who was entered
+// sooner, whose id is lower.
+pub spec fn comes_before(db: State, first_id: Text, second_id: Text) -> Bool {
+  db.members.row(first_id) is some(first)
+    and db.members.row(second_id) is some(second)
+    and (acquaintance_count(db, first_id), first.due, first_id)
+      < (acquaintance_count(db, second_id), second.due, second_id)
+}
