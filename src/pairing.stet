@@ -7,6 +7,7 @@ import ./access
 import ./assignment
 import ./plan
 import ./state { State }
+import ./terms { comes_before, knows, needs_caller, nobody_knows }
 
 pub data Pair { member_id: Text, caller_id: Text }
 
@@ -27,19 +28,50 @@ pub data Load { key id: Text, name: Text, limit: Int?, confirmed: Int, suggested
 pub data Board { candidates: List<Candidate>, loads: List<Load> }
 
 export query board(secretary: Staff, db: State) -> Board {
-  callers = plan.suggestions(db)
-  var candidates = List<Candidate>()
-  for id in plan.without_callers(db) {
-    (member, friends) = (access.member(db, secretary, id), friends_of(db, id))
-    if friends.is_empty() { continue }
-    suggested = friends.first_where(friend => callers.get(id) == friend.id)
-    candidates.push(Candidate { id, name: member.name, due: member.due, friends, suggested })
+  // It has each member who needs a caller and whom someone knows, and nobody else.
+  claim succeeds and every id: Text {
+    result.candidates.any(member => member.id == id)
+      == (needs_caller(db, id) and not nobody_knows(db, id))
   }
 
-  Board { candidates, loads: loads(db, secretary, callers.values()) }
+  // The least known come first, and nobody comes twice.
+  claim succeeds and every j in 0..result.candidates.size {
+    every i in 0..j {
+      comes_before(db, result.candidates[i].id, result.candidates[j].id)
+    }
+  }
+
+  // It shows all of the plan's suggestions and no others, so what's claimed of those is true of it.
+  claim if succeeds and plan.suggestions(db) returns planned {
+    (every member in result.candidates { member.suggested?.id == planned.get(member.id) })
+      and every id, _ in planned { result.candidates.any(member => member.id == id) }
+  }
+
+  callers = plan.suggestions(db)
+  known_ids = plan.without_callers(db).filter(id => not db.acquaintances(id).is_empty())
+  Board {
+    candidates: known_ids.map(id => candidate(db, secretary, id, callers.get(id))),
+    loads: loads(db, secretary, callers.values()),
+  }
+}
+
+fn candidate(db: State, secretary: Staff, id: Text, caller_id: Text?) -> Candidate {
+  claim succeeds == (db.members.row(id) is not none)
+  claim if succeeds { result.id == id }
+  claim if succeeds and (if caller_id is some(planned) { knows(db, planned, id) }) {
+    result.suggested?.id == caller_id
+  }
+
+  (member, friends) = (access.member(db, secretary, id), friends_of(db, id))
+  suggested = friends.first_where(friend => caller_id == friend.id)
+  Candidate { id, name: member.name, due: member.due, friends, suggested }
 }
 
 pub fn friends_of(db: State, member_id: Text) -> List<Friend> {
+  claim every id: Text {
+    result.any(friend => friend.id == id) == knows(db, id, member_id)
+  }
+
   var friends = db.acquaintances(member_id).map(id => Friend {
     id,
     name: db.name_of(id),

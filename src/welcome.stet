@@ -7,7 +7,7 @@ import ./assignment
 import ./pairing { Load, Pair }
 import ./plan
 import ./state { State }
-import ./terms { is_undecided, nobody_knows }
+import ./terms { is_undecided, needs_caller, nobody_knows }
 
 pub data Stranger {
   key id: Text,
@@ -37,6 +37,15 @@ export query list(secretary: Staff, db: State) -> WelcomeList {
     strangers: strangers.sorted_by(member => member.due),
     free: loads.filter(load => db.room_of(load.id) > 0),
     unheard: loads.filter(load => load.limit is none).map(load => load.name),
+  }
+}
+
+// No member who needs a caller falls between the secretary's two screens, or is on both.
+pub proof fn is_on_one_screen(secretary: Staff, db: State, id: Text) {
+  require needs_caller(db, id)
+  claim if list(secretary, db) returns welcomes and pairing.board(secretary, db) returns board {
+    welcomes.strangers.any(member => member.id == id)
+      != board.candidates.any(member => member.id == id)
   }
 }
 
