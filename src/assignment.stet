@@ -1,21 +1,20 @@
-// Gives calls to volunteers, or says why it can't. The claims here are what the proofs of State's
+// Gives calls to volunteers, or says why it can't. Most claims here are what the proofs of State's
 // rules need to know.
 import calls
 import server/backend { Staff }
 import ./access
 import ./pairing { Pair }
 import ./state { PhoneCall, State }
-import ./terms { calls_held }
+import ./terms { calls_held, calls_offered, is_active, is_willing, needs_caller, nobody_knows }
 
 pub fn give_call(edit db: State, secretary: Staff, pair: Pair, is_welcome: Bool) {
+  // A call that the rules allow is never refused.
+  claim succeeds == may_give(old db, pair, is_welcome)
   claim identical(db, State { ..old db, calls: db.calls })
   claim if fails { identical(db, old db) }
   claim db.calls.differs_only_at((old db).calls, pair.member_id)
   claim if succeeds {
-    (old db).calls.row(pair.member_id) is none
-      and not (old db).status_of(pair.member_id).is_decided()
-      and (is_welcome or (old db).ticks.row((pair.member_id, pair.caller_id)) is not none)
-      and db.calls.row(pair.member_id) == PhoneCall { caller_id: pair.caller_id, is_welcome }
+    db.calls.row(pair.member_id) == PhoneCall { caller_id: pair.caller_id, is_welcome }
       and calls_held(db, pair.caller_id) <= (old db).limit_of(pair.caller_id)
   }
 
@@ -25,6 +24,19 @@ pub fn give_call(edit db: State, secretary: Staff, pair: Pair, is_welcome: Bool)
 
   check_can_give(db, secretary, pair, is_welcome)
   db.calls.put(pair.member_id, PhoneCall { caller_id: pair.caller_id, is_welcome })
+}
+
+spec fn may_give(db: State, pair: Pair, is_welcome: Bool) -> Bool {
+  Pair { member_id, caller_id } = pair
+  is_suitable = if is_welcome {
+    is_active(db, caller_id) and nobody_knows(db, member_id)
+  } else {
+    is_willing(db, caller_id, member_id)
+  }
+
+  is_suitable
+    and needs_caller(db, member_id)
+    and calls_held(db, caller_id) < calls_offered(db, caller_id)
 }
 
 fn check_can_give(db: State, secretary: Staff, pair: Pair, is_welcome: Bool) {
@@ -65,10 +77,10 @@ pub fn give_calls(edit db: State, secretary: Staff, pairs: [Pair]) {
 
 spec fn is_kept_or_fairly_given(before: State, after: State, member_id: Text) -> Bool {
   identical(after.calls.row(member_id), before.calls.row(member_id))
-    or (before.calls.row(member_id) is none
-      and not before.status_of(member_id).is_decided()
+    or (needs_caller(before, member_id)
       and after.calls.row(member_id) is some(call)
-      and before.ticks.row((member_id, call.caller_id)) is not none)
+      and not call.is_welcome
+      and is_willing(before, call.caller_id, member_id))
 }
 
 spec fn is_kept_or_within_limit(before: State, after: State, member_id: Text) -> Bool {

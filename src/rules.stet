@@ -42,6 +42,30 @@ pub fn only_own_outcomes(before: State, after: State, user_id: Str) -> Bool {
     and after.reasons.all_changes(before.reasons, (id, _, _) => before.caller_of(id) == user_id)
 }
 
+// ## When a call may begin or end
+
+// This is only about the moment that it's given. A welcome stays if someone ticks the member later.
+pub fn welcomes_are_for_strangers(before: State, after: State) -> Bool {
+  after.calls.all_changes(before.calls, (member_id, _, new_call) => {
+    new_call?.is_welcome != true or after.acquaintances(member_id).is_empty()
+  })
+}
+
+pub fn new_calls_are_wanted(before: State, after: State) -> Bool {
+  after.calls.all_changes(before.calls, (member_id, _, new_call) => {
+    call = new_call else return true
+    not after.status_of(member_id).is_decided()
+      and after.is_active(call.caller_id)
+      and (call.is_welcome or after.ticks.get((member_id, call.caller_id))?.will_call == true)
+  })
+}
+
+pub fn finished_calls_stay(before: State, after: State) -> Bool {
+  after.calls.all_changes(before.calls, (member_id, _, new_call) => {
+    new_call is not none or not after.status_of(member_id).is_decided()
+  })
+}
+
 // ## How the tables agree
 
 // This can be broken by adding a call, or by removing a tick.

@@ -133,6 +133,24 @@ pub State is saved_state.Stored {
       is_secretary or rules.only_own_outcomes(before, after, tx.user_id),
     )
     proved require kept_news
+
+    kept_welcomes = tx.keeps_rule(
+      "a welcome is only given for a member whom nobody knows",
+      rules.welcomes_are_for_strangers(before, after),
+    )
+    proved require kept_welcomes
+
+    kept_wanted = tx.keeps_rule(
+      "a call is only given for an undecided member, to someone who is willing",
+      rules.new_calls_are_wanted(before, after),
+    )
+    proved require kept_wanted
+
+    kept_finished = tx.keeps_rule(
+      "a finished call stays for as long as its answer does",
+      rules.finished_calls_stay(before, after),
+    )
+    proved require kept_finished
   }
 
   // How the tables agree. A release also tests these on the rows that it starts with.

@@ -2,11 +2,12 @@
 // a rule were weakened or removed.
 
 // Ann offered two calls, and has Mo and Ned, who has left. Bo offered two and has none. Both know
-// Mo, Ned and Pat, and nobody knows Una.
+// Mo, Ned and Pat, and nobody knows Una. Cy knew Wes, and has stepped down. Di has handed Vi back,
+// and has called Rex, who renewed.
 fn sample_state() -> State {
   var sample = State {}
-  for id in ["ann", "bo"] { offer(edit sample, id, 2) }
-  for id in ["mo", "ned", "pat", "una"] { sample.members.put(id, someone()) }
+  for id in ["ann", "bo", "di"] { offer(edit sample, id, 2) }
+  for id in ["mo", "ned", "pat", "rex", "una", "vi", "wes"] { sample.members.put(id, someone()) }
   for id in ["mo", "ned", "pat"] {
     sample.ticks.put((id, "ann"), Tick {})
     sample.ticks.put((id, "bo"), Tick {})
@@ -15,6 +16,13 @@ fn sample_state() -> State {
   for id in ["mo", "ned"] { give(edit sample, id, "ann") }
   mark(edit sample, "ned", :left)
   explain(edit sample, "ned", "ann", "Too dear")
+
+  sample.volunteers.put("cy", Volunteer { name: "Cy", limit: 2, is_active: false })
+  sample.ticks.put(("wes", "cy"), Tick {})
+  sample.ticks.put(("vi", "di"), Tick { will_call: false })
+  sample.ticks.put(("rex", "di"), Tick {})
+  give(edit sample, "rex", "di")
+  mark(edit sample, "rex", :renewed)
   sample
 }
 
@@ -87,6 +95,37 @@ test "only the caller and the secretary record how a call went" {
   expect is_allowed(each("ann", "sue"), db => mark(edit db, "mo", :renewed))
   expect not is_allowed("bo", db => mark(edit db, "mo", :renewed))
   expect not is_allowed("bo", db => explain(edit db, "ned", "ann"))
+}
+
+test "a welcome is only given for a member whom nobody knows" {
+  expect is_allowed("sue", db => give(edit db, "una", "bo", is_welcome: true))
+  expect not is_allowed("sue", db => give(edit db, "pat", "bo", is_welcome: true))
+
+  // Di has handed Vi back, but still knows her. Wes's only friend has stepped down.
+  expect not is_allowed("sue", db => give(edit db, "vi", "bo", is_welcome: true))
+  expect is_allowed("sue", db => give(edit db, "wes", "bo", is_welcome: true))
+}
+
+test "a call is only given for an undecided member, to someone who is willing" {
+  expect not is_allowed("sue", db => give(edit db, "vi", "di"))
+  expect not is_allowed("sue", db => give(edit db, "wes", "cy"))
+  expect not is_allowed("sue", db => give(edit db, "una", "cy", is_welcome: true))
+  for status in Status.all {
+    is_given = is_allowed("sue", db => {
+      mark(edit db, "pat", status)
+      give(edit db, "pat", "bo")
+    })
+
+    expect is_given == (status is :due | :no_answer | :thinking)
+  }
+}
+
+test "a finished call stays for as long as its answer does" {
+  expect not is_allowed(each("di", "sue"), db => db.calls.remove("rex"))
+  expect is_allowed("sue", db => {
+    db.calls.remove("rex")
+    db.outcomes.remove("rex")
+  })
 }
 
 test "only a welcome comes from a stranger" {
