@@ -5,6 +5,7 @@ import ./access
 import ./calling { Standing }
 import ./roster
 import ./state { Member, State }
+import ./terms
 
 export query finished(secretary: Staff, db: State) -> List<Standing> { decided(db, secretary) }
 
@@ -59,5 +60,14 @@ spec fn only_clears(before: State, after: State) -> Bool {
         and after.calls.row(key.0) is none)
   }
 
-  identical(after.volunteers, before.volunteers) and calls_go_whole and ticks_go_with_members
+  members_go_whole = every id: Text {
+    before.members.row(id) is none
+      or after.members.row(id) is not none
+      or terms.is_forgotten(after, id)
+  }
+
+  identical(after.volunteers, before.volunteers)
+    and members_go_whole
+    and calls_go_whole
+    and ticks_go_with_members
 }

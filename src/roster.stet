@@ -4,14 +4,13 @@ import fields
 import time
 import unicode
 import server/backend { Staff, Tx, User }
-import server/store
 import ../share/answers { Status }
 import ../share/details { Details, Name }
 import ./access
 import ./calling { CallSheet, Standing }
 import ./pairing
 import ./pasted
-import ./state { Member, State, Tick }
+import ./state { Member, State }
 
 pub data MemberRow {
   key id: Text,
@@ -65,6 +64,11 @@ export mutation add_pasted(
 ) -> Added {
   var added = Added {}
   for entered in pasted.read_members(rows, usual_due) {
+    invariant identical(db, State { ..old db, members: db.members })
+    invariant every id: Text {
+      (old db).members.row(id) is none or db.members.row(id) is not none
+    }
+
     member = to_member(entered)
     if db.members.find(it => it.identity, member.identity()) is none {
       db.members.insert(tx.new_id(), member)
@@ -102,23 +106,7 @@ pub fn erase(edit db: State, id: Text) {
   db.calls.remove(id)
   db.outcomes.remove(id)
   db.reasons.remove(id)
-  erase_ticks(edit db.ticks, id)
-}
-
-fn erase_ticks(edit ticks: store.Table<(Text, Text), Tick>, member_id: Text) {
-  claim every key: (Text, Text) {
-    identical(ticks.row(key), (old ticks).row(key))
-      or (key.0 == member_id and ticks.row(key) is none)
-  }
-
-  for (_, volunteer_id) in ticks.all().under(member_id).keys() {
-    invariant every key: (Text, Text) {
-      identical(ticks.row(key), (old ticks).row(key))
-        or (key.0 == member_id and ticks.row(key) is none)
-    }
-
-    ticks.remove((member_id, volunteer_id))
-  }
+  _ = db.ticks.remove_range(:under(id))
 }
 
 fn to_member(entered: Details) -> Member {

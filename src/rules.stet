@@ -1,6 +1,7 @@
 // The tests behind the rules in state.stet. Each compares the State before a change with the State
 // after it, and looks only at the rows that changed.
 import ./state { PhoneCall, State }
+import ./terms
 
 // ## Who may change what
 
@@ -67,9 +68,23 @@ pub fn finished_calls_stay(before: State, after: State) -> Bool {
 }
 
 // ## How the tables agree
+//
+// A claim here says that looking at the changed rows is enough to keep a rule true of all of them.
+
+// `all_changes` can only compare a table with an earlier copy of itself.
+spec fn is_one_change(before: State, after: State) -> Bool {
+  after.ticks.has_same_origin(before.ticks)
+    and after.calls.has_same_origin(before.calls)
+    and after.outcomes.has_same_origin(before.outcomes)
+    and after.reasons.has_same_origin(before.reasons)
+}
 
 // This can be broken by adding a call, or by removing a tick.
 pub fn callers_are_friends(before: State, after: State) -> Bool {
+  claim if result and is_one_change(before, after) and terms.callers_are_friends(before) {
+    terms.callers_are_friends(after)
+  }
+
   calls_have_ticks = after.calls.all_changes(before.calls, (member_id, _, new_call) => {
     call = new_call else return true
     call.is_welcome or after.ticks.has((member_id, call.caller_id))
@@ -99,6 +114,10 @@ pub fn within_limits(before: State, after: State) -> Bool {
 
 // Whoever owns a reason can read it, so its owner has to be right.
 pub fn reasons_fit(before: State, after: State) -> Bool {
+  claim if result and is_one_change(before, after) and terms.reasons_are_the_callers(before) {
+    terms.reasons_are_the_callers(after)
+  }
+
   after.reasons.all_changes(before.reasons, (id, _, _) => reason_fits(after, id))
     and after.outcomes.all_changes(before.outcomes, (id, _, _) => reason_fits(after, id))
     and after.calls.all_changes(before.calls, (id, _, _) => {
@@ -109,4 +128,30 @@ pub fn reasons_fit(before: State, after: State) -> Bool {
 fn reason_fits(db: State, member_id: Str) -> Bool {
   reason = db.reasons.get(member_id) else return true
   db.status_of(member_id) is :left and reason.owner == (db.caller_of(member_id) else "")
+}
+
+// This can be broken by adding a row, or by removing a member.
+pub fn rows_have_members(before: State, after: State) -> Bool {
+  after.members.all_changes(before.members, (id, _, _) => is_listed_or_forgotten(after, id))
+    and after.ticks.all_changes(
+      before.ticks,
+      ((id, _), _, row) => row is none or after.members.has(id),
+    )
+    and after.calls.all_changes(before.calls, (id, _, row) => row is none or after.members.has(id))
+    and after.outcomes.all_changes(
+      before.outcomes,
+      (id, _, row) => row is none or after.members.has(id),
+    )
+    and after.reasons.all_changes(
+      before.reasons,
+      (id, _, row) => row is none or after.members.has(id),
+    )
+}
+
+fn is_listed_or_forgotten(db: State, id: Text) -> Bool {
+  claim result == (db.members.row(id) is not none or terms.is_forgotten(db, id))
+
+  if db.members.has(id) { return true }
+  db.ticks.count_under(id) == 0
+    and not (db.calls.has(id) or db.outcomes.has(id) or db.reasons.has(id))
 }

@@ -172,6 +172,15 @@ pub State is saved_state.Stored {
       rules.reasons_fit(before, after),
     )
     proved require kept_reasons
+
+    kept_tidy = checks.keeps_rule(
+      "nothing is kept about a member who has been removed",
+      rules.rows_have_members(before, after),
+    )
+    proved require kept_tidy
+
+    // So every State that a query can see is valid, and other proofs may rest on that.
+    proved require if terms.is_valid(before) and checks.have_passed() { terms.is_valid(after) }
   }
 }
 

@@ -147,3 +147,19 @@ test "a reason belongs to the caller of a member who left" {
   expect not is_allowed("sue", db => mark(edit db, "ned", :renewed))
   expect not is_allowed("sue", db => db.calls.remove("ned"))
 }
+
+test "nothing is kept about a member who has been removed" {
+  expect not is_allowed("bo", db => db.ticks.put(("zed", "bo"), Tick {}))
+  expect not is_allowed("sue", db => give(edit db, "zed", "bo", is_welcome: true))
+  expect not is_allowed("sue", db => mark(edit db, "zed", :renewed))
+
+  kept = each("nothing", "a tick", "the outcome")
+  is_removed = is_allowed("sue", db => {
+    db.members.remove("rex")
+    db.calls.remove("rex")
+    if kept != "a tick" { db.ticks.remove(("rex", "di")) }
+    if kept != "the outcome" { db.outcomes.remove("rex") }
+  })
+
+  expect is_removed == (kept == "nothing")
+}

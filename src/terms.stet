@@ -54,3 +54,34 @@ pub spec fn comes_before(db: State, first_id: Text, second_id: Text) -> Bool {
     and (acquaintance_count(db, first_id), first.due, first_id)
       < (acquaintance_count(db, second_id), second.due, second_id)
 }
+
+pub spec fn is_forgotten(db: State, member_id: Text) -> Bool {
+  db.members.row(member_id) is none
+    and db.calls.row(member_id) is none
+    and db.outcomes.row(member_id) is none
+    and db.reasons.row(member_id) is none
+    and every volunteer_id: Text { db.ticks.row((member_id, volunteer_id)) is none }
+}
+
+// ## What's true of all the saved rows, at all times
+
+pub spec fn is_valid(db: State) -> Bool { callers_are_friends(db) and reasons_are_the_callers(db) }
+
+pub spec fn callers_are_friends(db: State) -> Bool {
+  every member_id: Text {
+    if db.calls.row(member_id) is some(call) {
+      call.is_welcome or db.ticks.row((member_id, call.caller_id)) is not none
+    }
+  }
+}
+
+pub spec fn reasons_are_the_callers(db: State) -> Bool {
+  every member_id: Text {
+    if db.reasons.row(member_id) is some(reason) {
+      db.outcomes.row(member_id)?.status is some(:left)
+        and reason.owner == (db.calls.row(member_id)?.caller_id else "")
+    }
+  }
+}
+
+pub proof fn new_state_is_valid() { claim is_valid(State {}) }
