@@ -7,6 +7,7 @@ import server/private_rows
 import ../share/answers { Reason }
 import ./roles { secretary_rank }
 import ./state { Member, State, Volunteer }
+import ./terms
 
 pub fn is_secretary(user: User) -> Bool { user.role >= secretary_rank }
 
@@ -55,6 +56,10 @@ pub fn reason(db: State, user: User, member_id: Str) -> Reason? {
   claim (result is not none)
     == (db.reasons.row(member_id) is some(row)
       and (row.owner == user.id or user.role >= secretary_rank))
+  claim if terms.is_valid(db) and user.id != "" and db.reasons.row(member_id) is not none {
+    (result is not none)
+      == (db.calls.row(member_id)?.caller_id == user.id or user.role >= secretary_rank)
+  }
 
   stored = try db.reasons.get(member_id)
   reader = private_rows.read_as(if is_secretary(user) { stored.owner } else { user.id })

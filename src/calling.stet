@@ -16,6 +16,20 @@ pub data CallSheet { standing: Standing, details: Details, is_welcome: Bool, rea
 pub data MyCalls { limit: Int?, sheets: List<CallSheet> }
 
 export query mine(user: User, db: State) -> MyCalls {
+  // A sheet has a phone number, so the user gets one for each of their own calls, and no others.
+  claim if succeeds {
+    every id: Text {
+      result.sheets.any(sheet => sheet.standing.member_id == id)
+        == (db.calls.row(id)?.caller_id == user.id)
+    }
+  }
+
+  claim if succeeds {
+    every sheet in result.sheets {
+      db.members.row(sheet.standing.member_id)?.phone == sheet.details.phone
+    }
+  }
+
   sheets = db.called_by(user.id).map(id => call_sheet(db, user, id))
   MyCalls {
     limit: access.own_row(db, user).limit,

@@ -13,12 +13,20 @@ import server/http
 import server/private_rows
 import server/saved_state
 import ./access
+import ./calling
+import ./overview
 import ./people
+import ./privacy
+import ./roster
 import ./routes
 import ./state { database }
 
 // No other code can read a saved reason for leaving.
 claim never uses private_rows.read_as except [access.reason]
+
+// So no mutation or mail can pass one on. privacy.stet covers the first two of these queries, and
+// the third is the secretary's.
+claim never uses access.reason except [calling.mine, overview.get, roster.one]
 
 fn main() {
   system.private_file_modes()  // so that this machine's other users can't read what it saves
