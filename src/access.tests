@@ -1,4 +1,5 @@
-import calls { Seen }
+import calls { Edit, Seen }
+import test_tabs { css }
 import server/access_test { Customer }
 import server/scenarios { TestClient, anonymous }
 import server/two_worlds
@@ -6,12 +7,14 @@ import ../share/answers { Reason }
 import ../share/details { Details }
 import ./account { signed_in }
 import ./calling { Standing, club_with_calls, lost_job, seen_by }
-import ./club { Club, add_member, day, offer }
+import ./club { Club, add_member, day, offer, small_club }
 import ./main { play }
-import ./pairing { pair }
-import ./people { invited }
+import ./next_drive
+import ./pairing { Pair, pair }
+import ./people { id_of, invited }
 import ./roster
 import ./ticks
+import ./welcome
 
 // This fails if a user can see or change what's another's, or use what's the secretary's. It finds
 // each export by itself, so what the app is meant to share is listed here.
@@ -31,13 +34,15 @@ test "each route keeps users apart" with scenarios {
 test "only the secretary can tell what a volunteer's email address is" with scenarios {
   set_time_limit(5m)
   two_worlds.run(play, worlds => {
-    (sue, (bo, _)) = (signed_in("sue"), invited("bo"))
+    (sue, (bo, bo_id)) = (signed_in("sue"), invited("bo"))
     _ = worlds.secretly_either(
       owner: sue,
       outsiders: [bo, anonymous()],
       () => sue.post_call(Server.people.invite("Ann", "ann@example.com", :volunteer)),
       () => sue.post_call(Server.people.invite("Ann", "amy@example.com", :volunteer)),
     )
+
+    act_as_secretary(bo, pair(add_member(sue, "Mo", "2027-03-10"), bo_id))
   })
 }
 
@@ -65,23 +70,83 @@ fn set_up_users(name: Str) -> Customer {
 test "only the caller and the secretary can tell why a member left" with scenarios {
   set_time_limit(5m)
   two_worlds.run(play, worlds => {
-    Club { ann, bo, mo, .. } = club_with_calls()
-    seen = seen_by(ann, mo)
-    _ = worlds.secretly_either(
-      owner: ann,
-      outsiders: [copy bo, anonymous()],
-      () => ann.post_call(Server.calling.record_leaving(seen, lost_job)),
-      () => ann.post_call(Server.calling.record_leaving(seen, Reason { cause: :health, note: "" })),
+    club = club_with_calls()
+    mo_leaves(edit worlds, club, told: club.ann, outsider: club.bo)
+    pry(club.bo, club)
+  })
+}
+
+test "an earlier caller can't tell why a member left" with scenarios {
+  set_time_limit(5m)
+  is_handed_back = each(true, false)
+  two_worlds.run(play, worlds => {
+    club = small_club()
+    pass_mo_from_ann_to_bo(club, is_handed_back)
+    mo_leaves(edit worlds, club, told: club.bo, outsider: club.ann)
+    pry(club.ann, club)
+  })
+}
+
+// Bo is still a secretary when the reason is recorded.
+test "a secretary who has been demoted can't tell why a member left" with scenarios {
+  set_time_limit(5m)
+  two_worlds.run(play, worlds => {
+    club = club_with_calls()
+    club.sue.send(Server.people.set_role(club.bo_id, :secretary))
+    mo_leaves(edit worlds, club, told: club.ann, outsider: club.bo)
+    club.sue.send(Server.people.set_role(club.bo_id, :volunteer))
+    pry(club.bo, club)
+  })
+}
+
+test "no volunteer can tell why a member left who had no caller" with scenarios {
+  set_time_limit(5m)
+  two_worlds.run(play, worlds => {
+    club = club_with_calls()
+    club.ann.send(Server.calling.release(seen_by(club.ann, club.mo)))
+    mo_leaves(edit worlds, club, told: club.sue, outsider: club.ann)
+    pry(club.ann, club)
+  })
+}
+
+test "a demoted secretary can't even read a reason that they recorded, and the next one can"
+    with scenarios, test_tabs {
+  play(() => {
+    club = small_club()
+    club.sue.send(Server.calling.record_leaving(standing_of_mo(club), lost_job))
+    club.sue.send(Server.people.set_role(club.bo_id, :secretary))
+    club.bo.send(Server.people.set_role(id_of(club.bo, "sue"), :volunteer))
+
+    expect club.bo.send(Server.roster.one(club.mo)).sheet.reason == lost_job
+    tab = club.sue.open_tab("/")
+    expect tab.texts(css(".stages dd")) == ["0", "1", "0", "3", "1"]
+    tab.visit("/calls")
+    tab.visit("/members/{club.mo}")
+    expect not tab.received_text().contains(lost_job.note)
+  })
+}
+
+test "an earlier caller can't tell a member's new phone number" with scenarios {
+  set_time_limit(5m)
+  two_worlds.run(play, worlds => {
+    club = small_club()
+    pass_mo_from_ann_to_bo(club, is_handed_back: true)
+    saved = club.sue.send(Server.roster.one(club.mo)).sheet.details
+    change = Edit.of(saved, Details { ..saved, phone: "555 0199" })
+    _ = worlds.secretly(
+      owner: club.sue,
+      outsiders: [copy club.ann, anonymous()],
+      () => club.sue.post_call(Server.roster.update(club.mo, change)),
     )
 
-    pry(bo, seen_by(ann, mo))
+    pry(club.ann, club)
   })
 }
 
 test "a volunteer can't tell a member's phone number, even after ticking them" with scenarios {
   set_time_limit(5m)
   two_worlds.run(play, worlds => {
-    (sue, (bo, _)) = (signed_in("sue"), invited("bo"))
+    (sue, (bo, bo_id)) = (signed_in("sue"), invited("bo"))
     mo = Details { name: "Mo", phone: "555 0101", due: day("2027-03-10"), hint: "" }
     _ = worlds.secretly_either(
       owner: sue,
@@ -90,15 +155,50 @@ test "a volunteer can't tell a member's phone number, even after ticking them" w
       () => sue.post_call(Server.roster.add(Details { ..mo, phone: "555 0199" })),
     )
 
-    offer(bo, 1, [bo.send(Server.ticks.list()).rows[0].face.id])
+    mo_id = bo.send(Server.ticks.list()).rows[0].face.id
+    offer(bo, 1, [mo_id])
+    act_as_secretary(bo, pair(mo_id, bo_id))
   })
 }
 
-// The test can't make up a Standing that's current, so the scene tries these itself.
-fn pry(outsider: TestClient, seen: Seen<Standing>) {
+fn standing_of_mo(club: Club) -> Seen<Standing> {
+  Seen.of(club.sue.send(Server.roster.one(club.mo)).sheet.standing)
+}
+
+// If Ann doesn't hand the call back, Sue takes it back.
+fn pass_mo_from_ann_to_bo(club: Club, is_handed_back: Bool) {
+  club.sue.send(Server.pairing.choose(pair(club.mo, club.ann_id)))
+  releasing = Server.calling.release(standing_of_mo(club))
+  if is_handed_back { club.ann.send(releasing) } else { club.sue.send(releasing) }
+  club.sue.send(Server.pairing.choose(pair(club.mo, club.bo_id)))
+}
+
+// Mo gives a different reason in each world.
+fn mo_leaves(edit worlds: two_worlds.Worlds, club: Club, told: TestClient, outsider: TestClient) {
+  seen = standing_of_mo(club)
+  _ = worlds.secretly_either(
+    owner: told,
+    outsiders: [copy outsider, anonymous()],
+    () => told.post_call(Server.calling.record_leaving(seen, lost_job)),
+    () => told.post_call(Server.calling.record_leaving(seen, Reason { cause: :health, note: "" })),
+  )
+}
+
+// The test can't make up a Standing that's current, or a Pair, so the scene tries these itself.
+fn pry(outsider: TestClient, club: Club) {
+  expect not outsider.send(Server.account.me()).is_secretary  // They're still signed in.
+  seen = standing_of_mo(club)
   _ = outsider.post_call(Server.calling.record(seen, :renewed))
   _ = outsider.post_call(Server.calling.record_leaving(seen, lost_job))
   _ = outsider.post_call(Server.calling.release(seen))
+  act_as_secretary(outsider, pair(club.mo, club.ann_id), [seen.value])
+}
+
+fn act_as_secretary(outsider: TestClient, wanted: Pair, finished: List<Standing> = []) {
+  _ = outsider.post_call(Server.pairing.choose(wanted))
+  _ = outsider.post_call(Server.pairing.confirm(Seen.of([wanted])))
+  _ = outsider.post_call(Server.welcome.ask(wanted))
+  _ = outsider.post_call(Server.next_drive.start(Seen.of(finished)))
 }
 
 // Has the volunteer use each of their mutations, so that the test has an example of it.
