@@ -49,3 +49,4 @@ A *member* is someone whose renewal is due, and has no account. *Volunteers* and
 - Two members can't have both the same name and the same phone number. A pasted list skips such repeats, and one bad row stops all of it. Its dates are written like 2027-03-31.
 - A volunteer is emailed when they're given a call, unless they already have one that they haven't tried.
 - Starting the next drive removes those who left, and makes those who renewed due a year later. Ticks, hand-backs, limits and unfinished calls stay.
+- A due date of February 29 becomes February 28 in the next drive, and stays there in later leap years.
