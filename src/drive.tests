@@ -1,0 +1,257 @@
+// Plays random drives on the real server and on a plain model of NOTES.md. The proofs say what no
+// change may do. This checks that each one is accepted when it should be, and saves what was asked.
+import calls { Edit, Seen }
+import random
+import server/scenarios { TestClient }
+import ../share/answers { Limit, Status }
+import ./account { signed_in }
+import ./calling { lost_job }
+import ./club { small_club }
+import ./main { play }
+import ./next_drive
+import ./overview
+import ./pairing { Pair, pair, suggested_pairs }
+import ./people { id_of }
+import ./roster
+import ./ticks
+import ./welcome
+
+type Person = ann | bo | sue
+
+type Action =
+  | tick
+  | untick
+  | offer(Limit)
+  | choose(Person)
+  | welcome(Person)
+  | confirm(List<Pair>)
+  | record(Status)
+  | release
+  | set_disabled(Person, Bool)
+  | next_drive
+
+// Some actions ignore the member.
+data Step { by: Person, member_id: Text, action: Action }
+
+// ## The model
+
+data Entry {
+  ticks: Map<Person, Bool> = Map(),  // false after a hand-back
+  caller: Person? = none,
+  is_welcome: Bool = false,
+  status: Status = :due,
+}
+
+fn Entry.is_open(self) -> Bool { @status is :due | :no_answer | :thinking }
+
+data Model {
+  ids: List<Text>,
+  members: Map<Text, Entry>,
+  limits: List<Int>,
+  stepped_down: Set<Person> = Set(),
+}
+
+fn Model.call_count(self, person: Person) -> Int {
+  @members.count((_, entry) => entry.caller == person)
+}
+
+fn Model.known_by(self, entry: Entry) -> Int {
+  entry.ticks.count((person, _) => not @stepped_down.has(person))
+}
+
+fn Model.can_take(self, person: Person, entry: Entry) -> Bool {
+  entry.is_open()
+    and entry.caller is none
+    and not @stepped_down.has(person)
+    and @call_count(person) < @limits[Int(person)]
+}
+
+fn Model.allows(self, step: Step) -> Bool {
+  (entry, is_sue) = (@members[step.member_id], step.by is :sue)
+  is_caller = entry.caller == step.by
+  if @stepped_down.has(step.by) { return false }
+  match step.action {
+    :tick => true
+    :untick => not is_caller or entry.is_welcome
+    :offer(limit) => limit >= @call_count(step.by)
+    :choose(friend) => is_sue and @can_take(friend, entry) and entry.ticks.get(friend) == true
+    :welcome(stranger) => is_sue and @can_take(stranger, entry) and @known_by(entry) == 0
+    :record(_) => is_sue or is_caller
+    :release => (is_sue or is_caller) and entry.is_open()
+    :set_disabled(other, _) => is_sue and other != :sue
+    :confirm(_) | :next_drive => is_sue
+  }
+}
+
+fn Model.give(edit self, member_id: Text, caller: Person, is_welcome: Bool = false) {
+  @members[member_id] = Entry { ..@members[member_id], caller, is_welcome }
+}
+
+fn Model.apply(edit self, step: Step) {
+  Step { by, member_id, action } = step
+  match action {
+    :tick => @members[member_id].ticks[by] = true
+    :untick => _ = @members[member_id].ticks.swap_remove(by)
+    :offer(limit) => @limits[Int(by)] = limit
+    :choose(friend) => @give(member_id, friend)
+    :welcome(stranger) => @give(member_id, stranger, is_welcome: true)
+    :confirm(pairs) => for given in pairs {
+      @give(given.member_id, Person.all[@ids.find(given.caller_id) else panic("not in the club")])
+    }
+    :record(status) => @members[member_id].status = status
+    :release => {
+      edit entry = @members[member_id]
+      if entry.caller == by and entry.ticks.has(by) { entry.ticks[by] = false }
+      entry.caller = none
+    }
+    :set_disabled(other, true) => @stepped_down.add(other)
+    :set_disabled(other, false) => @stepped_down.swap_remove(other)
+    :next_drive => {
+      @members.retain((_, entry) => entry.status != :left)
+      for id in @members.keys() {
+        if @members[id].status is :renewed { @members[id] = Entry { ticks: @members[id].ticks } }
+      }
+    }
+  }
+}
+
+// A member's own caller acts more often than chance would have it, and so does the secretary.
+fn random_step(edit rng: random.Rng, model: Model, suggested: List<Pair>) -> Step {
+  member_id = model.members.keys()[rng.below(model.members.size)]
+  (anyone, other) = (Person.all[rng.below(3)], Person.all[rng.below(3)])
+  (usual, action): (Person, Action) = match rng.below(20) {
+    0..=1 => (anyone, :tick)
+    2..=3 => (anyone, :untick)
+    4..=5 => (anyone, :offer(rng.below(4)))
+    6..=8 => (:sue, :choose(other))
+    9..=10 => (:sue, :welcome(other))
+    11 => (:sue, :confirm(suggested))
+    12..=14 => (model.members[member_id].caller else :sue, :record(Status.all[rng.below(5)]))
+    15..=16 => (model.members[member_id].caller else :sue, :release)
+    17..=18 => (:sue, :set_disabled(other, rng.below(3) == 0))
+    else => (:sue, :next_drive)
+  }
+
+  Step { by: if rng.below(3) == 0 { anyone } else { usual }, member_id, action }
+}
+
+// ## The server
+
+fn is_accepted(clients: [TestClient], ids: [Text], step: Step) -> Bool {
+  (client, sue, id) = (clients[Int(step.by)], clients[Int(Person.sue)], step.member_id)
+  seen = Seen.of(sue.send(Server.roster.one(id)).sheet.standing)
+  reply = match step.action {
+    :tick => client.post_call(Server.ticks.set_known(id, true))
+    :untick => client.post_call(Server.ticks.set_known(id, false))
+    :offer(limit) => {
+      saved = sue.send(Server.people.list())
+        .first_where(person => person.id == ids[Int(step.by)])?.effort.limit
+      client.post_call(Server.ticks.set_limit(Edit.of(saved.map(n => Limit(n)), some(limit))))
+    }
+    :choose(friend) => client.post_call(Server.pairing.choose(pair(id, ids[Int(friend)])))
+    :welcome(stranger) => client.post_call(Server.welcome.ask(pair(id, ids[Int(stranger)])))
+    :confirm(pairs) => client.post_call(Server.pairing.confirm(Seen.of(pairs)))
+    :record(:left) => client.post_call(Server.calling.record_leaving(seen, lost_job))
+    :record(status) => client.post_call(Server.calling.record(seen, status))
+    :release => client.post_call(Server.calling.release(seen))
+    :set_disabled(other, is_disabled) =>
+      client.post_call(Server.people.set_disabled(ids[Int(other)], is_disabled))
+    :next_drive =>
+      client.post_call(Server.next_drive.start(Seen.of(sue.send(Server.next_drive.finished()))))
+  }
+
+  expect reply.status() < 500
+  reply.status() == 200
+}
+
+fn check_secretary(sue: TestClient, model: Model) {
+  expect sue.send(Server.roster.list()).map(row => (row.id, row.known_by, row.status))
+    == model.members.map((id, entry) => (id, model.known_by(entry), entry.status))
+
+  unknown = model.members.filter((_, entry) => entry.is_open() and model.known_by(entry) == 0)
+  expect Set.of(sue.send(Server.welcome.list()).strangers.map(member => member.id))
+    == Set.of(unknown.keys())
+
+  uncalled = model.members.filter((_, entry) => entry.is_open() and entry.caller is none).keys()
+  known = uncalled.filter(id => not unknown.has(id))
+  expect Set.of(sue.send(Server.pairing.board()).candidates.map(member => member.id))
+    == Set.of(known)
+
+  expect sue.send(Server.overview.get()).tallies.map(tally => tally.count) == [
+    model.members.count((_, entry) => entry.status is :renewed),
+    model.members.count((_, entry) => entry.status is :left),
+    model.members.count((_, entry) => entry.is_open() and entry.caller is not none),
+    known.size,
+    uncalled.size - known.size,
+  ]
+}
+
+fn check_volunteer(client: TestClient, person: Person, model: Model) {
+  sheets = client.send(Server.calling.mine()).sheets
+  calls_held = model.members.filter((_, entry) => entry.caller == person)
+  expect sheets
+      .map(sheet => (sheet.standing.member_id, sheet.is_welcome, sheet.reason == lost_job))
+      .sorted()
+    == calls_held.map((id, entry) => (id, entry.is_welcome, entry.status is :left))
+
+  offered = client.send(Server.ticks.list())
+  undecided = model.members.filter((_, entry) => entry.is_open())
+  expect (offered.limit else 0) == model.limits[Int(person)]
+  expect offered.rows
+      .map(row => (row.face.id, row.is_ticked, row.is_handed_back, row.is_known))
+      .sorted()
+    == undecided.map(
+      (id, entry) => (
+        id,
+        entry.ticks.has(person),
+        entry.ticks.get(person) == false,
+        model.known_by(entry) > 0,
+      )
+    )
+}
+
+fn ticked_by(friends: [Person]) -> Entry {
+  Entry { ticks: Map.of(friends, friend => (friend, true)) }
+}
+
+test "the server agrees with a plain model of the drive" (seed: u32) with scenarios {
+  set_time_limit(5m)
+  play(() => {
+    club = small_club()
+    var clients = [copy club.ann, copy club.bo, copy club.sue]
+    entries = [
+      (club.una, ticked_by([])),
+      (club.quin, ticked_by([:ann, :bo])),
+      (club.mo, ticked_by([:ann, :bo])),
+      (club.pat, ticked_by([:bo])),
+      (club.ned, ticked_by([:ann])),
+    ]
+
+    var rng = random.new(seed)
+    var model = Model {
+      ids: [club.ann_id, club.bo_id, id_of(club.sue, "sue")],
+      members: Map.of(entries, entry => entry),
+      limits: [2, 1, 0],
+    }
+
+    for _ in 0..60 {
+      if model.members.is_empty() { break }
+      step = random_step(edit rng, model, suggested_pairs(club.sue))
+      is_allowed = model.allows(step)
+      expect (step, is_accepted(clients, model.ids, step)) == (step, is_allowed)
+      if is_allowed { model.apply(step) }
+
+      // Stepping down ends a session for good.
+      if is_allowed and step.action is :set_disabled(returned, false) {
+        clients[Int(returned)] = signed_in(returned.name)
+      }
+
+      check_secretary(club.sue, model)
+      for person in Person.all {
+        if not model.stepped_down.has(person) {
+          check_volunteer(clients[Int(person)], person, model)
+        }
+      }
+    }
+  })
+}
