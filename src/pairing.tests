@@ -102,6 +102,22 @@ test "of three members who are given Bo's one call at once, exactly one gets it"
   })
 }
 
+test "if Bo unticks Pat just as the suggestions are confirmed, only one of those is saved" {
+  play(() => {
+    club = small_club()
+    attempts = [
+      (copy club.sue, Server.pairing.confirm(Seen.of(suggested_pairs(club.sue)))),
+      (copy club.bo, Server.ticks.set_known(club.pat, false)),
+    ]
+
+    simulate(only: [], () => {
+      is_saved = tasks.map_index(2, i => attempts[i].0.post_call(attempts[i].1).status() == 200)
+      expect is_saved[0] != is_saved[1]
+      expect call_counts(club.sue) == if is_saved[0] { [2, 1, 0] } else { [0, 0, 0] }
+    })
+  })
+}
+
 test "suggestions are confirmed once, even if the server crashes or its disk fails" {
   set_time_limit(5m)
   play(() => {

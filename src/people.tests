@@ -1,3 +1,4 @@
+import tasks
 import test_tabs { css, open_tab }
 import server/scenarios { TestClient, anonymous, checkpoint }
 import ./account { mailed_code, signed_in }
@@ -59,6 +60,30 @@ test "a secretary can disable another, even the first, but not themselves" with 
     ann.send(Server.people.set_disabled(id_of(ann, "sue"), true))
     expect first.send(Server.people.list()) fails e and e.kind is :signed_out
     expect ann.send(Server.people.set_disabled(ann_id, true)) fails e and e.kind is :forbidden
+  })
+}
+
+test "if two secretaries remove each other at once, one is left" with scenarios {
+  is_demotion = each(true, false)
+  play(() => {
+    ((ann, ann_id), sue) = (invited("ann", :secretary), signed_in("sue"))
+    attempts = [(copy ann, id_of(ann, "sue")), (copy sue, ann_id)]
+    simulate(only: [], () => {
+      is_saved = tasks.map_index(2, i => {
+        (client, other_id) = attempts[i]
+        removing = if is_demotion {
+          Server.people.set_role(other_id, :volunteer)
+        } else {
+          Server.people.set_disabled(other_id, true)
+        }
+
+        client.post_call(removing).status() == 200
+      })
+
+      expect is_saved[0] != is_saved[1]
+      expect attempts.map(((client, _)) => client.post_call(Server.people.list()).status() == 200)
+        == is_saved
+    })
   })
 }
 

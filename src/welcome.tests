@@ -1,8 +1,9 @@
 import test_tabs { css }
 import server/scenarios { becomes_true }
+import ./calling { sheet_of }
 import ./club { offer, small_club }
 import ./main { play }
-import ./pairing { call_counts, confirm_all, pair }
+import ./pairing { call_counts, confirm_all, pair, suggested_pairs }
 import ./people
 import ./ticks
 
@@ -36,6 +37,17 @@ test "a member leaves the list once someone knows them, and is back if that pers
 
     club.sue.send(Server.people.set_disabled(club.bo_id, true))
     expect becomes_true(15s, () => tab.texts(css(".stranger .who a")) == ["Una", "Pat"])
+  })
+}
+
+test "a welcome stays with its caller if someone then ticks the member" {
+  play(() => {
+    club = small_club()
+    club.sue.send(Server.welcome.ask(pair(club.una, club.ann_id)))
+    club.bo.send(Server.ticks.set_known(club.una, true))
+    expect sheet_of(club.ann, club.una).is_welcome
+    expect club.sue.send(Server.welcome.list()).strangers.is_empty()
+    expect suggested_pairs(club.sue).all(suggested => suggested.member_id != club.una)
   })
 }
 
