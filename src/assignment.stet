@@ -66,13 +66,7 @@ pub fn give_calls(edit db: State, secretary: Staff, pairs: [Pair]) {
   claim every id: Text { is_kept_or_fairly_given(old db, db, id) }
   claim every id: Text { is_kept_or_within_limit(old db, db, id) }
 
-  for pair in pairs {
-    invariant identical(db, State { ..old db, calls: db.calls })
-    invariant every id: Text { is_kept_or_fairly_given(old db, db, id) }
-    invariant every id: Text { is_kept_or_within_limit(old db, db, id) }
-
-    give_call(edit db, secretary, pair, is_welcome: false)
-  }
+  for pair in pairs { give_call(edit db, secretary, pair, is_welcome: false) }
 }
 
 spec fn is_kept_or_fairly_given(before: State, after: State, member_id: Text) -> Bool {

@@ -86,8 +86,6 @@ proof fn chain_grows(
   require every volunteer in tried { wider.has(volunteer) }
   require if before.callers.get(member) is some(caller) { tried.has(caller) }
   claim is_placed(before, after, member, tried)
-
-  prove shuffled.callers.get(member) == before.callers.get(member)
 }
 
 // ## Why no plan does better
@@ -131,12 +129,12 @@ proof fn rival_drops_someone(
   require is_possible(matching.needs, matching.room, rival) and rival.has(member)
   claim any dropped, _ in matching.callers { not rival.has(dropped) }
 
+  // Suppose that it drops nobody.
   if every placed, _ in matching.callers { rival.has(placed) } {
     volunteers = group.keys()
     ours = called_by(matching.callers, volunteers)
     theirs = called_by(rival, volunteers)
     counts_add_up(rival.values(), matching.callers.values(), volunteers)
-    prove theirs.size <= ours.size
     prove every volunteer: Text { volunteers.has(volunteer) == group.has(volunteer) }
     prove every other, caller in rival {
       if matching.has_only_friends_in(other, group) { group.has(caller) }
@@ -147,7 +145,8 @@ proof fn rival_drops_someone(
       prove matching.has_only_friends_in(other, group) and rival.has(other)
     }
 
-    prove theirs.has(member)
+    // So the rival gives the group one call more than we do, though we've filled it.
+    prove theirs.has(member) and theirs.size <= ours.size
     pigeonhole(ours + [member], other => other, theirs)
   }
 }
@@ -173,7 +172,6 @@ proof fn counts_add_up(fewer: [Text], more: [Text], group: [Text]) {
   if group.size > 0 {
     counts_add_up(fewer, more, group[1..])
     count_splits(fewer, group)
-    count_splits(more, group)
   }
 }
 

@@ -54,5 +54,8 @@ pub fn reason_changes_no_reply(
   before = outcome(() => reply_to(db, user, asked))
   db.reasons.put(member_id, Private(saved.owner, other))
   after = outcome(() => reply_to(db, user, asked))
+
+  // Taking one query at a time keeps the search short.
+  prove identical(before, after) by { cases asked }
   proof_only(identical(before, after))
 }

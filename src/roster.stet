@@ -64,7 +64,6 @@ export mutation add_pasted(
 ) -> Added {
   var added = Added {}
   for entered in pasted.read_members(rows, usual_due) {
-    invariant identical(db, State { ..old db, members: db.members })
     invariant every id: Text {
       (old db).members.row(id) is none or db.members.row(id) is not none
     }
