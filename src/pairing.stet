@@ -48,16 +48,23 @@ export query board(secretary: Staff, db: State) -> Board {
   }
 
   callers = plan.suggestions(db)
-  known_ids = plan.without_callers(db).filter(id => not db.acquaintances(id).is_empty())
+  waiting = plan.without_callers(db).map(id => candidate(db, secretary, id, callers.get(id)))
+  prove every j in 0..waiting.size {
+    every i in 0..j { comes_before(db, waiting[i].id, waiting[j].id) }
+  }
+
   Board {
-    candidates: known_ids.map(id => candidate(db, secretary, id, callers.get(id))),
+    candidates: waiting.filter(member => not member.friends.is_empty()),
     loads: loads(db, secretary, callers.values()),
   }
 }
 
 fn candidate(db: State, secretary: Staff, id: Text, caller_id: Text?) -> Candidate {
   claim succeeds == (db.members.row(id) is not none)
-  claim if succeeds { result.id == id }
+  claim if succeeds {
+    result.id == id and result.friends.is_empty() == nobody_knows(db, id)
+  }
+
   claim if succeeds and (if caller_id is some(planned) { knows(db, planned, id) }) {
     result.suggested?.id == caller_id
   }
