@@ -23,6 +23,7 @@ A *member* is someone whose renewal is due, and has no account. *Volunteers* and
 - Only the caller and the secretary can record how a call went.
 - Only you can say whom you know, and how many calls you can make.
 - Only the secretary adds, edits and removes members, gives out calls, and invites volunteers.
+- Removing a member erases their ticks, their call, their answer and their reason.
 
 ### Suggestions and calls
 
@@ -32,6 +33,9 @@ A *member* is someone whose renewal is due, and has no account. *Volunteers* and
 - The members with the fewest acquaintances are placed first. No member goes without a suggestion so that someone better known can have one.
 - A member whom nobody knows is never in a suggestion, and is on the welcome list until they decide.
 - A member has one caller at most, who knows them unless the call is a personal welcome.
+- A personal welcome is only given for a member whom nobody knows. It stays if someone ticks them later.
+- An undecided member without a caller is on the welcome list or the suggestions screen, and never on both.
+- No call is suggested or given for a member who has decided, or to a volunteer who has stepped down.
 - Nobody has more calls than they offered to make.
 - A confirmed call never changes hands. Only its caller or the secretary can end it.
 
@@ -40,10 +44,10 @@ A *member* is someone whose renewal is due, and has no account. *Volunteers* and
 - Of two members who are equally well known, the one who is due sooner is placed first, and then the one who was entered first.
 - A call is suggested to the friend with the most room left. Suggestions are shuffled if that fits another member in, so they can change until they're confirmed.
 - "Confirm all" confirms nothing if any suggestion has changed since it was shown.
-- Someone who hands a call back still counts as knowing the member, but isn't given them again until they offer to be.
+- Someone who hands a call back still counts as knowing the member, but isn't given them again until they offer to be. That's noted on their tick, so a stranger who hands back a welcome can be asked again.
 - A volunteer can't untick someone they're calling as a friend, or lower their limit below the calls they have.
 - A volunteer who steps down no longer counts as knowing anyone. Their calls stay until the secretary takes them back.
-- The secretary can record an answer for a member who has no caller.
+- The secretary can record an answer for a member who has no caller. Only a secretary can then read the reason, and one who is demoted no longer can.
 - Leaving needs a reason, which may be "Would rather not say". Undoing the answer erases it.
 - Every volunteer sees the drive's totals, so could work out that a member has left, though not why.
 - Two members can't have both the same name and the same phone number. A pasted list skips such repeats, and one bad row stops all of it. Its dates are written like 2027-03-31.

@@ -17,22 +17,47 @@ NOTES.md has the rules and the open questions. In the code, start with src/state
 
 ## What's proved
 
-`stet prove` shows these, taking Stet's store and sign-in on trust.
+`stet prove` shows these, taking Stet's store and sign-in on trust. Every proof stops at the server's reply, so none covers the page, or a request that panics. src/terms.stet defines the claims' words, such as "knows" and "undecided", from the saved rows.
 
-- A suggested caller has ticked the member, and that member has no confirmed call. Confirming every suggestion takes nobody past their limit. Putting the suggestions on the screen is only tested.
-- No change gives someone more calls than they offered, or a call to a member they haven't ticked, unless it's marked as a welcome.
-- No change passes a confirmed call from one person to another. Only the secretary gives out a call, and only the secretary or its caller ends it or records how it went.
+**Suggestions** (src/plan.stet)
+
+- A suggestion is for an undecided member who has no confirmed call. Its caller has ticked them, and hasn't stepped down or handed that call back.
+- Confirming every suggestion takes nobody past their limit.
+- Nobody goes without a suggestion while a willing friend has a call to spare.
+- The least known come first. Any other way of sharing out the calls that reaches a member who was left out has to drop one who is ahead of them, in the order that NOTES.md gives.
+
+**The secretary's lists** (src/pairing.stet, src/welcome.stet). These proofs say who is listed, and not what names, dates and counts go with them.
+
+- The welcome list has exactly the undecided members whom no active volunteer knows, once each.
+- The suggestions screen is sent exactly the undecided members who have no caller and whom someone knows, least known first, with all of the suggestions above and no others.
+- So every undecided member without a caller is on exactly one of the two.
+
+**Every change,** even one that's added later (src/state.stet)
+
+- No change leaves someone with more calls than they offered, or with a call to a member they haven't ticked, unless it's a welcome.
+- A welcome is only given for a member whom nobody knows at that moment.
+- No call is given for a member who has decided, or to a volunteer who has stepped down or whose tick says that they handed it back. The function that gives a call refuses none that these rules allow.
+- No change passes a confirmed call from one person to another, or ends a call while the member's decision stands. Only the secretary gives out a call, and only the secretary or its caller ends it or records how it went.
 - Only the secretary changes the list of members. Only you add your ticks or set your limit.
-- One function alone can open a saved reason for leaving, and it does so for that member's caller and the secretary, and nobody else. That no reply then passes it on is tested.
+- A member who is removed leaves no tick, call, answer or reason in the tables.
+
+**Reasons and phone numbers** (src/access.stet, src/privacy.stet, src/calling.stet)
+
+- One function alone can open a saved reason for leaving. It does so for that member's caller and the secretary, and nobody else. Only three queries can reach it, and no mutation or mail can.
+- Changing a reason makes no difference to the reply or the refusal that anyone else gets from a volunteer's five queries, which src/privacy.stet lists by hand. That doesn't cover how long a reply takes, or hide that the member has left.
+- "My calls" has the user's own calls and no others, each with that member's phone number.
 
 ## What's only tested
 
-- That as many members as possible get a suggestion, and the least known come first. The answer is compared with an exhaustive search on small, random clubs.
-- Who is on the welcome list, and that a welcome is only for them.
-- That other volunteers learn nothing of a reason or a phone number. A scene is played twice with different secrets, and their replies are compared.
-- The screens, pasting, mail and next year's drive, along with stale screens, races, lost replies and crashes. test/large_club.py runs 2,000 members through the built server, and needs Python 3.
+- That as many members as possible get a suggestion. Small, random drives are compared with every possible plan.
+- That the mutations accept what they should and save what was asked, including "Confirm all", noting a hand-back and next year's drive. src/drive.tests plays random drives on the server and on a plain model.
+- That no mutation's reply gives away a reason, and no reply at all gives another volunteer a phone number. A scene is played twice with different secrets, and an outsider's replies are compared. For a reason, the outsiders are a visitor, another friend, an earlier caller and a demoted secretary.
+- That a volunteer is refused the secretary's queries, and can't invite anyone.
+- The screens, the totals, pasting and mail, along with stale screens, races, lost replies and crashes. test/large_club.py runs 2,000 members through the built server, and needs Python 3.
 
-That only the secretary can rename or disable another volunteer is checked on every change, and isn't proved. The data folder isn't encrypted, so whoever runs the server can read it.
+## What's checked as it runs
+
+That only the secretary can rename or disable another volunteer is checked on every change, and isn't proved. Rows that another release saved are checked against the invariants in src/state.stet when the server starts. The data folder isn't encrypted, so whoever runs the server can read it.
 
 ## Stet's page parts
 

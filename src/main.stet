@@ -24,7 +24,7 @@ import ./state { database }
 // No other code can read a saved reason for leaving.
 claim never uses private_rows.read_as except [access.reason]
 
-// So no mutation or mail can pass one on. privacy.stet covers the first two of these queries, and
+// So no mutation or mail can open one. privacy.stet covers the first two of these queries, and
 // the third is the secretary's.
 claim never uses access.reason except [calling.mine, overview.get, roster.one]
 
