@@ -64,3 +64,12 @@ test "the secretary is told of an unfinished call whose caller has stepped down"
       == ["Take back Ned, whose caller has stepped down"]
   })
 }
+
+test "the Overview link leads back to the first screen" with test_tabs {
+  play(() => {
+    tab = signed_in("sue").open_tab("/calls")
+    tab.click("Overview")
+    expect tab.texts(css("h1")) == ["The renewal drive"]
+    expect tab.texts(css("nav [aria-current=page]")) == ["Overview"]
+  })
+}
