@@ -1,0 +1,43 @@
+// What has to be true of every screen.
+import test_tabs { BrowserTab, css }
+import server/scenarios
+import ./calling { club_with_calls, lost_job, seen_by }
+import ./club { offer }
+import ./main { play }
+import ./people
+
+with scenarios
+
+fn links_of(tab: BrowserTab) -> List<Text> {
+  selector = "a:not([href^='tel:'])"
+  tab.texts(css(selector)).map(text => css(selector, text))
+}
+
+// This finds the screens by following their links, so it also covers one that's added later.
+test "every link leads to a screen that the user may see" with test_tabs {
+  set_time_limit(5m)
+  is_secretary = each(true, false)
+  play(() => {
+    // A departure, a stranded call and a suggestion each bring links of their own.
+    club = club_with_calls()
+    club.ann.send(Server.calling.record_leaving(seen_by(club.ann, club.mo), lost_job))
+    club.sue.send(Server.people.set_disabled(club.bo_id, true))
+    offer(club.ann, 3)
+
+    tab = if is_secretary { club.sue.open_tab("/") } else { club.ann.open_tab("/") }
+    var unvisited: List<Text> = ["/"], followed = Set<Text?>()
+    while unvisited.pop() is some(address) {
+      tab.visit(address)
+      for link in links_of(tab) {
+        if not followed.add(tab.attribute(link, "href")) { continue }
+        tab.click(link)
+        expect tab.count(css("main h1")) == 1 and not tab.is_visible("Back to the drive")
+        unvisited.push(tab.address())
+        tab.visit(address)
+      }
+    }
+
+    // The secretary has nine screens and one for each member. Ann has four, and a filtered one.
+    expect followed.size == if is_secretary { 14 } else { 5 }
+  })
+}
