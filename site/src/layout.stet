@@ -51,15 +51,15 @@ pub view Shell(children: view()) in Layout {
     <header>
       <a class="brand" href="/"><Icon name={icons.phone_call}/>"A Call From a Friend"</a>
       <nav>
-        <NavLink to=""><Icon name={icons.house}/>"Overview"</NavLink>
+        <NavLink to="/"><Icon name={icons.house}/>"Overview"</NavLink>
         if @me.is_secretary {
-          <NavLink to="suggestions"><Icon name={icons.handshake}/>"Suggestions"</NavLink>
-          <NavLink to="welcome"><Icon name={icons.hand_heart}/>"Welcome"</NavLink>
-          <NavLink to="members"><Icon name={icons.book_user}/>"Members"</NavLink>
-          <NavLink to="volunteers"><Icon name={icons.users}/>"Volunteers"</NavLink>
+          <NavLink to="/suggestions"><Icon name={icons.handshake}/>"Suggestions"</NavLink>
+          <NavLink to="/welcome"><Icon name={icons.hand_heart}/>"Welcome"</NavLink>
+          <NavLink to="/members"><Icon name={icons.book_user}/>"Members"</NavLink>
+          <NavLink to="/volunteers"><Icon name={icons.users}/>"Volunteers"</NavLink>
         }
-        <NavLink to="calls"><Icon name={icons.phone}/>"My calls"</NavLink>
-        <NavLink to="who-i-know"><Icon name={icons.list_checks}/>"Who I know"</NavLink>
+        <NavLink to="/calls"><Icon name={icons.phone}/>"My calls"</NavLink>
+        <NavLink to="/who-i-know"><Icon name={icons.list_checks}/>"Who I know"</NavLink>
       </nav>
       <a class="row me" href="/account" aria-label="Your account">
         <Avatar name={@me.name}/>
@@ -70,8 +70,10 @@ pub view Shell(children: view()) in Layout {
   </div>
 }
 
-view NavLink(to: Str, children: view()) {
-  <a href="/{to}" aria-current={if (router.segments().first() else "") == to { "page" }}>
+view NavLink(to: Href, children: view()) {
+  live section = router.segments().first() else ""
+
+  <a href={to} aria-current={if "{to}" == "/{@section}" { "page" }}>
     children()
   </a>
 }
