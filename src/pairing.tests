@@ -1,6 +1,6 @@
 import tasks
 import test_tabs { css }
-import server/scenarios { TestClient }
+import server/scenarios { TestClient, wait }
 import ./club { bar_widths, offer, small_club }
 import ./main { play }
 import ./people
@@ -174,6 +174,36 @@ test "Confirm all stops once if the suggestions changed while nobody was looking
     expect tab.has_text(css("body"), "has changed since") and call_counts(club.sue) == [0, 0, 0]
     tab.click("Confirm all 3")
     expect call_counts(club.sue) == [2, 1, 0]
+  })
+}
+
+test "Confirm doesn't give the call to someone who has just replaced the friend who was shown"
+    with test_tabs {
+  play(() => {
+    club = small_club()
+    tab = club.sue.open_tab("/suggestions")
+    tab.focus("Confirm ann for Mo")
+    offer(club.bo, 9)
+    wait(5s)
+    tab.press("enter")
+    expect call_counts(club.sue) == [0, 0, 0]
+    expect tab.has_text(css("body"), "has changed since")
+    tab.click("Confirm bo for Mo")
+    expect call_counts(club.sue) == [0, 1, 0]
+  })
+}
+
+test "a late Confirm doesn't take the last call from someone less known" with test_tabs {
+  play(() => {
+    club = small_club()
+    tab = club.sue.open_tab("/suggestions")
+    tab.click("Confirm ann for Ned")
+    tab.set_network(:late_request(5s))
+    tab.click("Confirm ann for Mo")
+    club.ann.send(Server.ticks.set_known(club.una, true))
+    wait(15s)
+    expect call_counts(club.sue) == [1, 0, 0]
+    expect suggested_pairs(club.sue).has(pair(club.una, club.ann_id))
   })
 }
 
