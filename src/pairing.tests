@@ -1,7 +1,8 @@
 import tasks
 import test_tabs { css }
 import server/scenarios { TestClient, wait }
-import ./club { bar_widths, offer, small_club }
+import ./calling
+import ./club { Club, bar_widths, offer, small_club }
 import ./main { play }
 import ./people
 import ./ticks
@@ -204,6 +205,47 @@ test "a late Confirm doesn't take the last call from someone less known" with te
     wait(15s)
     expect call_counts(club.sue) == [1, 0, 0]
     expect suggested_pairs(club.sue).has(pair(club.una, club.ann_id))
+  })
+}
+
+type Meanwhile = nothing | more_room | less_room | new_friend | lost_friend | other_row_changes
+
+fn let_happen(club: Club, change: Meanwhile) {
+  match change {
+    :nothing => {}
+    :more_room => offer(club.bo, 9)
+    :less_room => offer(club.ann, 1)
+    :new_friend => club.ann.send(Server.ticks.set_known(club.una, true))
+    :lost_friend => club.ann.send(Server.ticks.set_known(club.mo, false))
+    :other_row_changes => club.bo.send(Server.ticks.set_known(club.pat, false))
+  }
+}
+
+fn calls_of(caller: TestClient, caller_id: Str) -> List<Pair> {
+  caller.send(Server.calling.mine()).sheets.map(sheet => pair(sheet.standing.member_id, caller_id))
+}
+
+test "each Confirm button saves what was shown if that's still suggested, and otherwise nothing"
+    with test_tabs {
+  set_time_limit(5m)
+  (is_all, is_press_first) = (each(true, false), each(true, false))
+  change = Meanwhile.all[each(0..Meanwhile.all.size)]
+  play(() => {
+    club = small_club()
+    shown = suggested_pairs(club.sue).filter(it => is_all or it.member_id == club.mo)
+    tab = club.sue.open_tab("/suggestions")
+    tab.focus(if is_all { "Confirm all 3" } else { "Confirm ann for Mo" })
+    if is_press_first {
+      tab.set_network(:late_request(5s))
+      tab.press("enter")
+    }
+
+    let_happen(club, change)
+    current = suggested_pairs(club.sue)
+    wait(15s)
+    if not is_press_first { tab.press("enter") }
+    expect Set.of(calls_of(club.ann, club.ann_id) + calls_of(club.bo, club.bo_id))
+      == if shown.all(it => current.has(it)) { Set.of(shown) } else { Set() }
   })
 }
 
