@@ -43,7 +43,7 @@ A *member* is someone whose renewal is due, and has no account. *Volunteers* and
 
 - Of two members who are equally well known, the one who is due sooner is placed first, and then the one who was entered first.
 - A call is suggested to the friend with the most room left. Suggestions are shuffled if that fits another member in, so they can change until they're confirmed.
-- "Confirm all" confirms nothing if any suggestion has changed since it was shown.
+- "Confirm" confirms nothing if its suggestion has changed since it was shown, and nor does "Confirm all" if any has.
 - Someone who hands a call back still counts as knowing the member, but isn't given them again until they offer to be. That's noted on their tick, so a stranger who hands back a welcome can be asked again.
 - A volunteer can't untick someone they're calling as a friend, or lower their limit below the calls they have.
 - A volunteer who steps down no longer counts as knowing anyone. Their calls stay until the secretary takes them back.

@@ -197,6 +197,7 @@ fn pry(outsider: TestClient, club: Club) {
 fn act_as_secretary(outsider: TestClient, wanted: Pair, finished: List<Standing> = []) {
   _ = outsider.post_call(Server.pairing.choose(wanted))
   _ = outsider.post_call(Server.pairing.confirm(Seen.of([wanted])))
+  _ = outsider.post_call(Server.pairing.confirm_one(Seen.of(wanted)))
   _ = outsider.post_call(Server.welcome.ask(wanted))
   _ = outsider.post_call(Server.next_drive.start(Seen.of(finished)))
 }

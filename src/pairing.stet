@@ -112,7 +112,11 @@ export mutation confirm(secretary: Staff, edit db: State, seen: Seen<List<Pair>>
   assignment.give_calls(edit db, secretary, seen.value)
 }
 
-// Confirms one call, whether it's to the suggested friend or to another.
+export mutation confirm_one(secretary: Staff, edit db: State, seen: Seen<Pair>) {
+  confirm(secretary, edit db, Seen.of([seen.value]))
+}
+
+// Gives a call to a friend whom the secretary has picked, whatever is suggested.
 export mutation choose(secretary: Staff, edit db: State, pair: Pair) {
   assignment.give_call(edit db, secretary, pair, is_welcome: false)
 }

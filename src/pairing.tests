@@ -47,12 +47,17 @@ test "not even the secretary can pair strangers, pass a limit or move a call" {
   })
 }
 
-test "a volunteer can't give themselves a call, in any of the three ways" {
+test "a volunteer can't give themselves a call, in any of the four ways" {
   play(() => {
     club = small_club()
     (friend, stranger) = (pair(club.pat, club.bo_id), pair(club.una, club.bo_id))
     confirming = Server.pairing.confirm(Seen.of(suggested_pairs(club.sue)))
-    for attempt in [confirming, Server.pairing.choose(friend), Server.welcome.ask(stranger)] {
+    for attempt in [
+      confirming,
+      Server.pairing.confirm_one(Seen.of(friend)),
+      Server.pairing.choose(friend),
+      Server.welcome.ask(stranger),
+    ] {
       expect club.bo.send(attempt) fails e and e.kind is :forbidden
     }
   })
@@ -151,6 +156,15 @@ test "the secretary sees the least known first, and confirms one and then the re
     tab.click("Confirm all 2")
     expect tab.texts(css(".load small")) == ["2 + 0 of 2", "1 + 0 of 1", "Hasn't said yet"]
     expect tab.is_visible("Nothing to confirm")
+  })
+}
+
+test "the secretary confirms one row after another, and isn't stopped" with test_tabs {
+  play(() => {
+    club = small_club()
+    tab = club.sue.open_tab("/suggestions")
+    for row in ["ann for Mo", "bo for Pat", "ann for Ned"] { tab.click("Confirm {row}") }
+    expect call_counts(club.sue) == [2, 1, 0]
   })
 }
 

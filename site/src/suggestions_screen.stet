@@ -58,6 +58,7 @@ fn pair_of(member: Candidate, friend: Friend) -> Pair {
 
 view SuggestionRow(member: Candidate, caller: Friend) {
   live others = member.friends.filter(friend => friend.id != caller.id)
+  live decision = calls.deciding_on(pair_of(member, caller))
 
   <li>
     <div class="who">
@@ -78,7 +79,7 @@ view SuggestionRow(member: Candidate, caller: Friend) {
     <div class="actions">
       <button
         aria-label="Confirm {caller.name} for {member.name}"
-        on.click={await Server.pairing.choose(pair_of(member, caller))}
+        on.click={await Server.pairing.confirm_one(@decision.seen)}
       >
         "Confirm"
       </button>
