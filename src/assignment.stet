@@ -63,10 +63,25 @@ fn check_can_give(db: State, secretary: Staff, pair: Pair, is_welcome: Bool) {
 
 pub fn give_calls(edit db: State, secretary: Staff, pairs: [Pair]) {
   claim identical(db, State { ..old db, calls: db.calls })
+  claim if succeeds { are_given(old db, db, pairs) }
   claim every id: Text { is_kept_or_fairly_given(old db, db, id) }
   claim every id: Text { is_kept_or_within_limit(old db, db, id) }
 
-  for pair in pairs { give_call(edit db, secretary, pair, is_welcome: false) }
+  for at, pair in pairs {
+    invariant are_given(old db, db, pairs[..at])
+
+    give_call(edit db, secretary, pair, is_welcome: false)
+  }
+}
+
+pub spec fn are_given(before: State, after: State, pairs: [Pair]) -> Bool {
+  are_saved = every pair in pairs {
+    after.calls.row(pair.member_id) == PhoneCall { caller_id: pair.caller_id, is_welcome: false }
+  }
+
+  are_saved and every id: Text {
+    pairs.any(pair => pair.member_id == id) or identical(after.calls.row(id), before.calls.row(id))
+  }
 }
 
 spec fn is_kept_or_fairly_given(before: State, after: State, member_id: Text) -> Bool {

@@ -103,6 +103,8 @@ pub fn loads(db: State, secretary: Staff, suggested_callers: [Text]) -> List<Loa
 
 // Confirms all of the suggestions that the secretary saw, or none if any of them has changed.
 export mutation confirm(secretary: Staff, edit db: State, seen: Seen<List<Pair>>) {
+  claim if succeeds { are_confirmed(old db, db, seen.value) }
+
   callers = plan.suggestions(db)
   seen.check_unchanged(
     seen.value.filter(pair => callers.get(pair.member_id) == pair.caller_id),
@@ -113,7 +115,18 @@ export mutation confirm(secretary: Staff, edit db: State, seen: Seen<List<Pair>>
 }
 
 export mutation confirm_one(secretary: Staff, edit db: State, seen: Seen<Pair>) {
+  claim if succeeds { are_confirmed(old db, db, [seen.value]) }
+
   confirm(secretary, edit db, Seen.of([seen.value]))
+}
+
+// Each pair was a current suggestion and is now a call, and no other call has changed.
+spec fn are_confirmed(before: State, after: State, pairs: [Pair]) -> Bool {
+  were_suggested = if plan.suggestions(before) returns planned {
+    every pair in pairs { planned.get(pair.member_id) == pair.caller_id }
+  }
+
+  were_suggested and assignment.are_given(before, after, pairs)
 }
 
 // Gives a call to a friend whom the secretary has picked, whatever is suggested.
