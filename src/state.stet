@@ -212,7 +212,14 @@ pub fn State.call_count(self, volunteer_id: Str) -> Int {
 }
 
 // The ids of the members whose calls this volunteer has, finished or not.
-pub fn State.called_by(self, volunteer_id: Str) -> List<Text> {
+pub fn State.called_by(self, volunteer_id: Text) -> List<Text> {
+  // The claims about limits count calls by this index too, so these say that it leaves none out.
+  claim every id: Text {
+    result.has(id) == (@calls.row(id)?.caller_id == volunteer_id)
+  }
+
+  claim result.all_distinct(id => id) and result.size == terms.calls_held(self, volunteer_id)
+
   @calls.all_with_key(it => it.caller, volunteer_id).keys()
 }
 

@@ -37,7 +37,7 @@ pub spec fn calls_offered(db: State, volunteer_id: Text) -> Int {
   volunteer.limit else 0
 }
 
-// Finished calls count too.
+// Finished calls count too. The app fills this index, so `State.called_by` claims that it's right.
 pub spec fn calls_held(db: State, volunteer_id: Text) -> Int {
   db.calls.rows_with(it => it.caller, volunteer_id).size()
 }
