@@ -21,3 +21,24 @@ expect read_members("Mo", none) fails e and e.message.starts_with("Mo has no due
 test "any text is either read or refused" (text: Text) {
   expect (summary(text) catch _ { return }).size > 0
 }
+
+// Every volunteer sees a name and a hint, so neither may take in a phone number.
+expect summary("Mo;555 0101;2027-04-30") fails e
+  and e.message.starts_with("There's more than a name")
+
+expect summary("Mo,555 0101\t\nNed,555 0102") fails e
+  and e.message.starts_with("There's more than a name")
+
+expect summary("Mo,,,555 0101") fails e
+  and e.message.starts_with("Mo's hint looks like a phone number")
+
+// Two ditto marks would otherwise make Ned's row into Mo's hint.
+expect summary("Al\n\nMo,555 0101,,\"\nNed,555 0102,,\"") fails e
+  and e.message.starts_with("Mo's row runs on to the next line.")
+
+expect summary("Mo,{each("2027-04-30", "30/4/27", "30.04.2027")}") fails e
+  and e.message == "Mo's second column should be a phone number."
+
+// These only look like slips.
+expect summary("Mo (1954),12-34-56,,Captain 1998-2004\nNed 3rd,030/123/4567,,No. 7")
+  == ["Mo (1954)|12-34-56|2027-03-31|Captain 1998-2004", "Ned 3rd|030/123/4567|2027-03-31|No. 7"]
