@@ -1,3 +1,5 @@
+import random
+
 fn summary(text: Str) -> List<Text> {
   members = read_members(text, time.Date.parse("2027-03-31"))
   members.map(member => "{member.name}|{member.phone}|{member.due}|{member.hint}")
@@ -42,3 +44,51 @@ expect summary("Mo,{each("2027-04-30", "30/4/27", "30.04.2027")}") fails e
 // These only look like slips.
 expect summary("Mo (1954),12-34-56,,Captain 1998-2004\nNed 3rd,030/123/4567,,No. 7")
   == ["Mo (1954)|12-34-56|2027-03-31|Captain 1998-2004", "Ned 3rd|030/123/4567|2027-03-31|No. 7"]
+
+// ## Lists with slips in them
+
+fn write_row(
+  edit rng: random.Rng,
+  name: Text,
+  phone: Text,
+  separator: Str,
+  has_slip: Bool,
+) -> Text {
+  var cells: List<Text> = [name, copy phone, "2027-04-30", "Tuesdays"]
+  other_separators: List<Text> = [",", "\t", ";", " ", " | "]
+  if has_slip {
+    match rng.below(8) {
+      0 => return cells.join(other_separators[rng.below(other_separators.size)])
+      1 => cells[rng.below(4)] += "\t"
+      2 => cells[rng.below(4)] += "\""
+      3 => cells[3] = "\""
+      4 => cells[3] = "\"Tall"
+      5 => cells.swap(1, 2 + rng.below(2))
+      6 => cells = [cells[0], cells[2]]
+      else => cells = [cells[0], "", cells[2], phone]
+    }
+  }
+
+  cells.join(separator)
+}
+
+test "a list is read as it was meant, or refused if it has a slip" (seed: u32) {
+  var rng = random.new(seed)
+  for _ in 0..20 {
+    separator = if rng.below(2) == 0 { "," } else { "\t" }
+    slips = List.filled_by(1 + rng.below(4), _ => rng.below(2) == 0)
+    var text = ""
+    for i, has_slip in slips {
+      text += write_row(edit rng, "Member {i}", "555 010{i}", separator, has_slip) + "\n"
+    }
+
+    members = read_members(text, time.Date.parse("2027-03-31")) catch _ {
+      expect slips.has(true)
+      continue
+    }
+
+    expect members.map(member => "{member.name}|{member.phone}|{member.due}".replace("\"", ""))
+      == List.filled_by(slips.size, i => "Member {i}|555 010{i}|2027-04-30")
+    expect members.all(member => not member.hint.contains("555"))
+  }
+}
