@@ -51,6 +51,7 @@ A *member* is someone whose renewal is due, and has no account. *Volunteers* and
 - Leaving needs a reason, which may be "Would rather not say". Undoing the answer erases it.
 - Every volunteer sees the drive's totals, so could work out that a member has left, though not why.
 - Two members can't have both the same name and the same phone number. A pasted list skips such repeats, and one bad row stops all of it. Its dates are written like 2027-03-31.
+- A pasted row is bad if it runs over several lines, or its columns seem to have slipped: five digits in a name, a date for a phone number, or a hint with five digits and no words. Such a member can still be added by hand.
 - A volunteer is emailed when they're given a call, unless they already have one that they haven't tried.
 - Starting the next drive removes those who left, and makes those who renewed due a year later. Ticks, hand-backs, limits and unfinished calls stay.
 - A due date of February 29 becomes February 28 in the next drive, and stays there in later leap years.

@@ -17,6 +17,7 @@ pub fn read_members(text: Str, usual_due: time.Date?) -> List<Details> {
 
   var members = List<Details>()
   for row in rows {
+    check_one_line(row)
     cells = row.map(cell => Text(unicode.trim(cell)))
     is_heading = members.is_empty() and cell_at(cells, 0).equals_no_case_ascii("name")
     if is_heading or cells.all(cell => cell.is_empty()) { continue }
@@ -27,6 +28,16 @@ pub fn read_members(text: Str, usual_due: time.Date?) -> List<Details> {
   members
 }
 
+// Stray quotation marks on two lines would join the rows between them into one cell.
+fn check_one_line(row: [Text]) {
+  if row.any(cell => cell.has('\n') or cell.has('\r')) {
+    name = row[0].cut('\n').0
+    fail refusal(
+      "{name}'s row runs on to the next line. Look for a stray quotation mark or line break."
+    )
+  }
+}
+
 fn read_member(cells: [Text], usual_due: time.Date?) -> Details {
   name = Name.of(cell_at(cells, 0))
     else fail refusal("Begin each row with a name of up to 100 characters.")
@@ -34,18 +45,47 @@ fn read_member(cells: [Text], usual_due: time.Date?) -> Details {
     fail refusal("{name}'s row has more than four columns.")
   }
 
-  // Every volunteer sees a hint, so columns that have slipped mustn't be taken as they come.
-  number = cell_at(cells, 1)
-  if not number.is_empty() and not number.bytes.any(byte => byte.is_digit()) {
-    fail refusal("{name}'s second column should be a phone number.")
-  }
-
+  (number, hint) = (cell_at(cells, 1), cell_at(cells, 3))
+  check_not_slipped(name, number, hint)
   Details {
     name,
     phone: Phone.of(number) else fail refusal("{name}'s phone number is too long."),
     due: read_due(name, cell_at(cells, 2), usual_due),
-    hint: Hint.of(cell_at(cells, 3)) else fail refusal("Keep {name}'s hint to 120 characters."),
+    hint: Hint.of(hint) else fail refusal("Keep {name}'s hint to 120 characters."),
   }
+}
+
+// Every volunteer sees a name and a hint, so columns that have slipped or run together mustn't be
+// taken as they come.
+fn check_not_slipped(name: Str, number: Str, hint: Str) {
+  if digit_count(name) >= fewest_phone_digits {
+    fail refusal(
+      "There's more than a name in “{name}”. Separate the columns with commas alone, or with tabs alone."
+    )
+  }
+
+  if not number.is_empty() and (digit_count(number) == 0 or has_date(number)) {
+    fail refusal("{name}'s second column should be a phone number.")
+  }
+
+  if digit_count(hint) >= fewest_phone_digits and not hint.chars.any(unicode.is_letter) {
+    fail refusal("{name}'s hint looks like a phone number, and every volunteer would see it.")
+  }
+}
+
+const fewest_phone_digits = 5
+
+fn digit_count(cell: Str) -> Int { cell.bytes.count(byte => byte.is_digit()) }
+
+fn has_date(cell: Str) -> Bool {
+  unicode.split_where(cell, c => c is ',' | ';' | ' ').any(word => {
+    parts = unicode.split_where(word, c => c is '-' | '/' | '.')
+    match parts.map(part => digit_count(part)) {
+      [4, 1..=2, 1..=2] | [1..=2, 1..=2, 4] => true
+      [1..=2, 1..=2, 2] => word.has('/')  // 12-34-56 is a phone number.
+      else => false
+    }
+  })
 }
 
 // A date such as 3/4/27 is refused, since it could be in March or in April.
