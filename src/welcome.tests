@@ -1,5 +1,5 @@
 import test_tabs { css }
-import server/scenarios { becomes_true }
+import server/scenarios { becomes_true, wait }
 import ./calling { sheet_of }
 import ./club { offer, small_club }
 import ./main { play }
@@ -58,5 +58,16 @@ test "a welcome can't take a volunteer past their limit" with test_tabs {
     expect club.sue.open_tab("/welcome").is_visible("No volunteer has room for another call.")
     expect club.sue.send(Server.welcome.ask(pair(club.una, club.bo_id))) fails e
       and e.message == "bo has no room for another call."
+  })
+}
+
+test "a member who is due today is overdue after midnight, with no reload" with test_tabs {
+  play(() => {
+    club = small_club()
+    wait(14h + 58m)
+    tab = club.sue.open_tab("/welcome")
+    expect tab.texts(css(".due")) == ["Due today"]
+    wait(4m)
+    expect tab.texts(css(".due")) == ["1 day overdue"]
   })
 }
