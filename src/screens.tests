@@ -1,6 +1,6 @@
 // What has to be true of every screen.
 import test_tabs { BrowserTab, css }
-import server/scenarios
+import server/scenarios { wait }
 import ./calling { club_with_calls, lost_job, seen_by }
 import ./club { offer }
 import ./main { play }
@@ -39,5 +39,30 @@ test "every link leads to a screen that the user may see" with test_tabs {
 
     // The secretary has nine screens and one for each member. Ann has four, and a filtered one.
     expect followed.size == if is_secretary { 14 } else { 5 }
+  })
+}
+
+test "a screen that's left open past midnight shows what a new one does" with test_tabs {
+  set_time_limit(5m)
+  play(() => {
+    club = club_with_calls()
+    wait(14h + 59m + 40s)
+    screens: List<Text> = [
+      "",
+      "suggestions",
+      "welcome",
+      "members",
+      "members/{club.ned}",
+      "volunteers",
+      "next-drive",
+    ]
+    var tabs = screens.map(screen => club.sue.open_tab("/{screen}"))
+    tabs += [club.ann.open_tab("/calls"), club.ann.open_tab("/who-i-know")]
+    wait(90s)
+    for tab in tabs {
+      left_open = tab.texts(css("main"))
+      tab.reload()
+      expect left_open == tab.texts(css("main"))
+    }
   })
 }
