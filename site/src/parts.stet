@@ -14,9 +14,18 @@ pub view PersonTag(name: Str, note: Str = "") {
   </div>
 }
 
-// The date is judged by the reader's own calendar.
+// Due dates are judged by the reader's own calendar.
+var today = locale.local_date(Clock.now())
+
+// One long sleep until midnight would end late if the device had slept too.
+task follow_calendar {
+  loop {
+    await sleep(1m)
+    @today = locale.local_date(Clock.now())
+  }
+}
+
 pub view DueDate(due: time.Date) {
-  var today = locale.local_date(Clock.now())
   live days_late = time.days_between(due, @today else due)
 
   if @days_late > 0 {
