@@ -66,3 +66,29 @@ test "a screen that's left open past midnight shows what a new one does" with te
     }
   })
 }
+
+test "a stray click beside a form doesn't throw away what was typed" with test_tabs {
+  set_time_limit(5m)
+  chosen = each(0..5)
+  play(() => {
+    club = club_with_calls()
+    forms: List<(Text, Text, Text)> = [
+      ("/members/{club.mo}", "Mo is leaving", "Anything more? (optional)"),
+      ("/members/{club.mo}", "Edit", "Hint"),
+      ("/members", "Add a member", "Name"),
+      ("/members", "Paste a list", "One member on each line"),
+      ("/volunteers", "Invite a volunteer", "Their name"),
+    ]
+
+    (address, button, field) = forms[chosen]
+    tab = club.sue.open_tab(address)
+    tab.click(button)
+    tab.type(field, "A long story")
+    tab.point_at(css("dialog"), -50.0, 50.0)
+    tab.pointer_down()
+    tab.pointer_up()
+    expect tab.count(css("dialog")) == 1 and tab.value(field) == "A long story"
+    tab.press("escape")
+    expect tab.count(css("dialog")) == 0
+  })
+}
