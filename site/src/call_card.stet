@@ -127,7 +127,7 @@ view ReasonNote(reason: Reason) {
 }
 
 view LeavingDialog(name: Str, on.save: Reason, on.close) {
-  <dialog.Dialog aria-label="Why is {name} leaving?" on.close={on.close()}>
+  <dialog.AlertDialog aria-label="Why is {name} leaving?" on.close={on.close()}>
     // The device may be shared, so a half-typed reason isn't kept on it.
     <form
       data-never-store=""
@@ -152,5 +152,5 @@ view LeavingDialog(name: Str, on.save: Reason, on.close) {
         <button class="primary">"Record it"</button>
       </footer>
     </form>
-  </dialog.Dialog>
+  </dialog.AlertDialog>
 }

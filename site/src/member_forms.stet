@@ -10,7 +10,7 @@ import ../../src/roster
 pub view NewMemberDialog(on.close) {
   var draft = Draft<Details>.blank()
 
-  <dialog.Dialog aria-label="New member" on.close={on.close()}>
+  <dialog.AlertDialog aria-label="New member" on.close={on.close()}>
     <form
       edits={edit @draft}
       key={1}
@@ -28,11 +28,11 @@ pub view NewMemberDialog(on.close) {
         <button class="primary">"Add"</button>
       </footer>
     </form>
-  </dialog.Dialog>
+  </dialog.AlertDialog>
 }
 
 pub view PasteDialog(on.close) {
-  <dialog.Dialog aria-label="Pasted members" on.close={on.close()}>
+  <dialog.AlertDialog aria-label="Pasted members" on.close={on.close()}>
     <form
       on.submit={
         added = await Server.roster.add_pasted(form)
@@ -65,13 +65,13 @@ pub view PasteDialog(on.close) {
         <button class="primary">"Add them all"</button>
       </footer>
     </form>
-  </dialog.Dialog>
+  </dialog.AlertDialog>
 }
 
 pub view EditMemberDialog(id: Text, member: Details, on.close) {
   var draft = Draft.of(member)
 
-  <dialog.Dialog aria-label="Edit member" on.close={on.close()}>
+  <dialog.AlertDialog aria-label="Edit member" on.close={on.close()}>
     <form
       edits={edit @draft}
       key={id}
@@ -87,7 +87,7 @@ pub view EditMemberDialog(id: Text, member: Details, on.close) {
         <button class="primary">"Save"</button>
       </footer>
     </form>
-  </dialog.Dialog>
+  </dialog.AlertDialog>
 }
 
 view MemberFields(edit member: Draft<Details>) {

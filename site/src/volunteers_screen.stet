@@ -97,7 +97,7 @@ view ManageMenu(person: Person) {
 }
 
 view InviteDialog(on.close) {
-  <dialog.Dialog aria-label="New volunteer" on.close={on.close()}>
+  <dialog.AlertDialog aria-label="New volunteer" on.close={on.close()}>
     <form
       on.submit={
         await Server.people.invite(form)
@@ -132,5 +132,5 @@ view InviteDialog(on.close) {
         <button class="primary">"Send invitation"</button>
       </footer>
     </form>
-  </dialog.Dialog>
+  </dialog.AlertDialog>
 }
