@@ -34,6 +34,16 @@ test "nobody is listed twice, though two members can share a name" with scenario
   })
 }
 
+test "namesakes are told apart by their numbers, in any script" with scenarios {
+  play(() => {
+    sue = signed_in("sue")
+    _ = add_member(sue, "Ali", "2027-05-01", "٥٥٥ ٠١٠١")
+    _ = add_member(sue, "Ali", "2027-05-01", "٥٥٥ ٠١٠٢")
+    rows = "Ali,٥٥٥-٠١٠٢,2027-05-01\nAli,５５５ ０１０３,2027-05-01"
+    expect sue.send(Server.roster.add_pasted(rows, none)) == Added { count: 1, skipped: 1 }
+  })
+}
+
 test "the table shows each member's acquaintances, caller and status" with scenarios, test_tabs {
   play(() => {
     Club { sue, ann, mo, .. } = club_with_calls()
