@@ -75,7 +75,7 @@ fn check_not_slipped(name: Str, number: Str, hint: Str) {
 
 const fewest_phone_digits = 5
 
-fn digit_count(cell: Str) -> Int { cell.bytes.count(byte => byte.is_digit()) }
+fn digit_count(cell: Str) -> Int { cell.chars.list().count(unicode.is_digit) }
 
 fn has_date(cell: Str) -> Bool {
   unicode.split_where(cell, c => c is ',' | ';' | ' ').any(word => {

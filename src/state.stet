@@ -26,8 +26,8 @@ pub fn Member.details(self) -> Details {
 
 // Two entries are the same person if the name and the digits of the phone number match.
 pub fn Member.identity(self) -> Text {
-  digits = @phone.bytes.filter(byte => byte.is_digit())
-  "{digits.utf8_lossy()} {unicode.name_key(@name)}"
+  digits = unicode.split_where(@phone, c => not unicode.is_digit(c)).join("")
+  "{digits} {unicode.name_key(@name)}"
 }
 
 pub data MemberIndexes { identity: store.Index<Text> }
