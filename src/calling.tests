@@ -157,3 +157,15 @@ test "a volunteer sees no call until the secretary confirms it" with test_tabs {
     expect becomes_true(15s, () => tab.has_text(css("main"), "A personal welcome."))
   })
 }
+
+test "the dialog for a reason opens in the middle of the window" with test_tabs {
+  set_time_limit(2m)
+  play(() => {
+    tab = club_with_calls().ann.open_tab("/calls")
+    tab.resize(1200, 1000)
+    tab.click("Ned is leaving")
+    wait(1s)
+    box = tab.bounding_box(css("dialog"))
+    expect (box.y + box.height / 2.0).round() == 500.0
+  })
+}
