@@ -98,7 +98,7 @@ h2 { font-size: 1.25rem }
 .stranger.alone { border: 1px dashed var(--amber); background: color-mix(in oklab, #e5a83f 9%, var(--card)) }
 .call { display: flex; flex-direction: column; gap: .85rem }
 .call > .spread:first-child { flex-wrap: nowrap; align-items: start }
-.call > *, .drive > *, .stranger > *, .reason > * { margin-block: 0 }
+.call > :not(dialog), .drive > *, .stranger > *, .reason > * { margin-block: 0 }
 .small-print:empty { display: none }
 .call .badge { flex: none }
 .call .person strong { font-size: 1.1rem }
