@@ -5,6 +5,7 @@ import ./account { mailed_code, signed_in }
 import ./calling { club_with_calls, seen_by }
 import ./club { Club, bar_widths, offer }
 import ./main { play }
+import ./pairing
 import ./people
 import ./reset
 import ./roles { Role }
@@ -42,6 +43,23 @@ test "the secretary invites another, demotes them, and disables them" with scena
     office.click("Mark as stepped down")
     office.click("Sign them out")
     expect ann.send(Server.people.list()) fails e and e.kind is :signed_out
+  })
+}
+
+test "a withdrawn invitation's link stops working, and one that's been accepted stays"
+    with scenarios, test_tabs {
+  play(() => {
+    (sue, since) = (signed_in("sue"), checkpoint())
+    sue.send(Server.people.invite("ann", "ann@example.com", :secretary))
+    (code, tab) = (mailed_code("ann", since), sue.open_tab("/volunteers"))
+    tab.click("Manage ann")
+    tab.click("Withdraw the invitation")
+    expect anonymous().send(Server.reset.set_password(code, "a-password")) fails _
+    expect tab.texts(css(".person strong")) == ["Club secretary"]
+    expect sue.send(Server.pairing.board()).loads.size == 1
+
+    (_, bo_id) = invited("bo")
+    expect sue.send(Server.people.withdraw(bo_id)) fails e and e.code == "in_use"
   })
 }
 
