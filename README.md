@@ -43,7 +43,7 @@ NOTES.md has the rules and the open questions. In the code, start with src/state
 
 **Reasons and phone numbers** (src/access.stet, src/privacy.stet, src/calling.stet)
 
-- One function alone can open a saved reason for leaving. It does so for that member's caller and the secretary, and nobody else. Only three queries can reach it, and no mutation or mail can.
+- One function alone can open a saved reason for leaving. It does so for that member's caller and the secretary, and nobody else. It can only be reached through three queries, which no other file's code may call. A mutation that was added beside one of them could still call it and pass a reason on, as could the mutation that records a reason. Today none does, which is only tested.
 - Changing a reason makes no difference to the reply or the refusal that anyone else gets from a volunteer's five queries, which src/privacy.stet lists by hand. That doesn't cover how long a reply takes, or hide that the member has left.
 - "My calls" has the user's own calls and no others, each with that member's phone number.
 

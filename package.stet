@@ -9,6 +9,8 @@ limits src/main.stet
   may edit ($DATA or data) including $MORE_DATA
   // A change that called this would be left out of the proofs of the rules.
   nobody may use saved_state.Tx.skip_proof
+  // These queries return reasons for leaving, which other code could pass on if it called them.
+  only src/privacy may use src/calling.mine, src/overview.get, src/roster.one
 
 // The sites that the page may load from or send to. It checks each address against this as it runs (stet doc NEEDS, Pages).
 limits site

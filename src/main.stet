@@ -24,8 +24,8 @@ import ./state { database }
 // No other code can read a saved reason for leaving.
 claim never uses private_rows.read_as except [access.reason]
 
-// So no mutation or mail can open one. privacy.stet covers the first two of these queries, and
-// the third is the secretary's.
+// privacy.stet covers the first two of these queries, and the third is the secretary's. This lets
+// off any code that calls them too, so package.stet keeps other files from doing that.
 claim never uses access.reason except [calling.mine, overview.get, roster.one]
 
 fn main() {
