@@ -2,8 +2,17 @@
 
 ## Open questions
 
-The brief is silent on these. Each says what the app does today.
+The brief is silent on these. Each says what the app does today. **Settle the first three before a release,** since each can give away something private or lose a member.
 
+- **Should a secretary's invitations end when they're removed?** They don't. One who has invited a second address of their own as secretary can accept after being removed, and read every reason. Whoever removes them has to look through Volunteers, and withdraw it. The app could withdraw such invitations itself.
+- **May every volunteer know who has left?** They can work it out, though not why, since a name drops off their list as the total for "Left" goes up. They could be shown just one total for all who have decided.
+- **Are namesakes who share a phone number, or have none, one person?** Yes, even if their hints differ, so pasting a father and son skips the son and doesn't say whom it skipped. The hint could count too, or the skipped could be named.
+- **Do welcomes come before friends' calls?** No. "Confirm all" can use up every call, and leave none for the members whom nobody knows. Calls could be held back for them.
+- **Can a stranger call a member whose only friends can't or won't?** No. That member waits on the suggestions screen, and only the secretary can ring them. They could be offered a welcome.
+- **Should picking another friend warn that someone less known will lose their suggestion?** It doesn't, though picking a welcomer warns that it takes a suggested call.
+- **Should a welcome that's handed back be remembered?** It isn't, since a hand-back is noted on a tick. So the secretary may ask the same person again.
+- **Should a member be suggested long before they're due?** They are. If the next drive starts early, someone who has just renewed can take the call of someone better known who is lapsing now. Suggestions could wait until a renewal is near.
+- **Should February 29 come back in a leap year?** It becomes February 28 in the next drive, and stays there. The first date could be kept.
 - **Does a finished call still count toward a limit?** Yes. A limit is the number of calls for the whole drive.
 - **Can a confirmed call ever be undone?** Yes, but only by a person. Until the member has decided, their caller can hand the call back, and the secretary can take it back.
 - **Who gives a personal welcome?** A volunteer whom the secretary picks by hand. It is never suggested, and it counts toward their limit.
@@ -44,14 +53,14 @@ A *member* is someone whose renewal is due, and has no account. *Volunteers* and
 - Of two members who are equally well known, the one who is due sooner is placed first, and then the one who was entered first.
 - A call is suggested to the friend with the most room left. Suggestions are shuffled if that fits another member in, so they can change until they're confirmed.
 - "Confirm" confirms nothing if its suggestion has changed since it was shown, and nor does "Confirm all" if any has.
-- Someone who hands a call back still counts as knowing the member, but isn't given them again until they offer to be. That's noted on their tick, so a stranger who hands back a welcome can be asked again.
+- A friend who hands a call back still counts as knowing the member, but isn't given them again until they offer to be.
 - A volunteer can't untick someone they're calling as a friend, or lower their limit below the calls they have.
 - A volunteer who steps down no longer counts as knowing anyone. Their calls stay until the secretary takes them back.
 - The secretary can record an answer for a member who has no caller. Only a secretary can then read the reason, and one who is demoted no longer can.
 - Leaving needs a reason, which may be "Would rather not say". Undoing the answer erases it.
-- Every volunteer sees the drive's totals, so could work out that a member has left, though not why.
+- Every volunteer sees the drive's totals.
 - Two members can't have both the same name and the same phone number. A pasted list skips such repeats, and one bad row stops all of it. Its dates are written like 2027-03-31.
 - A pasted row is bad if it runs over several lines, or its columns seem to have slipped: five digits in a name, a date for a phone number, or a hint with five digits and no words. Such a member can still be added by hand.
 - A volunteer is emailed when they're given a call, unless they already have one that they haven't tried.
 - Starting the next drive removes those who left, and makes those who renewed due a year later. Ticks, hand-backs, limits and unfinished calls stay.
-- A due date of February 29 becomes February 28 in the next drive, and stays there in later leap years.
+- Escape or Cancel closes a form's dialog and drops what was typed. A click beside it does nothing.

@@ -19,12 +19,13 @@ NOTES.md has the rules and the open questions. In the code, start with src/state
 
 `stet prove` shows these, taking Stet's store and sign-in on trust. Every proof stops at the server's reply, so none covers the page, or a request that panics. src/terms.stet defines the claims' words, such as "knows" and "undecided", from the saved rows.
 
-**Suggestions** (src/plan.stet)
+**Suggestions** (src/plan.stet, src/pairing.stet)
 
 - A suggestion is for an undecided member who has no confirmed call. Its caller has ticked them, and hasn't stepped down or handed that call back.
 - Confirming every suggestion takes nobody past their limit.
 - Nobody goes without a suggestion while a willing friend has a call to spare.
 - The least known come first. Any other way of sharing out the calls that reaches a member who was left out has to drop one who is ahead of them, in the order that NOTES.md gives.
+- If confirming succeeds, each pair that was sent was still suggested and is now a call, and no other call has changed. A friend or a welcomer whom the secretary picks by hand needn't put the least known first.
 
 **The secretary's lists** (src/pairing.stet, src/welcome.stet). These proofs say who is listed, and not what names, dates and counts go with them.
 
@@ -50,14 +51,15 @@ NOTES.md has the rules and the open questions. In the code, start with src/state
 ## What's only tested
 
 - That as many members as possible get a suggestion. Small, random drives are compared with every possible plan.
-- That the mutations accept what they should and save what was asked, including "Confirm all", noting a hand-back and next year's drive. src/drive.tests plays random drives on the server and on a plain model.
+- That the mutations accept what they should and save what was asked, including an answer with its reason, a hand-back and next year's drive. The rules above would let any change of the secretary's drop an unfinished call or a reason. src/drive.tests plays random drives on the server and on a plain model.
 - That no mutation's reply gives away a reason, and no reply at all gives another volunteer a phone number. A scene is played twice with different secrets, and an outsider's replies are compared. For a reason, the outsiders are a visitor, another friend, an earlier caller and a demoted secretary.
+- That a pasted list's phone numbers don't end up in names or hints, which every volunteer sees. Random lists with common slips are tried. A number that's written among a hint's words, or typed into the wrong field, is shown as it is.
 - That a volunteer is refused the secretary's queries, and can't invite anyone.
-- The screens, the totals, pasting and mail, along with stale screens, races, lost replies and crashes. test/large_club.py runs 2,000 members through the built server, and needs Python 3.
+- The screens and every link on them, the totals, pasting and mail, along with stale screens, races, lost replies and crashes. test/large_club.py runs 2,000 members through the built server, and needs Python 3.
 
 ## What's checked as it runs
 
-That only the secretary can rename or disable another volunteer is checked on every change, and isn't proved. Rows that another release saved are checked against the invariants in src/state.stet when the server starts. The data folder isn't encrypted, so whoever runs the server can read it.
+That only the secretary can rename or disable another volunteer is checked on every change, and isn't proved. Rows that another release saved are checked against the invariants in src/state.stet when the server starts. The data folder isn't encrypted, so whoever runs the server can read it. A reason or a member that's been erased can stay in its files for a day, and in backups for as long as they're kept. A list that's been pasted but not sent is kept in the secretary's browser, with its phone numbers.
 
 ## Stet's page parts
 
@@ -70,5 +72,5 @@ For a hosting service, run `stet release --verify --target x86_64-linux-gnu` and
 - HOST=0.0.0.0 serves other machines, and PORT is 8080 by default. HOSTS lists the names that people call it by, separated by commas, such as notes.example.com or a router's nas.lan or nas.fritz.box. The server refuses any other, apart from an address or a local name such as localhost.
 - STET_BEHIND_PROXY=https says that a proxy in front of it handles TLS. With no proxy, as on a local network, set it to `none`. Passwords and cookies then travel unencrypted.
 - DATA is the folder that it saves in, which has to be on a disk that lasts. After the first start, set DATA_THERE=1, so that it won't start empty if that disk is missing. Back it up with `out/backup --from FOLDER --to NEW_FOLDER`, and never with cp.
-- ADMIN_EMAIL and ADMIN_PASSWORD add the secretary. Use an address that's yours, since its mail can reset the password. If no secretary can sign in, a new address adds another. Secretaries can demote or disable each other.
+- ADMIN_EMAIL and ADMIN_PASSWORD add the secretary. Use an address that's yours, since its mail can reset the password. Starting with a new address adds another, which helps if no secretary can sign in. Secretaries can demote or disable each other.
 - SMTP is the mail relay's HOST:PORT, and SMTP_LOGIN is user:password@HOST if it needs a login. MAIL_FROM is the sender's address, and SITE_URL is where a mail's links lead.
