@@ -54,6 +54,11 @@ fn set_up_users(name: Str) -> Customer {
   (sue, (leaver, leaver_id)) = (signed_in("sue"), invited("left-{name}", :secretary))
   work_through_calls(sue, volunteer, volunteer_id, name)
   work_through_calls(sue, leaver, leaver_id, "left-{name}")
+  for guest in ["first-{name}", "second-{name}"] {
+    sue.send(Server.people.invite("Guest", "{guest}@example.com", :volunteer))
+  }
+
+  sue.send(Server.people.withdraw(id_of(sue, "first-{name}")))
   Customer {
     people: [volunteer],
     staff: [copy sue],
