@@ -81,7 +81,8 @@ fn has_date(cell: Str) -> Bool {
   unicode.split_where(cell, c => c is ',' | ';' | ' ').any(word => {
     parts = unicode.split_where(word, c => c is '-' | '/' | '.')
     match parts.map(part => digit_count(part)) {
-      [4, 1..=2, 1..=2] | [1..=2, 1..=2, 4] => true
+      [4, 1..=2, 1..=2] => parts[0].starts_with("20")
+      [1..=2, 1..=2, 4] => parts[2].starts_with("20")
       [1..=2, 1..=2, 2] => word.has('/')  // 12-34-56 is a phone number.
       else => false
     }

@@ -42,6 +42,8 @@ expect summary("Mo,{each("2027-04-30", "30/4/27", "30.04.2027")}") fails e
   and e.message == "Mo's second column should be a phone number."
 
 // These only look like slips.
+expect summary("Mo,55 5234-56-78") == ["Mo|55 5234-56-78|2027-03-31|"]
+
 expect summary("Mo (1954),12-34-56,,Captain 1998-2004\nNed 3rd,030/123/4567,,No. 7")
   == ["Mo (1954)|12-34-56|2027-03-31|Captain 1998-2004", "Ned 3rd|030/123/4567|2027-03-31|No. 7"]
 
