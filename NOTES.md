@@ -2,22 +2,10 @@
 
 ## Open questions
 
-The brief is silent on these. Each says what the app does today. **Settle the first three before a release,** since each can give away something private or lose a member.
+The owner has settled these two, and the app doesn't follow yet.
 
 - **Should a secretary's invitations end when they're removed?** They don't. One who has invited a second address of their own as secretary can accept after being removed, and read every reason. Whoever removes them has to look through Volunteers, and withdraw it. The app could withdraw such invitations itself.
-- **May every volunteer know who has left?** They can work it out, though not why, since a name drops off their list as the total for "Left" goes up. They could be shown just one total for all who have decided.
 - **Are namesakes who share a phone number, or have none, one person?** Yes, even if their hints differ, so pasting a father and son skips the son and doesn't say whom it skipped. The hint could count too, or the skipped could be named.
-- **Do welcomes come before friends' calls?** No. "Confirm all" can use up every call, and leave none for the members whom nobody knows. Calls could be held back for them.
-- **Can a stranger call a member whose only friends can't or won't?** No. That member waits on the suggestions screen, and only the secretary can ring them. They could be offered a welcome.
-- **Should picking another friend warn that someone less known will lose their suggestion?** It doesn't, though picking a welcomer warns that it takes a suggested call.
-- **Should a welcome that's handed back be remembered?** It isn't, since a hand-back is noted on a tick. So the secretary may ask the same person again.
-- **Should a member be suggested long before they're due?** They are. If the next drive starts early, someone who has just renewed can take the call of someone better known who is lapsing now. Suggestions could wait until a renewal is near.
-- **Should February 29 come back in a leap year?** It becomes February 28 in the next drive, and stays there. The first date could be kept.
-- **Does a finished call still count toward a limit?** Yes. A limit is the number of calls for the whole drive.
-- **Can a confirmed call ever be undone?** Yes, but only by a person. Until the member has decided, their caller can hand the call back, and the secretary can take it back.
-- **Who gives a personal welcome?** A volunteer whom the secretary picks by hand. It is never suggested, and it counts toward their limit.
-- **Can there be two secretaries?** Yes, so that one can hand over to the next. Each can read every reason for leaving, including those recorded before they took over.
-- **How often do members renew?** Once a year.
 
 ## Rules that always hold
 
@@ -27,11 +15,12 @@ A *member* is someone whose renewal is due, and has no account. *Volunteers* and
 
 - A visitor sees nothing of the club, and can't join without the secretary's invitation.
 - A volunteer sees the names of the members who haven't decided, the line that helps to place each, and whether anyone knows them.
-- Only the caller and the secretary can read a member's reason for leaving.
+- Only the caller and the secretary can read a member's reason for leaving. Volunteers may work out who has left, since only the reason is private.
 - Only the caller and the secretary can see a member's phone number.
 - Only the caller and the secretary can record how a call went.
 - Only you can say whom you know, and how many calls you can make.
 - Only the secretary adds, edits and removes members, gives out calls, and invites volunteers.
+- There can be several secretaries. Each can read every reason, including those recorded before they took over.
 - Removing a member erases their ticks, their call, their answer and their reason.
 
 ### Suggestions and calls
@@ -43,17 +32,23 @@ A *member* is someone whose renewal is due, and has no account. *Volunteers* and
 - A member whom nobody knows is never in a suggestion, and is on the welcome list until they decide.
 - A member has one caller at most, who knows them unless the call is a personal welcome.
 - A personal welcome is only given for a member whom nobody knows. It stays if someone ticks them later.
+- The secretary picks a volunteer for each welcome by hand. It is never suggested, and it counts toward their limit.
 - An undecided member without a caller is on the welcome list or the suggestions screen, and never on both.
 - No call is suggested or given for a member who has decided, or to a volunteer who has stepped down.
-- Nobody has more calls than they offered to make.
-- A confirmed call never changes hands. Only its caller or the secretary can end it.
+- Nobody has more calls than they offered to make. A limit is for the whole drive, so a finished call still counts.
+- A confirmed call never changes hands. Until the member has decided, its caller can hand it back, and the secretary can take it back.
 
 ## Other rules that a user would notice
 
 - Of two members who are equally well known, the one who is due sooner is placed first, and then the one who was entered first.
 - A call is suggested to the friend with the most room left. Suggestions are shuffled if that fits another member in, so they can change until they're confirmed.
+- A member is suggested however far off their renewal is. So if the next drive starts early, someone who has just renewed can take the call of someone better known who is lapsing now.
+- No calls are held back for welcomes, so "Confirm all" can leave none for the members whom nobody knows.
+- A member whose only friends can't or won't call isn't offered a welcome. They wait on the suggestions screen, and only the secretary can ring them.
+- Picking a welcomer warns if it takes a suggested call. Picking another friend doesn't, even if someone less known loses their suggestion.
 - "Confirm" confirms nothing if its suggestion has changed since it was shown, and nor does "Confirm all" if any has.
 - A friend who hands a call back still counts as knowing the member, but isn't given them again until they offer to be.
+- A welcome that's handed back isn't remembered, so the secretary may ask the same person again.
 - A volunteer can't untick someone they're calling as a friend, or lower their limit below the calls they have.
 - A volunteer who steps down no longer counts as knowing anyone. Their calls stay until the secretary takes them back.
 - The secretary can record an answer for a member who has no caller. Only a secretary can then read the reason, and one who is demoted no longer can.
@@ -63,4 +58,5 @@ A *member* is someone whose renewal is due, and has no account. *Volunteers* and
 - A pasted row is bad if it runs over several lines, or its columns seem to have slipped: five digits in a name, a date for a phone number, or a hint with five digits and no words. Such a member can still be added by hand.
 - A volunteer is emailed when they're given a call, unless they already have one that they haven't tried.
 - Starting the next drive removes those who left, and makes those who renewed due a year later. Ticks, hand-backs, limits and unfinished calls stay.
+- Members renew once a year. A due date of February 29 becomes February 28 in the next drive, and stays there.
 - Escape or Cancel closes a form's dialog and drops what was typed. A click beside it does nothing.
