@@ -1,8 +1,9 @@
 // What becomes of a secretary's invitations when they're demoted or step down.
+import random
 import server/scenarios { TestClient, anonymous, checkpoint, wait }
 import ./account { mailed_code, signed_in }
 import ./main { play }
-import ./people { invited }
+import ./people { id_of, invited }
 import ./reset
 import ./roles { Role }
 
@@ -81,5 +82,86 @@ test "an invitation belongs to whoever sent it last, and an accepted one stays" 
     expect not zed.any(code => lets_in(code))
     expect lets_in(wes) and lets_in(xan[1])
     expect signed_in("yan").send(Server.account.me()).name == "Yan"
+  })
+}
+
+// ## Random histories
+
+// `sender` is none once they've accepted.
+data Account { role: Role, sender: Text? = none, code: Text = "", is_disabled: Bool = false }
+
+// What the server should have, by name, and every link that has been mailed.
+data Model { accounts: Map<Text, Account>, codes: List<Text> = [] }
+
+fn Model.secretaries(self) -> List<Text> {
+  @accounts
+    .filter((_, it) => it.role is :secretary and it.sender is none and not it.is_disabled)
+    .keys()
+}
+
+fn Model.invitees(self) -> List<Text> {
+  @accounts.filter((_, it) => it.sender is not none).keys().sorted()
+}
+
+fn take_random_step(edit rng: random.Rng, edit model: Model, edit clients: Map<Text, TestClient>) {
+  names: List<Text> = ["sue", "tom", "uma", "vic", "wes", "xan", "yan"]
+  by = model.secretaries()[rng.below(model.secretaries().size)]
+  name = names.filter(other => other != by)[rng.below(names.size - 1)]
+  (client, role) = (copy clients[by], Role.all[rng.below(2)])
+  saved = model.accounts.get(name)
+  if saved is none or (saved?.sender is not none and rng.below(3) == 0) {
+    code = invite(client, name, role)
+    model.accounts[name] = Account { role, sender: by, code }
+    model.codes.push(code)
+    return
+  }
+
+  account = saved else panic("they'd have been invited")
+  id = id_of(client, name)
+  match rng.below(5) {
+    0 if account.sender is not none => {
+      expect lets_in(account.code)
+      model.accounts[name] = Account { role: account.role }
+      clients[name] = signed_in(name)
+    }
+    1 if account.sender is not none => {
+      client.send(Server.people.withdraw(id))
+      _ = model.accounts.swap_remove(name)
+    }
+    2..=3 if account.sender is none => {
+      client.send(Server.people.set_disabled(id, not account.is_disabled))
+      model.accounts[name].is_disabled = not account.is_disabled
+      if account.is_disabled { clients[name] = signed_in(name) }
+    }
+    else => {
+      client.send(Server.people.set_role(id, role))
+      model.accounts[name].role = role
+    }
+  }
+
+  serving = model.secretaries()
+  model.accounts.retain((_, it) => it.sender is none or serving.has(it.sender else ""))
+}
+
+test "a link lets someone in just if whoever last invited them has been a secretary ever since" (
+  seed: u32,
+) {
+  set_time_limit(5m)
+  play(() => {
+    var clients = Map<Text, TestClient>(), rng = random.new(seed)
+    clients["sue"] = signed_in("sue")
+    for name in ["tom", "uma"] { clients[name] = invited(name, :secretary).0 }
+    var model = Model {
+      accounts: Map.of(clients.keys(), name => (name, Account { role: :secretary })),
+    }
+
+    for _ in 0..30 {
+      take_random_step(edit rng, edit model, edit clients)
+      expect still_invited(clients[model.secretaries()[0]]) == model.invitees()
+    }
+
+    for code in model.codes {
+      expect lets_in(code) == model.accounts.any((_, account) => account.code == code)
+    }
   })
 }

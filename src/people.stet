@@ -77,7 +77,7 @@ Invitation is backend.Change {
     account = password_reset.invite(edit tx, @email, members.as_staff(secretary), database)
     members.set_role(edit tx, account.id, @role.rank(), members.as_staff(secretary), database)
     earlier = db.volunteers.get(account.id) else Volunteer { name: @name }
-    db.volunteers.put(account.id, Volunteer { ..earlier, name: @name })
+    db.volunteers.put(account.id, Volunteer { ..earlier, name: @name, invited_by: secretary.id })
   }
 }
 

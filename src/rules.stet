@@ -1,5 +1,7 @@
 // The tests behind the rules in state.stet. Each compares the State before a change with the State
 // after it, and looks only at the rows that changed.
+import server/members { Members }
+import ./roles { secretary_rank }
 import ./state { PhoneCall, State }
 import ./terms
 
@@ -41,6 +43,14 @@ pub fn only_hands_back(before: State, after: State, user_id: Str) -> Bool {
 pub fn only_own_outcomes(before: State, after: State, user_id: Str) -> Bool {
   after.outcomes.all_changes(before.outcomes, (id, _, _) => before.caller_of(id) == user_id)
     and after.reasons.all_changes(before.reasons, (id, _, _) => before.caller_of(id) == user_id)
+}
+
+// The accounts have no earlier copy to compare with, so this looks at them all.
+pub fn invitations_have_senders(db: State, accounts: Members) -> Bool {
+  accounts.list().items.filter(account => account.invited).all(invitee => {
+    sender_id = db.volunteers.get(invitee.id)?.invited_by else return true
+    accounts.get(sender_id) is some(sender) and sender.role >= secretary_rank and not sender.disabled
+  })
 }
 
 // ## When a call may begin or end

@@ -14,8 +14,14 @@ import ./rules
 import ./terms
 
 // Everyone who has an account, including the secretary. `limit` is none until they've said how many
-// calls they can make, and one who has stepped down isn't active.
-pub data Volunteer { name: Name, limit: Limit? = none, is_active: Bool = true }
+// calls they can make, and one who has stepped down isn't active. `invited_by` is the id of whoever
+// last invited them, which earlier releases didn't save.
+pub data Volunteer {
+  name: Name,
+  limit: Limit? = none,
+  is_active: Bool = true,
+  invited_by: Text? = none,
+}
 
 // Someone whose renewal is due. Members have no accounts.
 pub data Member { name: Name, phone: Phone, due: time.Date, hint: Hint }
@@ -100,6 +106,12 @@ pub State is saved_state.Stored {
     tx.guard_rule(
       "only the secretary changes another volunteer",
       is_secretary or rules.only_own_row(before, after, tx.user_id),
+    )
+
+    // Nor is this one, which is about the library's accounts. Only a secretary can remove another.
+    tx.guard_rule(
+      "an invitation ends when its sender stops being a secretary",
+      not is_secretary or rules.invitations_have_senders(after, tx.members),
     )
 
     kept_roster = tx.keeps_rule(

@@ -62,6 +62,29 @@ test "only the secretary changes another volunteer" {
   expect not is_allowed("bo", db => db.volunteers.put("ann", retired))
 }
 
+test "an invitation ends when its sender stops being a secretary" {
+  (fate, is_withdrawn) = (each("stays", "is demoted", "steps down"), each(true, false))
+  var tx = saved_state.fake_tx("sue", Moment.epoch(), secretary_rank), before = State {}
+  tom = members.add_account(edit tx, "tom@example.com", members.no_password(), database).id
+  vic = members.add_account(edit tx, "vic@example.com", members.no_password(), database).id
+  before.volunteers.put(vic, Volunteer { name: "Vic", invited_by: tom })
+
+  var after = copy before
+  permission = members.allowed_by_app()
+  if fate != "is demoted" {
+    members.set_role(edit tx, tom, secretary_rank, permission, database)
+  }
+
+  if fate == "steps down" { members.disable(edit tx, tom, permission, database) }
+  if is_withdrawn {
+    members.withdraw_invitation(edit tx, vic, permission, database)
+    after.volunteers.remove(vic)
+  }
+
+  saved_state.run_rules(before, after, edit tx)
+  expect (tx.broken_rule is none) == (fate == "stays" or is_withdrawn)
+}
+
 test "only the secretary changes the list of members" {
   expect is_allowed("sue", db => db.members.put("zed", someone()))
   expect not is_allowed("ann", db => db.members.put("zed", someone()))
