@@ -2,9 +2,8 @@
 
 ## Open questions
 
-The owner has settled these two, and the app doesn't follow yet.
+The owner has settled this one, and the app doesn't follow yet.
 
-- **Should a secretary's invitations end when they're removed?** They don't. One who has invited a second address of their own as secretary can accept after being removed, and read every reason. Whoever removes them has to look through Volunteers, and withdraw it. The app could withdraw such invitations itself.
 - **Are namesakes who share a phone number, or have none, one person?** Yes, even if their hints differ, so pasting a father and son skips the son and doesn't say whom it skipped. The hint could count too, or the skipped could be named.
 
 ## Rules that always hold
@@ -14,6 +13,8 @@ A *member* is someone whose renewal is due, and has no account. *Volunteers* and
 ### Who may see and do what
 
 - A visitor sees nothing of the club, and can't join without the secretary's invitation.
+- Once a secretary is removed, by being demoted or stepping down, no unaccepted invitation of theirs lets anyone in. All are withdrawn in the same change, and restoring the secretary revives none.
+- An invitation belongs to whoever sent it last. One with no known sender ends when any secretary is next removed.
 - A volunteer sees the names of the members who haven't decided, the line that helps to place each, and whether anyone knows them.
 - Only the caller and the secretary can read a member's reason for leaving. Volunteers may work out who has left, since only the reason is private.
 - Only the caller and the secretary can see a member's phone number.
@@ -54,6 +55,8 @@ A *member* is someone whose renewal is due, and has no account. *Volunteers* and
 - The secretary can record an answer for a member who has no caller. Only a secretary can then read the reason, and one who is demoted no longer can.
 - Leaving needs a reason, which may be "Would rather not say". Undoing the answer erases it.
 - Every volunteer sees the drive's totals.
+- Whoever removes a secretary is shown the names and addresses withdrawn, until they close the message, and can invite each again from it.
+- Someone who is invited as a secretary isn't one until they accept, so changing their role withdraws nothing. Nor does it change whose invitation it is.
 - Two members can't have both the same name and the same phone number. A pasted list skips such repeats, and one bad row stops all of it. Its dates are written like 2027-03-31.
 - A pasted row is bad if it runs over several lines, or its columns seem to have slipped: five digits in a name, a date for a phone number, or a hint with five digits and no words. Such a member can still be added by hand.
 - A volunteer is emailed when they're given a call, unless they already have one that they haven't tried.

@@ -13,7 +13,9 @@ To try it, with Node 22.15 or later:
 
 Open http://127.0.0.1:8081 and sign in with those as the secretary. Until mail is set up, each invitation's link is printed in the terminal.
 
-NOTES.md has the rules and the open questions. In the code, start with src/state.stet (the data and its rules), src/access.stet (who sees what) and src/matching.stet (the suggestions). The page is in site/src.
+When a secretary is demoted or steps down, the invitations that they sent last are withdrawn, along with any that an earlier release saved with no sender. **Accounts that have been accepted stay,** even a second one of their own, so look through Volunteers afterward.
+
+NOTES.md has the rules. In the code, start with src/state.stet (the data and its rules), src/access.stet (who sees what) and src/matching.stet (the suggestions). The page is in site/src.
 
 ## What's proved
 
@@ -54,12 +56,13 @@ NOTES.md has the rules and the open questions. In the code, start with src/state
 - That the mutations accept what they should and save what was asked, including an answer with its reason, a hand-back and next year's drive. The rules above would let any change of the secretary's drop an unfinished call or a reason. src/drive.tests plays random drives on the server and on a plain model.
 - That no mutation's reply gives away a reason, and no reply at all gives another volunteer a phone number. A scene is played twice with different secrets, and an outsider's replies are compared. For a reason, the outsiders are a visitor, another friend, an earlier caller and a demoted secretary.
 - That a pasted list's phone numbers don't end up in names or hints, which every volunteer sees. Random lists with common slips are tried. A number that's written among a hint's words, or typed into the wrong field, is shown as it is.
+- That removing a secretary withdraws just the right invitations, names them and ends their links. Random histories are compared with a plain model, and there are scenes for races and for an invitation with no sender.
 - That a volunteer is refused the secretary's queries, and can't invite anyone.
 - The screens and every link on them, the totals, pasting and mail, along with stale screens, races, lost replies and crashes. test/large_club.py runs 2,000 members through the built server, and needs Python 3.
 
 ## What's checked as it runs
 
-That only the secretary can rename or disable another volunteer is checked on every change, and isn't proved. Rows that another release saved are checked against the invariants in src/state.stet when the server starts. The data folder isn't encrypted, so whoever runs the server can read it. A reason or a member that's been erased can stay in its files for a day, and in backups for as long as they're kept. A list that's been pasted but not sent is kept in the secretary's browser, with its phone numbers.
+That only the secretary can rename or disable another volunteer is checked on every change, and isn't proved. That no unaccepted invitation's known sender has been removed is checked on every change that a secretary makes. Rows that another release saved are checked against the invariants in src/state.stet when the server starts. The data folder isn't encrypted, so whoever runs the server can read it. A reason or a member that's been erased can stay in its files for a day, and in backups for as long as they're kept. A list that's been pasted but not sent is kept in the secretary's browser, with its phone numbers.
 
 ## Stet's page parts
 

@@ -88,6 +88,11 @@ h2 { font-size: 1.25rem }
 .suggestions > li > :is(.who, .person), .waiting .who { flex: 1 1 8rem }
 .waiting p { flex: 2 1 14rem }
 
+/* A result in a dialog */
+.report[open] { display: flex; flex-direction: column; gap: 1rem }
+.report > * { margin-block: 0 }
+.report > .stack { min-height: 0; overflow-y: auto }
+
 /* A card for each member */
 .cards { display: grid; grid-template-columns: repeat(auto-fill, minmax(min(22rem, 100%), 1fr)); gap: 1rem; padding: 0; list-style: none }
 .cards:empty { display: none }

@@ -97,9 +97,9 @@ test "a secretary who has been demoted can't tell why a member left" with scenar
   set_time_limit(5m)
   two_worlds.run(play, worlds => {
     club = club_with_calls()
-    club.sue.send(Server.people.set_role(club.bo_id, :secretary))
+    _ = club.sue.send(Server.people.set_role(club.bo_id, :secretary))
     mo_leaves(edit worlds, club, told: club.ann, outsider: club.bo)
-    club.sue.send(Server.people.set_role(club.bo_id, :volunteer))
+    _ = club.sue.send(Server.people.set_role(club.bo_id, :volunteer))
     pry(club.bo, club)
   })
 }
@@ -119,8 +119,8 @@ test "a demoted secretary can't even read a reason that they recorded, and the n
   play(() => {
     club = small_club()
     club.sue.send(Server.calling.record_leaving(standing_of_mo(club), lost_job))
-    club.sue.send(Server.people.set_role(club.bo_id, :secretary))
-    club.bo.send(Server.people.set_role(id_of(club.bo, "sue"), :volunteer))
+    _ = club.sue.send(Server.people.set_role(club.bo_id, :secretary))
+    _ = club.bo.send(Server.people.set_role(id_of(club.bo, "sue"), :volunteer))
 
     expect club.bo.send(Server.roster.one(club.mo)).sheet.reason == lost_job
     tab = club.sue.open_tab("/")

@@ -1,11 +1,22 @@
 // What becomes of a secretary's invitations when they're demoted or step down.
+import calls { ExportCall }
 import random
+import tasks
+import test_tabs { css }
+import server/members
+import server/password_reset
+import server/rules
+import server/saved_state
 import server/scenarios { TestClient, anonymous, checkpoint, wait }
+import server/store
+import ../share/answers { Limit }
+import ../share/details { Name }
 import ./account { mailed_code, signed_in }
-import ./main { play }
-import ./people { id_of, invited }
+import ./main { play, play_after }
+import ./people { Withdrawn, id_of, invited }
 import ./reset
 import ./roles { Role }
+import ./state
 
 with scenarios
 
@@ -24,18 +35,25 @@ fn lets_in(code: Text) -> Bool {
   status == 200
 }
 
-fn remove(by: TestClient, id: Text, removal: Removal) {
+fn removing(id: Text, removal: Removal) -> ExportCall<List<Withdrawn>> {
   match removal {
-    :demotion => by.send(Server.people.set_role(id, :volunteer))
-    :stepping_down => by.send(Server.people.set_disabled(id, true))
+    :demotion => Server.people.set_role(id, :volunteer)
+    :stepping_down => Server.people.set_disabled(id, true)
   }
 }
 
+// Returns the names and addresses that the remover is told of.
+fn remove(by: TestClient, id: Text, removal: Removal) -> List<Text> {
+  by.send(removing(id, removal)).map(withdrawn => "{withdrawn.name} {withdrawn.email}")
+}
+
 fn restore(by: TestClient, id: Text, removal: Removal) {
-  match removal {
-    :demotion => by.send(Server.people.set_role(id, :secretary))
-    :stepping_down => by.send(Server.people.set_disabled(id, false))
+  restoring = match removal {
+    :demotion => Server.people.set_role(id, :secretary)
+    :stepping_down => Server.people.set_disabled(id, false)
   }
+
+  expect by.send(restoring).is_empty()
 }
 
 fn still_invited(secretary: TestClient) -> List<Text> {
@@ -48,7 +66,7 @@ test "a removed secretary's invitations let nobody in, even once the secretary i
   play(() => {
     (sue, (tom, tom_id)) = (signed_in("sue"), invited("tom", :secretary))
     codes = [invite(tom, "Tom2", :secretary), invite(tom, "Vic")]
-    remove(sue, tom_id, removal)
+    expect remove(sue, tom_id, removal) == ["Tom2 tom2@example.com", "Vic vic@example.com"]
     expect not codes.any(code => lets_in(code))
     expect sue.send(Server.people.list()).map(person => person.name) == ["Club secretary", "tom"]
 
@@ -77,11 +95,124 @@ test "an invitation belongs to whoever sent it last, and an accepted one stays" 
     expect lets_in(invite(tom, "Yan"))
     zed = [invite(sue, "Zed"), invite(tom, "Zed")]
 
-    remove(sue, tom_id, :demotion)
+    expect remove(sue, tom_id, :demotion) == ["Zed zed@example.com"]
     expect still_invited(sue) == ["Wes", "Xan"]
     expect not zed.any(code => lets_in(code))
     expect lets_in(wes) and lets_in(xan[1])
     expect signed_in("yan").send(Server.account.me()).name == "Yan"
+  })
+}
+
+test "whoever removes a secretary is shown what was withdrawn, and can invite them again"
+    with test_tabs {
+  buttons: List<Text> = each(["Make a volunteer"], ["Mark as stepped down", "Sign them out"])
+  play(() => {
+    tom = invited("tom", :secretary).0
+    _ = [invite(tom, "Tom2", :secretary), invite(tom, "Vic")]
+    tab = signed_in("sue").open_tab("/account")
+    tab.click("Volunteers")
+    tab.click("Manage tom")
+    tab.set_network(each(:lost_reply(1), :late_request(5s)))
+    for button in buttons { tab.click(button) }
+    tab.back()
+    wait(1m)
+    tab.set_network(:ok)
+    tab.forward()
+    wait(1m)
+    expect tab.texts(css(".report h2")) == ["Withdrew 2 invitations"]
+    expect tab.texts(css(".report strong, .report small"))
+      == ["Tom2", "tom2@example.com", "Vic", "vic@example.com"]
+
+    since = checkpoint()
+    tab.click("Invite Vic again")
+    tab.click("Send invitation")
+    expect lets_in(mailed_code("vic", since))
+    expect tab.texts(css(".report li > :last-child")) == ["Invite again", "Invited again"]
+    tab.click("Close")
+    expect tab.count(css("dialog")) == 0
+    expect tab.texts(css(".person strong")) == ["Club secretary", "tom", "Vic"]
+  })
+}
+
+test "nobody stays invited by a secretary who is removed as they invite" {
+  removal: Removal = each(:demotion, :stepping_down)
+  play(() => {
+    (sue, (tom, tom_id)) = (signed_in("sue"), invited("tom", :secretary))
+    attempts = [
+      tom.new_call(Server.people.invite("Tom2", "tom2@example.com", :secretary)),
+      sue.new_call(removing(tom_id, removal)),
+    ]
+
+    simulate(only: [], () => {
+      replies = tasks.map_index(2, i => attempts[i].send())
+      expect replies[1].status() == 200 and still_invited(sue).is_empty()
+      expect (replies[0].status() == 200) == replies[1].contains("tom2@example.com")
+    })
+  })
+}
+
+test "someone who accepts as their sender is removed either joins or is named as withdrawn" {
+  play(() => {
+    (sue, (tom, tom_id)) = (signed_in("sue"), invited("tom", :secretary))
+    attempts = [
+      anonymous().new_call(Server.reset.set_password(invite(tom, "Vic"), "a-password")),
+      sue.new_call(removing(tom_id, :demotion)),
+    ]
+
+    simulate(only: [], () => {
+      replies = tasks.map_index(2, i => attempts[i].send())
+      has_joined = replies[0].status() == 200
+      expect replies[1].status() == 200 and replies[1].contains("vic@example.com") != has_joined
+      expect sue.send(Server.people.list()).any(person => person.name == "Vic") == has_joined
+    })
+  })
+}
+
+// ## Invitations with no known sender
+
+// The part of the previous release's store that holds an invitation.
+data OldVolunteer { name: Name, limit: Limit? = none, is_active: Bool = true }
+type OldState { volunteers: store.Table<Text, OldVolunteer> = store.Table() }
+
+OldState is store.Tables
+
+OldState is saved_state.Stored {
+  keeps_members = true
+  keeps_jobs = true
+
+  fn rules(_before: OldState, _after: OldState, edit _tx: saved_state.Tx) {}
+}
+
+const old_database = saved_state.Database<OldState>.new()
+
+fn invite_vic_as_previous_release() {
+  with saved_state.Store = old_database.open(state.store_options) {
+    old_database.change(rules.no_caller(), (db, tx) => {
+      vic = password_reset.invite(
+        edit tx,
+        "vic@example.com",
+        members.allowed_by_app(),
+        old_database,
+      )
+      db.volunteers.put(vic.id, OldVolunteer { name: "Vic" })
+    })
+  }
+}
+
+test "an invitation that the previous release saved ends when any secretary is next removed" {
+  removal: Removal = each(:demotion, :stepping_down)
+  play_after(invite_vic_as_previous_release, since => {
+    (code, sue) = (mailed_code("vic", since), signed_in("sue"))
+    ((_, tom_id), (_, bo_id)) = (invited("tom", :secretary), invited("bo"))
+    _ = invite(sue, "Wes", :secretary)
+
+    // None of these removes a secretary.
+    for id in [bo_id, id_of(sue, "wes")] { expect remove(sue, id, removal).is_empty() }
+    restore(sue, tom_id, removal)
+    expect still_invited(sue) == ["Vic", "Wes"]
+
+    expect remove(sue, tom_id, removal) == ["Vic vic@example.com"]
+    expect still_invited(sue) == ["Wes"] and not lets_in(code)
   })
 }
 
@@ -118,6 +249,7 @@ fn take_random_step(edit rng: random.Rng, edit model: Model, edit clients: Map<T
 
   account = saved else panic("they'd have been invited")
   id = id_of(client, name)
+  var told = List<Withdrawn>()
   match rng.below(5) {
     0 if account.sender is not none => {
       expect lets_in(account.code)
@@ -129,18 +261,19 @@ fn take_random_step(edit rng: random.Rng, edit model: Model, edit clients: Map<T
       _ = model.accounts.swap_remove(name)
     }
     2..=3 if account.sender is none => {
-      client.send(Server.people.set_disabled(id, not account.is_disabled))
+      told = client.send(Server.people.set_disabled(id, not account.is_disabled))
       model.accounts[name].is_disabled = not account.is_disabled
       if account.is_disabled { clients[name] = signed_in(name) }
     }
     else => {
-      client.send(Server.people.set_role(id, role))
+      told = client.send(Server.people.set_role(id, role))
       model.accounts[name].role = role
     }
   }
 
-  serving = model.secretaries()
+  (serving, earlier) = (model.secretaries(), model.invitees())
   model.accounts.retain((_, it) => it.sender is none or serving.has(it.sender else ""))
+  expect told.map(it => it.name).sorted() == earlier.filter(it => not model.accounts.has(it))
 }
 
 test "a link lets someone in just if whoever last invited them has been a secretary ever since" (

@@ -57,7 +57,7 @@ test "the secretary is told of an unfinished call whose caller has stepped down"
     Club { sue, ann, ann_id, mo, .. } = club_with_calls()
     ann.send(Server.calling.record(seen_by(ann, mo), :renewed))
     expect ann.open_tab("/").texts(css(".step"))[0] == "Make 1 call"
-    sue.send(Server.people.set_disabled(ann_id, true))
+    _ = sue.send(Server.people.set_disabled(ann_id, true))
     tab = sue.open_tab("/")
     expect tab.texts(css(".stages dd")) == ["1", "0", "2", "1", "1"]
     expect tab.texts(css(".step[href^='/members/']"))

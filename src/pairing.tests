@@ -89,7 +89,7 @@ test "someone who has stepped down keeps their calls, and gets no more" {
   play(() => {
     club = small_club()
     club.sue.send(Server.pairing.choose(pair(club.mo, club.ann_id)))
-    club.sue.send(Server.people.set_disabled(club.ann_id, true))
+    _ = club.sue.send(Server.people.set_disabled(club.ann_id, true))
     expect suggested_pairs(club.sue) == [pair(club.pat, club.bo_id)]
     expect club.sue.send(Server.pairing.choose(pair(club.ned, club.ann_id))) fails e
       and e.message == "That volunteer has stepped down."

@@ -88,8 +88,19 @@ export mutation withdraw(secretary: Staff, edit db: State, edit tx: Tx, id: Text
   db.volunteers.remove(id)
 }
 
-export mutation set_role(secretary: Staff, edit _db: State, edit tx: Tx, id: Text, role: Role) {
+// Someone whose invitation ended when a secretary was removed.
+pub data Withdrawn { name: Text, email: Text }
+
+export mutation set_role(
+  secretary: Staff,
+  edit db: State,
+  edit tx: Tx,
+  id: Text,
+  role: Role,
+) -> List<Withdrawn> {
+  is_removal = role is not :secretary and is_secretary(tx, id)
   members.set_role(edit tx, id, role.rank(), members.as_staff(secretary), database)
+  if is_removal { end_invitations(secretary, edit db, edit tx, id) } else { [] }
 }
 
 // For someone who has left. They're signed out and can't sign in, and their rows stay.
@@ -99,7 +110,7 @@ export mutation set_disabled(
   edit tx: Tx,
   id: Text,
   is_disabled: Bool,
-) {
+) -> List<Withdrawn> {
   if is_disabled {
     members.disable(edit tx, id, members.as_staff(secretary), database)
   } else {
@@ -107,4 +118,33 @@ export mutation set_disabled(
   }
 
   _ = db.volunteers.update(id, volunteer => { volunteer.is_active = not is_disabled })
+  is_removal = is_disabled and is_secretary(tx, id)
+  if is_removal { end_invitations(secretary, edit db, edit tx, id) } else { [] }
+}
+
+// Someone who has only been invited as one isn't a secretary yet.
+fn is_secretary(tx: Tx, id: Str) -> Bool {
+  tx.members.get(id) is some(account)
+    and roles.with_rank(account.role) is :secretary
+    and not account.invited
+}
+
+// Otherwise a removed secretary could come back by inviting another address of their own. An
+// invitation with no known sender may be theirs, so it ends too.
+fn end_invitations(
+  secretary: Staff,
+  edit db: State,
+  edit tx: Tx,
+  removed_id: Text,
+) -> List<Withdrawn> {
+  var withdrawn = List<Withdrawn>()
+  for account in tx.members.list().items {
+    sender_id = db.volunteers.get(account.id)?.invited_by
+    if account.invited and (sender_id is none or sender_id == removed_id) {
+      withdrawn.push(Withdrawn { name: db.name_of(account.id), email: account.name })
+      withdraw(secretary, edit db, edit tx, account.id)
+    }
+  }
+
+  withdrawn
 }

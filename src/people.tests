@@ -75,7 +75,7 @@ test "a volunteer can't invite anyone, or make themselves secretary" with scenar
 test "a secretary can disable another, even the first, but not themselves" with scenarios {
   play(() => {
     ((ann, ann_id), first) = (invited("ann", :secretary), signed_in("sue"))
-    ann.send(Server.people.set_disabled(id_of(ann, "sue"), true))
+    _ = ann.send(Server.people.set_disabled(id_of(ann, "sue"), true))
     expect first.send(Server.people.list()) fails e and e.kind is :signed_out
     expect ann.send(Server.people.set_disabled(ann_id, true)) fails e and e.kind is :forbidden
   })

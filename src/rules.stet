@@ -49,7 +49,9 @@ pub fn only_own_outcomes(before: State, after: State, user_id: Str) -> Bool {
 pub fn invitations_have_senders(db: State, accounts: Members) -> Bool {
   accounts.list().items.filter(account => account.invited).all(invitee => {
     sender_id = db.volunteers.get(invitee.id)?.invited_by else return true
-    accounts.get(sender_id) is some(sender) and sender.role >= secretary_rank and not sender.disabled
+    accounts.get(sender_id) is some(sender)
+      and sender.role >= secretary_rank
+      and not sender.disabled
   })
 }
 

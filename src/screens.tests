@@ -21,7 +21,7 @@ test "every link leads to a screen that the user may see" with test_tabs {
     // A departure, a stranded call and a suggestion each bring links of their own.
     club = club_with_calls()
     club.ann.send(Server.calling.record_leaving(seen_by(club.ann, club.mo), lost_job))
-    club.sue.send(Server.people.set_disabled(club.bo_id, true))
+    _ = club.sue.send(Server.people.set_disabled(club.bo_id, true))
     offer(club.ann, 3)
 
     tab = if is_secretary { club.sue.open_tab("/") } else { club.ann.open_tab("/") }

@@ -35,7 +35,7 @@ test "a member leaves the list once someone knows them, and is back if that pers
     expect club.sue.send(Server.welcome.ask(pair(club.una, club.ann_id))) fails e
       and e.message.starts_with("Someone knows Una now")
 
-    club.sue.send(Server.people.set_disabled(club.bo_id, true))
+    _ = club.sue.send(Server.people.set_disabled(club.bo_id, true))
     expect becomes_true(15s, () => tab.texts(css(".stranger .who a")) == ["Una", "Pat"])
   })
 }

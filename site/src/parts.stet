@@ -2,6 +2,7 @@
 import avatar { Avatar }
 import locale
 import time
+import widgets/dialog
 import ../../share/answers { Status }
 
 pub view PersonTag(name: Str, note: Str = "") {
@@ -42,6 +43,15 @@ pub view EmptyState(title: Str, children: view()) {
     <h2>{title}</h2>
     <p>children()</p>
   </div>
+}
+
+// A result that stays until it's closed. A long one scrolls, and its button stays in sight.
+pub view Report(title: Str, on.close, children: view()) {
+  <dialog.AlertDialog class="report" aria-label={title} on.close={on.close()}>
+    <h2>{title}</h2>
+    <div class="stack" tabindex="0">children()</div>
+    <footer><button class="primary" on.click={on.close()}>"Close"</button></footer>
+  </dialog.AlertDialog>
 }
 
 table tone(status: Status) -> Literal {

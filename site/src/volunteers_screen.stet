@@ -3,9 +3,14 @@ import icons { Icon }
 import widgets/dialog
 import widgets/menus { Menu, MenuItem }
 import widgets/toasts
-import ../../src/people { Effort, Person }
+import ../../src/people { Effort, Person, Withdrawn }
+import ../../src/roles { Role }
 import ./layout { Field, Shell }
-import ./parts { PersonTag }
+import ./parts { PersonTag, Report }
+
+// The invitations that ended with a secretary. This outlasts the screen, so that only closing the
+// message loses it.
+var withdrawn: List<Withdrawn> = []
 
 view VolunteersScreen() at "/volunteers" in Shell {
   live everyone = await Server.people.list()
@@ -25,6 +30,7 @@ view VolunteersScreen() at "/volunteers" in Shell {
     for person in @everyone { <VolunteerRow person={person}/> }
   </ul>
   if @is_inviting { <InviteDialog on.close={@is_inviting = false}/> }
+  if not @withdrawn.is_empty() { <WithdrawnDialog everyone={@everyone}/> }
 }
 
 view VolunteerRow(person: Person) {
@@ -54,12 +60,22 @@ view EffortBar(effort: Effort) {
 }
 
 view ManageMenu(person: Person) {
+  fn set_role(role: Role) {
+    ended = await Server.people.set_role(person.id, role)
+    @withdrawn += ended
+  }
+
+  fn set_disabled(is_disabled: Bool) {
+    ended = await Server.people.set_disabled(person.id, is_disabled)
+    @withdrawn += ended
+  }
+
   action promote() {
     skip if running
 
     detail = "They will be able to read every reason for leaving, and to demote you."
     if await dialog.confirm("Make {person.name} a secretary?", detail, accept: "Make secretary") {
-      await Server.people.set_role(person.id, :secretary)
+      await set_role(:secretary)
     }
   }
 
@@ -69,16 +85,14 @@ view ManageMenu(person: Person) {
     detail =
       "They won't be able to sign in or be suggested. Their calls stay until you take them back."
     if await dialog.confirm("Has {person.name} stepped down?", detail, accept: "Sign them out") {
-      await Server.people.set_disabled(person.id, true)
+      await set_disabled(true)
     }
   }
 
   <Menu class="ghost icon" aria-label="Manage {person.name}" disabled={not person.may_change}>
     view label() { <Icon name={icons.ellipsis}/> }
     if person.role is :secretary {
-      <MenuItem on.click={await Server.people.set_role(person.id, :volunteer)}>
-        "Make a volunteer"
-      </MenuItem>
+      <MenuItem on.click={await set_role(:volunteer)}>"Make a volunteer"</MenuItem>
     } else {
       <MenuItem on.click={promote()}>"Make a secretary"</MenuItem>
     }
@@ -87,17 +101,48 @@ view ManageMenu(person: Person) {
         "Withdraw the invitation"
       </MenuItem>
     } else if person.is_disabled {
-      <MenuItem on.click={await Server.people.set_disabled(person.id, false)}>
-        "Bring back"
-      </MenuItem>
+      <MenuItem on.click={await set_disabled(false)}>"Bring back"</MenuItem>
     } else {
       <MenuItem on.click={step_down()}>"Mark as stepped down"</MenuItem>
     }
   </Menu>
 }
 
-view InviteDialog(on.close) {
+view WithdrawnDialog(everyone: [Person]) {
+  var inviting: Withdrawn? = none
+
+  <Report
+    title="Withdrew {@withdrawn.size.with_noun("invitation", "invitations")}"
+    on.close={@withdrawn = []}
+  >
+    <p>"The secretary you removed sent these, or may have, so their links no longer work."</p>
+    <ul class="list">
+      for i, invitee in @withdrawn key i {
+        <li>
+          <PersonTag name={invitee.name} note={invitee.email}/>
+          if everyone.any(person => person.email == invitee.email) {
+            <span class="badge">"Invited again"</span>
+          } else {
+            <button
+              class="small"
+              aria-label="Invite {invitee.name} again"
+              on.click={@inviting = invitee}
+            >
+              "Invite again"
+            </button>
+          }
+        </li>
+      }
+    </ul>
+  </Report>
+  if @inviting is some(inviting) {
+    <InviteDialog name={inviting.name} email={inviting.email} on.close={@inviting = none}/>
+  }
+}
+
+view InviteDialog(name: Str = "", email: Str = "", on.close) {
   <dialog.AlertDialog aria-label="New volunteer" on.close={on.close()}>
+    // allow(unchecked-edit): these suggest an invitation that's no longer saved.
     <form
       on.submit={
         await Server.people.invite(form)
@@ -106,11 +151,12 @@ view InviteDialog(on.close) {
       }
     >
       <h2>"New volunteer"</h2>
-      <Field label="Their name" name="name" required autocomplete="off"/>
+      <Field label="Their name" name="name" value={name} required autocomplete="off"/>
       <Field
         label="Their email"
         hint="We'll send a link to choose a password. Invite them again if it gets lost."
         name="email"
+        value={email}
         type="email"
         required
         autocomplete="off"
