@@ -1,5 +1,5 @@
-import test_tabs { css }
-import server/scenarios
+import test_tabs { BrowserTab, css }
+import server/scenarios { wait }
 import ./account { signed_in }
 import ./calling { club_with_calls, lost_job, seen_by, sheet_of }
 import ./club { Club, add_member, small_club }
@@ -134,5 +134,51 @@ test "a pasted list is added whole or not at all, without those already listed"
     tab.click("Add them all")
     expect tab.is_visible("Added 2 members. Skipped 2 already on the list.")
     expect tab.texts(css(".row-link")) == ["Mo", "Ned", "Pat", "Quin", "Una", "Vi", "Wes"]
+  })
+}
+
+fn paste(tab: BrowserTab, rows: [Str]) {
+  tab.click("Paste a list")
+  tab.type("One member on each line", rows.join("\n"))
+  tab.click("Add them all")
+}
+
+test "a paste names each row that it skips, and says how to add a namesake"
+    with scenarios, test_tabs {
+  play(() => {
+    tab = signed_in("sue").open_tab("/members")
+    paste(tab, [
+      "John Smith,555 0101,2027-03-31,Father",
+      "John Smith,555-0101,2027-03-31,Son",
+      "Ali Khan,,2027-03-31,Juniors",
+      "Ali Khan,,2027-06-30,Seniors",
+    ])
+    wait(1m)
+    expect tab.texts(css(".report strong, .report small"))
+      == ["John Smith", "Son", "Ali Khan", "Seniors"]
+    expect tab.texts(css(".report h2")) == ["Added 2 members, and skipped 2"]
+    expect tab.has_text(css(".report"), "vary the name, such as “John Smith Jr”")
+    tab.click("Close")
+
+    paste(tab, ["John Smith Jr,555 0101,2027-03-31,Son"])
+    expect tab.is_visible("Added 1 member.") and tab.count(css("dialog")) == 0
+    expect tab.texts(css(".row-link")) == ["Ali Khan", "John Smith", "John Smith Jr"]
+  })
+}
+
+test "adding or editing a namesake by hand is refused, with the way round it"
+    with scenarios, test_tabs {
+  is_new = each(true, false)
+  play(() => {
+    Club { sue, ned, .. } = small_club()
+    tab = sue.open_tab(if is_new { "/members" } else { "/members/{ned}" })
+    tab.click(if is_new { "Add a member" } else { "Edit" })
+    for (field, text) in [("Name", "Mo"), ("Phone", "555-0101"), ("Renewal due", "2027-03-31")] {
+      tab.type(field, text)
+    }
+
+    tab.click(css("dialog .primary"))
+    expect tab.has_text(css("dialog"), "Mo is already on the list")
+    expect tab.has_text(css("dialog"), "vary the name, such as “John Smith Jr”")
   })
 }
