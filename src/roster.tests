@@ -1,3 +1,4 @@
+import random
 import test_tabs { BrowserTab, css }
 import server/scenarios { wait }
 import ./account { signed_in }
@@ -180,5 +181,42 @@ test "adding or editing a namesake by hand is refused, with the way round it"
     tab.click(css("dialog .primary"))
     expect tab.has_text(css("dialog"), "Mo is already on the list")
     expect tab.has_text(css("dialog"), "vary the name, such as “John Smith Jr”")
+  })
+}
+
+// Each inner list is one name, or one number, written in several ways.
+const spellings: List<List<Text>> = [
+  ["Mo Lee", "MO LEE", "mo lee"],
+  ["Mo Lee Jr"],
+  ["Name"],
+  ["#1"],
+]
+
+const numbers: List<List<Text>> = [[""], ["555 0101", "555-0101"], ["555 0102"]]
+
+test "every member in a paste is either added or named as skipped" (seed: u32)
+    with scenarios, test_tabs {
+  set_time_limit(5m)
+  play(() => {
+    sue = signed_in("sue")
+    tab = sue.open_tab("/members")
+    var rng = random.new(seed), people = Set<(Int, Int)>(), added = List<Text>()
+    for round in 0..4 {
+      var rows = List<Text>(), skipped = List<Text>()
+      for line in 0..=rng.below(6) {
+        (who, number) = (rng.below(spellings.size), rng.below(numbers.size))
+        name = spellings[who][rng.below(spellings[who].size)]
+        phone = numbers[number][rng.below(numbers[number].size)]
+        hint = if rng.below(3) == 0 { "" } else { "Row {round}.{line}" }
+        rows.push("{name},{phone},2027-03-31,{hint}")
+        if people.add((who, number)) { added.push(name + hint) } else { skipped.push(name + hint) }
+      }
+
+      paste(tab, rows)
+      expect sue.send(Server.roster.list()).map(row => row.name + row.hint) == added
+      expect tab.texts(css(".report li")).map(text => text.replace(" ", ""))
+        == skipped.map(text => text.replace(" ", ""))
+      if not skipped.is_empty() { tab.click("Close") }
+    }
   })
 }
