@@ -2,9 +2,7 @@
 
 ## Open questions
 
-The owner has settled this one, and the app doesn't follow yet.
-
-- **Are namesakes who share a phone number, or have none, one person?** Yes, even if their hints differ, so pasting a father and son skips the son and doesn't say whom it skipped. The hint could count too, or the skipped could be named.
+None.
 
 ## Rules that always hold
 
@@ -22,6 +20,7 @@ A *member* is someone whose renewal is due, and has no account. *Volunteers* and
 - Only you can say whom you know, and how many calls you can make.
 - Only the secretary adds, edits and removes members, gives out calls, and invites volunteers.
 - There can be several secretaries. Each can read every reason, including those recorded before they took over.
+- Every member in an accepted paste is either added or named as skipped.
 - Removing a member erases their ticks, their call, their answer and their reason.
 
 ### Suggestions and calls
@@ -57,7 +56,8 @@ A *member* is someone whose renewal is due, and has no account. *Volunteers* and
 - Every volunteer sees the drive's totals.
 - Whoever removes a secretary is shown the names and addresses withdrawn, until they close the message, and can invite each again from it.
 - Someone who is invited as a secretary isn't one until they accept, so changing their role withdraws nothing. Nor does it change whose invitation it is.
-- Two members can't have both the same name and the same phone number. A pasted list skips such repeats, and one bad row stops all of it. Its dates are written like 2027-03-31.
+- A paste's result lists each skipped row in order, by its own name and hint, and stays until it's closed. It says how to add a namesake, and so does the refusal on adding or editing one by hand.
+- One bad row stops all of a paste. Its dates are written like 2027-03-31. A first row that begins with "Name" is a heading, unless it has a phone number or a date.
 - A pasted row is bad if it runs over several lines, or its columns seem to have slipped: five digits in a name, a date for a phone number, or a hint with five digits and no words. Such a member can still be added by hand.
 - A volunteer is emailed when they're given a call, unless they already have one that they haven't tried.
 - Starting the next drive removes those who left, and makes those who renewed due a year later. Ticks, hand-backs, limits and unfinished calls stay.

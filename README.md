@@ -13,6 +13,8 @@ To try it, with Node 22.15 or later:
 
 Open http://127.0.0.1:8081 and sign in with those as the secretary. Until mail is set up, each invitation's link is printed in the terminal.
 
+**The same name and phone number mean one person,** whatever the hint, and so does the same name with no number. Pasting an updated list therefore doubles nobody, and names each row that it skips. To add a different person, vary the name, such as "John Smith Jr".
+
 When a secretary is demoted or steps down, the invitations that they sent last are withdrawn, along with any that an earlier release saved with no sender. **Accounts that have been accepted stay,** even a second one of their own, so look through Volunteers afterward.
 
 NOTES.md has the rules. In the code, start with src/state.stet (the data and its rules), src/access.stet (who sees what) and src/matching.stet (the suggestions). The page is in site/src.
@@ -55,6 +57,7 @@ NOTES.md has the rules. In the code, start with src/state.stet (the data and its
 - That as many members as possible get a suggestion. Small, random drives are compared with every possible plan.
 - That the mutations accept what they should and save what was asked, including an answer with its reason, a hand-back and next year's drive. The rules above would let any change of the secretary's drop an unfinished call or a reason. src/drive.tests plays random drives on the server and on a plain model.
 - That no mutation's reply gives away a reason, and no reply at all gives another volunteer a phone number. A scene is played twice with different secrets, and an outsider's replies are compared. For a reason, the outsiders are a visitor, another friend, an earlier caller and a demoted secretary.
+- That every member in a paste is added or named as skipped. Random lists with repeats are pasted into the page.
 - That a pasted list's phone numbers don't end up in names or hints, which every volunteer sees. Random lists with common slips are tried. A number that's written among a hint's words, or typed into the wrong field, is shown as it is.
 - That removing a secretary withdraws just the right invitations, names them and ends their links. Random histories are compared with a plain model, and there are scenes for races and for an invitation with no sender.
 - That a volunteer is refused the secretary's queries, and can't invite anyone.

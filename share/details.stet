@@ -10,3 +10,6 @@ pub type Phone = Text where it.char_count() <= 40, "Keep the phone number to 40 
 pub type Hint = Text where it.char_count() <= 120, "Keep the hint to 120 characters."
 
 pub data Details { name: Name, phone: Phone, due: time.Date, hint: Hint }
+
+// The same name and phone number mean one person, whatever the hint.
+pub const namesake_advice = "To add a different person, vary the name, such as “John Smith Jr”."

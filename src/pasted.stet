@@ -19,13 +19,19 @@ pub fn read_members(text: Str, usual_due: time.Date?) -> List<Details> {
   for row in rows {
     check_one_line(row)
     cells = row.map(cell => Text(unicode.trim(cell)))
-    is_heading = members.is_empty() and cell_at(cells, 0).equals_no_case_ascii("name")
-    if is_heading or cells.all(cell => cell.is_empty()) { continue }
+    if (members.is_empty() and is_heading(cells)) or cells.all(cell => cell.is_empty()) { continue }
     members.push(read_member(cells, usual_due))
   }
 
   if members.is_empty() { fail refusal("Paste at least one name.") }
   members
+}
+
+// A row that has a phone number or a date is a member, even if they're called Name.
+fn is_heading(cells: [Text]) -> Bool {
+  cell_at(cells, 0).equals_no_case_ascii("name")
+    and digit_count(cell_at(cells, 1)) < fewest_phone_digits
+    and time.Date.parse(cell_at(cells, 2)) is none
 }
 
 // Stray quotation marks on two lines would join the rows between them into one cell.

@@ -10,6 +10,7 @@ expect summary("Mo") == ["Mo||2027-03-31|"]
 expect summary("Name,Phone\r\n Mo , 555\r\n,\r\nNed,,2020-01-02,\"Tall, bearded\"")
   == ["Mo|555|2027-03-31|", "Ned||2020-01-02|Tall, bearded"]
 
+expect summary("Name,Phone 1,Due 2027\nName,555 0101") == ["Name|555 0101|2027-03-31|"]
 expect summary("Farrow, Mo\t555\t\t\t") == ["Farrow, Mo|555|2027-03-31|"]
 expect summary(`Maurice "Mo" Farrow`) == [`Maurice "Mo" Farrow||2027-03-31|`]
 

@@ -5,7 +5,7 @@ import time
 import unicode
 import server/backend { Staff, Tx, User }
 import ../share/answers { Status }
-import ../share/details { Details, Name }
+import ../share/details { Details, Name, namesake_advice }
 import ./access
 import ./calling { CallSheet, Standing }
 import ./pairing
@@ -53,7 +53,10 @@ export mutation add(_: Staff, edit db: State, edit tx: Tx, entered: Details) -> 
   id
 }
 
-pub data Added { count: Int = 0, skipped: Int = 0 }
+// A pasted row that has the name and number of someone on the list.
+pub data Skipped { name: Text, hint: Text }
+
+pub data Added { count: Int = 0, skipped: List<Skipped> = [] }
 
 export mutation add_pasted(
   _: Staff,
@@ -73,7 +76,7 @@ export mutation add_pasted(
       db.members.insert(tx.new_id(), member)
       added.count += 1
     } else {
-      added.skipped += 1
+      added.skipped.push(Skipped { name: member.name, hint: member.hint })
     }
   }
 
@@ -116,6 +119,8 @@ fn to_member(entered: Details) -> Member {
 fn check_not_listed(db: State, id: Str, member: Member) {
   if db.members.find(it => it.identity, member.identity()) is some((other_id, other))
       and other_id != id {
-    fail calls.invalid("{other.name} is already on the list, with the same phone number.")
+    fail calls.invalid(
+      "{other.name} is already on the list, with the same phone number. {namesake_advice}"
+    )
   }
 }

@@ -41,7 +41,8 @@ test "namesakes are told apart by their numbers, in any script" with scenarios {
     _ = add_member(sue, "Ali", "2027-05-01", "٥٥٥ ٠١٠١")
     _ = add_member(sue, "Ali", "2027-05-01", "٥٥٥ ٠١٠٢")
     rows = "Ali,٥٥٥-٠١٠٢,2027-05-01\nAli,５５５ ０１０３,2027-05-01"
-    expect sue.send(Server.roster.add_pasted(rows, none)) == Added { count: 1, skipped: 1 }
+    expect sue.send(Server.roster.add_pasted(rows, none))
+      == Added { count: 1, skipped: [Skipped { name: "Ali", hint: "" }] }
   })
 }
 
@@ -133,14 +134,16 @@ test "a pasted list is added whole or not at all, without those already listed"
 
     tab.type("Due date for rows that have none", "2027-06-01")
     tab.click("Add them all")
-    expect tab.is_visible("Added 2 members. Skipped 2 already on the list.")
+    expect tab.texts(css(".report h2, .report strong"))
+      == ["Added 2 members, and skipped 2", "Mo", "Wes"]
+    tab.click("Close")
     expect tab.texts(css(".row-link")) == ["Mo", "Ned", "Pat", "Quin", "Una", "Vi", "Wes"]
   })
 }
 
-fn paste(tab: BrowserTab, rows: [Str]) {
+fn paste(tab: BrowserTab, rows: [Text]) {
   tab.click("Paste a list")
-  tab.type("One member on each line", rows.join("\n"))
+  tab.paste("One member on each line", rows.join("\n"))
   tab.click("Add them all")
 }
 
@@ -181,6 +184,30 @@ test "adding or editing a namesake by hand is refused, with the way round it"
     tab.click(css("dialog .primary"))
     expect tab.has_text(css("dialog"), "Mo is already on the list")
     expect tab.has_text(css("dialog"), "vary the name, such as “John Smith Jr”")
+  })
+}
+
+test "300 skipped names can all be read, and closed, on a phone" with scenarios, test_tabs {
+  set_time_limit(5m)
+  play(() => {
+    (sue, names) = (signed_in("sue"), List.filled_by(300, i => "Member {i}"))
+    tab = sue.open_tab("/members")
+    tab.resize(360, 640)
+    for _ in 0..2 {
+      paste(tab, names.map(name => "{name},,2027-03-31,{"Tuesday".repeat(17)}"))
+    }
+
+    wait(1m)
+    expect sue.send(Server.roster.list()).size == 300
+    expect tab.texts(css(".report strong")) == names
+    expect not tab.overflows_horizontally(css(".report > .stack"))
+
+    tab.scroll_by(css(".report > .stack"), 0.0, 100_000.0)
+    wait(1s)
+    (last, close) = (tab.bounding_box(css(".report li:last-child")), tab.bounding_box("Close"))
+    expect 0.0 < last.y and last.y + last.height <= close.y and close.y + close.height <= 640.0
+    tab.click("Close")
+    expect tab.count(css("dialog")) == 0
   })
 }
 

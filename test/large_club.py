@@ -64,6 +64,8 @@ def run_drive(log):
     sue = eventually(lambda: signed_in("sue"))
     rows = "\n".join(f"Member {n},555 {n},2027-03-31,Comes on Tuesdays" for n in range(MEMBERS))
     assert sue.call("roster/add_pasted", rows=rows)["count"] == MEMBERS
+    skipped = sue.call("roster/add_pasted", rows=rows)["skipped"]
+    assert [row["name"] for row in skipped] == [f"Member {n}" for n in range(MEMBERS)]
     ids = [member["id"] for member in sue.call("roster/list")]
 
     known = set()

@@ -2,9 +2,10 @@
 import editing { Draft }
 import widgets/dialog
 import widgets/toasts
-import ../../share/details { Details }
+import ../../share/details { Details, namesake_advice }
 import ./layout { Field }
-import ../../src/roster
+import ./parts { Report }
+import ../../src/roster { Added }
 
 // This stays open after each member, since the secretary usually has several to enter.
 pub view NewMemberDialog(on.close) {
@@ -31,14 +32,35 @@ pub view NewMemberDialog(on.close) {
   </dialog.AlertDialog>
 }
 
+// The pastes that skipped someone. These outlast the screen, so that only closing one loses it.
+var unread: List<Added> = []
+
+fn headline(added: Added) -> Text { "Added {added.count.with_noun("member", "members")}" }
+
+pub view SkippedDialog() {
+  added = @unread.first() else return
+
+  <Report title="{headline(added)}, and skipped {added.skipped.size}" on.close={_ = @unread.remove(0)}>
+    <p>"Each of these has the same name and phone number as someone on the list. {namesake_advice}"</p>
+    <ul class="list">
+      for i, row in added.skipped key i {
+        <li><div class="who"><strong>{row.name}</strong><small>{row.hint}</small></div></li>
+      }
+    </ul>
+  </Report>
+}
+
 pub view PasteDialog(on.close) {
   <dialog.AlertDialog aria-label="Pasted members" on.close={on.close()}>
     <form
       on.submit={
         added = await Server.roster.add_pasted(form)
-        var news = "Added {added.count.with_noun("member", "members")}."
-        if added.skipped > 0 { news += " Skipped {added.skipped} already on the list." }
-        toasts.show(news, kind: :success)
+        if added.skipped.is_empty() {
+          toasts.show("{headline(added)}.", kind: :success)
+        } else {
+          @unread.push(added)
+        }
+
         on.close()
       }
     >

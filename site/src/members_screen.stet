@@ -5,7 +5,7 @@ import extra/data_table { DataTable, FilterOption, column }
 import ../../share/answers { Status }
 import ../../src/roster { MemberRow }
 import ./layout { Shell }
-import ./member_forms { NewMemberDialog, PasteDialog }
+import ./member_forms { NewMemberDialog, PasteDialog, SkippedDialog }
 import ./parts { StatusBadge }
 
 view MembersScreen() at "/members" in Shell {
@@ -41,6 +41,7 @@ view MembersScreen() at "/members" in Shell {
   </DataTable>
   if @is_pasting { <PasteDialog on.close={@is_pasting = false}/> }
   if @is_adding { <NewMemberDialog on.close={@is_adding = false}/> }
+  <SkippedDialog/>
 }
 
 view MemberCell(member: MemberRow, field: Str) {
