@@ -40,8 +40,13 @@ fn headline(added: Added) -> Text { "Added {added.count.with_noun("member", "mem
 pub view SkippedDialog() {
   added = @unread.first() else return
 
-  <Report title="{headline(added)}, and skipped {added.skipped.size}" on.close={_ = @unread.remove(0)}>
-    <p>"Each of these has the same name and phone number as someone on the list. {namesake_advice}"</p>
+  <Report
+    title="{headline(added)}, and skipped {added.skipped.size}"
+    on.close={_ = @unread.remove(0)}
+  >
+    <p>
+      "Each of these has the same name and phone number as someone on the list. {namesake_advice}"
+    </p>
     <ul class="list">
       for i, row in added.skipped key i {
         <li><div class="who"><strong>{row.name}</strong><small>{row.hint}</small></div></li>
