@@ -21,6 +21,8 @@ A *member* is someone whose renewal is due, and has no account. *Volunteers* and
 - Only the secretary adds, edits and removes members, gives out calls, and invites volunteers.
 - There can be several secretaries. Each can read every reason, including those recorded before they took over.
 - Every member in an accepted paste is either added or named as skipped.
+- A reason stays until its answer is changed, its member is removed or the next drive starts.
+- No unrelated change reveals a reason, erases one or ends a call.
 - Removing a member erases their ticks, their call, their answer and their reason.
 
 ### Suggestions and calls
@@ -36,6 +38,7 @@ A *member* is someone whose renewal is due, and has no account. *Volunteers* and
 - An undecided member without a caller is on the welcome list or the suggestions screen, and never on both.
 - No call is suggested or given for a member who has decided, or to a volunteer who has stepped down.
 - Nobody has more calls than they offered to make. A limit is for the whole drive, so a finished call still counts.
+- A confirmed call ends only when it's handed back or taken back, its member is removed, or it's finished and the next drive starts.
 - A confirmed call never changes hands. Until the member has decided, its caller can hand it back, and the secretary can take it back.
 
 ## Other rules that a user would notice

@@ -43,19 +43,28 @@ NOTES.md has the rules. In the code, start with src/state.stet (the data and its
 - A welcome is only given for a member whom nobody knows at that moment.
 - No call is given for a member who has decided, or to a volunteer who has stepped down or whose tick says that they handed it back. The function that gives a call refuses none that these rules allow.
 - No change passes a confirmed call from one person to another, or ends a call while the member's decision stands. Only the secretary gives out a call, and only the secretary or its caller ends it or records how it went.
+- No change erases a reason while its member's answer is still "Left", or replaces one unless that answer is recorded at the same moment.
 - Only the secretary changes the list of members. Only you add your ticks or set your limit.
 - A member who is removed leaves no tick, call, answer or reason in the tables.
 
+**Today's mutations,** by a claim on each. The four for signing in and passwords have none, and are only tested.
+
+- Recording an answer changes only that member's answer and reason, and ends no call. Handing or taking back ends no call but that one, and changes no answer or reason.
+- Removing a member leaves everyone else's call, answer and reason alone. Starting the next drive leaves those of the undecided alone.
+- No other mutation ends a call, or changes an answer or a reason.
+
 **Reasons and phone numbers** (src/access.stet, src/privacy.stet, src/calling.stet)
 
-- One function alone can open a saved reason for leaving. It does so for that member's caller and the secretary, and nobody else. It can only be reached through three queries, which no other file's code may call. A mutation that was added beside one of them could still call it and pass a reason on, as could the mutation that records a reason. Today none does, which is only tested.
+- One function alone can open a saved reason for leaving. It does so for that member's caller and the secretary, and nobody else. It can only be reached through three queries, which no other file's code may call. It only runs while the store is being read, so no change can open a reason, even one that's added later. A new mutation beside one of those queries could still read the store before its change began. Today none does, which is only tested.
+- The mutation that records a reason saves it in no table but the reasons'. That it doesn't log or mail it is only tested.
 - Changing a reason makes no difference to the reply or the refusal that anyone else gets from a volunteer's five queries, which src/privacy.stet lists by hand. That doesn't cover how long a reply takes, or hide that the member has left.
 - "My calls" has the user's own calls and no others, each with that member's phone number.
 
 ## What's only tested
 
 - That as many members as possible get a suggestion. Small, random drives are compared with every possible plan.
-- That the mutations accept what they should and save what was asked, including an answer with its reason, a hand-back and next year's drive. The rules above would let any change of the secretary's drop an unfinished call or a reason. src/drive.tests plays random drives on the server and on a plain model.
+- That the mutations accept what they should and save what was asked, including an answer with its reason, a hand-back and next year's drive. src/drive.tests plays random drives on the server and on a plain model.
+- That a mutation with no claim of its own ends no unfinished call. src/unrelated.tests sends every mutation while it watches a call and a reason, and fails if a new one is left out.
 - That no mutation's reply gives away a reason, and no reply at all gives another volunteer a phone number. A scene is played twice with different secrets, and an outsider's replies are compared. For a reason, the outsiders are a visitor, another friend, an earlier caller and a demoted secretary.
 - That every member in a paste is added or named as skipped. Random lists with repeats are pasted into the page.
 - That a pasted list's phone numbers don't end up in names or hints, which every volunteer sees. Random lists with common slips are tried. A number that's written among a hint's words, or typed into the wrong field, is shown as it is.

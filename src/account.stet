@@ -5,6 +5,7 @@ import server/backend { Password, Session, User }
 import ../share/details { Name }
 import ./access
 import ./state { database, State, Volunteer }
+import ./terms
 
 pub data Me { name: Name, is_secretary: Bool }
 
@@ -16,6 +17,8 @@ export query me(user: User, db: State) -> Me {
 export query has_secretary(_user: User?, db: State) -> Bool by anyone { db.volunteers.size() > 0 }
 
 export mutation rename(user: User, edit db: State, change: Edit<Name>) -> Name {
+  claim terms.disturbs_nobody(old db, db)
+
   saved = access.own_row(db, user)
   name = change.over(saved.name)
   db.volunteers.put(user.id, Volunteer { ..saved, name })

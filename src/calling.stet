@@ -6,6 +6,7 @@ import ../share/answers { Reason, Status }
 import ../share/details { Details }
 import ./access
 import ./state { Outcome, SavedReason, State }
+import ./terms
 
 // Where a member stood when someone pressed a button. Nothing is saved if this has changed since.
 pub data Standing { member_id: Text, caller_id: Text?, status: Status, recorded: Moment? }
@@ -73,6 +74,9 @@ export mutation record(
   seen: Seen<Standing>,
   status: Status,
 ) {
+  claim terms.disturbs_only(old db, db, seen.value.member_id)
+    and identical(db.calls, (old db).calls)
+
   id = checked_id(db, user, seen)
   if status is :left { fail calls.invalid("Say why they're leaving.") }
   db.outcomes.put(id, Outcome { status, recorded: tx.now })
@@ -86,6 +90,14 @@ export mutation record_leaving(
   seen: Seen<Standing>,
   reason: Reason,
 ) {
+  claim terms.disturbs_only(old db, db, seen.value.member_id)
+
+  // This is the one mutation that holds a reason, and it saves nothing else that could carry it.
+  claim identical(db, State { ..old db, outcomes: db.outcomes, reasons: db.reasons })
+  claim if succeeds {
+    db.outcomes.row(seen.value.member_id) == Outcome { status: :left, recorded: tx.now }
+  }
+
   id = checked_id(db, user, seen)
   db.outcomes.put(id, Outcome { status: :left, recorded: tx.now })
   saved = SavedReason { cause: reason.cause, note: reason.note }
@@ -94,6 +106,9 @@ export mutation record_leaving(
 
 // The caller hands a call back, or the secretary takes it back.
 export mutation release(user: User, edit db: State, seen: Seen<Standing>) {
+  claim terms.disturbs_only(old db, db, seen.value.member_id)
+  claim identical(db.outcomes, (old db).outcomes) and identical(db.reasons, (old db).reasons)
+
   id = checked_id(db, user, seen)
   if db.status_of(id).is_decided() {
     fail calls.invalid("That call is finished, so it stays with its caller.")

@@ -28,6 +28,9 @@ claim never uses private_rows.read_as except [access.reason]
 // off any code that calls them too, so package.stet keeps other files from doing that.
 claim never uses access.reason except [calling.mine, overview.get, roster.one]
 
+// A reason is only opened while the store is being read, so no change can copy one elsewhere.
+claim before access.reason(_, _, _) inside saved_state.Database.read { true }
+
 fn main() {
   system.private_file_modes()  // so that this machine's other users can't read what it saves
   host = settings.host("HOST") else "127.0.0.1"

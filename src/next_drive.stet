@@ -15,6 +15,11 @@ fn decided(db: State, secretary: Staff) -> List<Standing> {
 }
 
 export mutation start(secretary: Staff, edit db: State, seen: Seen<List<Standing>>) {
+  claim every id: Text {
+    (old db).outcomes.row(id)?.status is some(:renewed | :left)
+      or terms.is_undisturbed(old db, db, id)
+  }
+
   standings = decided(db, secretary)
   seen.check_unchanged(standings)
   close_all(edit db, standings)

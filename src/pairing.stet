@@ -103,6 +103,7 @@ pub fn loads(db: State, secretary: Staff, suggested_callers: [Text]) -> List<Loa
 
 // Confirms all of the suggestions that the secretary saw, or none if any of them has changed.
 export mutation confirm(secretary: Staff, edit db: State, seen: Seen<List<Pair>>) {
+  claim terms.disturbs_nobody(old db, db)
   claim if succeeds { are_confirmed(old db, db, seen.value) }
 
   callers = plan.suggestions(db)
@@ -115,6 +116,7 @@ export mutation confirm(secretary: Staff, edit db: State, seen: Seen<List<Pair>>
 }
 
 export mutation confirm_one(secretary: Staff, edit db: State, seen: Seen<Pair>) {
+  claim terms.disturbs_nobody(old db, db)
   claim if succeeds { are_confirmed(old db, db, [seen.value]) }
 
   confirm(secretary, edit db, Seen.of([seen.value]))
@@ -131,5 +133,7 @@ spec fn are_confirmed(before: State, after: State, pairs: [Pair]) -> Bool {
 
 // Gives a call to a friend whom the secretary has picked, whatever is suggested.
 export mutation choose(secretary: Staff, edit db: State, pair: Pair) {
+  claim terms.disturbs_nobody(old db, db)
+
   assignment.give_call(edit db, secretary, pair, is_welcome: false)
 }

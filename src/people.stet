@@ -11,6 +11,7 @@ import ../share/details { Name }
 import ./account_mail
 import ./roles { Role }
 import ./state { database, State, Volunteer }
+import ./terms
 
 // The first secretary comes from the server's settings. If no secretary can sign in, a new
 // ADMIN_EMAIL adds another, who can then disable the old ones.
@@ -74,6 +75,8 @@ data Invitation { name: Name, email: Text, role: Role }
 
 Invitation is backend.Change {
   fn save(self, secretary: Staff, edit db: State, edit tx: Tx) {
+    claim terms.disturbs_nobody(old db, db)
+
     account = password_reset.invite(edit tx, @email, members.as_staff(secretary), database)
     members.set_role(edit tx, account.id, @role.rank(), members.as_staff(secretary), database)
     earlier = db.volunteers.get(account.id) else Volunteer { name: @name }
@@ -83,6 +86,8 @@ Invitation is backend.Change {
 
 // Removes someone who hasn't accepted, which ends their link and frees their address.
 export mutation withdraw(secretary: Staff, edit db: State, edit tx: Tx, id: Text) {
+  claim terms.disturbs_nobody(old db, db)
+
   members.withdraw_invitation(edit tx, id, members.as_staff(secretary), database)
   if db.call_count(id) > 0 { fail calls.invalid("Take back their calls first.") }
   db.volunteers.remove(id)
@@ -98,6 +103,8 @@ export mutation set_role(
   id: Text,
   role: Role,
 ) -> List<Withdrawn> {
+  claim terms.disturbs_nobody(old db, db)
+
   is_removal = role is not :secretary and is_secretary(tx, id)
   members.set_role(edit tx, id, role.rank(), members.as_staff(secretary), database)
   if is_removal { end_invitations(secretary, edit db, edit tx, id) } else { [] }
@@ -111,6 +118,8 @@ export mutation set_disabled(
   id: Text,
   is_disabled: Bool,
 ) -> List<Withdrawn> {
+  claim terms.disturbs_nobody(old db, db)
+
   if is_disabled {
     members.disable(edit tx, id, members.as_staff(secretary), database)
   } else {
@@ -137,8 +146,12 @@ fn end_invitations(
   edit tx: Tx,
   removed_id: Text,
 ) -> List<Withdrawn> {
+  claim only_drops_the_idle(old db, db)
+
   var withdrawn = List<Withdrawn>()
   for account in tx.members.list().items {
+    invariant only_drops_the_idle(old db, db)
+
     sender_id = db.volunteers.get(account.id)?.invited_by
     if account.invited and (sender_id is none or sender_id == removed_id) {
       withdrawn.push(Withdrawn { name: db.name_of(account.id), email: account.name })
@@ -147,4 +160,12 @@ fn end_invitations(
   }
 
   withdrawn
+}
+
+// What the proofs of State's rules need to know.
+spec fn only_drops_the_idle(before: State, after: State) -> Bool {
+  identical(after, State { ..before, volunteers: after.volunteers }) and every id: Text {
+    identical(after.volunteers.row(id), before.volunteers.row(id))
+      or (after.volunteers.row(id) is none and terms.calls_held(after, id) == 0)
+  }
 }

@@ -11,6 +11,7 @@ import ./calling { CallSheet, Standing }
 import ./pairing
 import ./pasted
 import ./state { Member, State }
+import ./terms
 
 pub data MemberRow {
   key id: Text,
@@ -47,6 +48,8 @@ export query one(secretary: Staff, db: State, id: Text) -> MemberFile {
 }
 
 export mutation add(_: Staff, edit db: State, edit tx: Tx, entered: Details) -> Text {
+  claim terms.disturbs_nobody(old db, db)
+
   (id, member) = (tx.new_id(), to_member(entered))
   check_not_listed(db, id, member)
   db.members.insert(id, member)
@@ -65,6 +68,8 @@ export mutation add_pasted(
   rows: Text,
   usual_due: time.Date?,
 ) -> Added {
+  claim terms.disturbs_nobody(old db, db)
+
   var added = Added {}
   for entered in pasted.read_members(rows, usual_due) {
     invariant every id: Text {
@@ -89,6 +94,8 @@ export mutation update(
   id: Text,
   change: Edit<Details>,
 ) -> Details {
+  claim terms.disturbs_nobody(old db, db)
+
   member = to_member(change.over(access.member(db, secretary, id).details()))
   check_not_listed(db, id, member)
   db.members.put(id, member)
@@ -96,6 +103,8 @@ export mutation update(
 }
 
 export mutation remove(_: Staff, edit db: State, seen: Seen<Standing>) {
+  claim terms.disturbs_only(old db, db, seen.value.member_id)
+
   id = seen.value.member_id
   if not db.members.has(id) { return }
   seen.check_unchanged(calling.standing_of(db, id))

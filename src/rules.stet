@@ -79,6 +79,19 @@ pub fn finished_calls_stay(before: State, after: State) -> Bool {
   })
 }
 
+// ## When a reason may change
+
+// Removing the member and starting the next drive both clear the answer too.
+pub fn reasons_stay(before: State, after: State, now: Moment) -> Bool {
+  after.reasons.all_changes(before.reasons, (member_id, _, new_reason) => {
+    if new_reason is none {
+      after.status_of(member_id) is not :left
+    } else {
+      after.outcomes.get(member_id)?.recorded == now
+    }
+  })
+}
+
 // ## How the tables agree
 //
 // A claim here says that looking at the changed rows is enough to keep a rule true of all of them.

@@ -163,6 +163,12 @@ pub State is saved_state.Stored {
       rules.finished_calls_stay(before, after),
     )
     proved require kept_finished
+
+    kept_explained = tx.keeps_rule(
+      "a reason stays for as long as its answer does",
+      rules.reasons_stay(before, after, tx.now),
+    )
+    proved require kept_explained
   }
 
   // How the tables agree. A release also tests these on the rows that it starts with.

@@ -47,10 +47,10 @@ fn explain(edit db: State, member_id: Str, owner: Str, note: Note = "") {
 }
 
 // Returns whether the rules let this user make this edit. Sue is the secretary.
-fn is_allowed(user_id: Str, make_edit: fn(edit State)) -> Bool {
+fn is_allowed(user_id: Str, now: Moment = Moment.epoch(), make_edit: fn(edit State)) -> Bool {
   before = sample_state()
   role = if user_id == "sue" { secretary_rank } else { 0 }
-  var after = copy before, tx = saved_state.fake_tx(user_id, Moment.epoch(), role)
+  var after = copy before, tx = saved_state.fake_tx(user_id, now, role)
   make_edit(edit after)
   saved_state.run_rules(before, after, edit tx)
   tx.broken_rule is none
@@ -149,6 +149,26 @@ test "a finished call stays for as long as its answer does" {
     db.calls.remove("rex")
     db.outcomes.remove("rex")
   })
+}
+
+test "a reason stays for as long as its answer does" {
+  user_id = each("ann", "sue")
+  expect not is_allowed(user_id, db => db.reasons.remove("ned"))
+  expect is_allowed(user_id, db => {
+    db.reasons.remove("ned")
+    mark(edit db, "ned", :due)
+  })
+
+  // An hour later, it can only be replaced along with its answer.
+  is_recorded_again = each(true, false)
+  is_replaced = is_allowed(user_id, now: Moment.epoch() + 1h, db => {
+    explain(edit db, "ned", "ann")
+    if is_recorded_again {
+      db.outcomes.put("ned", Outcome { status: :left, recorded: Moment.epoch() + 1h })
+    }
+  })
+
+  expect is_replaced == is_recorded_again
 }
 
 test "only a welcome comes from a stranger" {

@@ -63,6 +63,24 @@ pub spec fn is_forgotten(db: State, member_id: Text) -> Bool {
     and every volunteer_id: Text { db.ticks.row((member_id, volunteer_id)) is none }
 }
 
+// ## What a change leaves alone
+
+// The member's answer and reason are as they were, and so is any call that they had.
+pub spec fn is_undisturbed(before: State, after: State, member_id: Text) -> Bool {
+  identical(after.outcomes.row(member_id), before.outcomes.row(member_id))
+    and identical(after.reasons.row(member_id), before.reasons.row(member_id))
+    and (before.calls.row(member_id) is none
+      or identical(after.calls.row(member_id), before.calls.row(member_id)))
+}
+
+pub spec fn disturbs_nobody(before: State, after: State) -> Bool {
+  every id: Text { is_undisturbed(before, after, id) }
+}
+
+pub spec fn disturbs_only(before: State, after: State, member_id: Text) -> Bool {
+  every id: Text { id == member_id or is_undisturbed(before, after, id) }
+}
+
 // ## What's true of all the saved rows, at all times
 
 pub spec fn is_valid(db: State) -> Bool { callers_are_friends(db) and reasons_are_the_callers(db) }

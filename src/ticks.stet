@@ -5,6 +5,7 @@ import server/backend { User }
 import ../share/answers { Limit }
 import ./access { Face }
 import ./state { PhoneCall, State, Tick, Volunteer }
+import ./terms
 
 pub data TickRow {
   face: Face,
@@ -35,6 +36,8 @@ fn tick_row(db: State, user: User, face: Face) -> TickRow {
 
 // Ticking someone again offers to call them after all.
 export mutation set_known(user: User, edit db: State, member_id: Text, is_known: Bool) {
+  claim terms.disturbs_nobody(old db, db)
+
   name = access.face(db, user, member_id).name
   if is_known {
     db.ticks.put((member_id, user.id), Tick {})
@@ -46,6 +49,8 @@ export mutation set_known(user: User, edit db: State, member_id: Text, is_known:
 }
 
 export mutation set_limit(user: User, edit db: State, change: Edit<Limit?>) -> Limit? {
+  claim terms.disturbs_nobody(old db, db)
+
   saved = access.own_row(db, user)
   (limit, count) = (change.over(saved.limit), db.call_count(user.id))
   if (limit else 0) < count {

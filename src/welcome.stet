@@ -66,5 +66,7 @@ fn stranger(db: State, secretary: Staff, id: Text) -> Stranger {
 }
 
 export mutation ask(secretary: Staff, edit db: State, pair: Pair) {
+  claim terms.disturbs_nobody(old db, db)
+
   assignment.give_call(edit db, secretary, pair, is_welcome: true)
 }
