@@ -142,3 +142,15 @@ test "a volunteer is offered none of the secretary's screens, and is refused eac
     }
   })
 }
+
+test "each volunteer's address has room on a phone" with scenarios, test_tabs {
+  set_time_limit(2m)
+  play(() => {
+    _ = invited("ann")
+    tab = signed_in("sue").open_tab("/volunteers")
+    for width in [320, 360, 390, 430] {
+      tab.resize(width, 800)
+      expect tab.bounding_boxes(css(".person small")).all(box => box.height < 30.0)
+    }
+  })
+}
