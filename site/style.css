@@ -85,7 +85,7 @@ h2 { font-size: 1.25rem }
 .who a { justify-self: start; font-weight: 600; color: inherit; text-decoration: none }
 .who a:hover { text-decoration: underline }
 .actions { display: flex; flex-wrap: wrap; align-items: center; gap: .4rem }
-.suggestions > li > :is(.who, .person), .waiting .who { flex: 1 1 8rem }
+.suggestions > li > :is(.who, .person), .waiting .who, .volunteers .person { flex: 1 1 8rem }
 .waiting p { flex: 2 1 14rem }
 
 /* A result in a dialog */
