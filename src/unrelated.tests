@@ -1,5 +1,4 @@
 // No unrelated change reveals a reason, erases one or ends a call.
-import arrays
 import calls { Edit, ExportCall, Seen }
 import test_tabs { css }
 import server/scenarios { TestClient, anonymous, checkpoint, served_routes, stored_rows, wait }
@@ -101,10 +100,9 @@ test "no mutation disturbs a call or a reason that it isn't about" {
   set_time_limit(5m)
   play(() => {
     (sue, (tom, tom_id), since) = (signed_in("sue"), invited("tom", role), checkpoint())
-    [mo, ned, pat, quin, rex, una] = arrays.map(
-      ["Mo", "Ned", "Pat", "Quin", "Rex", "Una"],
-      name => add_member(sue, name, "2027-03-10"),
-    )
+    names: List<Text> = ["Mo", "Ned", "Pat", "Quin", "Rex", "Una"]
+    ids = names.map(name => add_member(sue, name, "2027-03-10"))
+    [mo, ned, pat, quin, rex, una] = ids else panic("there are six")
     offer(tom, 9, [mo, ned])
     confirm_all(sue)
     tom.send(Server.calling.record_leaving(standing(sue, mo), bad_knee))
