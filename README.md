@@ -15,7 +15,7 @@ Open http://127.0.0.1:8081 and sign in with those as the secretary. Until mail i
 
 **The same name and phone number mean one person,** whatever the hint, and so does the same name with no number. Pasting an updated list therefore doubles nobody, and names each row that it skips. To add a different person, vary the name, such as "John Smith Jr".
 
-When a secretary is demoted or steps down, the invitations that they sent last are withdrawn, along with any that an earlier release saved with no sender. **Accounts that have been accepted stay,** even a second one of their own, so look through Volunteers afterward.
+When a secretary is demoted or steps down, the invitations that they sent last are withdrawn, along with any that an earlier release saved with no sender. **Accounts that have been accepted stay,** even a second one of their own, so look through Volunteers afterward. Upgrading withdraws nothing, so if a secretary was removed under an earlier release, withdraw their invitations by hand.
 
 NOTES.md has the rules. In the code, start with src/state.stet (the data and its rules), src/access.stet (who sees what) and src/matching.stet (the suggestions). The page is in site/src.
 
