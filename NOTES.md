@@ -2,11 +2,12 @@
 
 ## Open questions
 
-None.
+- For a welcome, does "the most room" mean the most calls left, or the most welcomes left? Today it's calls, as for a suggestion, among those who have a welcome left.
+- If a friend hands a call back and then unticks the member, may they be given that member as a welcome? Today they may not, until they offer again.
 
 ## Rules that always hold
 
-A *member* is someone whose renewal is due, and has no account. *Volunteers* and the *secretary* sign in, and the secretary is a volunteer too.
+A *member* is someone whose renewal is due, and has no account. A *stranger* is a member whom nobody knows. *Volunteers* and the *secretary* sign in, and the secretary is a volunteer too.
 
 ### Who may see and do what
 
@@ -17,26 +18,30 @@ A *member* is someone whose renewal is due, and has no account. *Volunteers* and
 - Only the caller and the secretary can read a member's reason for leaving. Volunteers may work out who has left, since only the reason is private.
 - Only the caller and the secretary can see a member's phone number.
 - Only the caller and the secretary can record how a call went.
-- Only you can say whom you know, and how many calls you can make.
+- Only you can say whom you know, how many calls you can make, and how many of those may be welcomes.
 - Only the secretary adds, edits and removes members, gives out calls, and invites volunteers.
 - There can be several secretaries. Each can read every reason, including those recorded before they took over.
 - Every member in an accepted paste is either added or named as skipped.
 - A reason stays until its answer is changed, its member is removed or the next drive starts.
 - No unrelated change reveals a reason, erases one or ends a call.
-- Removing a member erases their ticks, their call, their answer and their reason.
+- Removing a member erases their ticks, their hand-backs, their call, their answer and their reason.
 
-### Suggestions and calls
+### Suggestions, welcomes and calls
 
-- A suggestion never pairs strangers.
-- A suggestion never takes a volunteer past their limit, even if every suggestion is confirmed.
-- A suggestion never moves a confirmed call.
-- The members with the fewest acquaintances are placed first. No member goes without a suggestion so that someone better known can have one.
+- A suggestion never pairs strangers, and a planned welcome is only for a member whom nobody knows.
+- Nobody is planned or given more welcomes than they offered, or passes their limit, even if both lists are confirmed in full.
+- An offer of welcomes is from zero up to the limit, and is never set below the welcomes held, finished or not. Someone who hasn't said gets none. Welcomes from before there were offers stay, and count.
+- Neither a suggestion nor a planned welcome ever moves a confirmed call.
+- Welcomes and suggestions share the same limits. The members with the fewest acquaintances are placed first, so strangers come first. Nobody goes without if rearranging both lists would fit them in without dropping someone ahead of them.
+- An offer that no stranger needs holds nothing back from friends.
+- Confirming any part of either list, in any order, costs nobody else on them their place.
+- A planned welcome isn't a suggestion. It's never listed among them, and "Confirm all" never gives one.
 - A member whom nobody knows is never in a suggestion, and is on the welcome list until they decide.
 - A member has one caller at most, who knows them unless the call is a personal welcome.
-- A personal welcome is only given for a member whom nobody knows. It stays if someone ticks them later.
-- The secretary picks a volunteer for each welcome by hand. It is never suggested, and it counts toward their limit.
+- A personal welcome is only given while no friend could take the call: nobody knows the member, or each friend has handed it back or has no room, counting confirmed calls alone. It stays if someone ticks them later.
+- A volunteer who hands a member back isn't planned or given that member's welcome, even next drive, until they offer again. Neither step counts as knowing the member. Being taken back isn't remembered.
 - An undecided member without a caller is on the welcome list or the suggestions screen, and never on both.
-- No call is suggested or given for a member who has decided, or to a volunteer who has stepped down.
+- No call is suggested, planned or given for a member who has decided, or to a volunteer who has stepped down.
 - Nobody has more calls than they offered to make. A limit is for the whole drive, so a finished call still counts.
 - A confirmed call ends only when it's handed back or taken back, its member is removed, or it's finished and the next drive starts.
 - A confirmed call never changes hands. Until the member has decided, its caller can hand it back, and the secretary can take it back.
@@ -44,14 +49,16 @@ A *member* is someone whose renewal is due, and has no account. *Volunteers* and
 ## Other rules that a user would notice
 
 - Of two members who are equally well known, the one who is due sooner is placed first, and then the one who was entered first.
-- A call is suggested to the friend with the most room left. Suggestions are shuffled if that fits another member in, so they can change until they're confirmed.
-- A member is suggested however far off their renewal is. So if the next drive starts early, someone who has just renewed can take the call of someone better known who is lapsing now.
-- No calls are held back for welcomes, so "Confirm all" can leave none for the members whom nobody knows.
-- A member whose only friends can't or won't call isn't offered a welcome. They wait on the suggestions screen, and only the secretary can ring them.
-- Picking a welcomer warns if it takes a suggested call. Picking another friend doesn't, even if someone less known loses their suggestion.
-- "Confirm" confirms nothing if its suggestion has changed since it was shown, and nor does "Confirm all" if any has.
+- A call or a welcome goes to the volunteer with the most calls left. Both lists are shuffled if that fits another member in, so a member's caller can change until it's confirmed.
+- A member is suggested or planned however far off their renewal is. So if the next drive starts early, someone who has just renewed can take the call of someone better known who is lapsing now.
+- A member whose friends can't or won't call waits on the suggestions screen, with no welcome planned. The secretary may pick a welcomer there, which counts toward that volunteer's offer of welcomes.
+- A welcomer's card reads the same whether or not anyone knew the member.
+- Picking by hand may override the plan, within the offers. Picking a welcomer warns if it takes a suggested call or a planned welcome, neither of which counts as spare. Picking a friend doesn't, even if someone less known loses their place.
+- "Confirm" and "Give" save nothing if their pair has changed since it was shown, and nor do "Confirm all" and "Give all" if any has.
+- A volunteer may leave their offer of welcomes blank, and their overview goes on asking for it.
 - A friend who hands a call back still counts as knowing the member, but isn't given them again until they offer to be.
-- A welcome that's handed back isn't remembered, so the secretary may ask the same person again.
+- Someone who hands a welcome back and then ticks the member can be given the call as a friend. If they untick them, the hand-back still stands.
+- A secretary who ends their own call has handed it back, whichever screen they did it on.
 - A volunteer can't untick someone they're calling as a friend, or lower their limit below the calls they have.
 - A volunteer who steps down no longer counts as knowing anyone. Their calls stay until the secretary takes them back.
 - The secretary can record an answer for a member who has no caller. Only a secretary can then read the reason, and one who is demoted no longer can.
@@ -63,6 +70,6 @@ A *member* is someone whose renewal is due, and has no account. *Volunteers* and
 - One bad row stops all of a paste. Its dates are written like 2027-03-31. A first row that begins with "Name" is a heading, unless it has a phone number or a date.
 - A pasted row is bad if it runs over several lines, or its columns seem to have slipped: five digits in a name, a date for a phone number, or a hint with five digits and no words. Such a member can still be added by hand.
 - A volunteer is emailed when they're given a call, unless they already have one that they haven't tried.
-- Starting the next drive removes those who left, and makes those who renewed due a year later. Ticks, hand-backs, limits and unfinished calls stay.
+- Starting the next drive removes those who left, and makes those who renewed due a year later. Ticks, hand-backs, limits, offers of welcomes and unfinished calls stay.
 - Members renew once a year. A due date of February 29 becomes February 28 in the next drive, and stays there.
 - Escape or Cancel closes a form's dialog and drops what was typed. A click beside it does nothing.
