@@ -2,6 +2,9 @@
 
 pub type Limit = Int where 0 <= it <= 999, "Enter a number from 0 to 999."
 
+// `welcome_limit` is how many of the calls may be welcomes. Each is none until they've said.
+pub data Offer { limit: Limit?, welcome_limit: Limit? }
+
 // Where a member's renewal stands.
 pub table Status | label: Str {
   due            | "Not called yet"

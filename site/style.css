@@ -40,9 +40,9 @@ h2 { font-size: 1.25rem }
 .porch h1 { margin: 0; font-size: 1.35rem }
 
 /* Who I know */
-.offer { display: flex; flex-flow: row wrap; align-items: center; gap: .75rem; max-width: none; background: var(--wash) }
+.offer { display: flex; flex-flow: row wrap; align-items: end; gap: .75rem 1rem; max-width: none; background: var(--wash) }
 .offer hgroup { flex: 1 1 16rem }
-.offer button { align-self: center }
+.offer button { align-self: end }
 .offer input { width: 6rem }
 .offer .form-error { flex-basis: 100% }
 .toolbar { --gap: .75rem 1.25rem }

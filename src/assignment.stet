@@ -5,7 +5,10 @@ import server/backend { Staff }
 import ./access
 import ./pairing { Pair }
 import ./state { PhoneCall, State }
-import ./terms { calls_held, calls_offered, is_active, is_willing, needs_caller, nobody_knows }
+import ./terms {
+  calls_held, calls_offered, is_active, is_willing, needs_caller, nobody_knows, welcomes_held,
+  welcomes_offered,
+}
 
 pub fn give_call(edit db: State, secretary: Staff, pair: Pair, is_welcome: Bool) {
   // A call that the rules allow is never refused.
@@ -29,7 +32,9 @@ pub fn give_call(edit db: State, secretary: Staff, pair: Pair, is_welcome: Bool)
 spec fn may_give(db: State, pair: Pair, is_welcome: Bool) -> Bool {
   Pair { member_id, caller_id } = pair
   is_suitable = if is_welcome {
-    is_active(db, caller_id) and nobody_knows(db, member_id)
+    is_active(db, caller_id)
+      and nobody_knows(db, member_id)
+      and welcomes_held(db, caller_id) < welcomes_offered(db, caller_id)
   } else {
     is_willing(db, caller_id, member_id)
   }
@@ -59,6 +64,9 @@ fn check_can_give(db: State, secretary: Staff, pair: Pair, is_welcome: Bool) {
   }
 
   if db.room_of(caller_id) == 0 { fail calls.invalid("{caller} has no room for another call.") }
+  if is_welcome and db.welcome_room_of(caller_id) == 0 {
+    fail calls.invalid("{caller} hasn't offered to make any more welcomes.")
+  }
 }
 
 pub fn give_calls(edit db: State, secretary: Staff, pairs: [Pair]) {

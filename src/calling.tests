@@ -1,7 +1,7 @@
 import tasks
 import test_tabs { css }
 import server/scenarios { TestClient, anonymous, becomes_true, kill, start, wait }
-import ./club { Club, small_club }
+import ./club { Club, offer, small_club }
 import ./main { play }
 import ./pairing { confirm_all, pair, suggested_pairs }
 import ./ticks
@@ -151,6 +151,7 @@ test "an answer is saved, whatever the network does" with test_tabs {
 test "a volunteer sees no call until the secretary confirms it" with test_tabs {
   play(() => {
     club = small_club()
+    offer(club.bo, 1, welcomes: 1)
     tab = club.bo.open_tab("/calls")
     expect tab.is_visible("No calls yet")
     club.sue.send(Server.welcome.ask(pair(club.una, club.bo_id)))

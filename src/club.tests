@@ -3,7 +3,7 @@ import calls { Edit }
 import test_tabs { BrowserTab, css }
 import time
 import server/scenarios { TestClient }
-import ../share/answers { Limit }
+import ../share/answers { Limit, Offer }
 import ../share/details { Details, Hint, Name, Phone }
 import ./account { signed_in }
 import ./people { invited }
@@ -38,6 +38,21 @@ pub fn small_club() -> Club {
   Club { sue, ann, bo, ann_id, bo_id, mo, ned, pat, quin, una }
 }
 
+// Sue is the secretary, and offers no calls. Ann and Bo haven't offered anything yet.
+pub data Crew { sue: TestClient, ann: TestClient, bo: TestClient, ann_id: Text, bo_id: Text }
+
+pub fn crew() -> Crew {
+  (sue, (ann, ann_id), (bo, bo_id)) = (signed_in("sue"), invited("ann"), invited("bo"))
+  offer(sue, 0)
+  Crew { sue, ann, bo, ann_id, bo_id }
+}
+
+// Una, Vi and Wes are due in that order, and are entered the other way round.
+pub fn add_strangers(sue: TestClient) -> (Text, Text, Text) {
+  (wes, vi) = (add_member(sue, "Wes", "2027-03-23"), add_member(sue, "Vi", "2027-03-22"))
+  (add_member(sue, "Una", "2027-03-21"), vi, wes)
+}
+
 pub fn day(text: Str) -> time.Date { time.Date.parse(text) else panic("that's a date") }
 
 pub fn add_member(
@@ -50,9 +65,13 @@ pub fn add_member(
   sue.send(Server.roster.add(Details { name, phone, due: day(due), hint }))
 }
 
-pub fn offer(volunteer: TestClient, limit: Limit, known_ids: [Text] = []) {
-  earlier = volunteer.send(Server.ticks.list()).limit
-  _ = volunteer.send(Server.ticks.set_limit(Edit.of(earlier, some(limit))))
+pub fn offer(volunteer: TestClient, limit: Limit, known_ids: [Text] = [], welcomes: Limit? = 0) {
+  earlier = volunteer.send(Server.ticks.list()).offer
+  _ = volunteer.send(Server.ticks.set_offer(Edit.of(earlier, Offer {
+    limit,
+    welcome_limit: welcomes,
+  })))
+
   for id in known_ids { volunteer.send(Server.ticks.set_known(id, true)) }
 }
 

@@ -3,10 +3,10 @@
 import calls { Edit, Seen }
 import random
 import server/scenarios { TestClient }
-import ../share/answers { Limit, Status }
+import ../share/answers { Limit, Offer, Status }
 import ./account { signed_in }
 import ./calling { lost_job }
-import ./club { small_club }
+import ./club { offer, small_club }
 import ./main { play }
 import ./next_drive
 import ./overview
@@ -21,7 +21,7 @@ type Person = ann | bo | sue
 type Action =
   | tick
   | untick
-  | offer(Limit)
+  | offer(limit: Limit, welcomes: Limit)
   | choose(Person)
   | welcome(Person)
   | confirm(List<Pair>)
@@ -48,11 +48,16 @@ data Model {
   ids: List<Text>,
   members: Map<Text, Entry>,
   limits: List<Int>,
+  welcome_limits: List<Int>,
   stepped_down: Set<Person> = Set(),
 }
 
 fn Model.call_count(self, person: Person) -> Int {
   @members.count((_, entry) => entry.caller == person)
+}
+
+fn Model.welcome_count(self, person: Person) -> Int {
+  @members.count((_, entry) => entry.caller == person and entry.is_welcome)
 }
 
 fn Model.known_by(self, entry: Entry) -> Int {
@@ -66,6 +71,12 @@ fn Model.can_take(self, person: Person, entry: Entry) -> Bool {
     and @call_count(person) < @limits[Int(person)]
 }
 
+fn Model.can_welcome(self, person: Person, entry: Entry) -> Bool {
+  @can_take(person, entry)
+    and @known_by(entry) == 0
+    and @welcome_count(person) < @welcome_limits[Int(person)]
+}
+
 fn Model.allows(self, step: Step) -> Bool {
   (entry, is_sue) = (@members[step.member_id], step.by is :sue)
   is_caller = entry.caller == step.by
@@ -73,9 +84,10 @@ fn Model.allows(self, step: Step) -> Bool {
   match step.action {
     :tick => true
     :untick => not is_caller or entry.is_welcome
-    :offer(limit) => limit >= @call_count(step.by)
+    :offer(limit, welcomes) =>
+      limit >= @call_count(step.by) and @welcome_count(step.by) <= welcomes <= limit
     :choose(friend) => is_sue and @can_take(friend, entry) and entry.ticks.get(friend) == true
-    :welcome(stranger) => is_sue and @can_take(stranger, entry) and @known_by(entry) == 0
+    :welcome(stranger) => is_sue and @can_welcome(stranger, entry)
     :record(_) => is_sue or is_caller
     :release => (is_sue or is_caller) and entry.is_open()
     :set_disabled(other, _) => is_sue and other != :sue
@@ -92,7 +104,10 @@ fn Model.apply(edit self, step: Step) {
   match action {
     :tick => @members[member_id].ticks[by] = true
     :untick => _ = @members[member_id].ticks.swap_remove(by)
-    :offer(limit) => @limits[Int(by)] = limit
+    :offer(limit, welcomes) => {
+      @limits[Int(by)] = limit
+      @welcome_limits[Int(by)] = welcomes
+    }
     :choose(friend) => @give(member_id, friend)
     :welcome(stranger) => @give(member_id, stranger, is_welcome: true)
     :confirm(pairs) => for given in pairs {
@@ -122,7 +137,7 @@ fn random_step(edit rng: random.Rng, model: Model, suggested: List<Pair>) -> Ste
   (usual, action): (Person, Action) = match rng.below(20) {
     0..=1 => (anyone, :tick)
     2..=3 => (anyone, :untick)
-    4..=5 => (anyone, :offer(rng.below(4)))
+    4..=5 => (anyone, :offer(rng.below(4), rng.below(3)))
     6..=8 => (:sue, :choose(other))
     9..=10 => (:sue, :welcome(other))
     11 => (:sue, :confirm(suggested))
@@ -143,10 +158,16 @@ fn is_accepted(clients: [TestClient], ids: [Text], step: Step) -> Bool {
   reply = match step.action {
     :tick => client.post_call(Server.ticks.set_known(id, true))
     :untick => client.post_call(Server.ticks.set_known(id, false))
-    :offer(limit) => {
-      saved = sue.send(Server.people.list())
-        .first_where(person => person.id == ids[Int(step.by)])?.effort.limit
-      client.post_call(Server.ticks.set_limit(Edit.of(saved.map(n => Limit(n)), some(limit))))
+    :offer(limit, welcome_limit) => {
+      effort = sue.send(Server.people.list())
+          .first_where(person => person.id == ids[Int(step.by)])?.effort
+        else panic("not in the club")
+      saved = Offer {
+        limit: effort.limit.map(n => Limit(n)),
+        welcome_limit: effort.welcome_limit.map(n => Limit(n)),
+      }
+
+      client.post_call(Server.ticks.set_offer(Edit.of(saved, Offer { limit, welcome_limit })))
     }
     :choose(friend) => client.post_call(Server.pairing.choose(pair(id, ids[Int(friend)])))
     :welcome(stranger) => client.post_call(Server.welcome.ask(pair(id, ids[Int(stranger)])))
@@ -196,7 +217,8 @@ fn check_volunteer(client: TestClient, person: Person, model: Model) {
 
   offered = client.send(Server.ticks.list())
   undecided = model.members.filter((_, entry) => entry.is_open())
-  expect (offered.limit else 0) == model.limits[Int(person)]
+  expect (offered.offer.limit else 0) == model.limits[Int(person)]
+  expect (offered.offer.welcome_limit else 0) == model.welcome_limits[Int(person)]
   expect offered.rows
       .map(row => (row.face.id, row.is_ticked, row.is_handed_back, row.is_known))
       .sorted()
@@ -218,6 +240,8 @@ test "the server agrees with a plain model of the drive" (seed: u32) with scenar
   set_time_limit(5m)
   play(() => {
     club = small_club()
+    offer(club.ann, 2, welcomes: 1)
+    offer(club.bo, 1, welcomes: 1)
     var clients = [copy club.ann, copy club.bo, copy club.sue]
     entries = [
       (club.una, ticked_by([])),
@@ -232,6 +256,7 @@ test "the server agrees with a plain model of the drive" (seed: u32) with scenar
       ids: [club.ann_id, club.bo_id, id_of(club.sue, "sue")],
       members: Map.of(entries, entry => entry),
       limits: [2, 1, 0],
+      welcome_limits: [1, 1, 0],
     }
 
     for _ in 0..60 {

@@ -57,7 +57,7 @@ test "hand-backs, limits and the news of an unfinished call last into the next d
     start_next(sue)
 
     offered = ann.send(Server.ticks.list())
-    expect offered.limit == 2
+    expect offered.offer.limit == 2
     expect offered.rows.filter(row => row.is_handed_back).map(row => row.face.name) == ["Mo", "Ned"]
     expect sue.send(Server.pairing.choose(pair(mo, ann_id))) fails e
       and e.message == "ann has handed this call back."

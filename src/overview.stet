@@ -19,13 +19,20 @@ pub data Desk {
   departures: List<Departure>,
 }
 
-pub data Overview { tallies: List<Tally>, has_offered: Bool, open_call_count: Int, desk: Desk? }
+pub data Overview {
+  tallies: List<Tally>,
+  has_offered: Bool,
+  has_offered_welcomes: Bool,
+  open_call_count: Int,
+  desk: Desk?,
+}
 
 export query get(user: User, db: State) -> Overview {
   stages = db.members.all().keys().map(id => stage_of(db, id))
   Overview {
     tallies: Stage.all.map(stage => Tally { stage, count: stages.count(other => other == stage) }),
     has_offered: access.own_row(db, user).limit is not none,
+    has_offered_welcomes: access.own_row(db, user).welcome_limit is not none,
     open_call_count: db.undecided_ids().count(id => db.caller_of(id) == user.id),
     desk: if access.is_secretary(user) { desk(db, user) } else { none },
   }

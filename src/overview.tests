@@ -16,6 +16,7 @@ test "a new secretary is told how to begin" with test_tabs {
       "Add the members whose renewals are due",
       "Invite some volunteers",
       "Tick the people you know, and offer some calls",
+      "Say how many of your calls may be welcomes",
     ]
   })
 }

@@ -38,7 +38,13 @@ pub data Person {
   effort: Effort,
 }
 
-pub data Effort { tick_count: Int, limit: Int?, call_count: Int, finished_count: Int }
+pub data Effort {
+  tick_count: Int,
+  limit: Int?,
+  welcome_limit: Int?,
+  call_count: Int,
+  finished_count: Int,
+}
 
 export query list(secretary: Staff) -> List<Person> {
   database.members().list().items.map(account => Person {
@@ -58,6 +64,7 @@ fn effort_of(db: State, id: Text) -> Effort {
   Effort {
     tick_count: db.members.all().keys().count(member_id => db.ticks.has((member_id, id))),
     limit: db.volunteers.get(id)?.limit,
+    welcome_limit: db.volunteers.get(id)?.welcome_limit,
     call_count: member_ids.size,
     finished_count: member_ids.count(member_id => db.status_of(member_id).is_decided()),
   }

@@ -107,16 +107,17 @@ test "if two secretaries remove each other at once, one is left" with scenarios 
 
 test "the secretary sees how far each volunteer has got" with scenarios, test_tabs {
   play(() => {
-    Club { sue, ann, mo, .. } = club_with_calls()
-    offer(ann, 5)
+    Club { sue, ann, bo, mo, .. } = club_with_calls()
+    offer(ann, 5, welcomes: 2)
+    offer(bo, 1, welcomes: none)
     ann.send(Server.calling.record(seen_by(ann, mo), :renewed))
     tab = sue.open_tab("/volunteers")
     expect bar_widths(tab, ".volunteers li:nth-child(3)") == [0, 1]
     expect tab.texts(css(".load small")) == [
       "Knows 0, no offer yet",
-      "Knows 3, offered 5",
+      "Knows 3, offered 5, up to 2 welcomes",
       "1 of 2 finished",
-      "Knows 3, offered 1",
+      "Knows 3, offered 1, no word on welcomes",
       "0 of 1 finished",
     ]
   })

@@ -22,10 +22,16 @@ pub fn only_own_ticks(before: State, after: State, user_id: Str) -> Bool {
   })
 }
 
-pub fn only_own_limit(before: State, after: State, user_id: Str) -> Bool {
+pub fn only_own_limits(before: State, after: State, user_id: Str) -> Bool {
   after.volunteers.all_changes(before.volunteers, (id, _, volunteer) => {
-    id == user_id or volunteer is none or after.limit_of(id) == before.limit_of(id)
+    id == user_id
+      or volunteer is none
+      or (after.limit_of(id) == before.limit_of(id) and keeps_welcome_limit(before, after, id))
   })
+}
+
+fn keeps_welcome_limit(before: State, after: State, id: Str) -> Bool {
+  after.volunteers.get(id)?.welcome_limit == before.volunteers.get(id)?.welcome_limit
 }
 
 pub fn no_call_moves(before: State, after: State) -> Bool {
@@ -62,6 +68,23 @@ pub fn welcomes_are_for_strangers(before: State, after: State) -> Bool {
   after.calls.all_changes(before.calls, (member_id, _, new_call) => {
     new_call?.is_welcome != true or after.acquaintances(member_id).is_empty()
   })
+}
+
+// `within_limits` keeps a volunteer who has any call from being removed.
+pub fn within_welcome_limits(before: State, after: State) -> Bool {
+  new_welcomes_fit = after.calls.all_changes(before.calls, (_, _, new_call) => {
+    call = new_call else return true
+    not call.is_welcome
+      or after.welcome_count(call.caller_id) <= after.welcome_limit_of(call.caller_id)
+  })
+
+  new_offers_fit = after.volunteers.all_changes(before.volunteers, (id, _, volunteer) => {
+    volunteer is none
+      or keeps_welcome_limit(before, after, id)
+      or after.welcome_count(id) <= after.welcome_limit_of(id)
+  })
+
+  new_welcomes_fit and new_offers_fit
 }
 
 pub fn new_calls_are_wanted(before: State, after: State) -> Bool {
@@ -136,6 +159,14 @@ pub fn within_limits(before: State, after: State) -> Bool {
 
   new_calls_fit and new_limits_fit
 }
+
+pub fn offers_fit(before: State, after: State) -> Bool {
+  after.volunteers.all_changes(before.volunteers, (id, _, _) => {
+    offer_fits(after, id) or not offer_fits(before, id)
+  })
+}
+
+fn offer_fits(db: State, id: Str) -> Bool { db.welcome_limit_of(id) <= db.limit_of(id) }
 
 // Whoever owns a reason can read it, so its owner has to be right.
 pub fn reasons_fit(before: State, after: State) -> Bool {

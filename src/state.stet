@@ -6,7 +6,7 @@ import server/members
 import server/private_rows { Private }
 import server/saved_state
 import server/store
-import ../share/answers { Cause, Limit, Note, Status }
+import ../share/answers { Cause, Limit, Note, Offer, Status }
 import ../share/details { Details, Hint, Name, Phone }
 import ./call_mail
 import ./roles { secretary_rank }
@@ -14,14 +14,18 @@ import ./rules
 import ./terms
 
 // Everyone who has an account, including the secretary. `limit` is none until they've said how many
-// calls they can make, and one who has stepped down isn't active. `invited_by` is the id of whoever
-// last invited them, which earlier releases didn't save.
+// calls they can make, and `welcome_limit` until they've said how many of those may be welcomes.
+// One who has stepped down isn't active. `invited_by` is the id of whoever last invited them, which
+// earlier releases didn't save.
 pub data Volunteer {
   name: Name,
   limit: Limit? = none,
   is_active: Bool = true,
   invited_by: Text? = none,
+  welcome_limit: Limit? = none,
 }
+
+pub fn Volunteer.offer(self) -> Offer { Offer { limit: @limit, welcome_limit: @welcome_limit } }
 
 // Someone whose renewal is due. Members have no accounts.
 pub data Member { name: Name, phone: Phone, due: time.Date, hint: Hint }
@@ -49,10 +53,13 @@ pub data Tick { will_call: Bool = true }
 // A call that the secretary has confirmed. A welcome is for a member whom nobody knew at the time.
 pub data PhoneCall { caller_id: Text, is_welcome: Bool }
 
-pub data CallIndexes { caller: store.Index<Text> }
+pub data CallIndexes { caller: store.Index<Text>, welcomer: store.Index<Text> }
 
 pub CallIndexes is store.Indexes<Text, PhoneCall> {
-  fn add_keys(edit self, _member_id: Text, call: PhoneCall) { @caller.add(call.caller_id) }
+  fn add_keys(edit self, _member_id: Text, call: PhoneCall) {
+    @caller.add(call.caller_id)
+    if call.is_welcome { @welcomer.add(call.caller_id) }
+  }
 }
 
 // The latest news of a member.
@@ -126,8 +133,10 @@ pub State is saved_state.Stored {
     )
     proved require kept_ticks
 
-    kept_offers =
-      tx.keeps_rule("only you can set your limit", rules.only_own_limit(before, after, tx.user_id))
+    kept_offers = tx.keeps_rule(
+      "only you can set your limit, and your offer of welcomes",
+      rules.only_own_limits(before, after, tx.user_id),
+    )
     proved require kept_offers
 
     kept_callers =
@@ -151,6 +160,13 @@ pub State is saved_state.Stored {
       rules.welcomes_are_for_strangers(before, after),
     )
     proved require kept_welcomes
+
+    // This isn't an invariant, since earlier releases gave welcomes to people who had offered none.
+    kept_welcome_limits = tx.keeps_rule(
+      "nobody is given more welcomes than they offered, or offers fewer than they hold",
+      rules.within_welcome_limits(before, after),
+    )
+    proved require kept_welcome_limits
 
     kept_wanted = tx.keeps_rule(
       "a call is only given for an undecided member, to someone who is willing",
@@ -184,6 +200,10 @@ pub State is saved_state.Stored {
       rules.within_limits(before, after),
     )
     proved require kept_limits
+
+    kept_shares =
+      checks.keeps_rule("nobody offers more welcomes than calls", rules.offers_fit(before, after))
+    proved require kept_shares
 
     kept_reasons = checks.keeps_rule(
       "a reason belongs to the caller of a member who left",
@@ -229,6 +249,22 @@ pub fn State.call_count(self, volunteer_id: Str) -> Int {
   @calls.count_by(it => it.caller, volunteer_id)
 }
 
+// Nor does someone get a welcome until they've offered one.
+pub fn State.welcome_limit_of(self, volunteer_id: Str) -> Limit {
+  claim if @volunteers.row(volunteer_id) is some(saved) and saved.welcome_limit is some(offered) {
+    result == offered
+  } else {
+    result == 0
+  }
+
+  volunteer = @volunteers.get(volunteer_id) else return 0
+  volunteer.welcome_limit else 0
+}
+
+pub fn State.welcome_count(self, volunteer_id: Str) -> Int {
+  @calls.count_by(it => it.welcomer, volunteer_id)
+}
+
 // The ids of the members whose calls this volunteer has, finished or not.
 pub fn State.called_by(self, volunteer_id: Text) -> List<Text> {
   // The claims about limits count calls by this index too, so these say that it leaves none out.
@@ -246,6 +282,14 @@ pub fn State.room_of(self, volunteer_id: Text) -> Size {
     == max(0, terms.calls_offered(self, volunteer_id) - terms.calls_held(self, volunteer_id))
 
   max(0, @limit_of(volunteer_id) - @call_count(volunteer_id))
+}
+
+// A welcome is a call too, so it has to fit both limits.
+pub fn State.welcome_room_of(self, volunteer_id: Text) -> Size {
+  claim result == terms.welcomes_left(self, volunteer_id)
+
+  unused = max(0, @welcome_limit_of(volunteer_id) - @welcome_count(volunteer_id))
+  min(unused, @room_of(volunteer_id))
 }
 
 pub fn State.caller_of(self, member_id: Str) -> Text? {

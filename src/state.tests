@@ -3,7 +3,7 @@
 
 // Ann offered two calls, and has Mo and Ned, who has left. Bo offered two and has none. Both know
 // Mo, Ned and Pat, and nobody knows Una. Cy knew Wes, and has stepped down. Di has handed Vi back,
-// and has called Rex, who renewed.
+// and has called Rex, who renewed. Each of them offered one welcome.
 fn sample_state() -> State {
   var sample = State {}
   for id in ["ann", "bo", "di"] { offer(edit sample, id, 2) }
@@ -17,7 +17,13 @@ fn sample_state() -> State {
   mark(edit sample, "ned", :left)
   explain(edit sample, "ned", "ann", "Too dear")
 
-  sample.volunteers.put("cy", Volunteer { name: "Cy", limit: 2, is_active: false })
+  sample.volunteers.put("cy", Volunteer {
+    name: "Cy",
+    limit: 2,
+    welcome_limit: 1,
+    is_active: false,
+  })
+
   sample.ticks.put(("wes", "cy"), Tick {})
   sample.ticks.put(("vi", "di"), Tick { will_call: false })
   sample.ticks.put(("rex", "di"), Tick {})
@@ -30,8 +36,8 @@ fn someone() -> Member {
   Member { name: "Someone", phone: "", due: time.date(Moment.epoch()), hint: "" }
 }
 
-fn offer(edit db: State, id: Str, limit: Limit) {
-  db.volunteers.put(id, Volunteer { name: "Someone", limit })
+fn offer(edit db: State, id: Str, limit: Limit, welcomes: Limit? = 1) {
+  db.volunteers.put(id, Volunteer { name: "Someone", limit, welcome_limit: welcomes })
 }
 
 fn give(edit db: State, member_id: Str, caller_id: Str, is_welcome: Bool = false) {
@@ -57,7 +63,7 @@ fn is_allowed(user_id: Str, now: Moment = Moment.epoch(), make_edit: fn(edit Sta
 }
 
 test "only the secretary changes another volunteer" {
-  retired = Volunteer { name: "Ann", limit: 2, is_active: false }
+  retired = Volunteer { name: "Ann", limit: 2, welcome_limit: 1, is_active: false }
   expect is_allowed(each("ann", "sue"), db => db.volunteers.put("ann", retired))
   expect not is_allowed("bo", db => db.volunteers.put("ann", retired))
 }
@@ -98,9 +104,12 @@ test "only you can say whom you know" {
   expect not is_allowed(other, db => db.ticks.remove(("pat", "bo")))
 }
 
-test "only you can set your limit" {
+test "only you can set your limit, and your offer of welcomes" {
   expect is_allowed("bo", db => offer(edit db, "bo", 9))
-  expect not is_allowed(each("ann", "sue"), db => offer(edit db, "bo", 9))
+  expect is_allowed("bo", db => offer(edit db, "bo", 2, welcomes: 2))
+  other = each("ann", "sue")
+  expect not is_allowed(other, db => offer(edit db, "bo", 9))
+  expect not is_allowed(other, db => offer(edit db, "bo", 2, welcomes: 2))
 }
 
 test "a confirmed call never changes hands" {
@@ -127,6 +136,22 @@ test "a welcome is only given for a member whom nobody knows" {
   // Di has handed Vi back, but still knows her. Wes's only friend has stepped down.
   expect not is_allowed("sue", db => give(edit db, "vi", "bo", is_welcome: true))
   expect is_allowed("sue", db => give(edit db, "wes", "bo", is_welcome: true))
+}
+
+test "nobody is given more welcomes than they offered, or offers fewer than they hold" {
+  expect not is_allowed("sue", db => {
+    for id in ["una", "wes"] { give(edit db, id, "bo", is_welcome: true) }
+  })
+
+  // An earlier release gave Bo two welcomes, and he hasn't made an offer.
+  var before = sample_state()
+  offer(edit before, "bo", 3, welcomes: none)
+  for id in ["una", "wes"] { give(edit before, id, "bo", is_welcome: true) }
+  welcomes: Limit? = each(none, 0, 1, 2)
+  var after = copy before, tx = saved_state.fake_tx("bo", Moment.epoch(), 0)
+  offer(edit after, "bo", 4, welcomes)
+  saved_state.run_rules(before, after, edit tx)
+  expect (tx.broken_rule is none) == (welcomes is none or welcomes == 2)
 }
 
 test "a call is only given for an undecided member, to someone who is willing" {
@@ -181,6 +206,11 @@ test "nobody has more calls than they offered to make" {
   expect not is_allowed("sue", db => give(edit db, "pat", "ann"))
   expect not is_allowed("sue", db => give(edit db, "una", "ann", is_welcome: true))
   expect not is_allowed("ann", db => offer(edit db, "ann", 1))
+}
+
+test "nobody offers more welcomes than calls" {
+  expect not is_allowed("bo", db => offer(edit db, "bo", 2, welcomes: 3))
+  expect not is_allowed("bo", db => offer(edit db, "bo", 0))
 }
 
 test "a reason belongs to the caller of a member who left" {

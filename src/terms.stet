@@ -42,6 +42,29 @@ pub spec fn calls_held(db: State, volunteer_id: Text) -> Int {
   db.calls.rows_with(it => it.caller, volunteer_id).size()
 }
 
+pub spec fn welcomes_offered(db: State, volunteer_id: Text) -> Int {
+  volunteer = db.volunteers.row(volunteer_id) else return 0
+  volunteer.welcome_limit else 0
+}
+
+// Finished ones count here too. `welcomes_are_counted` claims that this index is right.
+pub spec fn welcomes_held(db: State, volunteer_id: Text) -> Int {
+  db.calls.rows_with(it => it.welcomer, volunteer_id).size()
+}
+
+pub proof fn welcomes_are_counted(db: State, volunteer_id: Text, member_id: Text) {
+  claim db.calls.rows_with(it => it.welcomer, volunteer_id).has(member_id)
+    == (db.calls.row(member_id) is some(call)
+      and call.is_welcome
+      and call.caller_id == volunteer_id)
+}
+
+// How many more welcomes they could be given.
+pub spec fn welcomes_left(db: State, volunteer_id: Text) -> Int {
+  unused = welcomes_offered(db, volunteer_id) - welcomes_held(db, volunteer_id)
+  max(0, min(unused, calls_offered(db, volunteer_id) - calls_held(db, volunteer_id)))
+}
+
 pub spec fn acquaintance_count(db: State, member_id: Text) -> Int {
   db.volunteers.entries().count(((volunteer_id, _)) => knows(db, volunteer_id, member_id))
 }

@@ -1,8 +1,8 @@
-// What a volunteer offers: the members they know, and how many calls they can make.
+// What a volunteer offers: the members they know, and how many calls and welcomes they can make.
 import calls { Edit }
 import extra/text_order
 import server/backend { User }
-import ../share/answers { Limit }
+import ../share/answers { Offer }
 import ./access { Face }
 import ./state { PhoneCall, State, Tick, Volunteer }
 import ./terms
@@ -15,12 +15,17 @@ pub data TickRow {
   is_known: Bool,  // by anyone
 }
 
-pub data TickList { limit: Limit?, call_count: Int, rows: List<TickRow> }
+pub data TickList { offer: Offer, call_count: Int, welcome_count: Int, rows: List<TickRow> }
 
 export query list(user: User, db: State) -> TickList {
   var rows = access.faces(db, user).map(face => tick_row(db, user, face))
   text_order.sort_by(edit rows, row => row.face.name)
-  TickList { limit: access.own_row(db, user).limit, call_count: db.call_count(user.id), rows }
+  TickList {
+    offer: access.own_row(db, user).offer(),
+    call_count: db.call_count(user.id),
+    welcome_count: db.welcome_count(user.id),
+    rows,
+  }
 }
 
 fn tick_row(db: State, user: User, face: Face) -> TickRow {
@@ -48,17 +53,32 @@ export mutation set_known(user: User, edit db: State, member_id: Text, is_known:
   }
 }
 
-export mutation set_limit(user: User, edit db: State, change: Edit<Limit?>) -> Limit? {
+export mutation set_offer(user: User, edit db: State, change: Edit<Offer>) -> Offer {
   claim terms.disturbs_nobody(old db, db)
 
   saved = access.own_row(db, user)
-  (limit, count) = (change.over(saved.limit), db.call_count(user.id))
-  if (limit else 0) < count {
+  offer = change.over(saved.offer())
+  Offer { limit, welcome_limit } = offer
+  check_covers(limit else 0, db.call_count(user.id), "call", "calls")
+  if (welcome_limit else 0) > (limit else 0) {
     fail calls.invalid(
-      "You've already been given {count.with_noun("call", "calls")}. To offer fewer, hand one back first."
+      "Welcomes count among your calls, so you can't offer more welcomes than calls."
     )
   }
 
-  db.volunteers.put(user.id, Volunteer { ..saved, limit })
-  limit
+  // Someone whom an earlier release gave a welcome may still leave this unsaid.
+  if welcome_limit != saved.welcome_limit {
+    check_covers(welcome_limit else 0, db.welcome_count(user.id), "welcome", "welcomes")
+  }
+
+  db.volunteers.put(user.id, Volunteer { ..saved, limit, welcome_limit })
+  offer
+}
+
+fn check_covers(offered: Int, held: Int, one: Str, many: Str) {
+  if offered < held {
+    fail calls.invalid(
+      "You've already been given {held.with_noun(one, many)}. To offer fewer, hand one back first."
+    )
+  }
 }

@@ -1,8 +1,11 @@
 import test_tabs { css }
 import server/scenarios { becomes_true, wait }
-import ./club { small_club }
+import ./calling { seen_by }
+import ./club { Crew, add_strangers, crew, offer, small_club }
 import ./main { play }
+import ./pairing { pair }
 import ./people { invited }
+import ./welcome
 
 with scenarios
 
@@ -22,6 +25,57 @@ test "a new volunteer offers three calls, and ticks and unticks members" with te
     tab.reload()
     expect tab.value("Calls I can make") == "3" and tab.is_visible("You know 2 of 5")
     expect tab.texts(css(".ticked strong")) == ["Mo", "Quin"]
+  })
+}
+
+test "a volunteer is asked about welcomes until they offer from zero up to their limit"
+    with test_tabs {
+  play(() => {
+    (ann, _) = invited("ann")
+    offer(ann, 3, welcomes: none)
+    tab = ann.open_tab("/")
+    tab.click("Say how many of your calls may be welcomes")
+    tab.type("Of those, welcomes", "4")
+    tab.click("Save")
+    expect tab.has_text(css(".offer"), "you can't offer more welcomes than calls.")
+    tab.type("Of those, welcomes", "-1")
+    tab.click("Save")
+    expect ann.send(Server.ticks.list()).offer == Offer { limit: 3, welcome_limit: none }
+
+    welcomes = each(0, 2, 3)
+    tab.type("Of those, welcomes", "{welcomes}")
+    tab.click("Save")
+    tab.reload()
+    expect tab.value("Calls I can make") == "3" and tab.value("Of those, welcomes") == "{welcomes}"
+    tab.click("Overview")
+    expect tab.count(css(".step")) == 0
+  })
+}
+
+test "the server refuses a negative offer of welcomes" {
+  play(() => {
+    (ann, _) = invited("ann")
+    for (welcomes, is_accepted) in [(-1, false), (1, true)] {
+      body = `{"change":{"was":{},"now":{"limit":3,"welcome_limit":` + "{welcomes}" + `}}}`
+      reply =
+        ann.with_header("idempotency-key", "offer{welcomes}").post("/_calls/ticks/set_offer", body)
+      expect (reply.status() == 200) == is_accepted
+    }
+  })
+}
+
+test "a finished welcome counts toward the offer, which can't go below it" with test_tabs {
+  play(() => {
+    Crew { sue, ann, ann_id, .. } = crew()
+    (una, vi, _) = add_strangers(sue)
+    offer(ann, 3, welcomes: 1)
+    sue.send(Server.welcome.ask(pair(una, ann_id)))
+    ann.send(Server.calling.record(seen_by(ann, una), :renewed))
+    expect sue.send(Server.welcome.ask(pair(vi, ann_id))) fails e
+      and e.message == "ann hasn't offered to make any more welcomes."
+    expect offer(ann, 3, welcomes: each(some(0), none)) fails e
+      and e.message.starts_with("You've already been given 1 welcome.")
+    expect ann.open_tab("/who-i-know").has_text(css(".offer"), "You've been given 1 welcome.")
   })
 }
 

@@ -2,7 +2,7 @@
 import calls { Edit, ExportCall, Seen }
 import test_tabs { css }
 import server/scenarios { TestClient, anonymous, checkpoint, served_routes, stored_rows, wait }
-import ../share/answers { Reason }
+import ../share/answers { Offer, Reason }
 import ../share/details { Details }
 import ./account { mailed_code, signed_in }
 import ./calling { Standing, club_with_calls, seen_by, sheet_of }
@@ -109,7 +109,8 @@ test "no mutation disturbs a call or a reason that it isn't about" {
     var watch = Watch { sue, ids: [mo, ned] }
 
     watch.send(tom, Server.account.rename(Edit.of("tom", "Tom")))
-    watch.send(tom, Server.ticks.set_limit(Edit.of(some(9), some(8))))
+    offered = tom.send(Server.ticks.list()).offer
+    watch.send(tom, Server.ticks.set_offer(Edit.of(offered, Offer { limit: 8, welcome_limit: 3 })))
     for id in [mo, ned, pat, quin, rex] { watch.send(tom, Server.ticks.set_known(id, true)) }
     watch.send(sue, Server.pairing.choose(pair(pat, tom_id)))
     watch.send(sue, Server.pairing.confirm_one(Seen.of(pair(quin, tom_id))))

@@ -18,8 +18,8 @@ pub data Stranger {
   status: Status,
 }
 
-// `free` has the volunteers who have room for another call. `unheard` names those who haven't said
-// how many calls they can make, and so probably haven't ticked anyone either.
+// `free` has the volunteers who have room for another welcome. `unheard` names those who haven't
+// said how many calls they can make, and so probably haven't ticked anyone either.
 pub data WelcomeList { strangers: List<Stranger>, free: List<Load>, unheard: List<Text> }
 
 export query list(secretary: Staff, db: State) -> WelcomeList {
@@ -35,7 +35,7 @@ export query list(secretary: Staff, db: State) -> WelcomeList {
   strangers = unknown_ids(db).map(id => stranger(db, secretary, id))
   WelcomeList {
     strangers: strangers.sorted_by(member => member.due),
-    free: loads.filter(load => db.room_of(load.id) > 0),
+    free: loads.filter(load => db.welcome_room_of(load.id) > 0),
     unheard: loads.filter(load => load.limit is none).map(load => load.name),
   }
 }

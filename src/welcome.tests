@@ -12,7 +12,8 @@ with scenarios
 test "a member whom nobody knows is listed apart, and gets a welcomer" with test_tabs {
   play(() => {
     club = small_club()
-    offer(club.ann, 5)
+    offer(club.ann, 5, welcomes: 2)
+    offer(club.bo, 1, welcomes: 1)
     tab = club.sue.open_tab("/welcome")
     expect tab.texts(css(".stranger .who a")) == ["Una"] and tab.is_visible("Due today")
     expect tab.has_text(css(".alert"), "We haven't heard from Club secretary.")
@@ -43,6 +44,7 @@ test "a member leaves the list once someone knows them, and is back if that pers
 test "a welcome stays with its caller if someone then ticks the member" {
   play(() => {
     club = small_club()
+    offer(club.ann, 2, welcomes: 1)
     club.sue.send(Server.welcome.ask(pair(club.una, club.ann_id)))
     club.bo.send(Server.ticks.set_known(club.una, true))
     expect sheet_of(club.ann, club.una).is_welcome
@@ -55,7 +57,8 @@ test "a welcome can't take a volunteer past their limit" with test_tabs {
   play(() => {
     club = small_club()
     confirm_all(club.sue)
-    expect club.sue.open_tab("/welcome").is_visible("No volunteer has room for another call.")
+    offer(club.bo, 1, welcomes: 1)
+    expect club.sue.open_tab("/welcome").is_visible("No volunteer has room for another welcome.")
     expect club.sue.send(Server.welcome.ask(pair(club.una, club.bo_id))) fails e
       and e.message == "bo has no room for another call."
   })

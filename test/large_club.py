@@ -71,7 +71,7 @@ def run_drive(log):
     known = set()
     for number in range(VOLUNTEERS):
         volunteer = invited(sue, number, log)
-        volunteer.call("ticks/set_limit", change={"was": None, "now": LIMIT})
+        volunteer.call("ticks/set_offer", change={"was": {}, "now": {"limit": LIMIT}})
         for member_id in random.Random(number).sample(ids, TICKS_EACH):
             volunteer.call("ticks/set_known", member_id=member_id, is_known=True)
             known.add(member_id)

@@ -77,6 +77,9 @@ view NextSteps(drive: Overview) {
         "See if you know someone whom nobody else does"
       </Step>
     }
+    if not drive.has_offered_welcomes {
+      <Step href="/who-i-know">"Say how many of your calls may be welcomes"</Step>
+    }
     // The style sheet hides this if a step comes before it.
     <p class="muted">"Nothing just now. Thank you for helping."</p>
   </div>

@@ -1,8 +1,8 @@
-// Where a volunteer says how many calls they can make, and ticks the members they know.
+// Where a volunteer says how many calls and welcomes they can make, and ticks whom they know.
 import editing { Draft }
 import text_search
 import widgets/toasts
-import ../../share/answers { Limit }
+import ../../share/answers { Offer }
 import ../../src/ticks { TickRow }
 import ./layout { Shell }
 
@@ -28,7 +28,7 @@ view TicksScreen(
       <p>"Tick everyone who would be glad to hear your voice. Each tick is saved as you go."</p>
     </hgroup>
   </header>
-  <LimitForm limit={@list.limit} call_count={@list.call_count}/>
+  <OfferForm offer={@list.offer} call_count={@list.call_count} welcome_count={@list.welcome_count}/>
   <div class="row toolbar">
     <input type="search" aria-label="Search" placeholder="Search" value={edit @search}/>
     <label>
@@ -48,32 +48,47 @@ view TicksScreen(
   </ul>
 }
 
-view LimitForm(limit: Limit?, call_count: Int) {
-  var draft = Draft.of(limit)
+view OfferForm(offer: Offer, call_count: Int, welcome_count: Int) {
+  var draft = Draft.of(offer)
 
   <form
     class="card offer"
     edits={edit @draft}
     key={1}
     on.submit={
-      await Server.ticks.set_limit(form)
+      await Server.ticks.set_offer(form)
       toasts.show("Thank you. You'll never be given more than that.", kind: :success)
     }
   >
     <hgroup>
       <h2>"How many calls can you make?"</h2>
       <p class="muted">
-        if limit is none {
+        if offer.limit is none {
           "You won't be given any until you say."
         } else {
           "That's for the whole drive. You've been given {call_count} so far."
         }
       </p>
+      <p class="muted">
+        "A welcome is a call to someone you don't know, and counts as one of your calls. "
+        if welcome_count > 0 {
+          "You've been given {welcome_count.with_noun("welcome", "welcomes")}."
+        } else if offer.welcome_limit is none {
+          "You won't be given one until you offer."
+        }
+      </p>
     </hgroup>
     <div>
-      <input type="number" min="0" aria-label="Calls I can make" value={edit @draft} required/>
+      <label>
+        "Calls I can make" <input type="number" min="0" value={edit @draft.limit} required/>
+      </label>
     </div>
-    <button class.primary={limit is none or @draft.value() != limit}>"Save"</button>
+    <div>
+      <label>
+        "Of those, welcomes" <input type="number" min="0" value={edit @draft.welcome_limit}/>
+      </label>
+    </div>
+    <button class.primary={offer.welcome_limit is none or @draft.value() != offer}>"Save"</button>
   </form>
 }
 

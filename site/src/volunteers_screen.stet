@@ -44,11 +44,15 @@ view VolunteerRow(person: Person) {
   </li>
 }
 
-view EffortBar(effort: Effort) {
-  live offer = if effort.limit is some(limit) { "offered {limit}" } else { "no offer yet" }
+fn offer_in_words(effort: Effort) -> Text {
+  limit = effort.limit else return "no offer yet"
+  welcomes = effort.welcome_limit else return "offered {limit}, no word on welcomes"
+  "offered {limit}, up to {welcomes.with_noun("welcome", "welcomes")}"
+}
 
+view EffortBar(effort: Effort) {
   <div class="load">
-    <small>"Knows {effort.tick_count}, {@offer}"</small>
+    <small>"Knows {effort.tick_count}, {offer_in_words(effort)}"</small>
     if effort.call_count > 0 {
       <small>"{effort.finished_count} of {effort.call_count} finished"</small>
       <div class="bar" aria-hidden="true">

@@ -44,7 +44,7 @@ view StrangerCard(member: Stranger, free: List<Load>) {
         <StatusBadge status={member.status}/>
       </div>
     } else if free.is_empty() {
-      <small class="muted">"No volunteer has room for another call."</small>
+      <small class="muted">"No volunteer has room for another welcome."</small>
     } else {
       <Menu aria-label="Choose who welcomes {member.name}">
         view label() { <Icon name={icons.hand_heart}/>"Choose a welcomer" }
