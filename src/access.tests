@@ -26,6 +26,7 @@ test "each route keeps users apart" with scenarios {
     // Every volunteer sees every name, and may tick it.
     :shared_reply("/_calls/ticks/list"),
     :shared_input("/_calls/ticks/set_known", "member_id"),
+    :shared_input("/_calls/ticks/offer_again", "member_id"),
   ])
 }
 
@@ -217,4 +218,5 @@ fn work_through_calls(sue: TestClient, volunteer: TestClient, volunteer_id: Str,
   volunteer.send(Server.calling.record(seen_by(volunteer, ids[1]), :thinking))
   volunteer.send(Server.calling.release(seen_by(volunteer, ids[2])))
   volunteer.send(Server.ticks.set_known(ids[2], false))
+  volunteer.send(Server.ticks.offer_again(ids[2]))
 }

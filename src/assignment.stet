@@ -34,6 +34,7 @@ spec fn may_give(db: State, pair: Pair, is_welcome: Bool) -> Bool {
   is_suitable = if is_welcome {
     is_active(db, caller_id)
       and nobody_knows(db, member_id)
+      and not terms.has_handed_back(db, caller_id, member_id)
       and welcomes_held(db, caller_id) < welcomes_offered(db, caller_id)
   } else {
     is_willing(db, caller_id, member_id)
@@ -56,6 +57,10 @@ fn check_can_give(db: State, secretary: Staff, pair: Pair, is_welcome: Bool) {
   if is_welcome {
     if not db.acquaintances(member_id).is_empty() {
       fail calls.invalid("Someone knows {member} now, so look for them under Suggestions.")
+    }
+
+    if db.has_handed_back(caller_id, member_id) {
+      fail calls.invalid("{caller} has handed this call back.")
     }
   } else {
     tick = db.ticks.get((member_id, caller_id))

@@ -5,7 +5,7 @@ import server/private_rows { Private }
 import ../share/answers { Reason, Status }
 import ../share/details { Details }
 import ./access
-import ./state { Outcome, SavedReason, State }
+import ./state { HandBack, Outcome, SavedReason, State }
 import ./terms
 
 // Where a member stood when someone pressed a button. Nothing is saved if this has changed since.
@@ -109,14 +109,27 @@ export mutation release(user: User, edit db: State, seen: Seen<Standing>) {
   claim terms.disturbs_only(old db, db, seen.value.member_id)
   claim identical(db.outcomes, (old db).outcomes) and identical(db.reasons, (old db).reasons)
 
+  // A hand-back is remembered, and being taken back isn't. Neither says who knows the member.
+  spec call = (old db).calls.row(seen.value.member_id)
+  claim if succeeds and call?.caller_id == user.id and terms.is_valid(old db) {
+    terms.has_handed_back(db, user.id, seen.value.member_id)
+  }
+
+  claim if call?.caller_id != user.id {
+    identical(db.hand_backs, (old db).hand_backs) and identical(db.ticks, (old db).ticks)
+  }
+
+  claim terms.knows_the_same(old db, db)
+
   id = checked_id(db, user, seen)
   if db.status_of(id).is_decided() {
     fail calls.invalid("That call is finished, so it stays with its caller.")
   }
 
-  // Otherwise the call would be suggested straight back to them.
+  // Otherwise the call would be suggested or planned straight back to them.
   if db.caller_of(id) == user.id {
     _ = db.ticks.update((id, user.id), tick => { tick.will_call = false })
+    if db.calls.get(id)?.is_welcome == true { db.hand_backs.put((id, user.id), HandBack {}) }
   }
 
   db.calls.remove(id)

@@ -21,6 +21,7 @@ type Person = ann | bo | sue
 type Action =
   | tick
   | untick
+  | offer_again
   | offer(limit: Limit, welcomes: Limit)
   | choose(Person)
   | welcome(Person)
@@ -37,6 +38,7 @@ data Step { by: Person, member_id: Text, action: Action }
 
 data Entry {
   ticks: Map<Person, Bool> = Map(),  // false after a hand-back
+  wont_welcome: Set<Person> = Set(),
   caller: Person? = none,
   is_welcome: Bool = false,
   status: Status = :due,
@@ -74,6 +76,7 @@ fn Model.can_take(self, person: Person, entry: Entry) -> Bool {
 fn Model.can_welcome(self, person: Person, entry: Entry) -> Bool {
   @can_take(person, entry)
     and @known_by(entry) == 0
+    and not entry.wont_welcome.has(person)
     and @welcome_count(person) < @welcome_limits[Int(person)]
 }
 
@@ -82,7 +85,7 @@ fn Model.allows(self, step: Step) -> Bool {
   is_caller = entry.caller == step.by
   if @stepped_down.has(step.by) { return false }
   match step.action {
-    :tick => true
+    :tick | :offer_again => true
     :untick => not is_caller or entry.is_welcome
     :offer(limit, welcomes) =>
       limit >= @call_count(step.by) and @welcome_count(step.by) <= welcomes <= limit
@@ -103,7 +106,15 @@ fn Model.apply(edit self, step: Step) {
   Step { by, member_id, action } = step
   match action {
     :tick => @members[member_id].ticks[by] = true
-    :untick => _ = @members[member_id].ticks.swap_remove(by)
+    :untick => {
+      edit entry = @members[member_id]
+      if entry.ticks.swap_remove(by) == false { entry.wont_welcome.add(by) }
+    }
+    :offer_again => {
+      edit entry = @members[member_id]
+      if entry.ticks.has(by) { entry.ticks[by] = true }
+      entry.wont_welcome.swap_remove(by)
+    }
     :offer(limit, welcomes) => {
       @limits[Int(by)] = limit
       @welcome_limits[Int(by)] = welcomes
@@ -117,6 +128,7 @@ fn Model.apply(edit self, step: Step) {
     :release => {
       edit entry = @members[member_id]
       if entry.caller == by and entry.ticks.has(by) { entry.ticks[by] = false }
+      if entry.caller == by and entry.is_welcome { entry.wont_welcome.add(by) }
       entry.caller = none
     }
     :set_disabled(other, true) => @stepped_down.add(other)
@@ -124,7 +136,9 @@ fn Model.apply(edit self, step: Step) {
     :next_drive => {
       @members.retain((_, entry) => entry.status != :left)
       for id in @members.keys() {
-        if @members[id].status is :renewed { @members[id] = Entry { ticks: @members[id].ticks } }
+        if @members[id].status is :renewed {
+          @members[id] = Entry { ..@members[id], caller: none, status: :due }
+        }
       }
     }
   }
@@ -134,7 +148,7 @@ fn Model.apply(edit self, step: Step) {
 fn random_step(edit rng: random.Rng, model: Model, suggested: List<Pair>) -> Step {
   member_id = model.members.keys()[rng.below(model.members.size)]
   (anyone, other) = (Person.all[rng.below(3)], Person.all[rng.below(3)])
-  (usual, action): (Person, Action) = match rng.below(20) {
+  (usual, action): (Person, Action) = match rng.below(21) {
     0..=1 => (anyone, :tick)
     2..=3 => (anyone, :untick)
     4..=5 => (anyone, :offer(rng.below(4), rng.below(3)))
@@ -144,6 +158,7 @@ fn random_step(edit rng: random.Rng, model: Model, suggested: List<Pair>) -> Ste
     12..=14 => (model.members[member_id].caller else :sue, :record(Status.all[rng.below(5)]))
     15..=16 => (model.members[member_id].caller else :sue, :release)
     17..=18 => (:sue, :set_disabled(other, rng.below(3) == 0))
+    19 => (anyone, :offer_again)
     else => (:sue, :next_drive)
   }
 
@@ -158,6 +173,7 @@ fn is_accepted(clients: [TestClient], ids: [Text], step: Step) -> Bool {
   reply = match step.action {
     :tick => client.post_call(Server.ticks.set_known(id, true))
     :untick => client.post_call(Server.ticks.set_known(id, false))
+    :offer_again => client.post_call(Server.ticks.offer_again(id))
     :offer(limit, welcome_limit) => {
       effort = sue.send(Server.people.list())
           .first_where(person => person.id == ids[Int(step.by)])?.effort
@@ -226,7 +242,11 @@ fn check_volunteer(client: TestClient, person: Person, model: Model) {
       (id, entry) => (
         id,
         entry.ticks.has(person),
-        entry.ticks.get(person) == false,
+        if entry.ticks.get(person) is some(will_call) {
+          not will_call
+        } else {
+          entry.wont_welcome.has(person)
+        },
         model.known_by(entry) > 0,
       )
     )

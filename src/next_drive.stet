@@ -47,7 +47,7 @@ fn roll_over(edit db: State, id: Text) {
 }
 
 // What the proofs of State's rules need to know. A member's call, outcome and reason go together,
-// and their ticks only go with them.
+// and their ticks and hand-backs only go with them.
 spec fn only_clears(before: State, after: State) -> Bool {
   calls_go_whole = every id: Text {
     (after.calls.row(id) is none
@@ -65,6 +65,11 @@ spec fn only_clears(before: State, after: State) -> Bool {
         and after.calls.row(key.0) is none)
   }
 
+  hand_backs_go_with_members = every key: (Text, Text) {
+    identical(after.hand_backs.row(key), before.hand_backs.row(key))
+      or (after.hand_backs.row(key) is none and after.members.row(key.0) is none)
+  }
+
   members_go_whole = every id: Text {
     before.members.row(id) is none
       or after.members.row(id) is not none
@@ -75,4 +80,5 @@ spec fn only_clears(before: State, after: State) -> Bool {
     and members_go_whole
     and calls_go_whole
     and ticks_go_with_members
+    and hand_backs_go_with_members
 }

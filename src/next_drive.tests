@@ -34,12 +34,12 @@ test "the next drive keeps those who renewed, drops those who left, and leaves t
   })
 }
 
-fn renew(sue: TestClient, member_id: Text) {
+pub fn renew(sue: TestClient, member_id: Text) {
   standing = sue.send(Server.roster.one(member_id)).sheet.standing
   sue.send(Server.calling.record(Seen.of(standing), :renewed))
 }
 
-fn start_next(sue: TestClient) {
+pub fn start_next(sue: TestClient) {
   sue.send(Server.next_drive.start(Seen.of(sue.send(Server.next_drive.finished()))))
 }
 

@@ -91,6 +91,11 @@ pub fn friends_of(db: State, member_id: Text) -> List<Friend> {
   friends
 }
 
+// The ids of the volunteers who mustn't be given this member's welcome.
+pub fn handed_back_by(db: State, member_id: Text) -> List<Text> {
+  db.hand_backs.keys_in(:under(member_id)).map(((_, volunteer_id)) => volunteer_id)
+}
+
 pub fn loads(db: State, secretary: Staff, suggested_callers: [Text]) -> List<Load> {
   access.active_volunteers(db, secretary).map(((id, volunteer)) => Load {
     id,

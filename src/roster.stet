@@ -118,6 +118,7 @@ pub fn erase(edit db: State, id: Text) {
   db.outcomes.remove(id)
   db.reasons.remove(id)
   _ = db.ticks.remove_range(:under(id))
+  _ = db.hand_backs.remove_range(:under(id))
 }
 
 fn to_member(entered: Details) -> Member {

@@ -22,6 +22,12 @@ pub fn only_own_ticks(before: State, after: State, user_id: Str) -> Bool {
   })
 }
 
+pub fn only_own_hand_backs(before: State, after: State, user_id: Str) -> Bool {
+  after.hand_backs.all_changes(before.hand_backs, ((member_id, volunteer_id), _, row) => {
+    volunteer_id == user_id or (row is none and not after.members.has(member_id))
+  })
+}
+
 pub fn only_own_limits(before: State, after: State, user_id: Str) -> Bool {
   after.volunteers.all_changes(before.volunteers, (id, _, volunteer) => {
     id == user_id
@@ -92,7 +98,11 @@ pub fn new_calls_are_wanted(before: State, after: State) -> Bool {
     call = new_call else return true
     not after.status_of(member_id).is_decided()
       and after.is_active(call.caller_id)
-      and (call.is_welcome or after.ticks.get((member_id, call.caller_id))?.will_call == true)
+      and if call.is_welcome {
+        not after.has_handed_back(call.caller_id, member_id)
+      } else {
+        after.ticks.get((member_id, call.caller_id))?.will_call == true
+      }
   })
 }
 
@@ -193,6 +203,10 @@ pub fn rows_have_members(before: State, after: State) -> Bool {
       before.ticks,
       ((id, _), _, row) => row is none or after.members.has(id),
     )
+    and after.hand_backs.all_changes(
+      before.hand_backs,
+      ((id, _), _, row) => row is none or after.members.has(id),
+    )
     and after.calls.all_changes(before.calls, (id, _, row) => row is none or after.members.has(id))
     and after.outcomes.all_changes(
       before.outcomes,
@@ -209,5 +223,6 @@ fn is_listed_or_forgotten(db: State, id: Text) -> Bool {
 
   if db.members.has(id) { return true }
   db.ticks.count_under(id) == 0
+    and db.hand_backs.count_under(id) == 0
     and not (db.calls.has(id) or db.outcomes.has(id) or db.reasons.has(id))
 }

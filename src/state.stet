@@ -50,6 +50,9 @@ pub MemberIndexes is store.Indexes<Text, Member> {
 // member, but isn't suggested for them again.
 pub data Tick { will_call: Bool = true }
 
+// A volunteer's word that they won't welcome a member. It doesn't say that they know them.
+pub data HandBack {}
+
 // A call that the secretary has confirmed. A welcome is for a member whom nobody knew at the time.
 pub data PhoneCall { caller_id: Text, is_welcome: Bool }
 
@@ -71,6 +74,7 @@ pub type State {
   pub volunteers: store.Table<Text, Volunteer> = store.Table(),  // by account id
   pub members: store.Table<Text, Member, store.InMemory, MemberIndexes> = store.Table(),  // by id
   pub ticks: store.Table<(Text, Text), Tick> = store.Table(),  // by member and volunteer
+  pub hand_backs: store.Table<(Text, Text), HandBack> = store.Table(),  // by the same
 
   // These are by member, so nobody can have two callers.
   pub calls: store.Table<Text, PhoneCall, store.InMemory, CallIndexes> = store.Table(),
@@ -106,7 +110,16 @@ pub State is saved_state.Stored {
   // later.
   fn rules(before: State, after: State, edit tx: saved_state.Tx) {
     // A new table won't compile until it's listed here, as a reminder to give it a rule.
-    State { volunteers: _, members: _, ticks: _, calls: _, outcomes: _, reasons: _ } = after
+    State {
+      volunteers: _,
+      members: _,
+      ticks: _,
+      hand_backs: _,
+      calls: _,
+      outcomes: _,
+      reasons: _,
+    } = after
+
     is_secretary = tx.role >= secretary_rank
 
     // This one isn't proved, since the server itself adds the first secretary.
@@ -132,6 +145,12 @@ pub State is saved_state.Stored {
       rules.only_own_ticks(before, after, tx.user_id),
     )
     proved require kept_ticks
+
+    kept_hand_backs = tx.keeps_rule(
+      "only you can hand a welcome back, or offer it again",
+      rules.only_own_hand_backs(before, after, tx.user_id),
+    )
+    proved require kept_hand_backs
 
     kept_offers = tx.keeps_rule(
       "only you can set your limit, and your offer of welcomes",
@@ -305,6 +324,14 @@ pub fn State.caller_name(self, member_id: Str) -> Text? {
 
 pub fn State.status_of(self, member_id: Str) -> Status {
   @outcomes.get(member_id)?.status else :due
+}
+
+// It may have been a welcome, or a friend's call.
+pub fn State.has_handed_back(self, volunteer_id: Text, member_id: Text) -> Bool {
+  claim result == terms.has_handed_back(self, volunteer_id, member_id)
+
+  key = (member_id, volunteer_id)
+  @hand_backs.has(key) or @ticks.get(key)?.will_call == false
 }
 
 // The ids of the active volunteers who know this member.

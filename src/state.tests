@@ -3,7 +3,8 @@
 
 // Ann offered two calls, and has Mo and Ned, who has left. Bo offered two and has none. Both know
 // Mo, Ned and Pat, and nobody knows Una. Cy knew Wes, and has stepped down. Di has handed Vi back,
-// and has called Rex, who renewed. Each of them offered one welcome.
+// and has called Rex, who renewed. Di has handed Una's welcome back too. Each of them offered one
+// welcome.
 fn sample_state() -> State {
   var sample = State {}
   for id in ["ann", "bo", "di"] { offer(edit sample, id, 2) }
@@ -26,6 +27,7 @@ fn sample_state() -> State {
 
   sample.ticks.put(("wes", "cy"), Tick {})
   sample.ticks.put(("vi", "di"), Tick { will_call: false })
+  sample.hand_backs.put(("una", "di"), HandBack {})
   sample.ticks.put(("rex", "di"), Tick {})
   give(edit sample, "rex", "di")
   mark(edit sample, "rex", :renewed)
@@ -104,6 +106,13 @@ test "only you can say whom you know" {
   expect not is_allowed(other, db => db.ticks.remove(("pat", "bo")))
 }
 
+test "only you can hand a welcome back, or offer it again" {
+  user_id = each("ann", "di", "sue")
+  expect is_allowed(user_id, db => db.hand_backs.put(("wes", "di"), HandBack {}))
+    == (user_id == "di")
+  expect is_allowed(user_id, db => db.hand_backs.remove(("una", "di"))) == (user_id == "di")
+}
+
 test "only you can set your limit, and your offer of welcomes" {
   expect is_allowed("bo", db => offer(edit db, "bo", 9))
   expect is_allowed("bo", db => offer(edit db, "bo", 2, welcomes: 2))
@@ -158,6 +167,7 @@ test "a call is only given for an undecided member, to someone who is willing" {
   expect not is_allowed("sue", db => give(edit db, "vi", "di"))
   expect not is_allowed("sue", db => give(edit db, "wes", "cy"))
   expect not is_allowed("sue", db => give(edit db, "una", "cy", is_welcome: true))
+  expect not is_allowed("sue", db => give(edit db, "una", "di", is_welcome: true))
   for status in Status.all {
     is_given = is_allowed("sue", db => {
       mark(edit db, "pat", status)
@@ -235,4 +245,10 @@ test "nothing is kept about a member who has been removed" {
   })
 
   expect is_removed == (kept == "nothing")
+  expect not is_allowed("bo", db => db.hand_backs.put(("zed", "bo"), HandBack {}))
+  expect not is_allowed("sue", db => db.members.remove("una"))
+  expect is_allowed("sue", db => {
+    db.members.remove("una")
+    db.hand_backs.remove(("una", "di"))
+  })
 }

@@ -32,6 +32,12 @@ pub spec fn is_willing(db: State, volunteer_id: Text, member_id: Text) -> Bool {
     and tick.will_call
 }
 
+// They handed back this member's welcome, or their call as a friend, and haven't offered again.
+pub spec fn has_handed_back(db: State, volunteer_id: Text, member_id: Text) -> Bool {
+  db.hand_backs.row((member_id, volunteer_id)) is not none
+    or (db.ticks.row((member_id, volunteer_id)) is some(tick) and not tick.will_call)
+}
+
 pub spec fn calls_offered(db: State, volunteer_id: Text) -> Int {
   volunteer = db.volunteers.row(volunteer_id) else return 0
   volunteer.limit else 0
@@ -83,7 +89,10 @@ pub spec fn is_forgotten(db: State, member_id: Text) -> Bool {
     and db.calls.row(member_id) is none
     and db.outcomes.row(member_id) is none
     and db.reasons.row(member_id) is none
-    and every volunteer_id: Text { db.ticks.row((member_id, volunteer_id)) is none }
+    and every volunteer_id: Text {
+      db.ticks.row((member_id, volunteer_id)) is none
+        and db.hand_backs.row((member_id, volunteer_id)) is none
+    }
 }
 
 // ## What a change leaves alone
@@ -102,6 +111,12 @@ pub spec fn disturbs_nobody(before: State, after: State) -> Bool {
 
 pub spec fn disturbs_only(before: State, after: State, member_id: Text) -> Bool {
   every id: Text { id == member_id or is_undisturbed(before, after, id) }
+}
+
+pub spec fn knows_the_same(before: State, after: State) -> Bool {
+  every key: (Text, Text) {
+    (after.ticks.row(key) is none) == (before.ticks.row(key) is none)
+  }
 }
 
 // ## What's true of all the saved rows, at all times

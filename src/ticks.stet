@@ -4,7 +4,7 @@ import extra/text_order
 import server/backend { User }
 import ../share/answers { Offer }
 import ./access { Face }
-import ./state { PhoneCall, State, Tick, Volunteer }
+import ./state { HandBack, PhoneCall, State, Tick, Volunteer }
 import ./terms
 
 pub data TickRow {
@@ -33,7 +33,7 @@ fn tick_row(db: State, user: User, face: Face) -> TickRow {
   TickRow {
     face,
     is_ticked: tick is not none,
-    is_handed_back: tick?.will_call == false,
+    is_handed_back: tick?.will_call != true and db.has_handed_back(user.id, face.id),
     is_my_call: db.caller_of(face.id) == user.id,
     is_known: not db.acquaintances(face.id).is_empty(),
   }
@@ -49,8 +49,23 @@ export mutation set_known(user: User, edit db: State, member_id: Text, is_known:
   } else if db.calls.get(member_id) == PhoneCall { caller_id: user.id, is_welcome: false } {
     fail calls.invalid("You're {name}'s caller. Hand the call back before you untick them.")
   } else {
+    // Otherwise a call that they had handed back could be planned for them as a welcome.
+    if db.has_handed_back(user.id, member_id) {
+      db.hand_backs.put((member_id, user.id), HandBack {})
+    }
+
     db.ticks.remove((member_id, user.id))
   }
+}
+
+// Undoes a hand-back, of a welcome or of a friend's call.
+export mutation offer_again(user: User, edit db: State, member_id: Text) {
+  claim terms.disturbs_nobody(old db, db) and terms.knows_the_same(old db, db)
+  claim if succeeds { not terms.has_handed_back(db, user.id, member_id) }
+
+  _ = access.face(db, user, member_id)
+  _ = db.ticks.update((member_id, user.id), tick => { tick.will_call = true })
+  db.hand_backs.remove((member_id, user.id))
 }
 
 export mutation set_offer(user: User, edit db: State, change: Edit<Offer>) -> Offer {

@@ -120,6 +120,7 @@ test "no mutation disturbs a call or a reason that it isn't about" {
     watch.send(tom, Server.calling.record_leaving(standing(sue, quin), bad_knee))
     watch.send(tom, Server.calling.release(standing(sue, rex)))
     watch.send(tom, Server.ticks.set_known(rex, false))
+    for id in [mo, ned, rex] { watch.send(tom, Server.ticks.offer_again(id)) }
 
     watch.send(sue, Server.roster.remove(standing(sue, una)))
     watch.send(sue, Server.roster.add(Details {

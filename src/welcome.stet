@@ -16,6 +16,7 @@ pub data Stranger {
   due: time.Date,
   caller: Text?,
   status: Status,
+  handed_back_by: List<Text>,
 }
 
 // `free` has the volunteers who have room for another welcome. `unheard` names those who haven't
@@ -62,6 +63,7 @@ fn stranger(db: State, secretary: Staff, id: Text) -> Stranger {
     due: member.due,
     caller: db.caller_name(id),
     status: db.status_of(id),
+    handed_back_by: pairing.handed_back_by(db, id),
   }
 }
 

@@ -1,10 +1,13 @@
+import calls { Seen }
 import test_tabs { css }
-import server/scenarios { becomes_true, wait }
-import ./calling { sheet_of }
-import ./club { offer, small_club }
+import server/scenarios { becomes_true, stored_rows, wait }
+import ./calling { seen_by, sheet_of }
+import ./club { Crew, add_member, add_strangers, crew, offer, small_club }
 import ./main { play }
+import ./next_drive { renew, start_next }
 import ./pairing { call_counts, confirm_all, pair, suggested_pairs }
 import ./people
+import ./roster
 import ./ticks
 
 with scenarios
@@ -72,5 +75,77 @@ test "a member who is due today is overdue after midnight, with no reload" with 
     expect tab.texts(css(".due")) == ["Due today"]
     wait(4m)
     expect tab.texts(css(".due")) == ["1 day overdue"]
+  })
+}
+
+// ## Handing back
+
+test "a welcome that's handed back isn't given to them again until they offer, even next drive"
+    with test_tabs {
+  play(() => {
+    Crew { sue, bo, bo_id, .. } = crew()
+    (una, _, _) = add_strangers(sue)
+    offer(bo, 1, welcomes: 1)
+    asking = Server.welcome.ask(pair(una, bo_id))
+    sue.send(asking)
+    bo.send(Server.calling.release(seen_by(bo, una)))
+    expect sue.send(asking) fails e and e.message == "bo has handed this call back."
+    renew(sue, una)
+    start_next(sue)
+    expect sue.send(asking) fails e and e.message == "bo has handed this call back."
+    office = sue.open_tab("/welcome")
+    office.click("Choose who welcomes Una")
+    expect office.is_disabled("bo handed it back")
+
+    tab = bo.open_tab("/who-i-know")
+    expect tab.is_visible("You know 0 of 3")
+      and sue.send(Server.roster.one(una)).known_by.is_empty()
+    tab.click("Offer to call Una after all")
+    expect not tab.is_visible("Offer to call Una after all")
+    expect tab.is_visible("You know 0 of 3")
+      and sue.send(Server.roster.one(una)).known_by.is_empty()
+    sue.send(asking)
+    expect sheet_of(bo, una).is_welcome
+  })
+}
+
+test "a welcome that's taken back can be given to them again at once" {
+  play(() => {
+    Crew { sue, bo, bo_id, .. } = crew()
+    (una, _, _) = add_strangers(sue)
+    offer(bo, 1, welcomes: 1)
+    sue.send(Server.welcome.ask(pair(una, bo_id)))
+    sue.send(Server.calling.release(seen_by(bo, una)))
+    sue.send(Server.welcome.ask(pair(una, bo_id)))
+    expect sheet_of(bo, una).is_welcome
+  })
+}
+
+test "a hand-back outlasts a tick, whether it was of a welcome or of a friend's call" {
+  was_welcome = each(true, false)
+  play(() => {
+    Crew { sue, bo, bo_id, .. } = crew()
+    una = add_member(sue, "Una", "2027-03-21")
+    offer(bo, 1, if was_welcome { [] } else { [una] }, welcomes: 1)
+    if was_welcome { sue.send(Server.welcome.ask(pair(una, bo_id))) } else { confirm_all(sue) }
+    bo.send(Server.calling.release(seen_by(bo, una)))
+    if was_welcome { bo.send(Server.ticks.set_known(una, true)) }
+    bo.send(Server.ticks.set_known(una, false))
+    expect bo.send(Server.ticks.list()).rows[0].is_handed_back
+    expect sue.send(Server.welcome.ask(pair(una, bo_id))) fails e
+      and e.message == "bo has handed this call back."
+  })
+}
+
+test "removing a member erases their hand-back" {
+  play(() => {
+    Crew { sue, bo, bo_id, .. } = crew()
+    (una, _, _) = add_strangers(sue)
+    offer(bo, 1, welcomes: 1)
+    sue.send(Server.welcome.ask(pair(una, bo_id)))
+    bo.send(Server.calling.release(seen_by(bo, una)))
+    expect stored_rows().count(row => row.table == "hand_backs") == 1
+    sue.send(Server.roster.remove(Seen.of(sue.send(Server.roster.one(una)).sheet.standing)))
+    expect stored_rows().count(row => row.table == "hand_backs") == 0
   })
 }

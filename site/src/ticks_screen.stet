@@ -123,7 +123,7 @@ view TickTile(row: TickRow, on.tick) {
       <button
         class="link small"
         aria-label="Offer to call {@face.name} after all"
-        on.click={await Server.ticks.set_known(@face.id, true)}
+        on.click={await Server.ticks.offer_again(@face.id)}
       >
         "Handed back. Offer again?"
       </button>

@@ -49,10 +49,16 @@ view StrangerCard(member: Stranger, free: List<Load>) {
       <Menu aria-label="Choose who welcomes {member.name}">
         view label() { <Icon name={icons.hand_heart}/>"Choose a welcomer" }
         for load in free {
+          is_unwilling = member.handed_back_by.has(load.id)
           <MenuItem
+            disabled={is_unwilling}
             on.click={await Server.welcome.ask(Pair { member_id: member.id, caller_id: load.id })}
           >
-            "{load.name} ({spare_calls(load)})"
+            if is_unwilling {
+              "{load.name} handed it back"
+            } else {
+              "{load.name} ({spare_calls(load)})"
+            }
           </MenuItem>
         }
       </Menu>
