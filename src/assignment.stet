@@ -6,7 +6,7 @@ import ./access
 import ./pairing { Pair }
 import ./state { PhoneCall, State }
 import ./terms {
-  calls_held, calls_offered, is_active, is_willing, needs_caller, nobody_knows, welcomes_held,
+  calls_held, calls_offered, is_willing, needs_caller, nobody_knows, welcomes_held,
   welcomes_offered,
 }
 
@@ -32,9 +32,8 @@ pub fn give_call(edit db: State, secretary: Staff, pair: Pair, is_welcome: Bool)
 spec fn may_give(db: State, pair: Pair, is_welcome: Bool) -> Bool {
   Pair { member_id, caller_id } = pair
   is_suitable = if is_welcome {
-    is_active(db, caller_id)
+    terms.would_welcome(db, caller_id, member_id)
       and nobody_knows(db, member_id)
-      and not terms.has_handed_back(db, caller_id, member_id)
       and welcomes_held(db, caller_id) < welcomes_offered(db, caller_id)
   } else {
     is_willing(db, caller_id, member_id)

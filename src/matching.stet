@@ -1,40 +1,44 @@
 // Works out who should call whom. Members and volunteers are known only by their ids here.
 //
-// Members are placed one at a time, beginning with those whom the fewest people know. If all of a
-// member's friends are full, earlier suggestions are shuffled to make room, but none is dropped. So
-// as many members as possible get a caller, and it's the better known who have to wait.
+// Members are placed one at a time, beginning with those whom the fewest people know. If all the
+// quotas that suit a member are full, earlier ones are shuffled to make room, but none is dropped.
+// So as many members as possible get a caller, and it's the better known who have to wait.
 part matching_proof
 
 import time
 
-// A member who hasn't decided. `friends` are the acquaintances who are willing to call them.
-pub data Need { acquaintance_count: Int, friends: List<Text>, due: time.Date, has_caller: Bool }
+// The calls that a volunteer has left are split in two: those that may be welcomes, and the rest. A
+// friend can have a place in either quota, and a stranger only in the first. So one search keeps to
+// both of a volunteer's limits, and a welcome that nobody needs can go to a friend.
+pub data Quota { volunteer_id: Text, allows_welcomes: Bool }
 
-// Returns a caller for each member who can have one. `room` is how many more calls each volunteer
-// can make, beyond those that are confirmed.
-pub fn suggest(needs: Map<Text, Need>, room: Map<Text, Size>) -> Map<Text, Text> {
-  // A suggestion never pairs strangers, and never moves a confirmed call.
-  claim every member, caller in result {
-    needs.get(member) is some(need) and need.friends.has(caller) and not need.has_caller
+// A member who hasn't decided, and the quotas that suit them.
+pub data Need { acquaintance_count: Int, quotas: List<Quota>, due: time.Date, has_caller: Bool }
+
+// Returns a place for each member who can have one. `room` is how many calls each quota has.
+pub fn suggest(needs: Map<Text, Need>, room: Map<Quota, Size>) -> Map<Text, Quota> {
+  // A member is only placed where it suits them, and a confirmed call never moves.
+  claim every member, place in result {
+    needs.get(member) is some(need) and need.quotas.has(place) and not need.has_caller
   }
 
-  // Even if every suggestion is confirmed, nobody goes past their limit.
-  claim every volunteer: Text {
-    result.values().count(caller => caller == volunteer) <= (room.get(volunteer) else 0)
+  // No quota is overfilled.
+  claim every quota: Quota {
+    result.values().count(place => place == quota) <= (room.get(quota) else 0)
   }
 
   // Nobody is asked to make a call that they never offered.
-  claim every _, caller in result { room.get(caller) is some(offered) and offered > 0 }
+  claim every _, place in result { room.get(place) is some(offered) and offered > 0 }
 
-  // Nobody is left waiting while a friend has a call to spare.
+  // Nobody is left waiting while a quota that suits them has a call to spare.
   claim every member, need in needs {
-    need.has_caller or result.has(member) or every friend in need.friends {
-      result.values().count(caller => caller == friend) == (room.get(friend) else 0)
+    need.has_caller or result.has(member) or every quota in need.quotas {
+      result.values().count(place => place == quota) == (room.get(quota) else 0)
     }
   }
 
   // Any other plan that reaches a member whom this one leaves out drops someone who comes first.
-  claim every rival: Map<Text, Text> {
+  claim every rival: Map<Text, Quota> {
     if is_possible(needs, room, rival) {
       every member, _ in rival {
         result.has(member) or drops_someone_ahead(needs, result, rival, member)
@@ -42,19 +46,19 @@ pub fn suggest(needs: Map<Text, Need>, room: Map<Text, Size>) -> Map<Text, Text>
     }
   }
 
-  var matching = Matching { needs, room, spare: room }, tried = Set<Text>()
+  var matching = Matching { needs, room, spare: room }, tried = Set<Quota>()
   order = placing_order(needs)
   for at, member in order {
     invariant identical(matching.needs, needs) and identical(matching.room, room)
     invariant matching.are_full(tried) and matching.are_stuck(tried, Set())
-    invariant every placed, _ in matching.callers { order[..at].has(placed) }
+    invariant every placed, _ in matching.places { order[..at].has(placed) }
     invariant every done in order[..at] {
-      matching.callers.has(done) or matching.has_no_free_friend(done)
+      matching.places.has(done) or matching.has_no_free_quota(done)
     }
 
-    invariant every done in order[..at] { is_fairly_treated(needs, room, matching.callers, done) }
+    invariant every done in order[..at] { is_fairly_treated(needs, room, matching.places, done) }
 
-    // A search that fails changes nothing, so the next needn't try the same volunteers.
+    // A search that fails changes nothing, so the next needn't try the same quotas.
     if matching.place(member, edit tried) {
       tried = Set()
     } else {
@@ -62,28 +66,28 @@ pub fn suggest(needs: Map<Text, Need>, room: Map<Text, Size>) -> Map<Text, Text>
     }
   }
 
-  matching.callers
+  matching.places
 }
 
-// A plan gives some of the waiting members a friend each, and takes nobody past their room.
+// A plan gives some of the waiting members a place that suits them, and overfills no quota.
 pub spec fn is_possible(
   needs: Map<Text, Need>,
-  room: Map<Text, Size>,
-  plan: Map<Text, Text>,
+  room: Map<Quota, Size>,
+  plan: Map<Text, Quota>,
 ) -> Bool {
-  are_friends = every member, caller in plan {
-    needs.get(member) is some(need) and need.friends.has(caller) and not need.has_caller
+  are_suitable = every member, place in plan {
+    needs.get(member) is some(need) and need.quotas.has(place) and not need.has_caller
   }
 
-  are_friends and every volunteer: Text {
-    plan.values().count(caller => caller == volunteer) <= (room.get(volunteer) else 0)
+  are_suitable and every quota: Quota {
+    plan.values().count(place => place == quota) <= (room.get(quota) else 0)
   }
 }
 
 pub spec fn drops_someone_ahead(
   needs: Map<Text, Need>,
-  plan: Map<Text, Text>,
-  rival: Map<Text, Text>,
+  plan: Map<Text, Quota>,
+  rival: Map<Text, Quota>,
   member: Text,
 ) -> Bool {
   any dropped, _ in plan {
@@ -113,29 +117,36 @@ pub fn placing_order(needs: Map<Text, Need>) -> List<Text> {
   waiting.sorted_by(member => (needs[member].acquaintance_count, needs[member].due, member[..]))
 }
 
-// The suggestions so far, by member. `spare` is what's left of each volunteer's room.
+// The places so far, by member. `spare` is what's left of each quota.
 type Matching {
   needs: Map<Text, Need>,
-  room: Map<Text, Size>,
-  spare: Map<Text, Size>,
-  callers: Map<Text, Text> = Map(),
+  room: Map<Quota, Size>,
+  spare: Map<Quota, Size>,
+  places: Map<Text, Quota> = Map(),
 }
-  claim every member, caller in @callers {
-    @needs.get(member) is some(need) and need.friends.has(caller) and not need.has_caller
+  claim every member, place in @places {
+    @needs.get(member) is some(need) and need.quotas.has(place) and not need.has_caller
   }
-  claim every volunteer: Text {
-    @callers.values().count(caller => caller == volunteer) + (@spare.get(volunteer) else 0)
-      == (@room.get(volunteer) else 0)
+  claim every quota: Quota {
+    @places.values().count(place => place == quota) + (@spare.get(quota) else 0)
+      == (@room.get(quota) else 0)
   }
 
-fn Matching.spare_of(self, volunteer: Str) -> Size { @spare.get(volunteer) else 0 }
+fn Matching.spare_of(self, quota: Quota) -> Size { @spare.get(quota) else 0 }
 
-// Finds the member a caller, or a different one, and returns whether it could. `tried` has the full
-// volunteers whom this search has already tried to relieve.
-// allow(may-not-terminate): each level adds a volunteer to `tried`, so it ends when they run out.
-fn Matching.place(edit self, member: Text, edit tried: Set<Text>) -> Bool {
+// How many calls the quota's volunteer has to spare in all, or 0 if the quota itself is full.
+fn Matching.ease_of(self, quota: Quota) -> Int {
+  own = @spare_of(quota)
+  if own == 0 { return 0 }
+  own + @spare_of(Quota { ..quota, allows_welcomes: not quota.allows_welcomes })
+}
+
+// Finds the member a place, or a different one, and returns whether it could. `tried` has the full
+// quotas that this search has already tried to relieve.
+// allow(may-not-terminate): each level adds a quota to `tried`, so it ends when they run out.
+fn Matching.place(edit self, member: Text, edit tried: Set<Quota>) -> Bool {
   proved require @are_full(tried)
-  proved require if @callers.get(member) is some(caller) { tried.has(caller) }
+  proved require if @places.get(member) is some(place) { tried.has(place) }
   claim identical(@needs, old @needs) and identical(@room, old @room)
   claim if result { is_placed(old self, self, member, old tried) }
   claim if not result {
@@ -145,29 +156,29 @@ fn Matching.place(edit self, member: Text, edit tried: Set<Text>) -> Bool {
   need = copy (@needs.get(member) else return false)
   if need.has_caller { return false }
 
-  // Choosing the friend with the most room spreads the work.
-  if need.friends.max_by(friend => @spare_of(friend)) is some(freest) and @spare_of(freest) > 0 {
+  // Choosing the volunteer with the most room spreads the work.
+  if need.quotas.max_by(quota => @ease_of(quota)) is some(freest) and @spare_of(freest) > 0 {
     @give(member, freest)
     return true
   }
 
-  for at, friend in need.friends {
+  for at, quota in need.quotas {
     invariant identical(self, old self) and @are_full(tried) and @are_stuck(tried, old tried)
-    invariant every done in need.friends[..at] { tried.has(done) }
+    invariant every done in need.quotas[..at] { tried.has(done) }
 
-    if not tried.add(friend) { continue }
+    if not tried.add(quota) { continue }
     spec tried_so_far = tried
-    others = @members_of(friend)
+    others = @members_of(quota)
     for moved, other in others {
       invariant identical(self, old self) and @are_full(tried) and @are_stuck(tried, tried_so_far)
-      invariant every done in others[..moved] { @has_only_friends_in(done, tried) }
+      invariant every done in others[..moved] { @has_only_quotas_in(done, tried) }
 
       _ = @place(other, edit tried)
-      if @spare_of(friend) > 0 {
+      if @spare_of(quota) > 0 {
         spec shuffled = self
         prove is_placed(old self, shuffled, other, tried_so_far)
-        @give(member, friend)
-        proof chain_grows(old self, shuffled, self, member, other, friend, old tried, tried_so_far)
+        @give(member, quota)
+        proof chain_grows(old self, shuffled, self, member, other, quota, old tried, tried_so_far)
         return true
       }
     }
@@ -176,21 +187,19 @@ fn Matching.place(edit self, member: Text, edit tried: Set<Text>) -> Bool {
   false
 }
 
-fn Matching.members_of(self, volunteer: Str) -> List<Text> {
-  claim every member: Text { result.has(member) == (@callers.get(member) == volunteer) }
+fn Matching.members_of(self, quota: Quota) -> List<Text> {
+  claim every member: Text { result.has(member) == (@places.get(member) == quota) }
 
-  @callers.filter((_, caller) => caller == volunteer).keys()
+  @places.filter((_, place) => place == quota).keys()
 }
 
-fn Matching.give(edit self, member: Text, volunteer: Text) {
-  proved require @needs.get(member) is some(need)
-    and need.friends.has(volunteer)
-    and not need.has_caller
-  proved require @spare_of(volunteer) > 0
+fn Matching.give(edit self, member: Text, quota: Quota) {
+  proved require @needs.get(member) is some(need) and need.quotas.has(quota) and not need.has_caller
+  proved require @spare_of(quota) > 0
   claim identical(@needs, old @needs) and identical(@room, old @room)
-  claim is_given(old self, self, member, volunteer)
+  claim is_given(old self, self, member, quota)
 
-  @spare.get_or_insert(volunteer, 0) -= 1
-  if @callers.get(member) is some(relieved) { @spare.get_or_insert(relieved, 0) += 1 }
-  @callers[member] = volunteer
+  @spare.get_or_insert(quota, 0) -= 1
+  if @places.get(member) is some(relieved) { @spare.get_or_insert(relieved, 0) += 1 }
+  @places[member] = quota
 }

@@ -1,13 +1,21 @@
 import random
 
+fn quota_of(volunteer_id: Text) -> Quota { Quota { volunteer_id, allows_welcomes: false } }
+
+// These tests give each volunteer one quota, and plan.tests has those with two.
+fn callers_for(needs: Map<Text, Need>, room: Map<Text, Size>) -> Map<Text, Text> {
+  places = suggest(needs, Map.of_pairs(room.map((id, size) => (quota_of(id), size))))
+  Map.of_pairs(places.map((member, quota) => (member, quota.volunteer_id)))
+}
+
 fn known_by(friends: List<Text>, due_in: Int = 0, has_caller: Bool = false) -> Need {
   due = time.date(Moment.epoch() + 24h * due_in)
-  Need { acquaintance_count: friends.size, friends, due, has_caller }
+  Need { acquaintance_count: friends.size, quotas: friends.map(quota_of), due, has_caller }
 }
 
 // Returns each suggestion as "member:caller", in alphabetical order.
 fn pairs(needs: List<(Text, Need)>, room: List<(Text, Size)>) -> List<Text> {
-  callers = suggest(Map.of(needs, entry => entry), Map.of(room, entry => entry))
+  callers = callers_for(Map.of(needs, entry => entry), Map.of(room, entry => entry))
   callers.map((member, caller) => "{member}:{caller}").sorted()
 }
 
@@ -39,7 +47,7 @@ test "earlier suggestions are shuffled along a chain to fit one more member in" 
   for i in 0..=length { room["v{i}"] = 1 }
   for i in 0..length { needs["m{i}"] = known_by(["v{i}", "v{i + 1}"], due_in: i) }
   needs["last"] = known_by(["v0", "busy"], due_in: length)
-  callers = suggest(needs, room)
+  callers = callers_for(needs, room)
   expect callers.size == length + 1 and callers.get("last") == "v0" and callers.get("m0") == "v1"
 }
 
@@ -48,7 +56,7 @@ test "earlier suggestions are shuffled along a chain to fit one more member in" 
 // Tries every way to give all of these members a friend.
 fn can_all_be_called(needs: [Need], room: Map<Text, Size>) -> Bool {
   first = needs.first() else return true
-  for friend in first.friends {
+  for friend in first.quotas.map(quota => quota.volunteer_id) {
     free = room.get(friend) else 0
     if free == 0 { continue }
     var rest = copy room
@@ -86,6 +94,6 @@ test "nobody goes without a caller unless less known members need all of their f
       needs["m{i}"] = known_by(friends, due_in: rng.below(3), has_caller: rng.below(8) == 0)
     }
 
-    expect suggest(needs, room).keys().sorted() == deserving(needs, room)
+    expect callers_for(needs, room).keys().sorted() == deserving(needs, room)
   }
 }

@@ -53,7 +53,7 @@ fn desk(db: State, user: User) -> Desk {
     db.undecided_ids().filter(id => db.caller_of(id) is some(caller) and not db.is_active(caller))
   Desk {
     volunteer_count: db.volunteers.size(),
-    suggestion_count: plan.suggestions(db).size,
+    suggestion_count: plan.calls(db).count((_, call) => not call.is_welcome),
     stranded: stranded_ids.map(id => access.face(db, user, id)),
     departures: db.reasons.all().keys().filter_map(id => {
       Departure { member: access.face(db, user, id), reason: try access.reason(db, user, id) }

@@ -6,7 +6,7 @@ import server/backend { Staff }
 import ./access
 import ./assignment
 import ./plan
-import ./state { State }
+import ./state { PhoneCall, State }
 import ./terms { comes_before, knows, needs_caller, nobody_knows }
 
 pub data Pair { member_id: Text, caller_id: Text }
@@ -23,7 +23,17 @@ pub data Candidate {
   suggested: Friend?,
 }
 
-pub data Load { key id: Text, name: Text, limit: Int?, confirmed: Int, suggested: Int }
+// `planned` counts their planned welcomes, which `welcome_room` leaves out.
+pub data Load {
+  key id: Text,
+  name: Text,
+  limit: Int?,
+  confirmed: Int,
+  suggested: Int,
+  planned: Int,
+  welcome_limit: Int,
+  welcome_room: Int,
+}
 
 pub data Board { candidates: List<Candidate>, loads: List<Load> }
 
@@ -42,20 +52,25 @@ export query board(secretary: Staff, db: State) -> Board {
   }
 
   // It shows all of the plan's suggestions and no others, so what's claimed of those is true of it.
-  claim if succeeds and plan.suggestions(db) returns planned {
-    (every member in result.candidates { member.suggested?.id == planned.get(member.id) })
-      and every id, _ in planned { result.candidates.any(member => member.id == id) }
+  claim if succeeds and plan.calls(db) returns planned {
+    (every member in result.candidates {
+      member.suggested?.id == planned.get(member.id)?.caller_id
+    })
+      and every id, call in planned {
+        result.candidates.any(member => member.id == id) != call.is_welcome
+      }
   }
 
-  callers = plan.suggestions(db)
-  waiting = plan.without_callers(db).map(id => candidate(db, secretary, id, callers.get(id)))
+  planned = plan.calls(db)
+  waiting = plan.without_callers(db)
+    .map(id => candidate(db, secretary, id, plan.caller_in(planned, id, is_welcome: false)))
   prove every j in 0..waiting.size {
     every i in 0..j { comes_before(db, waiting[i].id, waiting[j].id) }
   }
 
   Board {
     candidates: waiting.filter(member => not member.friends.is_empty()),
-    loads: loads(db, secretary, callers.values()),
+    loads: loads(db, secretary, planned.values()),
   }
 }
 
@@ -96,13 +111,16 @@ pub fn handed_back_by(db: State, member_id: Text) -> List<Text> {
   db.hand_backs.keys_in(:under(member_id)).map(((_, volunteer_id)) => volunteer_id)
 }
 
-pub fn loads(db: State, secretary: Staff, suggested_callers: [Text]) -> List<Load> {
+pub fn loads(db: State, secretary: Staff, planned: [PhoneCall]) -> List<Load> {
   access.active_volunteers(db, secretary).map(((id, volunteer)) => Load {
     id,
     name: volunteer.name,
     limit: volunteer.limit,
     confirmed: db.call_count(id),
-    suggested: suggested_callers.count(caller => caller == id),
+    suggested: planned.count(call => call.caller_id == id and not call.is_welcome),
+    planned: planned.count(call => call.caller_id == id and call.is_welcome),
+    welcome_limit: db.welcome_limit_of(id),
+    welcome_room: db.welcome_room_of(id),
   })
 }
 
@@ -111,9 +129,11 @@ export mutation confirm(secretary: Staff, edit db: State, seen: Seen<List<Pair>>
   claim terms.disturbs_nobody(old db, db)
   claim if succeeds { are_confirmed(old db, db, seen.value) }
 
-  callers = plan.suggestions(db)
+  planned = plan.calls(db)
   seen.check_unchanged(
-    seen.value.filter(pair => callers.get(pair.member_id) == pair.caller_id),
+    seen.value.filter(
+      pair => plan.caller_in(planned, pair.member_id, is_welcome: false) == pair.caller_id
+    ),
     "The suggestions have just changed, so nothing was confirmed. Please look again.",
   )
 
@@ -129,8 +149,10 @@ export mutation confirm_one(secretary: Staff, edit db: State, seen: Seen<Pair>) 
 
 // Each pair was a current suggestion and is now a call, and no other call has changed.
 spec fn are_confirmed(before: State, after: State, pairs: [Pair]) -> Bool {
-  were_suggested = if plan.suggestions(before) returns planned {
-    every pair in pairs { planned.get(pair.member_id) == pair.caller_id }
+  were_suggested = if plan.calls(before) returns planned {
+    every pair in pairs {
+      planned.get(pair.member_id) == PhoneCall { caller_id: pair.caller_id, is_welcome: false }
+    }
   }
 
   were_suggested and assignment.are_given(before, after, pairs)

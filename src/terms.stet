@@ -38,6 +38,10 @@ pub spec fn has_handed_back(db: State, volunteer_id: Text, member_id: Text) -> B
     or (db.ticks.row((member_id, volunteer_id)) is some(tick) and not tick.will_call)
 }
 
+pub spec fn would_welcome(db: State, volunteer_id: Text, member_id: Text) -> Bool {
+  is_active(db, volunteer_id) and not has_handed_back(db, volunteer_id, member_id)
+}
+
 pub spec fn calls_offered(db: State, volunteer_id: Text) -> Int {
   volunteer = db.volunteers.row(volunteer_id) else return 0
   volunteer.limit else 0
@@ -46,6 +50,10 @@ pub spec fn calls_offered(db: State, volunteer_id: Text) -> Int {
 // Finished calls count too. The app fills this index, so `State.called_by` claims that it's right.
 pub spec fn calls_held(db: State, volunteer_id: Text) -> Int {
   db.calls.rows_with(it => it.caller, volunteer_id).size()
+}
+
+pub spec fn calls_left(db: State, volunteer_id: Text) -> Int {
+  max(0, calls_offered(db, volunteer_id) - calls_held(db, volunteer_id))
 }
 
 pub spec fn welcomes_offered(db: State, volunteer_id: Text) -> Int {
@@ -68,7 +76,7 @@ pub proof fn welcomes_are_counted(db: State, volunteer_id: Text, member_id: Text
 // How many more welcomes they could be given.
 pub spec fn welcomes_left(db: State, volunteer_id: Text) -> Int {
   unused = welcomes_offered(db, volunteer_id) - welcomes_held(db, volunteer_id)
-  max(0, min(unused, calls_offered(db, volunteer_id) - calls_held(db, volunteer_id)))
+  max(0, min(unused, calls_left(db, volunteer_id)))
 }
 
 pub spec fn acquaintance_count(db: State, member_id: Text) -> Int {

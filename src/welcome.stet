@@ -32,7 +32,7 @@ export query list(secretary: Staff, db: State) -> WelcomeList {
 
   claim succeeds and result.strangers.all_distinct(member => member.id)
 
-  loads = pairing.loads(db, secretary, plan.suggestions(db).values())
+  loads = pairing.loads(db, secretary, plan.calls(db).values())
   strangers = unknown_ids(db).map(id => stranger(db, secretary, id))
   WelcomeList {
     strangers: strangers.sorted_by(member => member.due),

@@ -22,8 +22,8 @@ test "a member whom nobody knows is listed apart, and gets a welcomer" with test
     expect tab.has_text(css(".alert"), "We haven't heard from Club secretary.")
     tab.click("Choose who welcomes Una")
     expect tab.texts(css("[role=menuitem]"))
-      == ["ann (2 to spare)", "bo (in place of a suggested call)"]
-    tab.click("ann (2 to spare)")
+      == ["ann (1 to spare)", "bo (in place of a suggested call)"]
+    tab.click("ann (1 to spare)")
     expect tab.texts(css(".stranger .person strong")) == ["ann"]
     expect call_counts(club.sue) == [1, 0, 0]
   })

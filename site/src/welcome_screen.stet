@@ -68,6 +68,6 @@ view StrangerCard(member: Stranger, free: List<Load>) {
 
 // A welcome may use up a call that's been suggested for a friend, so the secretary is warned.
 fn spare_calls(load: Load) -> Text {
-  spare = (load.limit else 0) - load.confirmed - load.suggested
+  spare = (load.limit else 0) - load.confirmed - load.suggested - load.planned
   if spare > 0 { "{spare} to spare" } else { "in place of a suggested call" }
 }
