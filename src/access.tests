@@ -14,7 +14,7 @@ import ./pairing { Pair, pair }
 import ./people { id_of, invited }
 import ./roster
 import ./ticks
-import ./welcome
+import ./welcome { planned_pairs }
 
 // This fails if a user can see or change what's another's, or use what's the secretary's. It finds
 // each export by itself, so what the app is meant to share is listed here.
@@ -55,10 +55,14 @@ fn set_up_users(name: Str) -> Customer {
   (sue, (leaver, leaver_id)) = (signed_in("sue"), invited("left-{name}", :secretary))
   work_through_calls(sue, volunteer, volunteer_id, name)
   work_through_calls(sue, leaver, leaver_id, "left-{name}")
+  _ = add_member(sue, "Stranger to {name}", "2027-03-01")
   for guest in ["first-{name}", "second-{name}"] {
     sue.send(Server.people.invite("Guest", "{guest}@example.com", :volunteer))
   }
 
+  // The test can't make up a Pair that's in the plan.
+  sue.send(Server.welcome.give_one(Seen.of(planned_pairs(sue)[0])))
+  sue.send(Server.welcome.give(Seen.of([])))
   sue.send(Server.people.withdraw(id_of(sue, "first-{name}")))
   Customer {
     people: [volunteer],
@@ -205,13 +209,15 @@ fn act_as_secretary(outsider: TestClient, wanted: Pair, finished: List<Standing>
   _ = outsider.post_call(Server.pairing.confirm(Seen.of([wanted])))
   _ = outsider.post_call(Server.pairing.confirm_one(Seen.of(wanted)))
   _ = outsider.post_call(Server.welcome.ask(wanted))
+  _ = outsider.post_call(Server.welcome.give(Seen.of([wanted])))
+  _ = outsider.post_call(Server.welcome.give_one(Seen.of(wanted)))
   _ = outsider.post_call(Server.next_drive.start(Seen.of(finished)))
 }
 
 // Has the volunteer use each of their mutations, so that the test has an example of it.
 fn work_through_calls(sue: TestClient, volunteer: TestClient, volunteer_id: Str, name: Str) {
   ids = [1, 2, 3].map(n => add_member(sue, "Friend {n} of {name}", "2027-03-10", "555 {name}"))
-  offer(volunteer, 5, ids)
+  offer(volunteer, 9, ids, welcomes: 5)
   for id in ids { sue.send(Server.pairing.choose(pair(id, volunteer_id))) }
   reason = Reason { cause: :cost, note: "Told {name} in confidence" }
   volunteer.send(Server.calling.record_leaving(seen_by(volunteer, ids[0]), reason))

@@ -19,10 +19,16 @@ pub fn give_call(edit db: State, secretary: Staff, pair: Pair, is_welcome: Bool)
   claim if succeeds {
     db.calls.row(pair.member_id) == PhoneCall { caller_id: pair.caller_id, is_welcome }
       and calls_held(db, pair.caller_id) <= (old db).limit_of(pair.caller_id)
+      and (not is_welcome
+        or welcomes_held(db, pair.caller_id) <= (old db).welcome_limit_of(pair.caller_id))
   }
 
   claim every id: Text {
     id == pair.caller_id or calls_held(db, id) == calls_held(old db, id)
+  }
+
+  claim every id: Text {
+    (is_welcome and id == pair.caller_id) or welcomes_held(db, id) == welcomes_held(old db, id)
   }
 
   check_can_give(db, secretary, pair, is_welcome)
@@ -31,17 +37,18 @@ pub fn give_call(edit db: State, secretary: Staff, pair: Pair, is_welcome: Bool)
 
 spec fn may_give(db: State, pair: Pair, is_welcome: Bool) -> Bool {
   Pair { member_id, caller_id } = pair
-  is_suitable = if is_welcome {
-    terms.would_welcome(db, caller_id, member_id)
-      and nobody_knows(db, member_id)
-      and welcomes_held(db, caller_id) < welcomes_offered(db, caller_id)
-  } else {
-    is_willing(db, caller_id, member_id)
-  }
-
-  is_suitable
+  suits(db, member_id, PhoneCall { caller_id, is_welcome })
     and needs_caller(db, member_id)
     and calls_held(db, caller_id) < calls_offered(db, caller_id)
+    and (not is_welcome or welcomes_held(db, caller_id) < welcomes_offered(db, caller_id))
+}
+
+spec fn suits(db: State, member_id: Text, call: PhoneCall) -> Bool {
+  if call.is_welcome {
+    terms.would_welcome(db, call.caller_id, member_id) and nobody_knows(db, member_id)
+  } else {
+    is_willing(db, call.caller_id, member_id)
+  }
 }
 
 fn check_can_give(db: State, secretary: Staff, pair: Pair, is_welcome: Bool) {
@@ -73,22 +80,22 @@ fn check_can_give(db: State, secretary: Staff, pair: Pair, is_welcome: Bool) {
   }
 }
 
-pub fn give_calls(edit db: State, secretary: Staff, pairs: [Pair]) {
+pub fn give_calls(edit db: State, secretary: Staff, pairs: [Pair], is_welcome: Bool) {
   claim identical(db, State { ..old db, calls: db.calls })
-  claim if succeeds { are_given(old db, db, pairs) }
+  claim if succeeds { are_given(old db, db, pairs, is_welcome) }
   claim every id: Text { is_kept_or_fairly_given(old db, db, id) }
   claim every id: Text { is_kept_or_within_limit(old db, db, id) }
 
   for at, pair in pairs {
-    invariant are_given(old db, db, pairs[..at])
+    invariant are_given(old db, db, pairs[..at], is_welcome)
 
-    give_call(edit db, secretary, pair, is_welcome: false)
+    give_call(edit db, secretary, pair, is_welcome)
   }
 }
 
-pub spec fn are_given(before: State, after: State, pairs: [Pair]) -> Bool {
+pub spec fn are_given(before: State, after: State, pairs: [Pair], is_welcome: Bool) -> Bool {
   are_saved = every pair in pairs {
-    after.calls.row(pair.member_id) == PhoneCall { caller_id: pair.caller_id, is_welcome: false }
+    after.calls.row(pair.member_id) == PhoneCall { caller_id: pair.caller_id, is_welcome }
   }
 
   are_saved and every id: Text {
@@ -100,13 +107,14 @@ spec fn is_kept_or_fairly_given(before: State, after: State, member_id: Text) ->
   identical(after.calls.row(member_id), before.calls.row(member_id))
     or (needs_caller(before, member_id)
       and after.calls.row(member_id) is some(call)
-      and not call.is_welcome
-      and is_willing(before, call.caller_id, member_id))
+      and suits(before, member_id, call))
 }
 
 spec fn is_kept_or_within_limit(before: State, after: State, member_id: Text) -> Bool {
   if before.calls.row(member_id) is none and after.calls.row(member_id) is some(call) {
     calls_held(after, call.caller_id) <= before.limit_of(call.caller_id)
+      and (not call.is_welcome
+        or welcomes_held(after, call.caller_id) <= before.welcome_limit_of(call.caller_id))
   } else {
     true
   }

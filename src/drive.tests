@@ -14,7 +14,7 @@ import ./pairing { Pair, pair, suggested_pairs }
 import ./people { id_of }
 import ./roster
 import ./ticks
-import ./welcome
+import ./welcome { planned_pairs }
 
 type Person = ann | bo | sue
 
@@ -26,6 +26,7 @@ type Action =
   | choose(Person)
   | welcome(Person)
   | confirm(List<Pair>)
+  | give_welcomes(List<Pair>)
   | record(Status)
   | release
   | set_disabled(Person, Bool)
@@ -94,7 +95,7 @@ fn Model.allows(self, step: Step) -> Bool {
     :record(_) => is_sue or is_caller
     :release => (is_sue or is_caller) and entry.is_open()
     :set_disabled(other, _) => is_sue and other != :sue
-    :confirm(_) | :next_drive => is_sue
+    :confirm(_) | :give_welcomes(_) | :next_drive => is_sue
   }
 }
 
@@ -121,8 +122,11 @@ fn Model.apply(edit self, step: Step) {
     }
     :choose(friend) => @give(member_id, friend)
     :welcome(stranger) => @give(member_id, stranger, is_welcome: true)
-    :confirm(pairs) => for given in pairs {
-      @give(given.member_id, Person.all[@ids.find(given.caller_id) else panic("not in the club")])
+    :confirm(pairs) | :give_welcomes(pairs) => for given in pairs {
+      caller = Person.all[@ids.find(given.caller_id) else panic("not in the club")]
+      (entry, is_welcome) = (copy @members[given.member_id], action is :give_welcomes(_))
+      expect if is_welcome { @can_welcome(caller, entry) } else { @can_take(caller, entry) }
+      @give(given.member_id, caller, is_welcome)
     }
     :record(status) => @members[member_id].status = status
     :release => {
@@ -145,10 +149,15 @@ fn Model.apply(edit self, step: Step) {
 }
 
 // A member's own caller acts more often than chance would have it, and so does the secretary.
-fn random_step(edit rng: random.Rng, model: Model, suggested: List<Pair>) -> Step {
+fn random_step(
+  edit rng: random.Rng,
+  model: Model,
+  suggested: List<Pair>,
+  planned: List<Pair>,
+) -> Step {
   member_id = model.members.keys()[rng.below(model.members.size)]
   (anyone, other) = (Person.all[rng.below(3)], Person.all[rng.below(3)])
-  (usual, action): (Person, Action) = match rng.below(21) {
+  (usual, action): (Person, Action) = match rng.below(22) {
     0..=1 => (anyone, :tick)
     2..=3 => (anyone, :untick)
     4..=5 => (anyone, :offer(rng.below(4), rng.below(3)))
@@ -159,6 +168,7 @@ fn random_step(edit rng: random.Rng, model: Model, suggested: List<Pair>) -> Ste
     15..=16 => (model.members[member_id].caller else :sue, :release)
     17..=18 => (:sue, :set_disabled(other, rng.below(3) == 0))
     19 => (anyone, :offer_again)
+    20 => (:sue, :give_welcomes(planned))
     else => (:sue, :next_drive)
   }
 
@@ -188,6 +198,7 @@ fn is_accepted(clients: [TestClient], ids: [Text], step: Step) -> Bool {
     :choose(friend) => client.post_call(Server.pairing.choose(pair(id, ids[Int(friend)])))
     :welcome(stranger) => client.post_call(Server.welcome.ask(pair(id, ids[Int(stranger)])))
     :confirm(pairs) => client.post_call(Server.pairing.confirm(Seen.of(pairs)))
+    :give_welcomes(pairs) => client.post_call(Server.welcome.give(Seen.of(pairs)))
     :record(:left) => client.post_call(Server.calling.record_leaving(seen, lost_job))
     :record(status) => client.post_call(Server.calling.record(seen, status))
     :release => client.post_call(Server.calling.release(seen))
@@ -281,7 +292,7 @@ test "the server agrees with a plain model of the drive" (seed: u32) with scenar
 
     for _ in 0..60 {
       if model.members.is_empty() { break }
-      step = random_step(edit rng, model, suggested_pairs(club.sue))
+      step = random_step(edit rng, model, suggested_pairs(club.sue), planned_pairs(club.sue))
       is_allowed = model.allows(step)
       expect (step, is_accepted(clients, model.ids, step)) == (step, is_allowed)
       if is_allowed { model.apply(step) }

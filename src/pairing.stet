@@ -127,35 +127,48 @@ pub fn loads(db: State, secretary: Staff, planned: [PhoneCall]) -> List<Load> {
 // Confirms all of the suggestions that the secretary saw, or none if any of them has changed.
 export mutation confirm(secretary: Staff, edit db: State, seen: Seen<List<Pair>>) {
   claim terms.disturbs_nobody(old db, db)
-  claim if succeeds { are_confirmed(old db, db, seen.value) }
+  claim if succeeds { are_confirmed(old db, db, seen.value, is_welcome: false) }
 
-  planned = plan.calls(db)
-  seen.check_unchanged(
-    seen.value.filter(
-      pair => plan.caller_in(planned, pair.member_id, is_welcome: false) == pair.caller_id
-    ),
+  check_planned(
+    db,
+    seen,
+    is_welcome: false,
     "The suggestions have just changed, so nothing was confirmed. Please look again.",
   )
-
-  assignment.give_calls(edit db, secretary, seen.value)
+  assignment.give_calls(edit db, secretary, seen.value, is_welcome: false)
 }
 
 export mutation confirm_one(secretary: Staff, edit db: State, seen: Seen<Pair>) {
   claim terms.disturbs_nobody(old db, db)
-  claim if succeeds { are_confirmed(old db, db, [seen.value]) }
+  claim if succeeds { are_confirmed(old db, db, [seen.value], is_welcome: false) }
 
   confirm(secretary, edit db, Seen.of([seen.value]))
 }
 
-// Each pair was a current suggestion and is now a call, and no other call has changed.
-spec fn are_confirmed(before: State, after: State, pairs: [Pair]) -> Bool {
-  were_suggested = if plan.calls(before) returns planned {
+// Fails unless every pair that the secretary saw is still on that one of the plan's two lists.
+pub fn check_planned(db: State, seen: Seen<List<Pair>>, is_welcome: Bool, refusal: Str) {
+  claim if succeeds { are_planned(db, seen.value, is_welcome) }
+
+  planned = plan.calls(db)
+  seen.check_unchanged(
+    seen.value.filter(
+      pair => plan.caller_in(planned, pair.member_id, is_welcome) == pair.caller_id
+    ),
+    refusal,
+  )
+}
+
+spec fn are_planned(db: State, pairs: [Pair], is_welcome: Bool) -> Bool {
+  if plan.calls(db) returns planned {
     every pair in pairs {
-      planned.get(pair.member_id) == PhoneCall { caller_id: pair.caller_id, is_welcome: false }
+      planned.get(pair.member_id) == PhoneCall { caller_id: pair.caller_id, is_welcome }
     }
   }
+}
 
-  were_suggested and assignment.are_given(before, after, pairs)
+// Each pair was on that list and is now a call, and no other call has changed.
+pub spec fn are_confirmed(before: State, after: State, pairs: [Pair], is_welcome: Bool) -> Bool {
+  are_planned(before, pairs, is_welcome) and assignment.are_given(before, after, pairs, is_welcome)
 }
 
 // Gives a call to a friend whom the secretary has picked, whatever is suggested.

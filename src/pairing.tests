@@ -47,7 +47,7 @@ test "not even the secretary can pair strangers, pass a limit or move a call" {
   })
 }
 
-test "a volunteer can't give themselves a call, in any of the four ways" {
+test "a volunteer can't give themselves a call, in any of the six ways" {
   play(() => {
     club = small_club()
     (friend, stranger) = (pair(club.pat, club.bo_id), pair(club.una, club.bo_id))
@@ -57,6 +57,8 @@ test "a volunteer can't give themselves a call, in any of the four ways" {
       Server.pairing.confirm_one(Seen.of(friend)),
       Server.pairing.choose(friend),
       Server.welcome.ask(stranger),
+      Server.welcome.give(Seen.of([stranger])),
+      Server.welcome.give_one(Seen.of(stranger)),
     ] {
       expect club.bo.send(attempt) fails e and e.kind is :forbidden
     }

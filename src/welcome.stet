@@ -1,10 +1,11 @@
 // The members whom nobody knows, and who is going to welcome each.
+import calls { Seen }
 import time
 import server/backend { Staff }
 import ../share/answers { Status }
 import ./access
 import ./assignment
-import ./pairing { Load, Pair }
+import ./pairing { Load, Pair, are_confirmed }
 import ./plan
 import ./state { State }
 import ./terms { is_undecided, needs_caller, nobody_knows }
@@ -15,13 +16,14 @@ pub data Stranger {
   hint: Text,
   due: time.Date,
   caller: Text?,
+  planned_id: Text?,  // their planned welcomer's
   status: Status,
   handed_back_by: List<Text>,
 }
 
-// `free` has the volunteers who have room for another welcome. `unheard` names those who haven't
-// said how many calls they can make, and so probably haven't ticked anyone either.
-pub data WelcomeList { strangers: List<Stranger>, free: List<Load>, unheard: List<Text> }
+// `unheard` names the volunteers who haven't said how many calls they can make, and so probably
+// haven't ticked anyone either.
+pub data WelcomeList { strangers: List<Stranger>, loads: List<Load>, unheard: List<Text> }
 
 export query list(secretary: Staff, db: State) -> WelcomeList {
   // It has each undecided member whom nobody knows, once, and nobody else.
@@ -32,11 +34,21 @@ export query list(secretary: Staff, db: State) -> WelcomeList {
 
   claim succeeds and result.strangers.all_distinct(member => member.id)
 
-  loads = pairing.loads(db, secretary, plan.calls(db).values())
-  strangers = unknown_ids(db).map(id => stranger(db, secretary, id))
+  // It shows all of the planned welcomes and no others.
+  claim if succeeds and plan.calls(db) returns planned {
+    (every member in result.strangers { member.planned_id == planned.get(member.id)?.caller_id })
+      and every id, call in planned {
+        result.strangers.any(member => member.id == id) == call.is_welcome
+      }
+  }
+
+  planned = plan.calls(db)
+  loads = pairing.loads(db, secretary, planned.values())
+  strangers = unknown_ids(db)
+    .map(id => stranger(db, secretary, id, plan.caller_in(planned, id, is_welcome: true)))
   WelcomeList {
     strangers: strangers.sorted_by(member => member.due),
-    free: loads.filter(load => db.welcome_room_of(load.id) > 0),
+    loads,
     unheard: loads.filter(load => load.limit is none).map(load => load.name),
   }
 }
@@ -54,7 +66,7 @@ fn unknown_ids(db: State) -> List<Text> {
   db.undecided_ids().filter(id => db.acquaintances(id).is_empty())
 }
 
-fn stranger(db: State, secretary: Staff, id: Text) -> Stranger {
+fn stranger(db: State, secretary: Staff, id: Text, planned_id: Text?) -> Stranger {
   member = access.member(db, secretary, id)
   Stranger {
     id,
@@ -62,11 +74,34 @@ fn stranger(db: State, secretary: Staff, id: Text) -> Stranger {
     hint: member.hint,
     due: member.due,
     caller: db.caller_name(id),
+    planned_id,
     status: db.status_of(id),
     handed_back_by: pairing.handed_back_by(db, id),
   }
 }
 
+// Gives all of the planned welcomes that the secretary saw, or none if any of them has changed.
+export mutation give(secretary: Staff, edit db: State, seen: Seen<List<Pair>>) {
+  claim terms.disturbs_nobody(old db, db)
+  claim if succeeds { are_confirmed(old db, db, seen.value, is_welcome: true) }
+
+  pairing.check_planned(
+    db,
+    seen,
+    is_welcome: true,
+    "The planned welcomes have just changed, so none was given. Please look again.",
+  )
+  assignment.give_calls(edit db, secretary, seen.value, is_welcome: true)
+}
+
+export mutation give_one(secretary: Staff, edit db: State, seen: Seen<Pair>) {
+  claim terms.disturbs_nobody(old db, db)
+  claim if succeeds { are_confirmed(old db, db, [seen.value], is_welcome: true) }
+
+  give(secretary, edit db, Seen.of([seen.value]))
+}
+
+// Gives a welcome to a volunteer whom the secretary has picked, whatever is planned.
 export mutation ask(secretary: Staff, edit db: State, pair: Pair) {
   claim terms.disturbs_nobody(old db, db)
 

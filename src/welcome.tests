@@ -1,8 +1,10 @@
-import calls { Seen }
+import calls { Edit }
+import tasks
 import test_tabs { css }
-import server/scenarios { becomes_true, stored_rows, wait }
+import server/scenarios { TestClient, becomes_true, checkpoint, stored_rows, wait }
+import ../share/answers { Offer }
 import ./calling { seen_by, sheet_of }
-import ./club { Crew, add_member, add_strangers, crew, offer, small_club }
+import ./club { Club, Crew, add_member, add_strangers, crew, offer, small_club }
 import ./main { play }
 import ./next_drive { renew, start_next }
 import ./pairing { call_counts, confirm_all, pair, suggested_pairs }
@@ -11,6 +13,17 @@ import ./roster
 import ./ticks
 
 with scenarios
+
+pub fn planned_pairs(sue: TestClient) -> List<Pair> {
+  strangers = sue.send(Server.welcome.list()).strangers
+  strangers.filter_map(member => member.planned_id.map(id => pair(member.id, id)))
+}
+
+pub fn give_all(sue: TestClient) { sue.send(Server.welcome.give(Seen.of(planned_pairs(sue)))) }
+
+fn names_called_by(caller: TestClient) -> List<Text> {
+  caller.send(Server.calling.mine()).sheets.map(sheet => sheet.details.name)
+}
 
 test "a member whom nobody knows is listed apart, and gets a welcomer" with test_tabs {
   play(() => {
@@ -78,7 +91,111 @@ test "a member who is due today is overdue after midnight, with no reload" with 
   })
 }
 
+// ## The plan
+
+// Ann offers two calls, of which one may be a welcome.
+pub fn club_with_a_welcome() -> Club {
+  club = small_club()
+  offer(club.ann, 2, welcomes: 1)
+  club
+}
+
+test "a call is kept for a stranger, whichever list is confirmed first" with test_tabs {
+  is_welcome_first = each(true, false)
+  play(() => {
+    Club { sue, ann, bo, ann_id, bo_id, ned, pat, una, .. } = club_with_a_welcome()
+    (welcomes, suggestions) = ([pair(una, ann_id)], [pair(ned, ann_id), pair(pat, bo_id)])
+    expect planned_pairs(sue) == welcomes and suggested_pairs(sue) == suggestions
+    if is_welcome_first {
+      give_all(sue)
+      expect names_called_by(ann) == ["Una"] and suggested_pairs(sue) == suggestions
+      confirm_all(sue)
+    } else {
+      sue.open_tab("/suggestions").click("Confirm all 2")
+      expect call_counts(sue) == [1, 1, 0] and planned_pairs(sue) == welcomes
+      expect not ann.open_tab("/calls").received_text().contains("555 0105")
+      give_all(sue)
+    }
+
+    expect names_called_by(ann) == ["Ned", "Una"] and names_called_by(bo) == ["Pat"]
+    expect sheet_of(ann, una).is_welcome and sheet_of(ann, una).details.phone == "555 0105"
+  })
+}
+
+test "the call that was kept for a stranger who renews goes to a friend" {
+  play(() => {
+    Club { sue, ann_id, bo_id, mo, ned, pat, una, .. } = club_with_a_welcome()
+    renew(sue, una)
+    expect suggested_pairs(sue) == [pair(ned, ann_id), pair(pat, bo_id), pair(mo, ann_id)]
+  })
+}
+
+test "neither list's button gives what's on the other list" {
+  play(() => {
+    Club { sue, ann_id, ned, una, .. } = club_with_a_welcome()
+    for attempt in [
+      Server.pairing.confirm_one(Seen.of(pair(una, ann_id))),
+      Server.welcome.give_one(Seen.of(pair(ned, ann_id))),
+    ] {
+      expect sue.send(attempt) fails e and e.code == "changed_elsewhere"
+    }
+  })
+}
+
+test "giving all sends one mail, and the offer is used up until the next drive" {
+  play(() => {
+    Crew { sue, ann, ann_id, .. } = crew()
+    ((una, vi, wes), since) = (add_strangers(sue), checkpoint())
+    offer(ann, 3, welcomes: 2)
+    give_all(sue)
+    wait(1m)
+    expect names_called_by(ann) == ["Una", "Vi"]
+    expect since.outgoing_calls("MAIL ann@example.com").size == 1
+
+    renew(sue, una)
+    expect planned_pairs(sue).is_empty()
+    expect sue.send(Server.welcome.ask(pair(wes, ann_id))) fails e
+      and e.message == "ann hasn't offered to make any more welcomes."
+    expect offer(ann, 3, welcomes: 1) fails e
+      and e.message.starts_with("You've already been given 2 welcomes.")
+
+    start_next(sue)
+    expect names_called_by(ann) == ["Vi"] and planned_pairs(sue) == [pair(wes, ann_id)]
+    expect sue.send(Server.welcome.list()).strangers.map(member => member.id) == [vi, wes, una]
+  })
+}
+
+test "of the secretary's giving a welcome and its caller's taking back the offer, only one is saved" {
+  play(() => {
+    Club { sue, ann, .. } = club_with_a_welcome()
+    giving = Server.welcome.give(Seen.of(planned_pairs(sue)))
+    offered = ann.send(Server.ticks.list()).offer
+    lowering = Server.ticks.set_offer(Edit.of(offered, Offer { ..offered, welcome_limit: 0 }))
+    simulate(only: [], () => {
+      is_saved = tasks.map_index(2, i => {
+        reply = if i == 0 { sue.post_call(giving) } else { ann.post_call(lowering) }
+        reply.status() == 200
+      })
+
+      expect is_saved[0] != is_saved[1] and call_counts(sue) == [Int(is_saved[0]), 0, 0]
+    })
+  })
+}
+
 // ## Handing back
+
+test "a welcome that's handed back is planned for someone else" {
+  play(() => {
+    Crew { sue, ann, bo, ann_id, bo_id } = crew()
+    (una, vi, _) = add_strangers(sue)
+    for volunteer in [copy ann, copy bo] { offer(volunteer, 1, welcomes: 1) }
+    (first, first_id, other_id) =
+      each((copy bo, copy bo_id, copy ann_id), (copy ann, copy ann_id, copy bo_id))
+    sue.send(Server.welcome.ask(pair(una, first_id)))
+    first.send(Server.calling.release(seen_by(first, una)))
+    expect planned_pairs(sue) == [pair(una, other_id), pair(vi, first_id)]
+  })
+}
 
 test "a welcome that's handed back isn't given to them again until they offer, even next drive"
     with test_tabs {

@@ -27,7 +27,9 @@ view WelcomeScreen() at "/welcome" in Shell {
     </p>
   }
   <ul class="cards">
-    for member in @list.strangers { <StrangerCard member={member} free={@list.free}/> }
+    for member in @list.strangers {
+      <StrangerCard member={member} free={@list.loads.filter(load => load.welcome_room > 0)}/>
+    }
   </ul>
 }
 
