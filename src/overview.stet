@@ -15,6 +15,7 @@ pub data Departure { member: Face, reason: Reason }
 pub data Desk {
   volunteer_count: Int,
   suggestion_count: Int,
+  planned_welcome_count: Int,
   stranded: List<Face>,
   departures: List<Departure>,
 }
@@ -51,9 +52,11 @@ fn stage_of(db: State, id: Str) -> Stage {
 fn desk(db: State, user: User) -> Desk {
   stranded_ids =
     db.undecided_ids().filter(id => db.caller_of(id) is some(caller) and not db.is_active(caller))
+  planned = plan.calls(db)
   Desk {
     volunteer_count: db.volunteers.size(),
-    suggestion_count: plan.calls(db).count((_, call) => not call.is_welcome),
+    suggestion_count: planned.count((_, call) => not call.is_welcome),
+    planned_welcome_count: planned.count((_, call) => call.is_welcome),
     stranded: stranded_ids.map(id => access.face(db, user, id)),
     departures: db.reasons.all().keys().filter_map(id => {
       Departure { member: access.face(db, user, id), reason: try access.reason(db, user, id) }

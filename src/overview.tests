@@ -23,13 +23,21 @@ test "a new secretary is told how to begin" with test_tabs {
 
 test "the secretary's steps count the suggested, the unknown and the waiting" with test_tabs {
   play(() => {
-    sue = small_club().sue
+    Club { sue, ann, .. } = small_club()
     offer(sue, 0)
     _ = add_member(sue, "Vi", "2027-03-10")
     expect sue.open_tab("/").texts(css(".step")) == [
       "Confirm 3 suggestions",
-      "Welcome 2 members whom nobody knows",
+      "2 strangers still lack a welcomer",
       "Find a free friend for 1 member",
+    ]
+
+    offer(ann, 2, welcomes: 1)
+    expect sue.open_tab("/").texts(css(".step")) == [
+      "Confirm 2 suggestions",
+      "1 welcome is ready to give",
+      "1 stranger still lacks a welcomer",
+      "Find a free friend for 2 members",
     ]
   })
 }

@@ -1,6 +1,6 @@
 import calls { Edit }
 import tasks
-import test_tabs { css }
+import test_tabs { BrowserTab, css }
 import server/scenarios { TestClient, becomes_true, checkpoint, stored_rows, wait }
 import ../share/answers { Offer }
 import ./calling { seen_by, sheet_of }
@@ -21,6 +21,11 @@ pub fn planned_pairs(sue: TestClient) -> List<Pair> {
 
 pub fn give_all(sue: TestClient) { sue.send(Server.welcome.give(Seen.of(planned_pairs(sue)))) }
 
+// Each member in that part of the screen, followed by their welcomer or by why they have none.
+fn shown_in(tab: BrowserTab, group: Str) -> List<Text> {
+  tab.texts(css("section[aria-label='{group}'] :is(.who a, .person strong, .why)"))
+}
+
 fn names_called_by(caller: TestClient) -> List<Text> {
   caller.send(Server.calling.mine()).sheets.map(sheet => sheet.details.name)
 }
@@ -34,11 +39,14 @@ test "a member whom nobody knows is listed apart, and gets a welcomer" with test
     expect tab.texts(css(".stranger .who a")) == ["Una"] and tab.is_visible("Due today")
     expect tab.has_text(css(".alert"), "We haven't heard from Club secretary.")
     tab.click("Choose who welcomes Una")
-    expect tab.texts(css("[role=menuitem]"))
-      == ["ann (1 to spare)", "bo (in place of a suggested call)"]
-    tab.click("ann (1 to spare)")
-    expect tab.texts(css(".stranger .person strong")) == ["ann"]
-    expect call_counts(club.sue) == [1, 0, 0]
+    expect tab.texts(css("[role=menuitem]")) == ["bo (in place of a suggested call)"]
+    tab.press("escape")
+    offer(club.sue, 2, welcomes: 1)
+    wait(15s)
+    tab.click("Choose who welcomes Una")
+    tab.click("Club secretary (1 to spare)")
+    expect shown_in(tab, "Being called") == ["Una", "Club secretary"]
+    expect call_counts(club.sue) == [0, 0, 1]
   })
 }
 
@@ -182,9 +190,88 @@ test "of the secretary's giving a welcome and its caller's taking back the offer
   })
 }
 
+// ## The screen
+
+const ahead = "Every free welcome is planned for someone ahead of them."
+
+test "the secretary gives one welcome and then the rest, and each moves to Being called"
+    with test_tabs {
+  play(() => {
+    Crew { sue, ann, bo, .. } = crew()
+    _ = add_strangers(sue)
+    _ = add_member(sue, "Xan", "2027-03-23")
+    tab = sue.open_tab("/welcome")
+    expect tab.texts(css("main h2")) == ["No welcomer yet (4)"]
+    expect tab.texts(css(".why")).all(why => why == "No volunteer has offered a welcome.")
+
+    offer(ann, 9, welcomes: 2)
+    offer(bo, 1, welcomes: 1)
+    tab.reload()
+    expect shown_in(tab, "Ready to give") == ["Una", "ann", "Vi", "ann", "Wes", "bo"]
+    expect shown_in(tab, "No welcomer yet") == ["Xan", ahead]
+    tab.click("Give Vi's welcome to ann")
+    expect tab.texts(css("main h2"))
+      == ["Ready to give (2)", "No welcomer yet (1)", "Being called (1)"]
+    expect shown_in(tab, "Being called") == ["Vi", "ann"]
+    tab.click("Give all 2")
+    expect shown_in(tab, "Being called") == ["Una", "ann", "Vi", "ann", "Wes", "bo"]
+    expect shown_in(tab, "No welcomer yet") == ["Xan", "No volunteer has room for another welcome."]
+  })
+}
+
+test "picking by hand overrides the plan, with a warning" with test_tabs {
+  play(() => {
+    Crew { sue, ann, .. } = crew()
+    _ = add_strangers(sue)
+    offer(ann, 5, welcomes: 2)
+    tab = sue.open_tab("/welcome")
+    tab.click("Choose who welcomes Wes")
+    tab.click("ann (in place of a planned welcome)")
+    expect shown_in(tab, "Ready to give") == ["Una", "ann"]
+    expect shown_in(tab, "No welcomer yet") == ["Vi", ahead]
+  })
+}
+
+test "none is given if someone ticks one of them just before the request arrives" with test_tabs {
+  play(() => {
+    Crew { sue, ann, bo, ann_id, bo_id } = crew()
+    (_, vi) = (add_member(sue, "Una", "2027-03-21"), add_member(sue, "Vi", "2027-03-22"))
+    offer(ann, 2, welcomes: 2)
+    offer(bo, 1)
+    tab = sue.open_tab("/welcome")
+    expect shown_in(tab, "Ready to give") == ["Una", "ann", "Vi", "ann"]
+    tab.set_network(:late_request(5s))
+    tab.click("Give all 2")
+    bo.send(Server.ticks.set_known(vi, true))
+    tab.set_network(:ok)
+    wait(8s)
+    expect tab.has_text(css("body"), "The planned welcomes have just changed, so none was given.")
+    expect call_counts(sue) == [0, 0, 0] and suggested_pairs(sue) == [pair(vi, bo_id)]
+    expect shown_in(tab, "Ready to give") == ["Una", "ann"]
+
+    _ = sue.send(Server.people.set_disabled(ann_id, true))
+    wait(15s)
+    expect shown_in(tab, "No welcomer yet") == ["Una", "No volunteer has offered a welcome."]
+  })
+}
+
+test "Give doesn't ask someone who has just replaced the welcomer who was shown" with test_tabs {
+  play(() => {
+    Club { sue, bo, .. } = club_with_a_welcome()
+    tab = sue.open_tab("/welcome")
+    tab.focus("Give Una's welcome to ann")
+    offer(bo, 9, welcomes: 1)
+    wait(5s)
+    tab.press("enter")
+    expect tab.has_text(css("body"), "has changed since") and call_counts(sue) == [0, 0, 0]
+    tab.click("Give Una's welcome to bo")
+    expect call_counts(sue) == [0, 1, 0]
+  })
+}
+
 // ## Handing back
 
-test "a welcome that's handed back is planned for someone else" {
+test "a welcome that's handed back is planned for someone else" with test_tabs {
   play(() => {
     Crew { sue, ann, bo, ann_id, bo_id } = crew()
     (una, vi, _) = add_strangers(sue)
@@ -194,6 +281,7 @@ test "a welcome that's handed back is planned for someone else" {
     sue.send(Server.welcome.ask(pair(una, first_id)))
     first.send(Server.calling.release(seen_by(first, una)))
     expect planned_pairs(sue) == [pair(una, other_id), pair(vi, first_id)]
+    expect shown_in(sue.open_tab("/welcome"), "No welcomer yet") == ["Wes", ahead]
   })
 }
 
@@ -211,6 +299,8 @@ test "a welcome that's handed back isn't given to them again until they offer, e
     start_next(sue)
     expect sue.send(asking) fails e and e.message == "bo has handed this call back."
     office = sue.open_tab("/welcome")
+    expect shown_in(office, "No welcomer yet")
+      == ["Wes", ahead, "Una", "bo handed it back. No other volunteer has offered a welcome."]
     office.click("Choose who welcomes Una")
     expect office.is_disabled("bo handed it back")
 

@@ -86,7 +86,7 @@ view NextSteps(drive: Overview) {
 }
 
 view SecretarySteps(desk: Desk, tallies: List<Tally>) {
-  live unknown_count = count_at(tallies, :unknown)
+  live lacking_count = count_at(tallies, :unknown) - desk.planned_welcome_count
   live waiting_count = count_at(tallies, :needs_caller) - desk.suggestion_count
 
   if tallies.all(tally => tally.count == 0) {
@@ -103,9 +103,14 @@ view SecretarySteps(desk: Desk, tallies: List<Tally>) {
       "Confirm {desk.suggestion_count.with_noun("suggestion", "suggestions")}"
     </Step>
   }
-  if @unknown_count > 0 {
+  if desk.planned_welcome_count > 0 {
     <Step href="/welcome">
-      "Welcome {@unknown_count.with_noun("member", "members")} whom nobody knows"
+      "{desk.planned_welcome_count.with_noun("welcome is", "welcomes are")} ready to give"
+    </Step>
+  }
+  if @lacking_count > 0 {
+    <Step href="/welcome">
+      "{@lacking_count.with_noun("stranger still lacks", "strangers still lack")} a welcomer"
     </Step>
   }
   if @waiting_count > 0 {

@@ -1,14 +1,25 @@
-// The members whom nobody knows, where the secretary picks someone to welcome each.
+// The members whom nobody knows, where the secretary gives out their welcomes.
+import calls
 import icons { Icon }
 import locale
-import widgets/menus { Menu, MenuItem }
+import widgets/toasts
 import ../../src/pairing { Load, Pair }
 import ../../src/welcome { Stranger }
 import ./layout { Shell }
 import ./parts { DueDate, EmptyState, PersonTag, StatusBadge }
+import ./welcomer_menu { WelcomerMenu }
 
 view WelcomeScreen() at "/welcome" in Shell {
   live list = await Server.welcome.list()
+  live pairs = @list.strangers.filter_map(member => member.planned_id.map(id => Pair {
+    member_id: member.id,
+    caller_id: id,
+  }))
+
+  live lacking =
+    @list.strangers.filter(member => member.caller is none and member.planned_id is none)
+  live called = @list.strangers.filter(member => member.caller is not none)
+  live decision = calls.deciding_on(@pairs)
 
   <title>"Welcome list"</title>
   <header>
@@ -16,6 +27,18 @@ view WelcomeScreen() at "/welcome" in Shell {
       <h1>"Nobody knows them yet"</h1>
       <p>"These members could slip away unnoticed. Ask someone to ring and say hello."</p>
     </hgroup>
+    if @pairs.size > 1 {
+      <button
+        class="primary"
+        on.click={
+          count = @pairs.size
+          await Server.welcome.give(@decision.seen)
+          toasts.show("{count} welcomes given.", kind: :success)
+        }
+      >
+        <Icon name={icons.check_check}/>"Give all {@pairs.size}"
+      </button>
+    }
   </header>
   if @list.strangers.is_empty() {
     <EmptyState title="No strangers here">
@@ -26,50 +49,102 @@ view WelcomeScreen() at "/welcome" in Shell {
       "This list may still shrink. We haven't heard from {locale.list(@list.unheard)}."
     </p>
   }
-  <ul class="cards">
+  <Group title="Ready to give" count={@pairs.size}>
     for member in @list.strangers {
-      <StrangerCard member={member} free={@list.loads.filter(load => load.welcome_room > 0)}/>
+      if @list.loads.first_where(load => member.planned_id == load.id) is some(welcomer) {
+        <PlannedCard member={member} welcomer={welcomer} loads={@list.loads}/>
+      }
     }
-  </ul>
+  </Group>
+  <Group title="No welcomer yet" count={@lacking.size}>
+    for member in @lacking {
+      <StrangerCard member={member}>
+        <small class="why">{why_nobody(member, @list.loads)}</small>
+        <WelcomerMenu
+          member_id={member.id}
+          name={member.name}
+          handed_back_by={member.handed_back_by}
+          loads={@list.loads}
+        />
+      </StrangerCard>
+    }
+  </Group>
+  <Group title="Being called" count={@called.size}>
+    for member in @called {
+      <StrangerCard member={member}>
+        <div class="row spread">
+          <PersonTag name={member.caller else ""} note="has the call"/>
+          <StatusBadge status={member.status}/>
+        </div>
+      </StrangerCard>
+    }
+  </Group>
 }
 
-view StrangerCard(member: Stranger, free: List<Load>) {
-  <li class="card stranger" class.alone={member.caller is none} tabindex="-1">
+view Group(title: Str, count: Int, children: view()) {
+  if count > 0 {
+    <section class="stack" aria-label={title}>
+      <h2>"{title} ({count})"</h2>
+      <ul class="cards">children()</ul>
+    </section>
+  }
+}
+
+view StrangerCard(member: Stranger, children: view()) {
+  <li
+    class="card stranger"
+    class.alone={member.caller is none and member.planned_id is none}
+    tabindex="-1"
+  >
     <div class="who">
       <a href="/members/{member.id}">{member.name}</a>
       <DueDate due={member.due}/>
     </div>
     <p class="muted">{member.hint}</p>
-    if member.caller is some(caller) {
-      <div class="row spread">
-        <PersonTag name={caller} note="has the call"/>
-        <StatusBadge status={member.status}/>
-      </div>
-    } else if free.is_empty() {
-      <small class="muted">"No volunteer has room for another welcome."</small>
-    } else {
-      <Menu aria-label="Choose who welcomes {member.name}">
-        view label() { <Icon name={icons.hand_heart}/>"Choose a welcomer" }
-        for load in free {
-          is_unwilling = member.handed_back_by.has(load.id)
-          <MenuItem
-            disabled={is_unwilling}
-            on.click={await Server.welcome.ask(Pair { member_id: member.id, caller_id: load.id })}
-          >
-            if is_unwilling {
-              "{load.name} handed it back"
-            } else {
-              "{load.name} ({spare_calls(load)})"
-            }
-          </MenuItem>
-        }
-      </Menu>
-    }
+    children()
   </li>
 }
 
-// A welcome may use up a call that's been suggested for a friend, so the secretary is warned.
-fn spare_calls(load: Load) -> Text {
-  spare = (load.limit else 0) - load.confirmed - load.suggested - load.planned
-  if spare > 0 { "{spare} to spare" } else { "in place of a suggested call" }
+view PlannedCard(member: Stranger, welcomer: Load, loads: List<Load>) {
+  live decision = calls.deciding_on(Pair { member_id: member.id, caller_id: welcomer.id })
+
+  <StrangerCard member={member}>
+    <PersonTag name={welcomer.name} note="is planned, and hasn't been asked yet"/>
+    <div class="actions">
+      <button
+        aria-label="Give {member.name}'s welcome to {welcomer.name}"
+        on.click={await Server.welcome.give_one(@decision.seen)}
+      >
+        "Give"
+      </button>
+      <WelcomerMenu
+        member_id={member.id}
+        name={member.name}
+        handed_back_by={member.handed_back_by}
+        loads={loads}
+        planned_id={welcomer.id}
+      />
+    </div>
+  </StrangerCard>
+}
+
+// Says why no welcome is planned for this member.
+fn why_nobody(member: Stranger, loads: [Load]) -> Text {
+  unwilling = loads.filter(load => member.handed_back_by.has(load.id)).map(load => load.name)
+  others = loads.filter(load => load.welcome_limit > 0 and not member.handed_back_by.has(load.id))
+  (handed_back, other) = if unwilling.is_empty() {
+    (Text(""), "")
+  } else {
+    ("{locale.list(unwilling)} handed it back. ", " other")
+  }
+
+  if others.is_empty() {
+    return "{handed_back}No{other} volunteer has offered a welcome."
+  }
+
+  if others.all(load => load.welcome_room == 0) {
+    return "{handed_back}No{other} volunteer has room for another welcome."
+  }
+
+  "{handed_back}Every{other} free welcome is planned for someone ahead of them."
 }
