@@ -65,14 +65,15 @@ h2 { font-size: 1.25rem }
 .bar { display: flex; height: .5rem; border-radius: 1rem; overflow: hidden; background: var(--border); print-color-adjust: exact }
 .solid { background: var(--primary-text) }
 .striped { background: repeating-linear-gradient(135deg, var(--primary-text) 0 1.5px, var(--wash) 1.5px 4px) }
+.planned { background: repeating-linear-gradient(45deg, var(--amber) 0 1.5px, var(--wash) 1.5px 4px) }
 .key { display: inline-block; flex: none; width: .7rem; height: .7rem; border-radius: 3px }
-.legend { display: flex; align-items: center; gap: .4rem; font-size: .85rem; color: var(--muted-foreground) }
-.legend .key:not(:first-child) { margin-inline-start: .75rem }
+.legend { display: flex; flex-wrap: wrap; gap: .25rem 1rem; font-size: .85rem; color: var(--muted-foreground) }
+.legend > span { display: flex; align-items: center; gap: .4rem }
 .load { display: grid; grid-template-columns: 1fr auto; gap: .3rem .5rem; align-items: baseline }
 .load strong { font-weight: 500 }
 .load small { color: var(--muted-foreground) }
 .volunteers .load { flex: 0 1 18rem }
-.load .bar { grid-column: 1 / -1 }
+.load .bar, aside .load small { grid-column: 1 / -1 }
 
 /* Lists of members */
 .list:empty { display: none }

@@ -2,11 +2,11 @@ import tasks
 import test_tabs { css }
 import server/scenarios { TestClient, wait }
 import ./calling
-import ./club { Club, bar_widths, offer, small_club }
+import ./club { Club, Crew, add_member, bar_widths, crew, offer, small_club }
 import ./main { play }
 import ./people
 import ./ticks
-import ./welcome
+import ./welcome { club_with_a_welcome, planned_pairs }
 
 with scenarios
 
@@ -150,13 +150,22 @@ test "the secretary sees the least known first, and confirms one and then the re
     expect tab.texts(css(".suggestions .person small"))
       == ["Nobody else knows them", "Nobody else knows them", "One of 2 who know them"]
     expect tab.texts(css(".waiting .who a")) == ["Quin"]
+    expect tab.texts(css(".waiting p")) == ["ann and bo are needed for others."]
 
     tab.click("Confirm bo for Pat")
-    expect tab.texts(css(".load small")) == ["0 + 2 of 2", "1 + 0 of 1", "Hasn't said yet"]
-    expect bar_widths(tab, ".load:first-of-type") == [0, 2, 0]
-    expect tab.is_visible("ann is needed for others and bo is full.")
+    expect tab.texts(css(".load small")) == [
+      "Offered 2. Has 0 confirmed calls, 2 suggestions, and 0 planned welcomes.",
+      "Offered 1. Has 1 confirmed call, 0 suggestions, and 0 planned welcomes.",
+      "Hasn't said yet",
+    ]
+    expect bar_widths(tab, ".load:first-of-type") == [0, 2, 0, 0]
+    expect tab.is_visible("ann is needed for others. bo is full.")
     tab.click("Confirm all 2")
-    expect tab.texts(css(".load small")) == ["2 + 0 of 2", "1 + 0 of 1", "Hasn't said yet"]
+    expect tab.texts(css(".load small")) == [
+      "Offered 2. Has 2 confirmed calls, 0 suggestions, and 0 planned welcomes.",
+      "Offered 1. Has 1 confirmed call, 0 suggestions, and 0 planned welcomes.",
+      "Hasn't said yet",
+    ]
     expect tab.is_visible("Nothing to confirm")
   })
 }
@@ -274,5 +283,37 @@ test "a member whose only friend offers no calls waits, and isn't taken for a st
     expect tab.texts(css(".waiting .who a")) == ["Pat", "Quin"]
     expect tab.texts(css(".waiting p"))[0] == "bo hasn't offered any calls."
     expect club.sue.send(Server.welcome.list()).strangers.size == 1
+  })
+}
+
+test "a planned welcome counts in a volunteer's share, and isn't listed as a suggestion"
+    with test_tabs {
+  play(() => {
+    tab = club_with_a_welcome().sue.open_tab("/suggestions")
+    expect tab.texts(css(".suggestions .who a")) == ["Ned", "Pat"]
+    expect tab.texts(css(".waiting .who a")) == ["Mo", "Quin"]
+    expect tab.texts(css(".waiting p"))[0] == "ann is kept for a welcome. bo is needed for others."
+    expect tab.texts(css(".load small"))[0]
+      == "Offered 2. Has 0 confirmed calls, 1 suggestion, and 1 planned welcome."
+    expect bar_widths(tab, ".load:first-of-type") == [0, 1, 1, 0]
+  })
+}
+
+test "a member waits once their friend is kept for a welcome, unless the secretary overrides that"
+    with test_tabs {
+  play(() => {
+    Crew { sue, ann, bo, ann_id, bo_id } = crew()
+    (una, ned) = (add_member(sue, "Una", "2027-03-21"), add_member(sue, "Ned", "2027-03-10"))
+    offer(ann, 1, [ned], welcomes: 1)
+    offer(bo, 1, welcomes: 1)
+    expect planned_pairs(sue) == [pair(una, bo_id)] and suggested_pairs(sue) == [pair(ned, ann_id)]
+
+    vi = add_member(sue, "Vi", "2027-03-22")
+    expect planned_pairs(sue).map(planned => planned.member_id) == [una, vi]
+    tab = sue.open_tab("/suggestions")
+    expect tab.texts(css(".waiting :is(a, p)")) == ["Ned", "ann is kept for a welcome."]
+    tab.click("Choose a friend for Ned")
+    tab.click("Confirm ann anyway")
+    expect call_counts(sue) == [1, 0, 0] and planned_pairs(sue) == [pair(una, bo_id)]
   })
 }

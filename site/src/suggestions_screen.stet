@@ -46,7 +46,7 @@ view SuggestionsScreen() at "/suggestions" in Shell {
           if member.suggested is some(caller) { <SuggestionRow member={member} caller={caller}/> }
         }
       </ul>
-      if not @waiting.is_empty() { <WaitingList waiting={@waiting}/> }
+      if not @waiting.is_empty() { <WaitingList waiting={@waiting} loads={@board.loads}/> }
     </div>
     <LoadCard loads={@board.loads}/>
   </div>
@@ -91,26 +91,56 @@ view SuggestionRow(member: Candidate, caller: Friend) {
       >
         view label() { <Icon name={icons.arrow_left_right}/> }
         for friend in @others {
-          <MenuItem
-            disabled={obstacle(friend) is not none}
-            on.click={await Server.pairing.choose(pair_of(member, friend))}
-          >
-            {obstacle(friend) else "Confirm {friend.name} instead"}
-          </MenuItem>
+          <FriendItem member={member} friend={friend}>"Confirm {friend.name} instead"</FriendItem>
         }
       </Menu>
     </div>
   </li>
 }
 
-// Says why this friend can't be given the call, or returns none if they can.
-fn obstacle(friend: Friend) -> Text? {
-  if not friend.will_call { return "{friend.name} handed it back" }
-  if not friend.has_offered { return "{friend.name} hasn't offered any calls" }
-  if friend.room == 0 { "{friend.name} is full" } else { none }
+view FriendItem(member: Candidate, friend: Friend, children: view()) {
+  <MenuItem
+    disabled={obstacle(friend) is not none}
+    on.click={await Server.pairing.choose(pair_of(member, friend))}
+  >
+    if obstacle(friend) is some(why) { "{friend.name} {why.of_one}" } else { children() }
+  </MenuItem>
 }
 
-view WaitingList(waiting: List<Candidate>) {
+// Why a friend isn't suggested for a member who is waiting.
+table Why     | of_one: Str                | of_several: Str {
+  kept        | "is kept for a welcome"    | "are kept for welcomes"
+  needed      | "is needed for others"     | "are needed for others"
+  full        | "is full"                  | "are full"
+  no_offer    | "hasn't offered any calls" | "haven't offered any calls"
+  handed_back | "handed it back"           | "handed it back"
+}
+
+// Says why this friend can't be given the call, even by hand, or returns none if they can.
+fn obstacle(friend: Friend) -> Why? {
+  if not friend.will_call { return :handed_back }
+  if not friend.has_offered { return :no_offer }
+  if friend.room == 0 { :full } else { none }
+}
+
+// There's a sentence for each reason, which names all the friends that it's true of.
+fn why_waiting(member: Candidate, kept_ids: Set<Text>) -> Text {
+  reasons = member.friends.map(friend => {
+    (friend.name, obstacle(friend) else if kept_ids.has(friend.id) { Why.kept } else { Why.needed })
+  })
+
+  sentences = Why.all.filter_map(why => {
+    names = reasons.filter(((_, reason)) => reason == why).map(((name, _)) => name)
+    if names.is_empty() { return none }
+    "{locale.list(names)} {if names.size == 1 { why.of_one } else { why.of_several }}."
+  })
+
+  sentences.join(" ")
+}
+
+view WaitingList(waiting: List<Candidate>, loads: List<Load>) {
+  live kept_ids = Set.of(loads.filter(load => load.planned > 0).map(load => load.id))
+
   <section class="stack">
     <hgroup>
       <h2>"No friend is free"</h2>
@@ -118,20 +148,38 @@ view WaitingList(waiting: List<Candidate>) {
         "Ask a friend to offer another call, or open the member and ring them yourself."
       </p>
     </hgroup>
-    <ul class="list waiting">
+    <ul class="list waiting" tabindex="-1">
       for member in waiting {
-        reasons =
-          member.friends.map(friend => obstacle(friend) else "{friend.name} is needed for others")
         <li>
           <div class="who">
             <a href="/members/{member.id}">{member.name}</a>
             <DueDate due={member.due}/>
           </div>
-          <p class="muted">"{locale.list(reasons)}."</p>
+          <p class="muted">{why_waiting(member, @kept_ids)}</p>
+          if member.friends.any(friend => obstacle(friend) is none) {
+            <Menu aria-label="Choose a friend for {member.name}">
+              view label() { <Icon name={icons.handshake}/>"Choose a friend" }
+              for friend in member.friends {
+                <FriendItem member={member} friend={friend}>
+                  "Confirm {friend.name} anyway"
+                </FriendItem>
+              }
+            </Menu>
+          }
         </li>
       }
     </ul>
   </section>
+}
+
+fn share_in_words(load: Load, limit: Int) -> Text {
+  counts = locale.list([
+    load.confirmed.with_noun("confirmed call", "confirmed calls"),
+    load.suggested.with_noun("suggestion", "suggestions"),
+    load.planned.with_noun("planned welcome", "planned welcomes"),
+  ])
+
+  "Offered {limit}. Has {counts}."
 }
 
 view LoadCard(loads: List<Load>) {
@@ -141,11 +189,12 @@ view LoadCard(loads: List<Load>) {
       <div class="load">
         <strong>{load.name}</strong>
         if load.limit is some(limit) {
-          <small>"{load.confirmed} + {load.suggested} of {limit}"</small>
+          <small>{share_in_words(load, limit)}</small>
           <div class="bar" aria-hidden="true">
             <span class="solid" style.flex-grow="{load.confirmed}"></span>
             <span class="striped" style.flex-grow="{load.suggested}"></span>
-            <span style.flex-grow="{limit - load.confirmed - load.suggested}"></span>
+            <span class="planned" style.flex-grow="{load.planned}"></span>
+            <span style.flex-grow="{limit - load.confirmed - load.suggested - load.planned}"></span>
           </div>
         } else {
           <small>"Hasn't said yet"</small>
@@ -153,7 +202,9 @@ view LoadCard(loads: List<Load>) {
       </div>
     }
     <p class="legend">
-      <span class="key solid"></span>"Confirmed"<span class="key striped"></span>"Suggested"
+      <span><span class="key solid"></span>"Confirmed"</span>
+      <span><span class="key striped"></span>"Suggested"</span>
+      <span><span class="key planned"></span>"Planned welcome"</span>
     </p>
   </aside>
 }
