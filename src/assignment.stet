@@ -45,7 +45,7 @@ spec fn may_give(db: State, pair: Pair, is_welcome: Bool) -> Bool {
 
 spec fn suits(db: State, member_id: Text, call: PhoneCall) -> Bool {
   if call.is_welcome {
-    terms.would_welcome(db, call.caller_id, member_id) and nobody_knows(db, member_id)
+    terms.would_welcome(db, call.caller_id, member_id) and terms.no_friend_can_call(db, member_id)
   } else {
     is_willing(db, call.caller_id, member_id)
   }
@@ -61,8 +61,10 @@ fn check_can_give(db: State, secretary: Staff, pair: Pair, is_welcome: Bool) {
 
   if not db.is_active(caller_id) { fail calls.invalid("That volunteer has stepped down.") }
   if is_welcome {
-    if not db.acquaintances(member_id).is_empty() {
-      fail calls.invalid("Someone knows {member} now, so look for them under Suggestions.")
+    if db.has_free_friend(member_id) {
+      fail calls.invalid(
+        "Someone who knows {member} could take the call, so look for them under Suggestions."
+      )
     }
 
     if db.has_handed_back(caller_id, member_id) {
@@ -81,6 +83,11 @@ fn check_can_give(db: State, secretary: Staff, pair: Pair, is_welcome: Bool) {
 }
 
 pub fn give_calls(edit db: State, secretary: Staff, pairs: [Pair], is_welcome: Bool) {
+  // Otherwise one welcome could fill a friend, and so make the next one allowed.
+  proved require if is_welcome {
+    every pair in pairs { nobody_knows(db, pair.member_id) }
+  }
+
   claim identical(db, State { ..old db, calls: db.calls })
   claim if succeeds { are_given(old db, db, pairs, is_welcome) }
   claim every id: Text { is_kept_or_fairly_given(old db, db, id) }

@@ -76,7 +76,8 @@ fn Model.can_take(self, person: Person, entry: Entry) -> Bool {
 
 fn Model.can_welcome(self, person: Person, entry: Entry) -> Bool {
   @can_take(person, entry)
-    and @known_by(entry) == 0
+    and not entry.ticks.any((friend, will_call) => will_call and @can_take(friend, entry))
+    and entry.ticks.get(person) != false
     and not entry.wont_welcome.has(person)
     and @welcome_count(person) < @welcome_limits[Int(person)]
 }
@@ -125,7 +126,12 @@ fn Model.apply(edit self, step: Step) {
     :confirm(pairs) | :give_welcomes(pairs) => for given in pairs {
       caller = Person.all[@ids.find(given.caller_id) else panic("not in the club")]
       (entry, is_welcome) = (copy @members[given.member_id], action is :give_welcomes(_))
-      expect if is_welcome { @can_welcome(caller, entry) } else { @can_take(caller, entry) }
+      expect if is_welcome {
+        @can_welcome(caller, entry) and @known_by(entry) == 0
+      } else {
+        @can_take(caller, entry)
+      }
+
       @give(given.member_id, caller, is_welcome)
     }
     :record(status) => @members[member_id].status = status

@@ -21,6 +21,7 @@ pub data Candidate {
   due: time.Date,
   friends: List<Friend>,
   suggested: Friend?,
+  handed_back_by: List<Text>,
 }
 
 // `planned` counts their planned welcomes, which `welcome_room` leaves out.
@@ -86,7 +87,14 @@ fn candidate(db: State, secretary: Staff, id: Text, caller_id: Text?) -> Candida
 
   (member, friends) = (access.member(db, secretary, id), friends_of(db, id))
   suggested = friends.first_where(friend => caller_id == friend.id)
-  Candidate { id, name: member.name, due: member.due, friends, suggested }
+  Candidate {
+    id,
+    name: member.name,
+    due: member.due,
+    friends,
+    suggested,
+    handed_back_by: handed_back_by(db, id),
+  }
 }
 
 pub fn friends_of(db: State, member_id: Text) -> List<Friend> {
@@ -108,7 +116,9 @@ pub fn friends_of(db: State, member_id: Text) -> List<Friend> {
 
 // The ids of the volunteers who mustn't be given this member's welcome.
 pub fn handed_back_by(db: State, member_id: Text) -> List<Text> {
-  db.hand_backs.keys_in(:under(member_id)).map(((_, volunteer_id)) => volunteer_id)
+  as_friends = db.ticks.all().under(member_id).to_list().filter(((_, tick)) => not tick.will_call)
+  keys = db.hand_backs.keys_in(:under(member_id)) + as_friends.map(((key, _)) => key)
+  keys.map(((_, volunteer_id)) => volunteer_id)
 }
 
 pub fn loads(db: State, secretary: Staff, planned: [PhoneCall]) -> List<Load> {
@@ -148,6 +158,9 @@ export mutation confirm_one(secretary: Staff, edit db: State, seen: Seen<Pair>) 
 // Fails unless every pair that the secretary saw is still on that one of the plan's two lists.
 pub fn check_planned(db: State, seen: Seen<List<Pair>>, is_welcome: Bool, refusal: Str) {
   claim if succeeds { are_planned(db, seen.value, is_welcome) }
+  claim if succeeds and is_welcome {
+    every pair in seen.value { nobody_knows(db, pair.member_id) }
+  }
 
   planned = plan.calls(db)
   seen.check_unchanged(

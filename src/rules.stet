@@ -70,9 +70,9 @@ pub fn invitations_have_senders(db: State, accounts: Members) -> Bool {
 // ## When a call may begin or end
 
 // This is only about the moment that it's given. A welcome stays if someone ticks the member later.
-pub fn welcomes_are_for_strangers(before: State, after: State) -> Bool {
+pub fn welcomes_replace_no_friend(before: State, after: State) -> Bool {
   after.calls.all_changes(before.calls, (member_id, _, new_call) => {
-    new_call?.is_welcome != true or after.acquaintances(member_id).is_empty()
+    new_call?.is_welcome != true or not before.has_free_friend(member_id)
   })
 }
 

@@ -53,7 +53,8 @@ pub data Tick { will_call: Bool = true }
 // A volunteer's word that they won't welcome a member. It doesn't say that they know them.
 pub data HandBack {}
 
-// A call that the secretary has confirmed. A welcome is for a member whom nobody knew at the time.
+// A call that the secretary has confirmed. A welcome is for a member whom no friend could call at
+// the time.
 pub data PhoneCall { caller_id: Text, is_welcome: Bool }
 
 pub data CallIndexes { caller: store.Index<Text>, welcomer: store.Index<Text> }
@@ -175,8 +176,8 @@ pub State is saved_state.Stored {
     proved require kept_news
 
     kept_welcomes = tx.keeps_rule(
-      "a welcome is only given for a member whom nobody knows",
-      rules.welcomes_are_for_strangers(before, after),
+      "a welcome is only given while no friend could take the call",
+      rules.welcomes_replace_no_friend(before, after),
     )
     proved require kept_welcomes
 
@@ -344,6 +345,14 @@ pub fn State.acquaintances(self, member_id: Text) -> List<Text> {
   }
 
   @ticked_by(member_id).filter(id => @is_active(id))
+}
+
+// A call that's only suggested or planned takes up no room here.
+pub fn State.has_free_friend(self, member_id: Text) -> Bool {
+  claim result != terms.no_friend_can_call(self, member_id)
+
+  @acquaintances(member_id)
+    .any(id => @ticks.get((member_id, id))?.will_call == true and @room_of(id) > 0)
 }
 
 fn State.ticked_by(self, member_id: Text) -> List<Text> {

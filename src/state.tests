@@ -138,12 +138,14 @@ test "only the caller and the secretary record how a call went" {
   expect not is_allowed("bo", db => explain(edit db, "ned", "ann"))
 }
 
-test "a welcome is only given for a member whom nobody knows" {
+test "a welcome is only given while no friend could take the call" {
   expect is_allowed("sue", db => give(edit db, "una", "bo", is_welcome: true))
   expect not is_allowed("sue", db => give(edit db, "pat", "bo", is_welcome: true))
 
-  // Di has handed Vi back, but still knows her. Wes's only friend has stepped down.
-  expect not is_allowed("sue", db => give(edit db, "vi", "bo", is_welcome: true))
+  expect not is_allowed("sue", db => give(edit db, "pat", "di", is_welcome: true))
+
+  // Vi's only friend has handed her back, and Wes's has stepped down.
+  expect is_allowed("sue", db => give(edit db, "vi", "bo", is_welcome: true))
   expect is_allowed("sue", db => give(edit db, "wes", "bo", is_welcome: true))
 }
 
@@ -168,6 +170,7 @@ test "a call is only given for an undecided member, to someone who is willing" {
   expect not is_allowed("sue", db => give(edit db, "wes", "cy"))
   expect not is_allowed("sue", db => give(edit db, "una", "cy", is_welcome: true))
   expect not is_allowed("sue", db => give(edit db, "una", "di", is_welcome: true))
+  expect not is_allowed("sue", db => give(edit db, "vi", "di", is_welcome: true))
   for status in Status.all {
     is_given = is_allowed("sue", db => {
       mark(edit db, "pat", status)

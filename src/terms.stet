@@ -56,6 +56,11 @@ pub spec fn calls_left(db: State, volunteer_id: Text) -> Int {
   max(0, calls_offered(db, volunteer_id) - calls_held(db, volunteer_id))
 }
 
+// Each of their friends, if they have any, has handed the call back or has no calls left.
+pub spec fn no_friend_can_call(db: State, member_id: Text) -> Bool {
+  every id: Text { not is_willing(db, id, member_id) or calls_left(db, id) == 0 }
+}
+
 pub spec fn welcomes_offered(db: State, volunteer_id: Text) -> Int {
   volunteer = db.volunteers.row(volunteer_id) else return 0
   volunteer.welcome_limit else 0

@@ -101,7 +101,8 @@ export mutation give_one(secretary: Staff, edit db: State, seen: Seen<Pair>) {
   give(secretary, edit db, Seen.of([seen.value]))
 }
 
-// Gives a welcome to a volunteer whom the secretary has picked, whatever is planned.
+// Gives a welcome to a volunteer whom the secretary has picked, whatever is planned. The member may
+// have friends, so long as none of them could take the call.
 export mutation ask(secretary: Staff, edit db: State, pair: Pair) {
   claim terms.disturbs_nobody(old db, db)
 

@@ -3,14 +3,15 @@ import tasks
 import test_tabs { BrowserTab, css }
 import server/scenarios { TestClient, becomes_true, checkpoint, stored_rows, wait }
 import ../share/answers { Offer }
-import ./calling { seen_by, sheet_of }
+import ./calling { lost_job, seen_by, sheet_of }
 import ./club { Club, Crew, add_member, add_strangers, crew, offer, small_club }
 import ./main { play }
 import ./next_drive { renew, start_next }
 import ./pairing { call_counts, confirm_all, pair, suggested_pairs }
-import ./people
+import ./people { invited }
 import ./roster
 import ./ticks
+import ./overview
 
 with scenarios
 
@@ -58,7 +59,7 @@ test "a member leaves the list once someone knows them, and is back if that pers
     club.bo.send(Server.ticks.set_known(club.una, true))
     expect becomes_true(15s, () => tab.is_visible("No strangers here"))
     expect club.sue.send(Server.welcome.ask(pair(club.una, club.ann_id))) fails e
-      and e.message.starts_with("Someone knows Una now")
+      and e.message.starts_with("Someone who knows Una could take the call")
 
     _ = club.sue.send(Server.people.set_disabled(club.bo_id, true))
     expect becomes_true(15s, () => tab.texts(css(".stranger .who a")) == ["Una", "Pat"])
@@ -354,5 +355,88 @@ test "removing a member erases their hand-back" {
     expect stored_rows().count(row => row.table == "hand_backs") == 1
     sue.send(Server.roster.remove(Seen.of(sue.send(Server.roster.one(una)).sheet.standing)))
     expect stored_rows().count(row => row.table == "hand_backs") == 0
+  })
+}
+
+// ## When no friend can call
+
+type Hindrance = handed_back | no_offer | full
+
+test "a member whose friend can't call stays under Suggestions, and is given a welcomer there"
+    with test_tabs {
+  hindrance: Hindrance = each(:handed_back, :no_offer, :full)
+  play(() => {
+    Crew { sue, ann, bo, ann_id, bo_id } = crew()
+    ned = add_member(sue, "Ned", "2027-03-10")
+    offer(ann, 1, [ned])
+    offer(bo, 1, welcomes: 1)
+    expect sue.send(Server.welcome.ask(pair(ned, bo_id))) fails e
+      and e.message.starts_with("Someone who knows Ned could take the call")
+
+    match hindrance {
+      :handed_back => {
+        confirm_all(sue)
+        ann.send(Server.calling.release(seen_by(ann, ned)))
+      }
+      :no_offer => offer(ann, 0)
+      :full => {
+        mo = add_member(sue, "Mo", "2027-03-10")
+        offer(ann, 1, [mo])
+        sue.send(Server.pairing.choose(pair(mo, ann_id)))
+      }
+    }
+
+    expect sue.send(Server.welcome.list()).strangers.is_empty()
+    expect sue.send(Server.overview.get()).desk?.planned_welcome_count == 0
+    expect sue.send(Server.welcome.give_one(Seen.of(pair(ned, bo_id)))) fails e
+      and e.code == "changed_elsewhere"
+    tab = sue.open_tab("/suggestions")
+    expect tab.texts(css(".waiting .who a")) == ["Ned"]
+    tab.click("Choose who welcomes Ned")
+    tab.click("bo (1 to spare)")
+    expect tab.count(css(".waiting")) == 0
+    expect bo.open_tab("/calls").texts(css(".inset"))
+      == ["A personal welcome. They may not know you, so say hello before you mention renewing."]
+
+    bo.send(Server.calling.record_leaving(seen_by(bo, ned), lost_job))
+    expect sheet_of(bo, ned).reason == lost_job
+      and sue.send(Server.roster.one(ned)).sheet.reason == lost_job
+    home = ann.open_tab("/")
+    for screen in ["My calls", "Who I know"] { home.click(screen) }
+    expect not home.received_text().contains(lost_job.note)
+  })
+}
+
+test "a friend who is only suggested or planned for others could still take the call"
+    with test_tabs {
+  play(() => {
+    Club { sue, quin, .. } = club_with_a_welcome()
+    (cy, cy_id) = invited("cy")
+    offer(cy, 1, welcomes: 1)
+    _ = add_member(sue, "Vi", "2027-03-22")
+    expect sue.send(Server.welcome.ask(pair(quin, cy_id))) fails e
+      and e.message.starts_with("Someone who knows Quin could take the call")
+    expect not sue.open_tab("/suggestions").is_visible("Choose who welcomes Quin")
+  })
+}
+
+test "nobody who handed the member back can be their welcomer, as a friend or not" with test_tabs {
+  play(() => {
+    Crew { sue, ann, bo, ann_id, bo_id } = crew()
+    ned = add_member(sue, "Ned", "2027-03-10")
+    offer(ann, 1, [ned], welcomes: 1)
+    offer(bo, 1, welcomes: 1)
+    confirm_all(sue)
+    ann.send(Server.calling.release(seen_by(ann, ned)))
+    sue.send(Server.welcome.ask(pair(ned, bo_id)))
+    bo.send(Server.calling.release(seen_by(bo, ned)))
+
+    tab = sue.open_tab("/suggestions")
+    tab.click("Choose who welcomes Ned")
+    expect tab.is_disabled("ann handed it back") and tab.is_disabled("bo handed it back")
+    for id in [ann_id, bo_id] {
+      expect sue.send(Server.welcome.ask(pair(ned, id))) fails e
+        and e.message.ends_with("has handed this call back.")
+    }
   })
 }

@@ -59,7 +59,7 @@ pub view CallCard(sheet: CallSheet, is_mine: Bool) {
       </div>
       if sheet.is_welcome {
         <p class="inset">
-          "A personal welcome. None of us knew them, so say hello before you mention renewing."
+          "A personal welcome. They may not know you, so say hello before you mention renewing."
         </p>
       }
       <Answers

@@ -7,6 +7,7 @@ import widgets/toasts
 import ../../src/pairing { Candidate, Friend, Load, Pair }
 import ./layout { Shell }
 import ./parts { DueDate, EmptyState, PersonTag }
+import ./welcomer_menu { WelcomerMenu }
 
 view SuggestionsScreen() at "/suggestions" in Shell {
   live board = await Server.pairing.board()
@@ -145,7 +146,8 @@ view WaitingList(waiting: List<Candidate>, loads: List<Load>) {
     <hgroup>
       <h2>"No friend is free"</h2>
       <p class="muted">
-        "Ask a friend to offer another call, or open the member and ring them yourself."
+        "Ask a friend to offer another call, or open the member and ring them yourself. "
+        "If no friend can call at all, you may choose a welcomer who has room."
       </p>
     </hgroup>
     <ul class="list waiting" tabindex="-1">
@@ -165,6 +167,13 @@ view WaitingList(waiting: List<Candidate>, loads: List<Load>) {
                 </FriendItem>
               }
             </Menu>
+          } else {
+            <WelcomerMenu
+              member_id={member.id}
+              name={member.name}
+              handed_back_by={member.handed_back_by}
+              loads={loads}
+            />
           }
         </li>
       }
