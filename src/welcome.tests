@@ -3,8 +3,9 @@ import tasks
 import test_tabs { BrowserTab, css }
 import server/scenarios { TestClient, becomes_true, checkpoint, stored_rows, wait }
 import ../share/answers { Offer }
+import ./account { signed_in }
 import ./calling { lost_job, seen_by, sheet_of }
-import ./club { Club, Crew, add_member, add_strangers, crew, offer, small_club }
+import ./club { Club, Crew, add_member, add_strangers, crew, day, offer, small_club }
 import ./main { play }
 import ./next_drive { renew, start_next }
 import ./pairing { call_counts, confirm_all, pair, suggested_pairs }
@@ -267,6 +268,42 @@ test "Give doesn't ask someone who has just replaced the welcomer who was shown"
     expect tab.has_text(css("body"), "has changed since") and call_counts(sue) == [0, 0, 0]
     tab.click("Give Una's welcome to bo")
     expect call_counts(sue) == [0, 1, 0]
+  })
+}
+
+test "in a club of 120, two presses give each volunteer two welcomes and four friends"
+    with test_tabs {
+  set_time_limit(5m)
+  is_welcome_first = each(true, false)
+  play(() => {
+    // The first 45 are the strangers, and the later that one is entered, the sooner they're due.
+    (sue, first_day) = (signed_in("sue"), day("2027-03-01"))
+    rows = List.filled_by(120, n => "Member {n},,{first_day.plus_days(120 - n) else first_day}")
+    _ = sue.send(Server.roster.add_pasted(rows.join("\n"), none))
+    ids = sue.send(Server.roster.list()).map(row => row.id)
+    volunteers = List.filled_by(8, n => invited("volunteer{n}").0)
+    for volunteer in volunteers { offer(volunteer, 6, ids[45..], welcomes: 2) }
+    offer(sue, 0)
+
+    expect planned_pairs(sue).map(planned => planned.member_id) == ids[29..45].reversed()
+    tab = sue.open_tab("/")
+    expect tab.texts(css(".step"))[..3] == [
+      "Confirm 32 suggestions",
+      "16 welcomes are ready to give",
+      "29 strangers still lack a welcomer",
+    ]
+
+    var presses = [("Suggestions", "Confirm all 32"), ("Welcome", "Give all 16")]
+    if is_welcome_first { presses.reverse() }
+    for (screen, button) in presses {
+      tab.click(screen)
+      tab.click(button)
+    }
+
+    for volunteer in volunteers {
+      sheets = volunteer.send(Server.calling.mine()).sheets
+      expect sheets.size == 6 and sheets.count(sheet => sheet.is_welcome) == 2
+    }
   })
 }
 

@@ -1,0 +1,79 @@
+// A drive that began before volunteers offered welcomes.
+import test_tabs { css }
+import server/members
+import server/password_reset
+import server/rules
+import server/saved_state
+import server/scenarios { anonymous }
+import server/store
+import ../share/answers { Limit }
+import ../share/details { Name }
+import ./account { mailed_code, signed_in }
+import ./calling { sheet_of }
+import ./club { add_member, day, offer }
+import ./main { play_after }
+import ./pairing { pair }
+import ./people { id_of }
+import ./reset
+import ./state { Member, PhoneCall }
+import ./welcome { planned_pairs }
+
+data OldVolunteer {
+  name: Name,
+  limit: Limit? = none,
+  is_active: Bool = true,
+  invited_by: Text? = none,
+}
+
+// The part of that release's store that holds a welcome.
+type OldState {
+  volunteers: store.Table<Text, OldVolunteer> = store.Table(),
+  members: store.Table<Text, Member> = store.Table(),
+  calls: store.Table<Text, PhoneCall> = store.Table(),
+}
+
+OldState is store.Tables
+
+OldState is saved_state.Stored {
+  keeps_members = true
+  keeps_jobs = true
+
+  fn rules(_before: OldState, _after: OldState, edit _tx: saved_state.Tx) {}
+}
+
+const old_database = saved_state.Database<OldState>.new()
+
+fn give_una_to_ann_as_previous_release() {
+  with saved_state.Store = old_database.open(state.store_options) {
+    old_database.change(rules.no_caller(), (db, tx) => {
+      ann = password_reset.invite(
+        edit tx,
+        "ann@example.com",
+        members.allowed_by_app(),
+        old_database,
+      )
+      db.volunteers.put(ann.id, OldVolunteer { name: "ann", limit: 3 })
+      db.members.put("una", Member { name: "Una", phone: "", due: day("2027-03-21"), hint: "" })
+      db.calls.put("una", PhoneCall { caller_id: ann.id, is_welcome: true })
+    })
+  }
+}
+
+test "a welcome from the previous release stays, and counts toward the first offer"
+    with scenarios, test_tabs {
+  play_after(give_una_to_ann_as_previous_release, since => {
+    anonymous().send(Server.reset.set_password(mailed_code("ann", since), "a-password"))
+    (sue, ann) = (signed_in("sue"), signed_in("ann"))
+    (vi, _) = (add_member(sue, "Vi", "2027-03-22"), add_member(sue, "Wes", "2027-03-23"))
+    expect sheet_of(ann, "una").is_welcome and planned_pairs(sue).is_empty()
+    expect ann.open_tab("/").texts(css(".step")).has("Say how many of your calls may be welcomes")
+    expect sue.send(Server.welcome.ask(pair(vi, id_of(sue, "ann")))) fails e
+      and e.message == "ann hasn't offered to make any more welcomes."
+
+    offer(ann, 4, welcomes: none)
+    expect offer(ann, 3, welcomes: 0) fails e
+      and e.message.starts_with("You've already been given 1 welcome.")
+    offer(ann, 3, welcomes: 2)
+    expect planned_pairs(sue) == [pair(vi, id_of(sue, "ann"))]
+  })
+}
