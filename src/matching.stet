@@ -46,11 +46,14 @@ pub fn suggest(needs: Map<Text, Need>, room: Map<Quota, Size>) -> Map<Text, Quot
     }
   }
 
-  var matching = Matching { needs, room, spare: room }, tried = Set<Quota>()
+  // No shuffle can ever free a place in `stuck`. `tried` has those quotas, and any others that
+  // recent searches went through.
+  var matching = Matching { needs, room, spare: room }, stuck = Set<Quota>(), tried = Set<Quota>()
   order = placing_order(needs)
   for at, member in order {
     invariant identical(matching.needs, needs) and identical(matching.room, room)
-    invariant matching.are_full(tried) and matching.are_stuck(tried, Set())
+    invariant matching.are_full(tried) and matching.are_stuck(stuck, Set())
+    invariant every quota in stuck { tried.has(quota) }
     invariant every placed, _ in matching.places { order[..at].has(placed) }
     invariant every done in order[..at] {
       matching.places.has(done) or matching.has_no_free_quota(done)
@@ -58,11 +61,12 @@ pub fn suggest(needs: Map<Text, Need>, room: Map<Quota, Size>) -> Map<Text, Quot
 
     invariant every done in order[..at] { is_fairly_treated(needs, room, matching.places, done) }
 
-    // A search that fails changes nothing, so the next needn't try the same quotas.
-    if matching.place(member, edit tried) {
-      tried = Set()
-    } else {
+    // Most of `tried` led nowhere, so it's only searched again if there's no other way.
+    if matching.place(member, edit tried) { continue }
+    tried = copy stuck
+    if not matching.place(member, edit tried) {
       proof is_crowded_out(matching, tried, member)
+      stuck = tried
     }
   }
 
@@ -148,6 +152,7 @@ fn Matching.place(edit self, member: Text, edit tried: Set<Quota>) -> Bool {
   proved require @are_full(tried)
   proved require if @places.get(member) is some(place) { tried.has(place) }
   claim identical(@needs, old @needs) and identical(@room, old @room)
+  claim (old self).are_full(tried) and every quota in old tried { tried.has(quota) }
   claim if result { is_placed(old self, self, member, old tried) }
   claim if not result {
     identical(self, old self) and @is_dead_end(member, tried, old tried)

@@ -34,7 +34,8 @@ spec fn Matching.is_dead_end(self, member: Text, tried: Set<Quota>, earlier: Set
   @are_full(tried) and @are_stuck(tried, earlier) and @has_only_quotas_in(member, tried)
 }
 
-// The member has a new place, and nobody is dropped. Those in `tried` lose only this member.
+// The member has a new place, and nobody is dropped. Those in `tried` lose only this member, and
+// gain nobody.
 spec fn is_placed(before: Matching, after: Matching, member: Text, tried: Set<Quota>) -> Bool {
   none_is_dropped = every other: Text {
     after.places.has(other) == (other == member or before.places.has(other))
@@ -42,6 +43,10 @@ spec fn is_placed(before: Matching, after: Matching, member: Text, tried: Set<Qu
 
   others_stay = every other, place in before.places {
     if other != member and tried.has(place) { after.places.get(other) == place }
+  }
+
+  nobody_joins = every other, place in after.places {
+    if tried.has(place) { before.places.get(other) == place }
   }
 
   place_gains_room = every quota in tried {
@@ -53,7 +58,7 @@ spec fn is_placed(before: Matching, after: Matching, member: Text, tried: Set<Qu
       <= (before.spare.get(quota) else 0) + Int(before.places.get(member) == quota)
   }
 
-  none_is_dropped and others_stay and place_gains_room and no_other_gains_room
+  none_is_dropped and others_stay and nobody_joins and place_gains_room and no_other_gains_room
 }
 
 spec fn is_given(before: Matching, after: Matching, member: Text, given: Quota) -> Bool {

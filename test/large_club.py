@@ -1,5 +1,5 @@
 #!/usr/bin/env python3
-"""Runs a drive of 2,000 members through the built server, from pasting them to confirming calls."""
+"""Runs two drives of 2,000 members through the built server, from pasting them to giving calls."""
 import http.client
 import json
 import os
@@ -9,6 +9,7 @@ import subprocess
 import tempfile
 import time
 import uuid
+from concurrent.futures import ThreadPoolExecutor
 from pathlib import Path
 
 MEMBERS, VOLUNTEERS, TICKS_EACH, LIMIT = 2000, 8, 500, 200
@@ -60,6 +61,14 @@ def invited(secretary, number, log):
     return signed_in(name)
 
 
+def suggested_pairs(sue):
+    return [
+        {"member_id": member["id"], "caller_id": member["suggested"]["id"]}
+        for member in sue.call("pairing/board")["candidates"]
+        if member.get("suggested")
+    ]
+
+
 def run_drive(log):
     sue = eventually(lambda: signed_in("sue"))
     rows = "\n".join(f"Member {n},555 {n},2027-03-31,Comes on Tuesdays" for n in range(MEMBERS))
@@ -77,33 +86,75 @@ def run_drive(log):
             known.add(member_id)
 
     started = time.monotonic()
-    candidates = sue.call("pairing/board")["candidates"]
+    pairs = suggested_pairs(sue)
     print(f"The suggestions took {time.monotonic() - started:.2f} s.")
-    pairs = [
-        {"member_id": member["id"], "caller_id": member["suggested"]["id"]}
-        for member in candidates
-        if member.get("suggested")
-    ]
     sue.call("pairing/confirm", seen=pairs)
     loads = sue.call("pairing/board")["loads"]
     assert [load["confirmed"] for load in loads] == [0] + [LIMIT] * VOLUNTEERS
     assert {member["id"] for member in sue.call("welcome/list")["strangers"]} == set(ids) - known
 
 
-with tempfile.TemporaryDirectory() as folder:
-    log = Path(folder, "log")
-    settings = {
-        "DATA": f"{folder}/data",
-        "ADMIN_EMAIL": "sue@example.com",
-        "ADMIN_PASSWORD": PASSWORD,
-        "SMTP": "log",
-    }
-    with log.open("w") as output:
-        server = subprocess.Popen(
-            [os.environ["PROGRAM"]], env=os.environ | settings, stdout=output, stderr=output
-        )
-        try:
-            run_drive(log)
-        finally:
-            server.terminate()
-            server.wait()
+def seconds_for(client, export):
+    started = time.monotonic()
+    client.call(export)
+    return time.monotonic() - started
+
+
+def run_drive_with_welcomes(log):
+    """Half of the members are strangers, and 50 volunteers each offer 30 calls and 15 welcomes."""
+    sue = eventually(lambda: signed_in("sue"))
+    sue.call("roster/add_pasted", rows="\n".join(f"Member {n},,2027-03-31" for n in range(MEMBERS)))
+    ids = [member["id"] for member in sue.call("roster/list")]
+    volunteers = [invited(sue, number, log) for number in range(50)]
+
+    # Each knows a run of members that overlaps the next one's, which makes for long shuffles.
+    def sign_up(number):
+        offer = {"limit": 30, "welcome_limit": 15}
+        volunteers[number].call("ticks/set_offer", change={"was": {}, "now": offer})
+        for member_id in ids[1000 + 20 * number :][:200]:
+            volunteers[number].call("ticks/set_known", member_id=member_id, is_known=True)
+
+    with ThreadPoolExecutor(8) as pool:
+        list(pool.map(sign_up, range(50)))
+
+    # The best of three leaves out a moment when other tests have the machine.
+    for export in ["overview/get", "welcome/list", "pairing/board", "people/list", "ticks/list"]:
+        seconds = min(seconds_for(sue, export) for _ in range(3))
+        print(f"{export} took {seconds:.2f} s.")
+        assert seconds < 1, export
+
+    sue.call("pairing/confirm", seen=suggested_pairs(sue))
+    planned = [
+        {"member_id": member["id"], "caller_id": member["planned_id"]}
+        for member in sue.call("welcome/list")["strangers"]
+        if member.get("planned_id")
+    ]
+    assert [pair["member_id"] for pair in planned] == ids[:750]
+    sue.call("welcome/give", seen=planned)
+    for volunteer in volunteers:
+        kinds = [sheet["is_welcome"] for sheet in volunteer.call("calling/mine")["sheets"]]
+        assert sorted(kinds) == [False] * 15 + [True] * 15
+
+
+def run_on_new_server(drive):
+    with tempfile.TemporaryDirectory() as folder:
+        log = Path(folder, "log")
+        settings = {
+            "DATA": f"{folder}/data",
+            "ADMIN_EMAIL": "sue@example.com",
+            "ADMIN_PASSWORD": PASSWORD,
+            "SMTP": "log",
+        }
+        with log.open("w") as output:
+            server = subprocess.Popen(
+                [os.environ["PROGRAM"]], env=os.environ | settings, stdout=output, stderr=output
+            )
+            try:
+                drive(log)
+            finally:
+                server.terminate()
+                server.wait()
+
+
+run_on_new_server(run_drive)
+run_on_new_server(run_drive_with_welcomes)
