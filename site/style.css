@@ -71,7 +71,7 @@ h2 { font-size: 1.25rem }
 .legend > span { display: flex; align-items: center; gap: .4rem }
 .load { display: grid; grid-template-columns: 1fr auto; gap: .3rem .5rem; align-items: baseline }
 .load strong { font-weight: 500 }
-.load small { color: var(--muted-foreground) }
+.load small { color: var(--muted-foreground); white-space: normal }
 .volunteers .load { flex: 0 1 18rem }
 .load .bar, aside .load small { grid-column: 1 / -1 }
 
@@ -88,6 +88,7 @@ h2 { font-size: 1.25rem }
 .actions { display: flex; flex-wrap: wrap; align-items: center; gap: .4rem }
 .suggestions > li > :is(.who, .person), .waiting .who, .volunteers .person { flex: 1 1 8rem }
 .waiting p { flex: 2 1 14rem }
+.waiting > li > button { min-width: 12.5rem }
 
 /* A result in a dialog */
 .report[open] { display: flex; flex-direction: column; gap: 1rem }

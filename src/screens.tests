@@ -1,10 +1,12 @@
 // What has to be true of every screen.
+import calls { Seen }
 import test_tabs { BrowserTab, css }
 import server/scenarios { wait }
 import ./calling { club_with_calls, lost_job, seen_by }
-import ./club { offer }
+import ./club { add_member, offer }
 import ./main { play }
 import ./people
+import ./welcome { planned_pairs }
 
 with scenarios
 
@@ -90,5 +92,34 @@ test "a stray click beside a form doesn't throw away what was typed" with test_t
     expect tab.count(css("dialog")) == 1 and tab.value(field) == "A long story"
     tab.press("escape")
     expect tab.count(css("dialog")) == 0
+  })
+}
+
+test "the screens for welcomes fit a phone" with test_tabs {
+  set_time_limit(5m)
+  play(() => {
+    // One welcome is given and one is planned. Una has nobody, and Ned has been handed back.
+    club = club_with_calls()
+    for name in ["Vi", "Wilhelmina Featherstonehaugh"] {
+      _ = add_member(club.sue, name, "2027-02-27")
+    }
+
+    club.ann.send(Server.calling.release(seen_by(club.ann, club.ned)))
+    offer(club.ann, 2, welcomes: 1)
+    offer(club.bo, 2, welcomes: 1)
+    club.sue.send(Server.welcome.give_one(Seen.of(planned_pairs(club.sue)[0])))
+
+    tab = club.sue.open_tab("/")
+    screens: List<Text> = ["", "suggestions", "welcome", "volunteers", "who-i-know"]
+    for screen in screens {
+      tab.visit("/{screen}")
+      for width in [320, 390] {
+        tab.resize(width, 800)
+        expect (screen, tab.overflows_horizontally(css("html"))) == (screen, false)
+        if screen == "volunteers" {
+          expect not tab.overflows_horizontally(css("li:last-child .load small:first-child"))
+        }
+      }
+    }
   })
 }
