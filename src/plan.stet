@@ -1,5 +1,7 @@
 // The suggestions and the planned welcomes for the drive as it stands. They aren't saved, so
 // they're never out of date.
+part plan_proof
+
 import ./matching { Need, Quota }
 import ./state { PhoneCall, State }
 import ./terms {
@@ -29,14 +31,9 @@ pub fn calls(db: State) -> Map<Text, PhoneCall> {
   // Even if both lists are confirmed in full, nobody passes their limit or their offer of welcomes.
   claim every _, call in result { is_within_offer(db, result, call) }
 
-  // Nobody is left waiting while someone who suits them has a call to spare.
-  claim every member_id: Text {
-    every call: PhoneCall {
-      if needs_caller(db, member_id) and suits(db, member_id, call) {
-        result.has(member_id) or is_used_up(db, result, call)
-      }
-    }
-  }
+  // Nobody is left waiting while a willing friend has a call to spare. One that's planned for a
+  // welcome isn't spare.
+  claim leaves_no_friend_idle(db, result)
 
   // Any other plan that reaches a member whom this one leaves out drops someone who comes first.
   claim every rival: Map<Text, PhoneCall> {
@@ -44,12 +41,40 @@ pub fn calls(db: State) -> Map<Text, PhoneCall> {
   }
 
   (wanted, free) = (needs(db), room(db))
+  places = matching.suggest(wanted, free)
+  planned = calls_for(places, wanted)
+  proof plan_is_possible(db, wanted, free, places, planned)
+  proof plan_is_full(db, wanted, free, places, planned)
+  proof plan_is_fairest(db, wanted, free, places, planned)
+
+  planned
+}
+
+fn calls_for(places: Map<Text, Quota>, wanted: Map<Text, Need>) -> Map<Text, PhoneCall> {
+  proved require every id, quota in places {
+    wanted.get(id) is some(need) and (quota.allows_welcomes or need.acquaintance_count != 0)
+  }
+
+  claim is_made_from(places, wanted, result)
+
   var planned = Map<Text, PhoneCall>()
-  for id, quota in matching.suggest(wanted, free) {
-    planned[id] = PhoneCall {
-      caller_id: quota.volunteer_id,
-      is_welcome: wanted[id].acquaintance_count == 0,
+  (ids, quotas) = (places.keys(), places.values())
+  for at, id in ids {
+    invariant every other: Text { planned.has(other) == ids[..at].has(other) }
+    invariant every other, call in planned {
+      places.get(other)?.volunteer_id == call.caller_id
+        and call.is_welcome == (wanted.get(other)?.acquaintance_count == 0)
     }
+
+    invariant every volunteer_id: Text {
+      welcomes = quotas[..at].count(quota => quota == Quota { volunteer_id, allows_welcomes: true })
+      others = quotas[..at].count(quota => quota == Quota { volunteer_id, allows_welcomes: false })
+      call_count(planned, volunteer_id) == welcomes + others
+        and welcome_count(planned, volunteer_id) <= welcomes
+    }
+
+    is_welcome = wanted[id].acquaintance_count == 0
+    planned[id] = PhoneCall { caller_id: quotas[at].volunteer_id, is_welcome }
   }
 
   planned
@@ -84,9 +109,15 @@ spec fn is_within_offer(db: State, plan: Map<Text, PhoneCall>, call: PhoneCall) 
       or welcomes_held(db, id) + welcome_count(plan, id) <= welcomes_offered(db, id))
 }
 
-spec fn is_used_up(db: State, plan: Map<Text, PhoneCall>, call: PhoneCall) -> Bool {
-  id = call.caller_id
-  call.is_welcome or calls_held(db, id) + call_count(plan, id) >= calls_offered(db, id)
+spec fn leaves_no_friend_idle(db: State, plan: Map<Text, PhoneCall>) -> Bool {
+  every member_id: Text {
+    every friend_id: Text {
+      if needs_caller(db, member_id) and is_willing(db, friend_id, member_id) {
+        plan.has(member_id)
+          or calls_held(db, friend_id) + call_count(plan, friend_id) >= calls_offered(db, friend_id)
+      }
+    }
+  }
 }
 
 // The secretary could confirm every call in this plan.
@@ -173,7 +204,13 @@ fn room(db: State) -> Map<Quota, Size> {
   claim every quota: Quota { (result.get(quota) else 0) == size_of(db, quota) }
 
   var found = Map<Quota, Size>()
-  for volunteer_id in db.volunteers.all().keys() {
+  ids = db.volunteers.all().keys()
+  for at, volunteer_id in ids {
+    invariant every quota: Quota {
+      (found.get(quota) else 0)
+        == if ids[..at].has(quota.volunteer_id) { size_of(db, quota) } else { 0 }
+    }
+
     welcomes = db.welcome_room_of(volunteer_id)
     found[Quota { volunteer_id, allows_welcomes: true }] = welcomes
     found[Quota { volunteer_id, allows_welcomes: false }] = db.room_of(volunteer_id) - welcomes

@@ -297,6 +297,18 @@ pub fn State.called_by(self, volunteer_id: Text) -> List<Text> {
   @calls.all_with_key(it => it.caller, volunteer_id).keys()
 }
 
+// The same for their welcomes alone.
+pub fn State.welcomed_by(self, volunteer_id: Text) -> List<Text> {
+  claim every id: Text {
+    result.has(id)
+      == (@calls.row(id) is some(call) and call.is_welcome and call.caller_id == volunteer_id)
+  }
+
+  claim result.all_distinct(id => id) and result.size == terms.welcomes_held(self, volunteer_id)
+
+  @calls.all_with_key(it => it.welcomer, volunteer_id).keys()
+}
+
 pub fn State.room_of(self, volunteer_id: Text) -> Size {
   claim result
     == max(0, terms.calls_offered(self, volunteer_id) - terms.calls_held(self, volunteer_id))

@@ -66,16 +66,9 @@ pub spec fn welcomes_offered(db: State, volunteer_id: Text) -> Int {
   volunteer.welcome_limit else 0
 }
 
-// Finished ones count here too. `welcomes_are_counted` claims that this index is right.
+// Finished ones count here too. `State.welcomed_by` claims that this index is right.
 pub spec fn welcomes_held(db: State, volunteer_id: Text) -> Int {
   db.calls.rows_with(it => it.welcomer, volunteer_id).size()
-}
-
-pub proof fn welcomes_are_counted(db: State, volunteer_id: Text, member_id: Text) {
-  claim db.calls.rows_with(it => it.welcomer, volunteer_id).has(member_id)
-    == (db.calls.row(member_id) is some(call)
-      and call.is_welcome
-      and call.caller_id == volunteer_id)
 }
 
 // How many more welcomes they could be given.

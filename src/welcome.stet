@@ -63,10 +63,19 @@ pub proof fn is_on_one_screen(secretary: Staff, db: State, id: Text) {
 }
 
 fn unknown_ids(db: State) -> List<Text> {
+  claim every id: Text {
+    result.has(id) == (is_undecided(db, id) and nobody_knows(db, id))
+  }
+
+  claim result.all_distinct(id => id)
+
   db.undecided_ids().filter(id => db.acquaintances(id).is_empty())
 }
 
 fn stranger(db: State, secretary: Staff, id: Text, planned_id: Text?) -> Stranger {
+  claim succeeds == (db.members.row(id) is not none)
+  claim if succeeds { result.id == id and result.planned_id == planned_id }
+
   member = access.member(db, secretary, id)
   Stranger {
     id,
