@@ -1,6 +1,7 @@
 // The suggestions and the planned welcomes for the drive as it stands. They aren't saved, so
 // they're never out of date.
 part plan_proof
+part plan_stability
 
 import ./matching { Need, Quota }
 import ./state { PhoneCall, State }
