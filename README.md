@@ -3,8 +3,8 @@
 A renewal drive for one club. It gives each lapsing member to a volunteer who knows them, and shows up the members whom nobody knows at all.
 
 1. The secretary adds or pastes the members who are due, and invites volunteers.
-2. Volunteers tick the people they know, and say how many calls they can make.
-3. The app suggests a caller for each member, least known first, and the secretary confirms. Members whom nobody knows go on a list for a personal welcome.
+2. Volunteers tick the people they know, and say how many calls they can make, and how many of those may be welcomes.
+3. The app plans a personal welcome for the members whom nobody knows, and then suggests a friend for each of the others, least known first. The secretary confirms each list, and may pick a welcomer by hand if no friend can call.
 4. Callers get an email, ring their members, and record who renews or leaves, and why.
 
 To try it, with Node 22.15 or later:
@@ -17,39 +17,45 @@ Open http://127.0.0.1:8081 and sign in with those as the secretary. Until mail i
 
 When a secretary is demoted or steps down, the invitations that they sent last are withdrawn, along with any that an earlier release saved with no sender. **Accounts that have been accepted stay,** even a second one of their own, so look through Volunteers afterward. Upgrading withdraws nothing, so if a secretary was removed under an earlier release, withdraw their invitations by hand.
 
-NOTES.md has the rules. In the code, start with src/state.stet (the data and its rules), src/access.stet (who sees what) and src/matching.stet (the suggestions). The page is in site/src.
+After an upgrade from a release with no offers of welcomes, the welcomes already given stay. No more are planned or given until volunteers offer some, which their overview asks them to do. Going back to that release takes a backup.
+
+NOTES.md has the rules. In the code, start with src/state.stet (the data and its rules), src/access.stet (who sees what) and src/plan.stet (the suggestions and the planned welcomes). The page is in site/src.
 
 ## What's proved
 
 `stet prove` shows these, taking Stet's store and sign-in on trust. Every proof stops at the server's reply, so none covers the page, or a request that panics. src/terms.stet defines the claims' words, such as "knows" and "undecided", from the saved rows.
 
-**Suggestions** (src/plan.stet, src/pairing.stet)
+**Suggestions and planned welcomes** (src/plan.stet, src/pairing.stet, src/welcome.stet)
 
 - A suggestion is for an undecided member who has no confirmed call. Its caller has ticked them, and hasn't stepped down or handed that call back.
-- Confirming every suggestion takes nobody past their limit.
-- Nobody goes without a suggestion while a willing friend has a call to spare.
-- The least known come first. Any other way of sharing out the calls that reaches a member who was left out has to drop one who is ahead of them, in the order that NOTES.md gives.
-- If confirming succeeds, each pair that was sent was still suggested and is now a call, and no other call has changed. A friend or a welcomer whom the secretary picks by hand needn't put the least known first.
+- A planned welcome is for an undecided member who has no confirmed call, and whom nobody knows. Its caller hasn't stepped down or handed that member back.
+- Confirming both lists in full takes nobody past their limit, and gives nobody a welcome beyond their offer.
+- Nobody goes without a suggestion while a willing friend has a call to spare. A call that's planned for a welcome isn't spare.
+- The least known come first, so strangers come before everyone. Any other way of sharing out both lists that reaches a member who was left out has to drop one who is ahead of them, in the order that NOTES.md gives.
+- Once any part of either list has been saved as calls, the new lists have exactly the members who were left on the old ones. Their callers may differ.
+- If confirming suggestions or giving planned welcomes succeeds, each pair that was sent was still on that very list and is now a call of that kind, and no other call has changed. A friend or a welcomer whom the secretary picks by hand needn't put the least known first.
 
 **The secretary's lists** (src/pairing.stet, src/welcome.stet). These proofs say who is listed, and not what names, dates and counts go with them.
 
-- The welcome list has exactly the undecided members whom no active volunteer knows, once each.
+- The welcome list has exactly the undecided members whom no active volunteer knows, once each, with all of the planned welcomes above and no others.
 - The suggestions screen is sent exactly the undecided members who have no caller and whom someone knows, least known first, with all of the suggestions above and no others.
 - So every undecided member without a caller is on exactly one of the two.
 
 **Every change,** even one that's added later (src/state.stet)
 
 - No change leaves someone with more calls than they offered, or with a call to a member they haven't ticked, unless it's a welcome.
-- A welcome is only given for a member whom nobody knows at that moment.
-- No call is given for a member who has decided, or to a volunteer who has stepped down or whose tick says that they handed it back. The function that gives a call refuses none that these rules allow.
+- No change gives someone more welcomes than they offered, or sets their offer below the welcomes they hold or above their limit.
+- A welcome is only given if, just before, each of the member's friends had handed the call back or had no room left.
+- No call is given for a member who has decided, or to a volunteer who has stepped down or whose tick says that they handed it back. No welcome is given to someone who is on record as having handed that member back. The function that gives a call refuses none that these rules allow.
 - No change passes a confirmed call from one person to another, or ends a call while the member's decision stands. Only the secretary gives out a call, and only the secretary or its caller ends it or records how it went.
 - No change erases a reason while its member's answer is still "Left", or replaces one unless that answer is recorded at the same moment.
-- Only the secretary changes the list of members. Only you add your ticks or set your limit.
-- A member who is removed leaves no tick, call, answer or reason in the tables.
+- Only the secretary changes the list of members. Only you add your ticks, or set your limit or your offer of welcomes. Only you add or undo your hand-backs, unless the member is removed.
+- A member who is removed leaves no tick, hand-back, call, answer or reason in the tables.
 
 **Today's mutations,** by a claim on each. The four for signing in and passwords have none, and are only tested.
 
 - Recording an answer changes only that member's answer and reason, and ends no call. Handing or taking back ends no call but that one, and changes no answer or reason.
+- Handing back puts that on record, and being taken back doesn't. Offering again clears the record. None of the three adds or removes a tick.
 - Removing a member leaves everyone else's call, answer and reason alone. Starting the next drive leaves those of the undecided alone.
 - No other mutation ends a call, or changes an answer or a reason.
 
@@ -62,7 +68,9 @@ NOTES.md has the rules. In the code, start with src/state.stet (the data and its
 
 ## What's only tested
 
-- That as many members as possible get a suggestion. Small, random drives are compared with every possible plan.
+- That as many members as possible get a suggestion or a planned welcome. Small, random drives are compared with every possible plan.
+- That the volunteer with the most room is preferred.
+- That a hand-back stays on record through ticking, unticking and the next drive.
 - That the mutations accept what they should and save what was asked, including an answer with its reason, a hand-back and next year's drive. src/drive.tests plays random drives on the server and on a plain model.
 - That a mutation with no claim of its own ends no unfinished call. src/unrelated.tests sends every mutation while it watches a call and a reason, and fails if a new one is left out.
 - That no mutation's reply gives away a reason, and no reply at all gives another volunteer a phone number. A scene is played twice with different secrets, and an outsider's replies are compared. For a reason, the outsiders are a visitor, another friend, an earlier caller and a demoted secretary.
@@ -70,7 +78,7 @@ NOTES.md has the rules. In the code, start with src/state.stet (the data and its
 - That a pasted list's phone numbers don't end up in names or hints, which every volunteer sees. Random lists with common slips are tried. A number that's written among a hint's words, or typed into the wrong field, is shown as it is.
 - That removing a secretary withdraws just the right invitations, names them and ends their links. Random histories are compared with a plain model, and there are scenes for races and for an invitation with no sender.
 - That a volunteer is refused the secretary's queries, and can't invite anyone.
-- The screens and every link on them, the totals, pasting and mail, along with stale screens, races, lost replies and crashes. test/large_club.py runs 2,000 members through the built server, and needs Python 3.
+- The screens and every link on them, the totals, pasting and mail, along with stale screens, races, lost replies and crashes. src/upgrade.tests starts on an earlier release's data. test/large_club.py runs 2,000 members through the built server, expects the secretary's screens within a second with 50 volunteers, and needs Python 3.
 
 ## What's checked as it runs
 
@@ -78,7 +86,7 @@ That only the secretary can rename or disable another volunteer is checked on ev
 
 ## Stet's page parts
 
-The page uses the starter's look, the data table, dialogs, menus, toasts, tooltips, relative times, avatars and icons. It leaves out the combobox's MultiSelect, since volunteers have to see each name to recognize it; the sortable board, since a call can go only to the few who know the member, whom a menu can list; and tabs and shortcuts, since each screen has one job and its own address. Suggestions and volunteers are plain lists, since there's nothing in them to sort or filter.
+The page uses the starter's look, the data table, dialogs, menus, toasts, tooltips, relative times, avatars and icons. It leaves out the combobox's MultiSelect, since volunteers have to see each name to recognize it; the sortable board, since a call can go only to the few who know the member, whom a menu can list; and tabs and shortcuts, since each screen has one job and its own address. Suggestions, welcomes and volunteers are plain lists, since there's nothing in them to sort or filter.
 
 ## Putting it online
 Stet's pages are experimental, and `stet doc KNOWN.pages` lists their known bugs.
