@@ -214,6 +214,9 @@ pub State is saved_state.Stored {
       rules.callers_are_friends(before, after),
     )
     proved require kept_friends
+    proved require if terms.is_valid(before) and checks.have_passed() {
+      terms.callers_are_friends(after)
+    }
 
     kept_limits = checks.keeps_rule(
       "nobody has more calls than they offered to make",
@@ -230,6 +233,9 @@ pub State is saved_state.Stored {
       rules.reasons_fit(before, after),
     )
     proved require kept_reasons
+    proved require if terms.is_valid(before) and checks.have_passed() {
+      terms.reasons_are_the_callers(after)
+    }
 
     kept_tidy = checks.keeps_rule(
       "nothing is kept about a member who has been removed",
