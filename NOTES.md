@@ -2,8 +2,7 @@
 
 ## Open questions
 
-- For a welcome, does "the most room" mean the most calls left, or the most welcomes left? Today it's calls, as for a suggestion, among those who have a welcome left.
-- If a friend hands a call back and then unticks the member, may they be given that member as a welcome? Today they may not, until they offer again.
+- What should "Undo" on "Paid already" do once the caller's room has been used, or their offer lowered? Giving the call back would pass their limit or their offer of welcomes, so today it isn't given back. Whoever pressed is asked whether to take or hand the call back as well, and nothing is saved unless they agree.
 
 ## Rules that always hold
 
@@ -18,6 +17,8 @@ A *member* is someone whose renewal is due, and has no account. A *stranger* is 
 - Only the caller and the secretary can read a member's reason for leaving. Volunteers may work out who has left, since only the reason is private.
 - Only the caller and the secretary can see a member's phone number.
 - Only the caller and the secretary can record how a call went.
+- Only the secretary can mark a member as paid already, and only from "Not called yet".
+- Marking a member changes nobody else's confirmed call, answer or reason.
 - Only you can say whom you know, how many calls you can make, and how many of those may be welcomes.
 - Only the secretary adds, edits and removes members, gives out calls, and invites volunteers.
 - There can be several secretaries. Each can read every reason, including those recorded before they took over.
@@ -30,7 +31,7 @@ A *member* is someone whose renewal is due, and has no account. A *stranger* is 
 
 - A suggestion never pairs strangers, and a planned welcome is only for a member whom nobody knows.
 - Nobody is planned or given more welcomes than they offered, or passes their limit, even if both lists are confirmed in full.
-- An offer of welcomes is from zero up to the limit, and is never set below the welcomes held, finished or not. Someone who hasn't said gets none. Welcomes from before there were offers stay, and count.
+- An offer of welcomes is from zero up to the limit, and is never set below the welcomes held, finished or not, apart from those waived. Someone who hasn't said gets none. Welcomes from before there were offers stay, and count.
 - Neither a suggestion nor a planned welcome ever moves a confirmed call.
 - Welcomes and suggestions share the same limits. The members with the fewest acquaintances are placed first, so strangers come first. Nobody goes without if rearranging both lists would fit them in without dropping someone ahead of them.
 - An offer that no stranger needs holds nothing back from friends.
@@ -42,14 +43,16 @@ A *member* is someone whose renewal is due, and has no account. A *stranger* is 
 - A volunteer who hands a member back isn't planned or given that member's welcome, even next drive, until they offer again. Neither step counts as knowing the member. Being taken back isn't remembered.
 - An undecided member without a caller is on the welcome list or the suggestions screen, and never on both.
 - No call is suggested, planned or given for a member who has decided, or to a volunteer who has stepped down.
-- Nobody has more calls than they offered to make. A limit is for the whole drive, so a finished call still counts.
+- Nobody has more calls than they offered to make. A limit is for the whole drive, so a finished call still counts, unless it's waived.
+- A call is *waived* for as long as its member is marked as paid already. It stays with its caller, and counts toward neither their limit nor their offer of welcomes. The member counts as renewed.
+- Undoing "Paid already" never takes the caller past their limit or their offer of welcomes.
 - A confirmed call ends only when it's handed back or taken back, its member is removed, or it's finished and the next drive starts.
 - A confirmed call never changes hands. Until the member has decided, its caller can hand it back, and the secretary can take it back.
 
 ## Other rules that a user would notice
 
 - Of two members who are equally well known, the one who is due sooner is placed first, and then the one who was entered first.
-- A call or a welcome goes to the volunteer with the most calls left. Both lists are shuffled if that fits another member in, so a member's caller can change until it's confirmed.
+- A call or a welcome goes to the volunteer with the most calls left, whatever welcomes they have left. Both lists are shuffled if that fits another member in, so a member's caller can change until it's confirmed.
 - A member is suggested or planned however far off their renewal is. So if the next drive starts early, someone who has just renewed can take the call of someone better known who is lapsing now.
 - A member whose friends can't or won't call waits on the suggestions screen, with no welcome planned. The secretary may pick a welcomer there, which counts toward that volunteer's offer of welcomes.
 - A welcomer's card reads the same whether or not anyone knew the member.
@@ -57,11 +60,15 @@ A *member* is someone whose renewal is due, and has no account. A *stranger* is 
 - "Confirm" and "Give" save nothing if their pair has changed since it was shown, and nor do "Confirm all" and "Give all" if any has.
 - A volunteer may leave their offer of welcomes blank, and their overview goes on asking for it.
 - A friend who hands a call back still counts as knowing the member, but isn't given them again until they offer to be.
-- Someone who hands a welcome back and then ticks the member can be given the call as a friend. If they untick them, the hand-back still stands.
+- Someone who hands a welcome back and then ticks the member can be given the call as a friend. If they untick them, the hand-back still stands. So does that of a friend who hands a call back and then unticks the member.
 - A secretary who ends their own call has handed it back, whichever screen they did it on.
-- A volunteer can't untick someone they're calling as a friend, or lower their limit below the calls they have.
+- A volunteer can't untick someone they're calling as a friend, or lower their limit below the calls that count toward it.
 - A volunteer who steps down no longer counts as knowing anyone. Their calls stay until the secretary takes them back.
 - The secretary can record an answer for a member who has no caller. Only a secretary can then read the reason, and one who is demoted no longer can.
+- "Paid already" is on the member's screen alone. For a member who has no caller, it's the same as "Renewing".
+- A waived call's card stays among the caller's finished ones, and says "Paid already. No need to ring." Every other count of a volunteer's calls leaves it out.
+- The caller or the secretary may undo "Paid already". If the caller has room, the call is theirs to make again, even if they've stepped down, or it's a welcome and a friend is now free. A welcome from before there were offers needs no offer, while theirs is blank.
+- Neither "Paid already" nor its "Undo" sends an email.
 - Leaving needs a reason, which may be "Would rather not say". Undoing the answer erases it.
 - Every volunteer sees the drive's totals.
 - Whoever removes a secretary is shown the names and addresses withdrawn, until they close the message, and can invite each again from it.
