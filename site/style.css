@@ -108,6 +108,7 @@ h2 { font-size: 1.25rem }
 .call > :not(dialog), .drive > *, .stranger > *, .reason > * { margin-block: 0 }
 .small-print:empty { display: none }
 .call .badge { flex: none }
+.call .hint { margin: 0; overflow-wrap: anywhere }
 .call .person strong { font-size: 1.1rem }
 .call.finished { align-self: start; background: none }
 .phone { display: inline-flex; align-items: center; gap: .5rem; font-size: 1.35rem; font-weight: 600; text-decoration: none }

@@ -247,3 +247,24 @@ test "every member in a paste is either added or named as skipped" (seed: u32)
     }
   })
 }
+
+test "a member's screen has their name and due date once, and says if they're late"
+    with scenarios, test_tabs {
+  play(() => {
+    Club { sue, mo, ned, una, .. } = small_club()
+    tab = sue.open_tab("/members/{mo}")
+    shown = tab.texts(css("main"))[0]
+    expect ["Mo", "Mar 10, 2027", "Tuesday doubles"].all(
+      part => shown.split_text(part).list().size == 2
+    )
+    expect tab.texts(css("main hgroup p")) == ["Renewal due Mar 10, 2027"]
+
+    tab.visit("/members/{una}")
+    expect tab.texts(css("main hgroup p")) == ["Renewal due Mar 1, 2027 · today"]
+    tab.visit("/members/{ned}")
+    expect tab.texts(css("main hgroup p")) == ["Renewal due Feb 20, 2027 · 9 days overdue"]
+    expect tab.count(css(".due")) == 1
+    tab.click("Ned is renewing")
+    expect tab.texts(css("main hgroup p")) == ["Renewal due Feb 20, 2027"]
+  })
+}

@@ -8,6 +8,7 @@ import ../../share/answers { Cause, Reason, Status }
 import ../../src/calling { CallSheet }
 import ./parts { DueDate, PersonTag, StatusBadge }
 
+// A card that isn't on "My calls" is on the member's screen, whose heading has their name and date.
 pub view CallCard(sheet: CallSheet, is_mine: Bool) {
   live member = sheet.details
   live status = sheet.standing.status
@@ -48,14 +49,18 @@ pub view CallCard(sheet: CallSheet, is_mine: Bool) {
     tabindex="-1"
   >
     <div class="row spread">
-      <PersonTag name={@member.name} note={@member.hint}/>
+      if is_mine {
+        <PersonTag name={@member.name} note={@member.hint}/>
+      } else {
+        <p class="hint muted">{@member.hint}</p>
+      }
       <StatusBadge status={@status}/>
     </div>
     if sheet.reason is some(reason) { <ReasonNote reason={reason}/> }
     if not @status.is_decided() {
       <div class="row spread">
         <PhoneLink number={@member.phone}/>
-        <DueDate due={@member.due}/>
+        if is_mine { <DueDate due={@member.due}/> }
       </div>
       if sheet.is_welcome {
         <p class="inset">

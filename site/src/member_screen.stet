@@ -8,7 +8,7 @@ import ../../src/roster
 import ./call_card { CallCard }
 import ./layout { Shell }
 import ./member_forms { EditMemberDialog }
-import ./parts { PersonTag }
+import ./parts { Lateness, PersonTag }
 
 view MemberScreen(id: Text) at "/members/{id}" in Shell {
   live file = await Server.roster.one(id)
@@ -33,7 +33,13 @@ view MemberScreen(id: Text) at "/members/{id}" in Shell {
 
   <title>{@member.name}</title>
   <header>
-    <hgroup><h1>{@member.name}</h1><p>"Renewal due {locale.date(@member.due)}"</p></hgroup>
+    <hgroup>
+      <h1>{@member.name}</h1>
+      <p>
+        "Renewal due {locale.date(@member.due)}"
+        if not @file.sheet.standing.status.is_decided() { <Lateness due={@member.due}/> }
+      </p>
+    </hgroup>
     <button class="ghost" on.click={remove()}><Icon name={icons.trash}/>"Remove"</button>
     <button on.click={@is_editing = true}><Icon name={icons.pencil}/>"Edit"</button>
   </header>

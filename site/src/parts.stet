@@ -38,6 +38,17 @@ pub view DueDate(due: time.Date) {
   }
 }
 
+// This follows a due date that's written out, once that day has come.
+pub view Lateness(due: time.Date) {
+  live days_late = time.days_between(due, @today else due)
+
+  if @days_late > 0 {
+    " · " <DueDate due={due}/>
+  } else if @days_late == 0 {
+    " · " <small class="due warning">"today"</small>
+  }
+}
+
 pub view EmptyState(title: Str, children: view()) {
   <div class="empty">
     <h2>{title}</h2>
