@@ -68,8 +68,8 @@ fn set_up_users(name: Str) -> Customer {
     people: [volunteer],
     staff: [copy sue],
     staff_only: [
-      "/_calls/next_drive/*", "/_calls/pairing/*", "/_calls/people/*", "/_calls/roster/*",
-      "/_calls/welcome/*",
+      "/_calls/calling/mark_paid", "/_calls/next_drive/*", "/_calls/pairing/*", "/_calls/people/*",
+      "/_calls/roster/*", "/_calls/welcome/*",
     ],
     refused: [(signed_out, "/_calls/account/me")],
     leavers: [(leaver, sue.new_call(Server.people.set_disabled(leaver_id, true)))],
@@ -201,6 +201,7 @@ fn pry(outsider: TestClient, club: Club) {
   _ = outsider.post_call(Server.calling.record(seen, :renewed))
   _ = outsider.post_call(Server.calling.record_leaving(seen, lost_job))
   _ = outsider.post_call(Server.calling.release(seen))
+  _ = outsider.post_call(Server.calling.mark_paid(seen))
   act_as_secretary(outsider, pair(club.mo, club.ann_id), [seen.value])
 }
 
@@ -216,7 +217,7 @@ fn act_as_secretary(outsider: TestClient, wanted: Pair, finished: List<Standing>
 
 // Has the volunteer use each of their mutations, so that the test has an example of it.
 fn work_through_calls(sue: TestClient, volunteer: TestClient, volunteer_id: Str, name: Str) {
-  ids = [1, 2, 3].map(n => add_member(sue, "Friend {n} of {name}", "2027-03-10", "555 {name}"))
+  ids = [1, 2, 3, 4].map(n => add_member(sue, "Friend {n} of {name}", "2027-03-10", "555 {name}"))
   offer(volunteer, 9, ids, welcomes: 5)
   for id in ids { sue.send(Server.pairing.choose(pair(id, volunteer_id))) }
   reason = Reason { cause: :cost, note: "Told {name} in confidence" }
@@ -225,4 +226,5 @@ fn work_through_calls(sue: TestClient, volunteer: TestClient, volunteer_id: Str,
   volunteer.send(Server.calling.release(seen_by(volunteer, ids[2])))
   volunteer.send(Server.ticks.set_known(ids[2], false))
   volunteer.send(Server.ticks.offer_again(ids[2]))
+  sue.send(Server.calling.mark_paid(seen_by(volunteer, ids[3])))
 }

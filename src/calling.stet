@@ -1,11 +1,11 @@
 // Making a call: what the caller needs to know, and recording how it went.
 import calls { Seen }
-import server/backend { Tx, User }
+import server/backend { Staff, Tx, User }
 import server/private_rows { Private }
 import ../share/answers { Reason, Status }
 import ../share/details { Details }
 import ./access
-import ./state { HandBack, Outcome, SavedReason, State }
+import ./state { HandBack, Outcome, PhoneCall, SavedReason, State, Waiver }
 import ./terms
 
 // Where a member stood when someone pressed a button. Nothing is saved if this has changed since.
@@ -75,10 +75,11 @@ export mutation record(
   status: Status,
 ) {
   claim terms.disturbs_only(old db, db, seen.value.member_id)
-    and identical(db.calls, (old db).calls)
+    and terms.keeps_calls(old db, db, seen.value.member_id)
 
   id = checked_id(db, user, seen)
   if status is :left { fail calls.invalid("Say why they're leaving.") }
+  end_waiver(edit db, id)
   db.outcomes.put(id, Outcome { status, recorded: tx.now })
   db.reasons.remove(id)
 }
@@ -93,15 +94,59 @@ export mutation record_leaving(
   claim terms.disturbs_only(old db, db, seen.value.member_id)
 
   // This is the one mutation that holds a reason, and it saves nothing else that could carry it.
-  claim identical(db, State { ..old db, outcomes: db.outcomes, reasons: db.reasons })
+  claim identical(db, State {
+    ..old db,
+    calls: db.calls,
+    outcomes: db.outcomes,
+    reasons: db.reasons,
+  })
+
+  claim terms.keeps_calls(old db, db, seen.value.member_id)
   claim if succeeds {
     db.outcomes.row(seen.value.member_id) == Outcome { status: :left, recorded: tx.now }
+      and db.calls.row(seen.value.member_id)?.waiver is none
   }
 
   id = checked_id(db, user, seen)
+  end_waiver(edit db, id)
   db.outcomes.put(id, Outcome { status: :left, recorded: tx.now })
   saved = SavedReason { cause: reason.cause, note: reason.note }
   db.reasons.put(id, Private(db.caller_of(id) else "", saved))
+}
+
+// The member has renewed without being rung, so any call to them is waived.
+export mutation mark_paid(secretary: Staff, edit db: State, edit tx: Tx, seen: Seen<Standing>) {
+  spec member_id = seen.value.member_id
+  claim terms.disturbs_only(old db, db, member_id) and terms.keeps_calls(old db, db, member_id)
+  claim if succeeds { ((old db).outcomes.row(member_id)?.status else :due) is :due }
+
+  id = seen.value.member_id
+  (name, status) = (access.member(db, secretary, id).name, db.status_of(id))
+  if status is not :due {
+    why = "{name} is now down as “{status.label}”, so they weren't marked as paid already."
+    seen.check_unchanged(standing_of(db, id), why)
+    fail calls.invalid(why)
+  }
+
+  seen.check_unchanged(standing_of(db, id))
+  db.outcomes.put(id, Outcome { status: :renewed, recorded: tx.now })
+  db.reasons.remove(id)
+  call = db.calls.get(id) else return
+  predates_offers = call.is_welcome and db.volunteers.get(call.caller_id)?.welcome_limit is none
+  db.calls.put(id, PhoneCall { ..call, waiver: Waiver { predates_offers } })
+}
+
+// Any new answer replaces "Paid already", and then the call counts again.
+fn end_waiver(edit db: State, id: Text) {
+  call = db.calls.get(id) else return
+  if call.waiver is none { return }
+  if not db.can_reopen(id) {
+    fail calls.invalid(
+      "{db.name_of(call.caller_id)} no longer has room for this call, so nothing was changed."
+    )
+  }
+
+  db.calls.put(id, PhoneCall { ..call, waiver: none })
 }
 
 // The caller hands a call back, or the secretary takes it back.

@@ -2,7 +2,7 @@
 // after it, and looks only at the rows that changed.
 import server/members { Members }
 import ./roles { secretary_rank }
-import ./state { PhoneCall, State }
+import ./state { State }
 import ./terms
 
 // ## Who may change what
@@ -42,13 +42,24 @@ fn keeps_welcome_limit(before: State, after: State, id: Str) -> Bool {
 
 pub fn no_call_moves(before: State, after: State) -> Bool {
   after.calls.all_changes(before.calls, (_, old_call, new_call) => {
-    old_call is none or new_call is none or old_call == new_call
+    (some(was), some(call)) = (old_call, new_call) else return true
+    call.caller_id == was.caller_id and call.is_welcome == was.is_welcome
   })
 }
 
-pub fn only_hands_back(before: State, after: State, user_id: Str) -> Bool {
-  after.calls.all_changes(before.calls, (_, old_call, new_call) => {
-    old_call?.caller_id == user_id and new_call is none
+// A caller may hand a call back, or undo its waiver.
+pub fn only_own_calls(before: State, after: State, user_id: Str) -> Bool {
+  after.calls.all_changes(before.calls, (_, old_call, _) => old_call?.caller_id == user_id)
+}
+
+pub fn only_waives_untried(before: State, after: State, is_secretary: Bool) -> Bool {
+  after.calls.all_changes(before.calls, (member_id, _, new_call) => {
+    call = new_call else return true
+    waiver = call.waiver else return true
+    is_secretary
+      and before.status_of(member_id) is :due
+      and not (waiver.predates_offers
+        and before.volunteers.get(call.caller_id)?.welcome_limit is not none)
   })
 }
 
@@ -71,16 +82,18 @@ pub fn invitations_have_senders(db: State, accounts: Members) -> Bool {
 
 // This is only about the moment that it's given. A welcome stays if someone ticks the member later.
 pub fn welcomes_replace_no_friend(before: State, after: State) -> Bool {
-  after.calls.all_changes(before.calls, (member_id, _, new_call) => {
-    new_call?.is_welcome != true or not before.has_free_friend(member_id)
+  after.calls.all_changes(before.calls, (member_id, old_call, new_call) => {
+    old_call is not none or new_call?.is_welcome != true or not before.has_free_friend(member_id)
   })
 }
 
-// `within_limits` keeps a volunteer who has any call from being removed.
+// `within_limits` keeps a volunteer who has a call that counts from being removed.
 pub fn within_welcome_limits(before: State, after: State) -> Bool {
-  new_welcomes_fit = after.calls.all_changes(before.calls, (_, _, new_call) => {
+  new_welcomes_fit = after.calls.all_changes(before.calls, (_, old_call, new_call) => {
     call = new_call else return true
     not call.is_welcome
+      or call.waiver is not none
+      or (old_call is some(waived) and after.needs_no_offer(waived))
       or after.welcome_count(call.caller_id) <= after.welcome_limit_of(call.caller_id)
   })
 
@@ -94,8 +107,8 @@ pub fn within_welcome_limits(before: State, after: State) -> Bool {
 }
 
 pub fn new_calls_are_wanted(before: State, after: State) -> Bool {
-  after.calls.all_changes(before.calls, (member_id, _, new_call) => {
-    call = new_call else return true
+  after.calls.all_changes(before.calls, (member_id, old_call, new_call) => {
+    (none, some(call)) = (old_call, new_call) else return true
     not after.status_of(member_id).is_decided()
       and after.is_active(call.caller_id)
       and if call.is_welcome {
@@ -149,19 +162,18 @@ pub fn callers_are_friends(before: State, after: State) -> Bool {
   })
 
   needed_ticks_stay = after.ticks.all_changes(before.ticks, ((member_id, caller_id), _, tick) => {
-    tick is not none or after.calls.get(member_id) != PhoneCall { caller_id, is_welcome: false }
+    tick is not none or not after.calls_as_friend(caller_id, member_id)
   })
 
   calls_have_ticks and needed_ticks_stay
 }
 
-// This can be broken by adding a call, or by lowering a limit.
+// This can be broken by adding a call, undoing a waiver or lowering a limit.
 pub fn within_limits(before: State, after: State) -> Bool {
-  new_calls_fit = after.calls.all_new_values(
-    before.calls,
-    call => call.caller_id,
-    id => after.call_count(id) <= after.limit_of(id),
-  )
+  new_calls_fit = after.calls.all_changes(before.calls, (_, _, new_call) => {
+    call = new_call else return true
+    call.waiver is not none or after.call_count(call.caller_id) <= after.limit_of(call.caller_id)
+  })
 
   new_limits_fit = after.volunteers.all_changes(before.volunteers, (id, _, _) => {
     after.limit_of(id) >= before.limit_of(id) or after.call_count(id) <= after.limit_of(id)
@@ -177,6 +189,16 @@ pub fn offers_fit(before: State, after: State) -> Bool {
 }
 
 fn offer_fits(db: State, id: Str) -> Bool { db.welcome_limit_of(id) <= db.limit_of(id) }
+
+// Otherwise a call that has to be made wouldn't count toward a limit.
+pub fn waivers_fit(before: State, after: State) -> Bool {
+  after.calls.all_changes(before.calls, (id, _, _) => waiver_fits(after, id))
+    and after.outcomes.all_changes(before.outcomes, (id, _, _) => waiver_fits(after, id))
+}
+
+fn waiver_fits(db: State, member_id: Str) -> Bool {
+  db.calls.get(member_id)?.waiver is none or db.status_of(member_id) is :renewed
+}
 
 // Whoever owns a reason can read it, so its owner has to be right.
 pub fn reasons_fit(before: State, after: State) -> Bool {

@@ -53,15 +53,26 @@ pub data Tick { will_call: Bool = true }
 // A volunteer's word that they won't welcome a member. It doesn't say that they know them.
 pub data HandBack {}
 
+// The secretary's word that a call needn't be made, since its member has paid already.
+// `predates_offers` marks a welcome that an earlier release gave, to someone who had offered none.
+pub data Waiver { predates_offers: Bool }
+
 // A call that the secretary has confirmed. A welcome is for a member whom no friend could call at
 // the time.
-pub data PhoneCall { caller_id: Text, is_welcome: Bool }
+pub data PhoneCall { caller_id: Text, is_welcome: Bool, waiver: Waiver? = none }
 
-pub data CallIndexes { caller: store.Index<Text>, welcomer: store.Index<Text> }
+// Each is by the caller's id. The last two leave out a waived call, which uses up no offer.
+pub data CallIndexes {
+  caller: store.Index<Text>,
+  counted: store.Index<Text>,
+  welcomer: store.Index<Text>,
+}
 
 pub CallIndexes is store.Indexes<Text, PhoneCall> {
   fn add_keys(edit self, _member_id: Text, call: PhoneCall) {
     @caller.add(call.caller_id)
+    if call.waiver is not none { return }
+    @counted.add(call.caller_id)
     if call.is_welcome { @welcomer.add(call.caller_id) }
   }
 }
@@ -165,7 +176,7 @@ pub State is saved_state.Stored {
 
     kept_calls = tx.keeps_rule(
       "only the secretary gives out a call, or ends someone else's",
-      is_secretary or rules.only_hands_back(before, after, tx.user_id),
+      is_secretary or rules.only_own_calls(before, after, tx.user_id),
     )
     proved require kept_calls
 
@@ -174,6 +185,12 @@ pub State is saved_state.Stored {
       is_secretary or rules.only_own_outcomes(before, after, tx.user_id),
     )
     proved require kept_news
+
+    kept_waivers = tx.keeps_rule(
+      "only the secretary waives a call, and only before it's been tried",
+      rules.only_waives_untried(before, after, is_secretary),
+    )
+    proved require kept_waivers
 
     kept_welcomes = tx.keeps_rule(
       "a welcome is only given while no friend could take the call",
@@ -228,6 +245,12 @@ pub State is saved_state.Stored {
       checks.keeps_rule("nobody offers more welcomes than calls", rules.offers_fit(before, after))
     proved require kept_shares
 
+    kept_paid = checks.keeps_rule(
+      "a call is only waived while its member has renewed",
+      rules.waivers_fit(before, after),
+    )
+    proved require kept_paid
+
     kept_reasons = checks.keeps_rule(
       "a reason belongs to the caller of a member who left",
       rules.reasons_fit(before, after),
@@ -272,7 +295,7 @@ pub fn State.limit_of(self, volunteer_id: Str) -> Limit {
 }
 
 pub fn State.call_count(self, volunteer_id: Str) -> Int {
-  @calls.count_by(it => it.caller, volunteer_id)
+  @calls.count_by(it => it.counted, volunteer_id)
 }
 
 // Nor does someone get a welcome until they've offered one.
@@ -291,23 +314,31 @@ pub fn State.welcome_count(self, volunteer_id: Str) -> Int {
   @calls.count_by(it => it.welcomer, volunteer_id)
 }
 
-// The ids of the members whose calls this volunteer has, finished or not.
+// The ids of the members whose calls this volunteer has, finished, waived or not.
 pub fn State.called_by(self, volunteer_id: Text) -> List<Text> {
-  // The claims about limits count calls by this index too, so these say that it leaves none out.
   claim every id: Text {
     result.has(id) == (@calls.row(id)?.caller_id == volunteer_id)
   }
 
-  claim result.all_distinct(id => id) and result.size == terms.calls_held(self, volunteer_id)
+  claim result.all_distinct(id => id)
 
   @calls.all_with_key(it => it.caller, volunteer_id).keys()
 }
 
-// The same for their welcomes alone.
+// The same for the calls that count toward their limit.
+pub fn State.counted_for(self, volunteer_id: Text) -> List<Text> {
+  // The claims about limits count calls by this index too, so these say that it leaves none out.
+  claim every id: Text { result.has(id) == terms.counts_for(self, volunteer_id, id) }
+  claim result.all_distinct(id => id) and result.size == terms.calls_held(self, volunteer_id)
+
+  @calls.all_with_key(it => it.counted, volunteer_id).keys()
+}
+
+// The same for the welcomes among those.
 pub fn State.welcomed_by(self, volunteer_id: Text) -> List<Text> {
   claim every id: Text {
     result.has(id)
-      == (@calls.row(id) is some(call) and call.is_welcome and call.caller_id == volunteer_id)
+      == (terms.counts_for(self, volunteer_id, id) and @calls.row(id)?.is_welcome == true)
   }
 
   claim result.all_distinct(id => id) and result.size == terms.welcomes_held(self, volunteer_id)
@@ -330,11 +361,31 @@ pub fn State.welcome_room_of(self, volunteer_id: Text) -> Size {
   min(unused, @room_of(volunteer_id))
 }
 
+// Whether this call is a welcome that its caller may hold without having offered it.
+pub fn State.needs_no_offer(self, call: PhoneCall) -> Bool {
+  call.waiver?.predates_offers == true and @volunteers.get(call.caller_id)?.welcome_limit is none
+}
+
+// Returns false if the member's call is waived, and its caller's room has gone since.
+pub fn State.can_reopen(self, member_id: Text) -> Bool {
+  call = @calls.get(member_id) else return true
+  if call.waiver is none { return true }
+  if call.is_welcome and not @needs_no_offer(call) {
+    @welcome_room_of(call.caller_id) > 0
+  } else {
+    @room_of(call.caller_id) > 0
+  }
+}
+
 pub fn State.caller_of(self, member_id: Str) -> Text? {
   // The rules share this too, and it decides who can read a reason.
   claim if @calls.row(member_id) is some(call) { result == call.caller_id } else { result is none }
 
   @calls.get(member_id)?.caller_id
+}
+
+pub fn State.calls_as_friend(self, volunteer_id: Str, member_id: Str) -> Bool {
+  @calls.get(member_id) is some(call) and call.caller_id == volunteer_id and not call.is_welcome
 }
 
 pub fn State.caller_name(self, member_id: Str) -> Text? {

@@ -46,6 +46,17 @@ fn give(edit db: State, member_id: Str, caller_id: Str, is_welcome: Bool = false
   db.calls.put(member_id, PhoneCall { caller_id, is_welcome })
 }
 
+// Marks a member who has a caller as paid already.
+fn waive(edit db: State, member_id: Str, predates_offers: Bool = false) {
+  _ = db.calls.update(member_id, call => { call.waiver = Waiver { predates_offers } })
+  mark(edit db, member_id, :renewed)
+}
+
+fn reopen(edit db: State, member_id: Str) {
+  _ = db.calls.update(member_id, call => { call.waiver = none })
+  mark(edit db, member_id, :due)
+}
+
 fn mark(edit db: State, member_id: Str, status: Status) {
   db.outcomes.put(member_id, Outcome { status, recorded: Moment.epoch() })
 }
@@ -55,8 +66,12 @@ fn explain(edit db: State, member_id: Str, owner: Str, note: Note = "") {
 }
 
 // Returns whether the rules let this user make this edit. Sue is the secretary.
-fn is_allowed(user_id: Str, now: Moment = Moment.epoch(), make_edit: fn(edit State)) -> Bool {
-  before = sample_state()
+fn is_allowed(
+  user_id: Str,
+  now: Moment = Moment.epoch(),
+  before: State = sample_state(),
+  make_edit: fn(edit State),
+) -> Bool {
   role = if user_id == "sue" { secretary_rank } else { 0 }
   var after = copy before, tx = saved_state.fake_tx(user_id, now, role)
   make_edit(edit after)
@@ -123,6 +138,7 @@ test "only you can set your limit, and your offer of welcomes" {
 
 test "a confirmed call never changes hands" {
   expect not is_allowed("sue", db => give(edit db, "mo", "bo"))
+  expect not is_allowed("sue", db => give(edit db, "mo", "ann", is_welcome: true))
 }
 
 test "only the secretary gives out a call, or ends someone else's" {
@@ -136,6 +152,45 @@ test "only the caller and the secretary record how a call went" {
   expect is_allowed(each("ann", "sue"), db => mark(edit db, "mo", :renewed))
   expect not is_allowed("bo", db => mark(edit db, "mo", :renewed))
   expect not is_allowed("bo", db => explain(edit db, "ned", "ann"))
+}
+
+test "only the secretary waives a call, and only before it's been tried" {
+  (user_id, status) = (each("ann", "bo", "sue"), Status.all[each(0..5)])
+  var before = sample_state()
+  mark(edit before, "mo", status)
+  expect is_allowed(user_id, before: before, db => waive(edit db, "mo"))
+    == (user_id == "sue" and status is :due)
+  expect not is_allowed("sue", db => waive(edit db, "mo", predates_offers: true))
+}
+
+test "a call is only waived while its member has renewed" {
+  var before = sample_state()
+  waive(edit before, "mo")
+  expect not is_allowed("sue", before: before, db => mark(edit db, "mo", :due))
+  expect not is_allowed("sue", db => {
+    waive(edit db, "mo")
+    db.outcomes.remove("mo")
+  })
+}
+
+test "undoing a waiver can't pass a limit" {
+  (user_id, is_room_used) = (each("ann", "bo", "sue"), each(true, false))
+  var before = sample_state()
+  waive(edit before, "mo")
+  if is_room_used { give(edit before, "pat", "ann") }
+  expect is_allowed(user_id, before: before, db => reopen(edit db, "mo"))
+    == (user_id != "bo" and not is_room_used)
+}
+
+test "nor an offer of welcomes, unless the welcome is older and the offer is blank" {
+  welcomes: Limit? = each(none, 0, 1)
+  predates_offers = each(true, false)
+  var before = sample_state()
+  give(edit before, "una", "bo", is_welcome: true)
+  waive(edit before, "una", predates_offers)
+  offer(edit before, "bo", 2, welcomes)
+  expect is_allowed("sue", before: before, db => reopen(edit db, "una"))
+    == (welcomes == 1 or (welcomes is none and predates_offers))
 }
 
 test "a welcome is only given while no friend could take the call" {

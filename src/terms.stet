@@ -47,9 +47,14 @@ pub spec fn calls_offered(db: State, volunteer_id: Text) -> Int {
   volunteer.limit else 0
 }
 
-// Finished calls count too. The app fills this index, so `State.called_by` claims that it's right.
+// A finished call counts too, unless it's waived.
+pub spec fn counts_for(db: State, volunteer_id: Text, member_id: Text) -> Bool {
+  db.calls.row(member_id) is some(call) and call.caller_id == volunteer_id and call.waiver is none
+}
+
+// How many count. The app fills this index, so `State.counted_for` claims that it's right.
 pub spec fn calls_held(db: State, volunteer_id: Text) -> Int {
-  db.calls.rows_with(it => it.caller, volunteer_id).size()
+  db.calls.rows_with(it => it.counted, volunteer_id).size()
 }
 
 pub spec fn calls_left(db: State, volunteer_id: Text) -> Int {
@@ -66,7 +71,7 @@ pub spec fn welcomes_offered(db: State, volunteer_id: Text) -> Int {
   volunteer.welcome_limit else 0
 }
 
-// Finished ones count here too. `State.welcomed_by` claims that this index is right.
+// How many of those are welcomes. `State.welcomed_by` claims that this index is right.
 pub spec fn welcomes_held(db: State, volunteer_id: Text) -> Int {
   db.calls.rows_with(it => it.welcomer, volunteer_id).size()
 }
@@ -117,6 +122,16 @@ pub spec fn disturbs_nobody(before: State, after: State) -> Bool {
 
 pub spec fn disturbs_only(before: State, after: State, member_id: Text) -> Bool {
   every id: Text { id == member_id or is_undisturbed(before, after, id) }
+}
+
+// No call has begun, ended or changed, except that this member's may have gained or lost a waiver.
+pub spec fn keeps_calls(before: State, after: State, member_id: Text) -> Bool {
+  (old_call, new_call) = (before.calls.row(member_id), after.calls.row(member_id))
+  new_call?.caller_id == old_call?.caller_id
+    and new_call?.is_welcome == old_call?.is_welcome
+    and every id: Text {
+      id == member_id or identical(after.calls.row(id), before.calls.row(id))
+    }
 }
 
 pub spec fn knows_the_same(before: State, after: State) -> Bool {

@@ -4,7 +4,7 @@ import extra/text_order
 import server/backend { User }
 import ../share/answers { Offer }
 import ./access { Face }
-import ./state { HandBack, PhoneCall, State, Tick, Volunteer }
+import ./state { HandBack, State, Tick, Volunteer }
 import ./terms
 
 pub data TickRow {
@@ -46,7 +46,7 @@ export mutation set_known(user: User, edit db: State, member_id: Text, is_known:
   name = access.face(db, user, member_id).name
   if is_known {
     db.ticks.put((member_id, user.id), Tick {})
-  } else if db.calls.get(member_id) == PhoneCall { caller_id: user.id, is_welcome: false } {
+  } else if db.calls_as_friend(user.id, member_id) {
     fail calls.invalid("You're {name}'s caller. Hand the call back before you untick them.")
   } else {
     // Otherwise a call that they had handed back could be planned for them as a welcome.

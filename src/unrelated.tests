@@ -100,9 +100,9 @@ test "no mutation disturbs a call or a reason that it isn't about" {
   set_time_limit(5m)
   play(() => {
     (sue, (tom, tom_id), since) = (signed_in("sue"), invited("tom", role), checkpoint())
-    names: List<Text> = ["Mo", "Ned", "Pat", "Quin", "Rex", "Una", "Yul", "Zoe"]
+    names: List<Text> = ["Mo", "Ned", "Pat", "Quin", "Rex", "Sam", "Una", "Yul", "Zoe"]
     ids = names.map(name => add_member(sue, name, "2027-03-10"))
-    [mo, ned, pat, quin, rex, una, yul, zoe] = ids else panic("there are eight")
+    [mo, ned, pat, quin, rex, sam, una, yul, zoe] = ids else panic("there are nine")
     offer(tom, 9, [mo, ned])
     confirm_all(sue)
     tom.send(Server.calling.record_leaving(standing(sue, mo), bad_knee))
@@ -115,11 +115,14 @@ test "no mutation disturbs a call or a reason that it isn't about" {
     watch.send(sue, Server.pairing.choose(pair(pat, tom_id)))
     watch.send(sue, Server.pairing.confirm_one(Seen.of(pair(quin, tom_id))))
     watch.send(sue, Server.pairing.confirm(Seen.of([pair(rex, tom_id)])))
+    watch.send(sue, Server.calling.mark_paid(standing(sue, sam)))
     watch.send(sue, Server.welcome.ask(pair(una, tom_id)))
     watch.send(sue, Server.welcome.give_one(Seen.of(pair(yul, tom_id))))
     watch.send(sue, Server.welcome.give(Seen.of([pair(zoe, tom_id)])))
     watch.send(tom, Server.calling.record(standing(sue, pat), :renewed))
     watch.send(tom, Server.calling.record_leaving(standing(sue, quin), bad_knee))
+    watch.send(sue, Server.calling.mark_paid(standing(sue, yul)))
+    watch.send(tom, Server.calling.record(standing(sue, yul), :due))
     watch.send(tom, Server.calling.release(standing(sue, rex)))
     watch.send(tom, Server.ticks.set_known(rex, false))
     for id in [mo, ned, rex] { watch.send(tom, Server.ticks.offer_again(id)) }
