@@ -12,7 +12,13 @@ import ./terms
 pub data Standing { member_id: Text, caller_id: Text?, status: Status, recorded: Moment? }
 
 // What the caller and the secretary see of a member.
-pub data CallSheet { standing: Standing, details: Details, is_welcome: Bool, reason: Reason? }
+pub data CallSheet {
+  standing: Standing,
+  details: Details,
+  is_welcome: Bool,
+  is_waived: Bool,
+  reason: Reason?,
+}
 
 pub data MyCalls { limit: Int?, sheets: List<CallSheet> }
 
@@ -44,6 +50,7 @@ pub fn call_sheet(db: State, user: User, member_id: Text) -> CallSheet {
     standing: standing_of(db, member_id),
     details: member.details(),
     is_welcome: db.calls.get(member_id)?.is_welcome else false,
+    is_waived: db.calls.get(member_id)?.waiver is not none,
     reason: access.reason(db, user, member_id),
   }
 }

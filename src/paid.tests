@@ -1,7 +1,8 @@
 // A member who pays before being rung doesn't use up a call.
 import calls { Seen }
 import tasks
-import server/scenarios { TestClient, anonymous, kill, start, wait }
+import test_tabs { BrowserTab, css, role }
+import server/scenarios { TestClient, anonymous, checkpoint, kill, start, wait }
 import ./calling { Standing, lost_job, seen_by, sheet_of }
 import ./club { Club, add_member, day, offer }
 import ./main { play }
@@ -182,5 +183,107 @@ test "if Undo and a confirmation race for the same room, only one gets it" {
       expect statuses.count(status => status == 200) == 1 and statuses.all(status => status < 500)
       expect call_counts(sue) == [2, 1, 0]
     })
+  })
+}
+
+// ## Through the page
+
+const no_need = "Paid already. No need to ring."
+
+fn names_on(calls_tab: BrowserTab) -> List<Text> { calls_tab.texts(css(".call .person strong")) }
+
+test "a member who has paid already frees their caller for someone who is waiting" with test_tabs {
+  play(() => {
+    Club { sue, bo, pat, .. } = full_club()
+    (tab, since) = (sue.open_tab("/members/{pat}"), checkpoint())
+    tab.click("Paid already")
+    expect tab.is_visible(no_need) and not tab.is_visible(role(:button, "Paid already"))
+    tab.click("Overview")
+    expect tab.texts(css(".headline")) == ["1 of 5 members renewed so far"]
+    wait(1m)
+    expect since.outgoing_calls("MAIL").is_empty()
+
+    bo_tab = bo.open_tab("/calls")
+    expect names_on(bo_tab) == ["Pat"] and bo_tab.texts(css(".finished .inset")) == [no_need]
+    tab.visit("/suggestions")
+    expect tab.texts(css("aside .load small"))[1]
+      == "Offered 1. Has 0 confirmed calls, 1 suggestion, and 0 planned welcomes."
+    expect tab.texts(css(".waiting .who a")) == ["Quin"]
+
+    tab.click("Confirm bo for Mo")
+    wait(1m)
+    expect since.outgoing_calls("MAIL").size == 1
+    expect since.outgoing_calls("MAIL bo@example.com").size == 1
+    expect names_on(bo_tab) == ["Mo", "Pat"]
+  })
+}
+
+test "Volunteers and Who I know leave a waived call out, and count a finished one" with test_tabs {
+  play(() => {
+    Club { sue, ann, ned, una, .. } = full_club()
+    mark_paid(sue, una)
+    sue.send(Server.calling.record(standing(sue, ned), :renewed))
+    expect sue.open_tab("/volunteers").texts(css(".load small + small"))
+      == ["1 of 1 finished", "0 of 1 finished"]
+
+    tab = ann.open_tab("/who-i-know")
+    expect tab.texts(css(".offer hgroup p")) == [
+      "That's for the whole drive. You've been given 1 so far.",
+      "A welcome is a call to someone you don't know, and counts as one of your calls.",
+    ]
+    tab.click("My calls")
+    expect names_on(tab) == ["Ned", "Una"]
+    expect tab.texts(css("[aria-label=Una] .inset")) == [no_need] and tab.count(css(".inset")) == 1
+  })
+}
+
+test "if the caller has just tried the member, the secretary is told, and nothing is waived"
+    with test_tabs {
+  play(() => {
+    Club { sue, bo, pat, .. } = full_club()
+    tab = sue.open_tab("/members/{pat}")
+    tab.set_network(:late_request(5s))
+    tab.click("Paid already")
+    bo.send(Server.calling.record(seen_by(bo, pat), :no_answer))
+    tab.set_network(:ok)
+    wait(6s)
+    why = "Pat is now down as “No answer”, so they weren't marked as paid already."
+    expect tab.has_text(css("body"), why) and not tab.is_visible(role(:button, "Paid already"))
+    expect tab.texts(css(".call .badge")) == ["No answer"]
+    expect mark_paid(sue, pat) fails e and e.message == why
+
+    tab.click("Pat is renewing")
+    expect tab.texts(css(".call .badge")) == ["Renewed"] and not tab.is_visible(no_need)
+    expect call_counts(sue) == [2, 1, 0] and waiting(sue) == ["Mo", "Quin"]
+  })
+}
+
+test "the secretary or the caller undoes a slip, and nobody is mailed" with test_tabs {
+  is_by_caller = each(true, false)
+  play(() => {
+    Club { sue, bo, pat, .. } = full_club()
+    (tab, since) = (sue.open_tab("/members/{pat}"), checkpoint())
+    tab.click("Paid already")
+    undoing = if is_by_caller { bo.open_tab("/calls") } else { tab }
+    undoing.click("Undo Pat's answer")
+    wait(1m)
+    expect undoing.texts(css(".call .badge")) == ["Not called yet"]
+    expect not undoing.is_visible(no_need) and sheet_of(bo, pat).standing.status is :due
+    expect call_counts(sue) == [2, 1, 0] and waiting(sue) == ["Mo", "Quin"]
+    expect since.outgoing_calls("MAIL").is_empty()
+  })
+}
+
+test "a caller has no Paid already button, and a member with no caller has one" with test_tabs {
+  play(() => {
+    Club { sue, bo, mo, .. } = full_club()
+    bo_tab = bo.open_tab("/calls")
+    expect names_on(bo_tab) == ["Pat"] and not bo_tab.is_visible(role(:button, "Paid already"))
+    tab = sue.open_tab("/members/{mo}")
+    tab.set_network(each(:ok, :lost_reply(1), :repeat(5s)))
+    tab.click("Paid already")
+    wait(45s)
+    expect tab.texts(css(".call .badge")) == ["Renewed"]
+    expect not tab.has_text(css("body"), "weren't marked") and waiting(sue) == ["Quin"]
   })
 }

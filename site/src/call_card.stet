@@ -29,6 +29,12 @@ pub view CallCard(sheet: CallSheet, is_mine: Bool) {
     if news is :renewed { toasts.show("{name} is staying. Well done!", kind: :success) }
   }
 
+  action mark_paid() {
+    skip if running
+
+    await Server.calling.mark_paid(@decision.seen)
+  }
+
   action release() {
     skip if running
 
@@ -57,6 +63,7 @@ pub view CallCard(sheet: CallSheet, is_mine: Bool) {
       <StatusBadge status={@status}/>
     </div>
     if sheet.reason is some(reason) { <ReasonNote reason={reason}/> }
+    if sheet.is_waived { <p class="inset">"Paid already. No need to ring."</p> }
     if not @status.is_decided() {
       <div class="row spread">
         <PhoneLink number={@member.phone}/>
@@ -71,6 +78,9 @@ pub view CallCard(sheet: CallSheet, is_mine: Bool) {
         name={@member.name}
         on.pick={if value is :left { @is_leaving = true } else { record(value) }}
       />
+      if @status is :due and not is_mine {
+        <button on.click={mark_paid()}><Icon name={icons.receipt}/>"Paid already"</button>
+      }
     }
     <div class="row small-print">
       if sheet.standing.recorded is some(recorded) {
