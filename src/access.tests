@@ -202,6 +202,7 @@ fn pry(outsider: TestClient, club: Club) {
   _ = outsider.post_call(Server.calling.record_leaving(seen, lost_job))
   _ = outsider.post_call(Server.calling.release(seen))
   _ = outsider.post_call(Server.calling.mark_paid(seen))
+  _ = outsider.post_call(Server.calling.undo_and_release(seen))
   act_as_secretary(outsider, pair(club.mo, club.ann_id), [seen.value])
 }
 
@@ -213,6 +214,8 @@ fn act_as_secretary(outsider: TestClient, wanted: Pair, finished: List<Standing>
   _ = outsider.post_call(Server.welcome.give(Seen.of([wanted])))
   _ = outsider.post_call(Server.welcome.give_one(Seen.of(wanted)))
   _ = outsider.post_call(Server.next_drive.start(Seen.of(finished)))
+  untried = Standing { member_id: wanted.member_id, caller_id: none, status: :due, recorded: none }
+  _ = outsider.post_call(Server.calling.undo_and_release(Seen.of(untried)))
 }
 
 // Has the volunteer use each of their mutations, so that the test has an example of it.
@@ -227,4 +230,5 @@ fn work_through_calls(sue: TestClient, volunteer: TestClient, volunteer_id: Str,
   volunteer.send(Server.ticks.set_known(ids[2], false))
   volunteer.send(Server.ticks.offer_again(ids[2]))
   sue.send(Server.calling.mark_paid(seen_by(volunteer, ids[3])))
+  volunteer.send(Server.calling.undo_and_release(seen_by(volunteer, ids[3])))
 }

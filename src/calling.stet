@@ -17,6 +17,7 @@ pub data CallSheet {
   details: Details,
   is_welcome: Bool,
   is_waived: Bool,
+  can_reopen: Bool,
   reason: Reason?,
 }
 
@@ -51,6 +52,7 @@ pub fn call_sheet(db: State, user: User, member_id: Text) -> CallSheet {
     details: member.details(),
     is_welcome: db.calls.get(member_id)?.is_welcome else false,
     is_waived: db.calls.get(member_id)?.waiver is not none,
+    can_reopen: db.can_reopen(member_id),
     reason: access.reason(db, user, member_id),
   }
 }
@@ -72,8 +74,7 @@ fn checked_id(db: State, user: User, seen: Seen<Standing>) -> Text {
   id
 }
 
-// Recording `:due` undoes an answer. Any reason for leaving is erased with the answer that it
-// explained.
+// Recording `:due` undoes an answer.
 export mutation record(
   user: User,
   edit db: State,
@@ -87,7 +88,12 @@ export mutation record(
   id = checked_id(db, user, seen)
   if status is :left { fail calls.invalid("Say why they're leaving.") }
   end_waiver(edit db, id)
-  db.outcomes.put(id, Outcome { status, recorded: tx.now })
+  save_answer(edit db, id, status, tx.now)
+}
+
+// Any reason for leaving is erased with the answer that it explained.
+fn save_answer(edit db: State, id: Text, status: Status, now: Moment) {
+  db.outcomes.put(id, Outcome { status, recorded: now })
   db.reasons.remove(id)
 }
 
@@ -136,8 +142,7 @@ export mutation mark_paid(secretary: Staff, edit db: State, edit tx: Tx, seen: S
   }
 
   seen.check_unchanged(standing_of(db, id))
-  db.outcomes.put(id, Outcome { status: :renewed, recorded: tx.now })
-  db.reasons.remove(id)
+  save_answer(edit db, id, :renewed, tx.now)
   call = db.calls.get(id) else return
   predates_offers = call.is_welcome and db.volunteers.get(call.caller_id)?.welcome_limit is none
   db.calls.put(id, PhoneCall { ..call, waiver: Waiver { predates_offers } })
@@ -178,6 +183,28 @@ export mutation release(user: User, edit db: State, seen: Seen<Standing>) {
     fail calls.invalid("That call is finished, so it stays with its caller.")
   }
 
+  end_call(edit db, user, id)
+}
+
+// Undoes "Paid already" and releases the call in one change. Otherwise a payment that bounces
+// couldn't be undone once the caller's room has gone.
+export mutation undo_and_release(user: User, edit db: State, edit tx: Tx, seen: Seen<Standing>) {
+  spec member_id = seen.value.member_id
+  claim terms.disturbs_only(old db, db, member_id) and terms.knows_the_same(old db, db)
+  claim if succeeds {
+    (old db).calls.row(member_id)?.waiver is not none and terms.needs_caller(db, member_id)
+  }
+
+  id = checked_id(db, user, seen)
+  if db.calls.get(id)?.waiver is none {
+    fail calls.invalid("That member isn't marked as paid already.")
+  }
+
+  save_answer(edit db, id, :due, tx.now)
+  end_call(edit db, user, id)
+}
+
+fn end_call(edit db: State, user: User, id: Text) {
   // Otherwise the call would be suggested or planned straight back to them.
   if db.caller_of(id) == user.id {
     _ = db.ticks.update((id, user.id), tick => { tick.will_call = false })

@@ -287,3 +287,51 @@ test "a caller has no Paid already button, and a member with no caller has one" 
     expect not tab.has_text(css("body"), "weren't marked") and waiting(sue) == ["Quin"]
   })
 }
+
+test "a payment that bounces after the room has gone is undone by releasing the call"
+    with test_tabs {
+  is_by_caller = each(true, false)
+  play(() => {
+    Club { sue, ann, bo, mo, pat, .. } = full_club()
+    mark_paid(sue, pat)
+    confirm_all(sue)
+    bo.send(Server.calling.record(seen_by(bo, mo), :renewed))
+    expect ann.send(Server.calling.undo_and_release(seen_by(bo, pat))) fails e
+      and e.kind is :forbidden
+    expect bo.send(Server.calling.undo_and_release(seen_by(bo, mo))) fails e
+      and e.message == "That member isn't marked as paid already."
+
+    wait(1m)
+    since = checkpoint()
+    tab = if is_by_caller { bo.open_tab("/calls") } else { sue.open_tab("/members/{pat}") }
+    tab.click("Undo Pat's answer")
+    expect tab.has_text(css("dialog"), "room for it. If you undo “Paid already”, Pat will wait")
+    tab.click("Cancel")
+    expect tab.is_visible(no_need) and sheet_of(bo, pat).is_waived
+
+    tab.click("Undo Pat's answer")
+    tab.click(if is_by_caller { "Undo and hand back" } else { "Undo and take back" })
+    wait(1m)
+    expect standing(sue, pat).value.status is :due and waiting(sue) == ["Pat", "Quin"]
+    expect names_on(bo.open_tab("/calls")) == ["Mo"] and since.outgoing_calls("MAIL").is_empty()
+    expect sue.open_tab("/suggestions").is_visible("bo handed it back.") == is_by_caller
+  })
+}
+
+test "an Undo that arrives just after the room has gone is refused, and the next one asks"
+    with test_tabs {
+  play(() => {
+    Club { sue, bo, pat, .. } = full_club()
+    mark_paid(sue, pat)
+    tab = bo.open_tab("/calls")
+    tab.set_network(:late_request(5s))
+    tab.click("Undo Pat's answer")
+    confirm_all(sue)
+    tab.set_network(:ok)
+    wait(6s)
+    expect tab.has_text(css("body"), "bo no longer has room for this call")
+    expect names_on(tab) == ["Mo", "Pat"] and tab.is_visible(no_need)
+    tab.click("Undo Pat's answer")
+    expect tab.is_visible("Hand back the call to Pat too?")
+  })
+}

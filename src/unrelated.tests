@@ -123,6 +123,8 @@ test "no mutation disturbs a call or a reason that it isn't about" {
     watch.send(tom, Server.calling.record_leaving(standing(sue, quin), bad_knee))
     watch.send(sue, Server.calling.mark_paid(standing(sue, yul)))
     watch.send(tom, Server.calling.record(standing(sue, yul), :due))
+    watch.send(sue, Server.calling.mark_paid(standing(sue, zoe)))
+    watch.send(tom, Server.calling.undo_and_release(standing(sue, zoe)))
     watch.send(tom, Server.calling.release(standing(sue, rex)))
     watch.send(tom, Server.ticks.set_known(rex, false))
     for id in [mo, ned, rex] { watch.send(tom, Server.ticks.offer_again(id)) }

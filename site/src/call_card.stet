@@ -35,6 +35,19 @@ pub view CallCard(sheet: CallSheet, is_mine: Bool) {
     await Server.calling.mark_paid(@decision.seen)
   }
 
+  action undo_and_release() {
+    skip if running
+
+    who = if is_mine { "You no longer have" } else { "Their caller no longer has" }
+    if await dialog.confirm(
+      "{@release_label} the call to {@member.name} too?",
+      "{who} room for it. If you undo “Paid already”, {@member.name} will wait for another caller.",
+      accept: "Undo and {@release_label.lower_ascii()}",
+    ) {
+      await Server.calling.undo_and_release(@decision.seen)
+    }
+  }
+
   action release() {
     skip if running
 
@@ -87,7 +100,7 @@ pub view CallCard(sheet: CallSheet, is_mine: Bool) {
         <span>"Updated " <RelativeTime at={recorded} is_past={true}/></span>
       }
       if @status.is_decided() {
-        <button class="link end" aria-label="Undo {@member.name}'s answer" on.click={record(:due)}>
+        <button class="link end" aria-label="Undo {@member.name}'s answer" on.click={if sheet.can_reopen { record(:due) } else { undo_and_release() }}>
           "Undo"
         </button>
       } else if sheet.standing.caller_id is not none {
