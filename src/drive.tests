@@ -28,7 +28,9 @@ type Action =
   | confirm(List<Pair>)
   | give_welcomes(List<Pair>)
   | record(Status)
+  | mark_paid
   | release
+  | undo_and_release
   | set_disabled(Person, Bool)
   | next_drive
 
@@ -43,6 +45,7 @@ data Entry {
   caller: Person? = none,
   is_welcome: Bool = false,
   status: Status = :due,
+  has_paid: Bool = false,  // before their caller rang
 }
 
 fn Entry.is_open(self) -> Bool { @status is :due | :no_answer | :thinking }
@@ -56,11 +59,11 @@ data Model {
 }
 
 fn Model.call_count(self, person: Person) -> Int {
-  @members.count((_, entry) => entry.caller == person)
+  @members.count((_, entry) => entry.caller == person and not entry.has_paid)
 }
 
 fn Model.welcome_count(self, person: Person) -> Int {
-  @members.count((_, entry) => entry.caller == person and entry.is_welcome)
+  @members.count((_, entry) => entry.caller == person and entry.is_welcome and not entry.has_paid)
 }
 
 fn Model.known_by(self, entry: Entry) -> Int {
@@ -82,6 +85,13 @@ fn Model.can_welcome(self, person: Person, entry: Entry) -> Bool {
     and @welcome_count(person) < @welcome_limits[Int(person)]
 }
 
+// Whether the caller would be within both offers if this call counted again.
+fn Model.would_fit(self, entry: Entry) -> Bool {
+  caller = entry.caller else return true
+  @call_count(caller) + 1 <= @limits[Int(caller)]
+    and (not entry.is_welcome or @welcome_count(caller) + 1 <= @welcome_limits[Int(caller)])
+}
+
 fn Model.allows(self, step: Step) -> Bool {
   (entry, is_sue) = (@members[step.member_id], step.by is :sue)
   is_caller = entry.caller == step.by
@@ -93,7 +103,9 @@ fn Model.allows(self, step: Step) -> Bool {
       limit >= @call_count(step.by) and @welcome_count(step.by) <= welcomes <= limit
     :choose(friend) => is_sue and @can_take(friend, entry) and entry.ticks.get(friend) == true
     :welcome(stranger) => is_sue and @can_welcome(stranger, entry)
-    :record(_) => is_sue or is_caller
+    :record(_) => (is_sue or is_caller) and (not entry.has_paid or @would_fit(entry))
+    :mark_paid => is_sue and entry.status is :due
+    :undo_and_release => (is_sue or is_caller) and entry.has_paid
     :release => (is_sue or is_caller) and entry.is_open()
     :set_disabled(other, _) => is_sue and other != :sue
     :confirm(_) | :give_welcomes(_) | :next_drive => is_sue
@@ -134,9 +146,20 @@ fn Model.apply(edit self, step: Step) {
 
       @give(given.member_id, caller, is_welcome)
     }
-    :record(status) => @members[member_id].status = status
-    :release => {
+    :record(status) => @members[member_id] = Entry {
+      ..@members[member_id],
+      status,
+      has_paid: false,
+    }
+    :mark_paid => {
       edit entry = @members[member_id]
+      entry.status = :renewed
+      entry.has_paid = entry.caller is not none
+    }
+    :release | :undo_and_release => {
+      edit entry = @members[member_id]
+      if entry.has_paid { entry.status = :due }
+      entry.has_paid = false
       if entry.caller == by and entry.ticks.has(by) { entry.ticks[by] = false }
       if entry.caller == by and entry.is_welcome { entry.wont_welcome.add(by) }
       entry.caller = none
@@ -147,7 +170,7 @@ fn Model.apply(edit self, step: Step) {
       @members.retain((_, entry) => entry.status != :left)
       for id in @members.keys() {
         if @members[id].status is :renewed {
-          @members[id] = Entry { ..@members[id], caller: none, status: :due }
+          @members[id] = Entry { ..@members[id], caller: none, status: :due, has_paid: false }
         }
       }
     }
@@ -163,7 +186,7 @@ fn random_step(
 ) -> Step {
   member_id = model.members.keys()[rng.below(model.members.size)]
   (anyone, other) = (Person.all[rng.below(3)], Person.all[rng.below(3)])
-  (usual, action): (Person, Action) = match rng.below(22) {
+  (usual, action): (Person, Action) = match rng.below(27) {
     0..=1 => (anyone, :tick)
     2..=3 => (anyone, :untick)
     4..=5 => (anyone, :offer(rng.below(4), rng.below(3)))
@@ -175,6 +198,9 @@ fn random_step(
     17..=18 => (:sue, :set_disabled(other, rng.below(3) == 0))
     19 => (anyone, :offer_again)
     20 => (:sue, :give_welcomes(planned))
+    21..=23 => (:sue, :mark_paid)
+    24 => (model.members[member_id].caller else :sue, :record(:due))
+    25 => (model.members[member_id].caller else :sue, :undo_and_release)
     else => (:sue, :next_drive)
   }
 
@@ -207,7 +233,9 @@ fn is_accepted(clients: [TestClient], ids: [Text], step: Step) -> Bool {
     :give_welcomes(pairs) => client.post_call(Server.welcome.give(Seen.of(pairs)))
     :record(:left) => client.post_call(Server.calling.record_leaving(seen, lost_job))
     :record(status) => client.post_call(Server.calling.record(seen, status))
+    :mark_paid => client.post_call(Server.calling.mark_paid(seen))
     :release => client.post_call(Server.calling.release(seen))
+    :undo_and_release => client.post_call(Server.calling.undo_and_release(seen))
     :set_disabled(other, is_disabled) =>
       client.post_call(Server.people.set_disabled(ids[Int(other)], is_disabled))
     :next_drive =>
@@ -248,7 +276,15 @@ fn check_volunteer(client: TestClient, person: Person, model: Model) {
       .sorted()
     == calls_held.map((id, entry) => (id, entry.is_welcome, entry.status is :left))
 
+  for sheet in sheets {
+    entry = model.members[sheet.standing.member_id]
+    expect sheet.is_waived == entry.has_paid
+    expect sheet.can_reopen == (not entry.has_paid or model.would_fit(entry))
+  }
+
   offered = client.send(Server.ticks.list())
+  expect offered.call_count == model.call_count(person)
+  expect offered.welcome_count == model.welcome_count(person)
   undecided = model.members.filter((_, entry) => entry.is_open())
   expect (offered.offer.limit else 0) == model.limits[Int(person)]
   expect (offered.offer.welcome_limit else 0) == model.welcome_limits[Int(person)]
@@ -296,7 +332,7 @@ test "the server agrees with a plain model of the drive" (seed: u32) with scenar
       welcome_limits: [1, 1, 0],
     }
 
-    for _ in 0..60 {
+    for _ in 0..75 {
       if model.members.is_empty() { break }
       step = random_step(edit rng, model, suggested_pairs(club.sue), planned_pairs(club.sue))
       is_allowed = model.allows(step)

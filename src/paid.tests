@@ -37,7 +37,7 @@ pub fn mark_paid(sue: TestClient, id: Text) {
 pub fn undo(sue: TestClient, id: Text) { sue.send(Server.calling.record(standing(sue, id), :due)) }
 
 // The names on the suggestions screen that have no suggestion.
-fn waiting(sue: TestClient) -> List<Text> {
+pub fn waiting(sue: TestClient) -> List<Text> {
   candidates = sue.send(Server.pairing.board()).candidates
   candidates.filter(member => member.suggested is none).map(member => member.name)
 }

@@ -2,7 +2,7 @@
 import random
 import time
 import ../share/answers { Limit, Status }
-import ./state { HandBack, Member, Outcome, Tick, Volunteer }
+import ./state { HandBack, Member, Outcome, Tick, Volunteer, Waiver }
 
 fn add_member(edit db: State, id: Str, due_in: Int, willing: [Text], handed_back: [Text] = []) {
   due = time.date(Moment.epoch() + 24h * due_in)
@@ -112,7 +112,13 @@ fn random_drive(seed: u64) -> Drive {
 
     if rng.below(5) == 0 {
       caller_id = willing.first() else volunteers[rng.below(4)]
-      drive.db.calls.put(id, PhoneCall { caller_id, is_welcome: willing.is_empty() })
+      waiver: Waiver? = if status is :renewed and rng.below(2) == 0 {
+        Waiver { predates_offers: false }
+      } else {
+        none
+      }
+
+      drive.db.calls.put(id, PhoneCall { caller_id, is_welcome: willing.is_empty(), waiver })
     } else if status is :due | :no_answer | :thinking {
       known_by = ticked.count(friend => active.has(friend))
       suitable = active.filter(other => if known_by == 0 {
@@ -126,7 +132,8 @@ fn random_drive(seed: u64) -> Drive {
   }
 
   for id in volunteers {
-    held = drive.db.calls.all().values().filter(call => call.caller_id == id)
+    held =
+      drive.db.calls.all().values().filter(call => call.caller_id == id and call.waiver is none)
     limit = held.size + rng.below(4)
     welcome_limit: Limit? = if rng.below(5) == 0 { none } else { rng.below(limit + 1) }
     welcomes = (welcome_limit else 0) - held.count(call => call.is_welcome)

@@ -1,4 +1,4 @@
-// A drive that began before volunteers offered welcomes.
+// Drives that began under earlier releases.
 import test_tabs { css }
 import server/members
 import server/password_reset
@@ -12,10 +12,11 @@ import ./account { mailed_code, signed_in }
 import ./calling { sheet_of }
 import ./club { add_member, day, offer }
 import ./main { play_after }
-import ./pairing { pair }
+import ./paid { mark_paid, undo, waiting }
+import ./pairing { call_counts, pair }
 import ./people { id_of }
 import ./reset
-import ./state { Member, PhoneCall }
+import ./state { Member, Outcome, Tick }
 import ./welcome { planned_pairs }
 
 data OldVolunteer {
@@ -25,11 +26,15 @@ data OldVolunteer {
   invited_by: Text? = none,
 }
 
-// The part of that release's store that holds a welcome.
+data OldCall { caller_id: Text, is_welcome: Bool }
+
+// The part of the store that holds a call, from before there were offers of welcomes or waivers.
 type OldState {
   volunteers: store.Table<Text, OldVolunteer> = store.Table(),
   members: store.Table<Text, Member> = store.Table(),
-  calls: store.Table<Text, PhoneCall> = store.Table(),
+  ticks: store.Table<(Text, Text), Tick> = store.Table(),
+  calls: store.Table<Text, OldCall> = store.Table(),
+  outcomes: store.Table<Text, Outcome> = store.Table(),
 }
 
 OldState is store.Tables
@@ -54,7 +59,7 @@ fn give_una_to_ann_as_previous_release() {
       )
       db.volunteers.put(ann.id, OldVolunteer { name: "ann", limit: 3 })
       db.members.put("una", Member { name: "Una", phone: "", due: day("2027-03-21"), hint: "" })
-      db.calls.put("una", PhoneCall { caller_id: ann.id, is_welcome: true })
+      db.calls.put("una", OldCall { caller_id: ann.id, is_welcome: true })
     })
   }
 }
@@ -75,5 +80,47 @@ test "a welcome from the previous release stays, and counts toward the first off
       and e.message.starts_with("You've already been given 1 welcome.")
     offer(ann, 3, welcomes: 2)
     expect planned_pairs(sue) == [pair(vi, id_of(sue, "ann"))]
+  })
+}
+
+test "such a welcome can be marked as paid and undone, with no offer of welcomes" with scenarios {
+  play_after(give_una_to_ann_as_previous_release, _ => {
+    sue = signed_in("sue")
+    mark_paid(sue, "una")
+    expect call_counts(sue) == [0, 0]
+    undo(sue, "una")
+    expect call_counts(sue) == [1, 0]
+  })
+}
+
+fn renew_pat_as_previous_release() {
+  with saved_state.Store = old_database.open(state.store_options) {
+    old_database.change(rules.no_caller(), (db, tx) => {
+      bo = password_reset.invite(edit tx, "bo@example.com", members.allowed_by_app(), old_database)
+      db.volunteers.put(bo.id, OldVolunteer { name: "bo", limit: 1 })
+      for name in ["Mo", "Pat", "Quin"] {
+        db.members.put(name, Member {
+          name: Name(name),
+          phone: "",
+          due: day("2027-03-21"),
+          hint: "",
+        })
+
+        db.ticks.put((name, bo.id), Tick {})
+      }
+
+      db.calls.put("Pat", OldCall { caller_id: bo.id, is_welcome: false })
+      db.outcomes.put("Pat", Outcome { status: :renewed, recorded: tx.now })
+    })
+  }
+}
+
+test "a renewal from the previous release still uses up its call" with scenarios, test_tabs {
+  play_after(renew_pat_as_previous_release, since => {
+    anonymous().send(Server.reset.set_password(mailed_code("bo", since), "a-password"))
+    (sue, tab) = (signed_in("sue"), signed_in("bo").open_tab("/calls"))
+    expect tab.texts(css(".call .badge")) == ["Renewed"]
+    expect not tab.has_text(css("main"), "Paid already")
+    expect call_counts(sue) == [1, 0] and waiting(sue) == ["Mo", "Quin"]
   })
 }

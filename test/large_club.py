@@ -135,6 +135,17 @@ def run_drive_with_welcomes(log):
         kinds = [sheet["is_welcome"] for sheet in volunteer.call("calling/mine")["sheets"]]
         assert sorted(kinds) == [False] * 15 + [True] * 15
 
+    # Everyone who has a caller pays before being rung, which frees all of the room.
+    started = time.monotonic()
+    for volunteer in volunteers:
+        for sheet in volunteer.call("calling/mine")["sheets"]:
+            sue.call("calling/mark_paid", seen=sheet["standing"])
+    print(f"Marking 1,500 members took {time.monotonic() - started:.2f} s.")
+    assert {load["confirmed"] for load in sue.call("pairing/board")["loads"]} == {0}
+    for sheet in volunteers[0].call("calling/mine")["sheets"]:
+        volunteers[0].call("calling/record", seen=sheet["standing"], status="due")
+    assert volunteers[0].call("ticks/list")["call_count"] == 30
+
 
 def run_on_new_server(drive):
     with tempfile.TemporaryDirectory() as folder:
