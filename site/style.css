@@ -114,6 +114,7 @@ h2 { font-size: 1.25rem }
 .phone { display: inline-flex; align-items: center; gap: .5rem; font-size: 1.35rem; font-weight: 600; text-decoration: none }
 .answers { display: grid; grid-template-columns: 1fr 1fr; gap: .5rem; margin-top: auto }
 .answers button { min-height: 2.5rem }
+.answers .paid { grid-column: 1 / -1 }
 .inset { padding: .7rem .9rem; border-radius: var(--radius); background: var(--wash); overflow-wrap: anywhere }
 .reason { display: grid; gap: .25rem; background: var(--muted); white-space: pre-line }
 .small-print, .small-print button { font-size: .85rem; color: var(--muted-foreground) }

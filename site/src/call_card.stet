@@ -90,10 +90,13 @@ pub view CallCard(sheet: CallSheet, is_mine: Bool) {
       <Answers
         name={@member.name}
         on.pick={if value is :left { @is_leaving = true } else { record(value) }}
-      />
-      if @status is :due and not is_mine {
-        <button on.click={mark_paid()}><Icon name={icons.receipt}/>"Paid already"</button>
-      }
+      >
+        if @status is :due and not is_mine {
+          <button class="paid" on.click={mark_paid()}>
+            <Icon name={icons.wallet}/>"Paid already"
+          </button>
+        }
+      </Answers>
     }
     <div class="row small-print">
       if sheet.standing.recorded is some(recorded) {
@@ -129,7 +132,7 @@ view PhoneLink(number: Str) {
   }
 }
 
-view Answers(name: Str, on.pick: Status) {
+view Answers(name: Str, on.pick: Status, children: view()) {
   <div class="answers">
     <button aria-label="No answer from {name}" on.click={on.pick(:no_answer)}>
       <Icon name={icons.phone_missed}/>"No answer"
@@ -143,6 +146,7 @@ view Answers(name: Str, on.pick: Status) {
     <button class="primary" aria-label="{name} is renewing" on.click={on.pick(:renewed)}>
       <Icon name={icons.check}/>"Renewing"
     </button>
+    children()
   </div>
 }
 
