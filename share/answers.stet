@@ -16,6 +16,9 @@ pub table Status | label: Str {
 
 pub fn Status.is_decided(self) -> Bool { self is :renewed | :left }
 
+// The code on a refusal to undo "Paid already", when the caller's room has gone since.
+pub const no_room_code = "no_room"
+
 pub table Cause | label: Str {
   cost          | "The cost"
   no_time       | "No time"

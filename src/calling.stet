@@ -2,7 +2,7 @@
 import calls { Seen }
 import server/backend { Staff, Tx, User }
 import server/private_rows { Private }
-import ../share/answers { Reason, Status }
+import ../share/answers { Reason, Status, no_room_code }
 import ../share/details { Details }
 import ./access
 import ./state { HandBack, Outcome, PhoneCall, SavedReason, State, Waiver }
@@ -17,7 +17,6 @@ pub data CallSheet {
   details: Details,
   is_welcome: Bool,
   is_waived: Bool,
-  can_reopen: Bool,
   reason: Reason?,
 }
 
@@ -52,7 +51,6 @@ pub fn call_sheet(db: State, user: User, member_id: Text) -> CallSheet {
     details: member.details(),
     is_welcome: db.calls.get(member_id)?.is_welcome else false,
     is_waived: db.calls.get(member_id)?.waiver is not none,
-    can_reopen: db.can_reopen(member_id),
     reason: access.reason(db, user, member_id),
   }
 }
@@ -153,9 +151,8 @@ fn end_waiver(edit db: State, id: Text) {
   call = db.calls.get(id) else return
   if call.waiver is none { return }
   if not db.can_reopen(id) {
-    fail calls.invalid(
-      "{db.name_of(call.caller_id)} no longer has room for this call, so nothing was changed."
-    )
+    why = "{db.name_of(call.caller_id)} no longer has room for this call, so nothing was changed."
+    fail calls.invalid(why).with_code(no_room_code)
   }
 
   db.calls.put(id, PhoneCall { ..call, waiver: none })

@@ -276,11 +276,7 @@ fn check_volunteer(client: TestClient, person: Person, model: Model) {
       .sorted()
     == calls_held.map((id, entry) => (id, entry.is_welcome, entry.status is :left))
 
-  for sheet in sheets {
-    entry = model.members[sheet.standing.member_id]
-    expect sheet.is_waived == entry.has_paid
-    expect sheet.can_reopen == (not entry.has_paid or model.would_fit(entry))
-  }
+  expect sheets.all(sheet => sheet.is_waived == model.members[sheet.standing.member_id].has_paid)
 
   offered = client.send(Server.ticks.list())
   expect offered.call_count == model.call_count(person)

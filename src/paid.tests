@@ -318,8 +318,7 @@ test "a payment that bounces after the room has gone is undone by releasing the 
   })
 }
 
-test "an Undo that arrives just after the room has gone is refused, and the next one asks"
-    with test_tabs {
+test "an Undo that arrives just after the room has gone asks the same question" with test_tabs {
   play(() => {
     Club { sue, bo, pat, .. } = full_club()
     mark_paid(sue, pat)
@@ -329,9 +328,8 @@ test "an Undo that arrives just after the room has gone is refused, and the next
     confirm_all(sue)
     tab.set_network(:ok)
     wait(6s)
-    expect tab.has_text(css("body"), "bo no longer has room for this call")
-    expect names_on(tab) == ["Mo", "Pat"] and tab.is_visible(no_need)
-    tab.click("Undo Pat's answer")
-    expect tab.is_visible("Hand back the call to Pat too?")
+    expect tab.is_visible("Hand back the call to Pat too?") and sheet_of(bo, pat).is_waived
+    tab.click("Undo and hand back")
+    expect names_on(tab) == ["Mo"]
   })
 }

@@ -4,7 +4,7 @@ import icons { Icon }
 import widgets/dialog
 import widgets/relative_time { RelativeTime }
 import widgets/toasts
-import ../../share/answers { Cause, Reason, Status }
+import ../../share/answers { Cause, Reason, Status, no_room_code }
 import ../../src/calling { CallSheet }
 import ./parts { DueDate, PersonTag, StatusBadge }
 
@@ -25,7 +25,12 @@ pub view CallCard(sheet: CallSheet, is_mine: Bool) {
       if not await dialog.confirm("Reopen {name}'s renewal?", detail, accept: "Reopen") { return }
     }
 
-    await Server.calling.record(@decision.seen, news)
+    await Server.calling.record(@decision.seen, news) catch e {
+      if e.code != no_room_code { fail e }
+      undo_and_release()
+      return
+    }
+
     if news is :renewed { toasts.show("{name} is staying. Well done!", kind: :success) }
   }
 
@@ -103,7 +108,7 @@ pub view CallCard(sheet: CallSheet, is_mine: Bool) {
         <span>"Updated " <RelativeTime at={recorded} is_past={true}/></span>
       }
       if @status.is_decided() {
-        <button class="link end" aria-label="Undo {@member.name}'s answer" on.click={if sheet.can_reopen { record(:due) } else { undo_and_release() }}>
+        <button class="link end" aria-label="Undo {@member.name}'s answer" on.click={record(:due)}>
           "Undo"
         </button>
       } else if sheet.standing.caller_id is not none {
