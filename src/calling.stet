@@ -82,6 +82,7 @@ export mutation record(
 ) {
   claim terms.disturbs_only(old db, db, seen.value.member_id)
     and terms.keeps_calls(old db, db, seen.value.member_id)
+  claim if succeeds { db.calls.row(seen.value.member_id)?.waiver is none }
 
   id = checked_id(db, user, seen)
   if status is :left { fail calls.invalid("Say why they're leaving.") }
@@ -129,7 +130,13 @@ export mutation record_leaving(
 export mutation mark_paid(secretary: Staff, edit db: State, edit tx: Tx, seen: Seen<Standing>) {
   spec member_id = seen.value.member_id
   claim terms.disturbs_only(old db, db, member_id) and terms.keeps_calls(old db, db, member_id)
-  claim if succeeds { ((old db).outcomes.row(member_id)?.status else :due) is :due }
+
+  // It only works from "Not called yet". They have then renewed, and use up nobody's call.
+  claim if succeeds {
+    (old db).outcomes.row(member_id)?.status is none | some(:due)
+      and db.outcomes.row(member_id)?.status is some(:renewed)
+      and every id: Text { not terms.counts_for(db, id, member_id) }
+  }
 
   id = seen.value.member_id
   (name, status) = (access.member(db, secretary, id).name, db.status_of(id))
@@ -148,6 +155,8 @@ export mutation mark_paid(secretary: Staff, edit db: State, edit tx: Tx, seen: S
 
 // Any new answer replaces "Paid already", and then the call counts again.
 fn end_waiver(edit db: State, id: Text) {
+  claim succeeds == terms.can_reopen(old db, id)
+
   call = db.calls.get(id) else return
   if call.waiver is none { return }
   if not db.can_reopen(id) {
@@ -190,6 +199,16 @@ export mutation undo_and_release(user: User, edit db: State, edit tx: Tx, seen: 
   claim terms.disturbs_only(old db, db, member_id) and terms.knows_the_same(old db, db)
   claim if succeeds {
     (old db).calls.row(member_id)?.waiver is not none and terms.needs_caller(db, member_id)
+  }
+
+  // As with `release`, only a hand-back is remembered.
+  spec is_own = (old db).calls.row(member_id)?.caller_id == user.id
+  claim if succeeds and is_own and terms.is_valid(old db) {
+    terms.has_handed_back(db, user.id, member_id)
+  }
+
+  claim if not is_own {
+    identical(db.hand_backs, (old db).hand_backs) and identical(db.ticks, (old db).ticks)
   }
 
   id = checked_id(db, user, seen)

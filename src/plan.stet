@@ -29,6 +29,9 @@ pub fn calls(db: State) -> Map<Text, PhoneCall> {
     needs_caller(db, member_id) and suits(db, member_id, call)
   }
 
+  // Each would count toward its caller's limit.
+  claim every _, call in result { call.waiver is none }
+
   // Even if both lists are confirmed in full, nobody passes their limit or their offer of welcomes.
   claim every _, call in result { is_within_offer(db, result, call) }
 
@@ -56,7 +59,7 @@ fn calls_for(places: Map<Text, Quota>, wanted: Map<Text, Need>) -> Map<Text, Pho
     wanted.get(id) is some(need) and (quota.allows_welcomes or need.acquaintance_count != 0)
   }
 
-  claim is_made_from(places, wanted, result)
+  claim is_made_from(places, wanted, result) and every _, call in result { call.waiver is none }
 
   var planned = Map<Text, PhoneCall>()
   (ids, quotas) = (places.keys(), places.values())
@@ -65,6 +68,7 @@ fn calls_for(places: Map<Text, Quota>, wanted: Map<Text, Need>) -> Map<Text, Pho
     invariant every other, call in planned {
       places.get(other)?.volunteer_id == call.caller_id
         and call.is_welcome == (wanted.get(other)?.acquaintance_count == 0)
+        and call.waiver is none
     }
 
     invariant every volunteer_id: Text {

@@ -30,7 +30,7 @@ fn confirm_part(
   planned: Map<Text, PhoneCall>,
   member_ids: [Text],
 ) -> (Map<Text, PhoneCall>, Map<Text, PhoneCall>) {
-  proved require every id, _ in planned { db.calls.row(id) is none }
+  proved require every id, call in planned { db.calls.row(id) is none and call.waiver is none }
   claim is_split(old db, db, planned, result.0, result.1)
   claim every id: Text {
     result.0.has(id) == (planned.has(id) and not member_ids.has(id))
@@ -52,7 +52,7 @@ fn confirm_part(
 }
 
 fn save(edit db: State, member_id: Text, call: PhoneCall) {
-  proved require db.calls.row(member_id) is none
+  proved require db.calls.row(member_id) is none and call.waiver is none
   claim identical(db, State { ..old db, calls: db.calls })
   claim db.calls.differs_only_at((old db).calls, member_id) and db.calls.row(member_id) == call
   claim every id: Text {

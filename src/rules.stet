@@ -150,7 +150,7 @@ spec fn is_one_change(before: State, after: State) -> Bool {
     and after.reasons.has_same_origin(before.reasons)
 }
 
-// This can be broken by adding a call, or by removing a tick.
+// This can be broken by adding a call, or by removing a tick. Waiving a call doesn't add one.
 pub fn callers_are_friends(before: State, after: State) -> Bool {
   claim if result and is_one_change(before, after) and terms.callers_are_friends(before) {
     terms.callers_are_friends(after)
@@ -158,7 +158,9 @@ pub fn callers_are_friends(before: State, after: State) -> Bool {
 
   calls_have_ticks = after.calls.all_changes(before.calls, (member_id, _, new_call) => {
     call = new_call else return true
-    call.is_welcome or after.ticks.has((member_id, call.caller_id))
+    call.is_welcome
+      or after.ticks.has((member_id, call.caller_id))
+      or before.calls_as_friend(call.caller_id, member_id)
   })
 
   needed_ticks_stay = after.ticks.all_changes(before.ticks, ((member_id, caller_id), _, tick) => {

@@ -368,6 +368,8 @@ pub fn State.needs_no_offer(self, call: PhoneCall) -> Bool {
 
 // Returns false if the member's call is waived, and its caller's room has gone since.
 pub fn State.can_reopen(self, member_id: Text) -> Bool {
+  claim result == terms.can_reopen(self, member_id)
+
   call = @calls.get(member_id) else return true
   if call.waiver is none { return true }
   if call.is_welcome and not @needs_no_offer(call) {

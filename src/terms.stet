@@ -82,6 +82,16 @@ pub spec fn welcomes_left(db: State, volunteer_id: Text) -> Int {
   max(0, min(unused, calls_left(db, volunteer_id)))
 }
 
+// If the member's call is waived, its caller has room for it to count again.
+pub spec fn can_reopen(db: State, member_id: Text) -> Bool {
+  if db.calls.row(member_id) is some(call) and call.waiver is some(waiver) {
+    calls_left(db, call.caller_id) > 0
+      and (not call.is_welcome
+        or welcomes_left(db, call.caller_id) > 0
+        or (waiver.predates_offers and db.volunteers.row(call.caller_id)?.welcome_limit is none))
+  }
+}
+
 pub spec fn acquaintance_count(db: State, member_id: Text) -> Int {
   db.volunteers.entries().count(((volunteer_id, _)) => knows(db, volunteer_id, member_id))
 }
