@@ -7,6 +7,8 @@ A renewal drive for one club. It gives each lapsing member to a volunteer who kn
 3. The app plans a personal welcome for the members whom nobody knows, and then suggests a friend for each of the others, least known first. The secretary confirms each list, and may pick a welcomer by hand if no friend can call.
 4. Callers get an email, ring their members, and record who renews or leaves, and why.
 
+If a member pays before they're rung, the secretary presses "Paid already" on their screen. Their call is then *waived*: it stays on the caller's list as finished, and doesn't count toward their limit or their offer of welcomes. "Undo" gives the caller the call again. If their room has gone by then, it asks whether to take or hand the call back instead.
+
 To try it, with Node 22.15 or later:
 
     ADMIN_EMAIL=you@example.com ADMIN_PASSWORD=a-long-password stet run --watch
@@ -17,7 +19,7 @@ Open http://127.0.0.1:8081 and sign in with those as the secretary. Until mail i
 
 When a secretary is demoted or steps down, the invitations that they sent last are withdrawn, along with any that an earlier release saved with no sender. **Accounts that have been accepted stay,** even a second one of their own, so look through Volunteers afterward. Upgrading withdraws nothing, so if a secretary was removed under an earlier release, withdraw their invitations by hand.
 
-After an upgrade from a release with no offers of welcomes, the welcomes already given stay. No more are planned or given until volunteers offer some, which their overview asks them to do. Going back to that release takes a backup.
+After an upgrade from a release with no offers of welcomes, the welcomes already given stay. No more are planned or given until volunteers offer some, which their overview asks them to do. Going back to that release takes a backup. So does going back to one with no "Paid already", whose finished calls all go on counting after an upgrade.
 
 NOTES.md has the rules. In the code, start with src/state.stet (the data and its rules), src/access.stet (who sees what) and src/plan.stet (the suggestions and the planned welcomes). The page is in site/src.
 
@@ -43,8 +45,10 @@ NOTES.md has the rules. In the code, start with src/state.stet (the data and its
 
 **Every change,** even one that's added later (src/state.stet)
 
-- No change leaves someone with more calls than they offered, or with a call to a member they haven't ticked, unless it's a welcome.
-- No change gives someone more welcomes than they offered, or sets their offer below the welcomes they hold or above their limit.
+- No change leaves someone with more calls than they offered, not counting waived ones, or with a call to a member they haven't ticked, unless it's a welcome.
+- No change gives someone more welcomes than they offered, or sets their offer below the welcomes they hold or above their limit. Waived ones don't count here either.
+- Only the secretary waives a call, only from "Not called yet", and it's only waived while the member stands as renewed.
+- Undoing a waiver takes nobody past their limit. Nor does it pass their offer of welcomes, unless that's blank, and was already blank when the call was waived, as for a welcome from before there were offers.
 - A welcome is only given if, just before, each of the member's friends had handed the call back or had no room left.
 - No call is given for a member who has decided, or to a volunteer who has stepped down or whose tick says that they handed it back. No welcome is given to someone who is on record as having handed that member back. The function that gives a call refuses none that these rules allow.
 - No change passes a confirmed call from one person to another, or ends a call while the member's decision stands. Only the secretary gives out a call, and only the secretary or its caller ends it or records how it went.
@@ -54,7 +58,9 @@ NOTES.md has the rules. In the code, start with src/state.stet (the data and its
 
 **Today's mutations,** by a claim on each. The four for signing in and passwords have none, and are only tested.
 
-- Recording an answer changes only that member's answer and reason, and ends no call. Handing or taking back ends no call but that one, and changes no answer or reason.
+- Recording an answer changes only that member's answer and reason, clears any waiver of their call, and ends no call. Clearing it is only refused if the caller has no room. Handing or taking back ends no call but that one, and changes no answer or reason.
+- "Paid already" only works from "Not called yet", with or without a caller. The member has then renewed, any call to them is waived and keeps its caller, and nobody else's call, answer or reason has changed.
+- Undoing it together with a hand-back or a take-back only works on a waived call. It leaves that member undecided with no caller, and everyone else alone.
 - Handing back puts that on record, and being taken back doesn't. Offering again clears the record. None of the three adds or removes a tick.
 - Removing a member leaves everyone else's call, answer and reason alone. Starting the next drive leaves those of the undecided alone.
 - No other mutation ends a call, or changes an answer or a reason.
@@ -78,6 +84,7 @@ NOTES.md has the rules. In the code, start with src/state.stet (the data and its
 - That a pasted list's phone numbers don't end up in names or hints, which every volunteer sees. Random lists with common slips are tried. A number that's written among a hint's words, or typed into the wrong field, is shown as it is.
 - That removing a secretary withdraws just the right invitations, names them and ends their links. Random histories are compared with a plain model, and there are scenes for races and for an invitation with no sender.
 - That a volunteer is refused the secretary's queries, and can't invite anyone.
+- That the screens' counts leave waived calls out, and that neither "Paid already" nor "Undo" sends mail.
 - The screens and every link on them, the totals, pasting and mail, along with stale screens, races, lost replies and crashes. src/upgrade.tests starts on an earlier release's data. test/large_club.py runs 2,000 members through the built server, expects the secretary's screens within a second with 50 volunteers, and needs Python 3.
 
 ## What's checked as it runs
