@@ -25,58 +25,65 @@ NOTES.md has the rules. In the code, start with src/state.stet (the data and its
 
 ## What's proved
 
-`stet prove` shows these, taking Stet's store and sign-in on trust. Every proof stops at the server's reply, so none covers the page, or a request that panics. src/terms.stet defines the claims' words, such as "knows" and "undecided", from the saved rows.
+`stet prove` shows these, taking Stet's store and sign-in on trust. src/terms.stet defines the claims' words, such as "knows" and "undecided". Two gaps apply throughout:
+
+- The proofs stop at the server's reply. None covers the page, or a request that panics.
+- They say what a request can't do, and what's true if it succeeds. That a proper request is accepted is only tested.
 
 **Suggestions and planned welcomes** (src/plan.stet, src/pairing.stet, src/welcome.stet)
 
-- A suggestion is for an undecided member who has no confirmed call. Its caller has ticked them, and hasn't stepped down or handed that call back.
-- A planned welcome is for an undecided member who has no confirmed call, and whom nobody knows. Its caller hasn't stepped down or handed that member back.
-- Confirming both lists in full takes nobody past their limit, and gives nobody a welcome beyond their offer.
+- Both are only for undecided members who have no caller, and neither goes to a volunteer who has stepped down.
+- A suggestion goes to someone who has ticked the member, and hasn't handed the call back since they last ticked them or offered again.
+- A planned welcome is for a member whom nobody knows. It doesn't go to someone who is on record as having handed that member back.
+- Confirming both lists in full takes nobody past their limit or their offer of welcomes.
 - Nobody goes without a suggestion while a willing friend has a call to spare. A call that's planned for a welcome isn't spare.
-- The least known come first, so strangers come before everyone. Any other way of sharing out both lists that reaches a member who was left out has to drop one who is ahead of them, in the order that NOTES.md gives.
-- Once any part of either list has been saved as calls, the new lists have exactly the members who were left on the old ones. Their callers may differ.
-- If confirming suggestions or giving planned welcomes succeeds, each pair that was sent was still on that very list and is now a call of that kind, and no other call has changed. A friend or a welcomer whom the secretary picks by hand needn't put the least known first.
+- The least known come first, so strangers come before everyone. A member is only left out if fitting them in would drop someone who is ahead of them, in the order that NOTES.md gives.
+- Confirming part of either list leaves the same members on the rest of both, though their callers may change.
+- Confirming suggestions or giving planned welcomes only saves pairs that are still on that list. It saves all that were sent, and changes no other call. A caller whom the secretary picks by hand needn't put the least known first.
 
-**The secretary's lists** (src/pairing.stet, src/welcome.stet). These proofs say who is listed, and not what names, dates and counts go with them.
+**The secretary's lists** (src/pairing.stet, src/welcome.stet). Who is listed is proved. The names, dates and counts beside them are only tested.
 
-- The welcome list has exactly the undecided members whom no active volunteer knows, once each, with all of the planned welcomes above and no others.
-- The suggestions screen is sent exactly the undecided members who have no caller and whom someone knows, least known first, with all of the suggestions above and no others.
+- The welcome list has exactly the undecided members whom no active volunteer knows, once each, with all of the planned welcomes and no others.
+- The suggestions screen is sent exactly the undecided members who have no caller and whom someone knows, least known first, with all of the suggestions and no others.
 - So every undecided member without a caller is on exactly one of the two.
 
-**Every change,** even one that's added later (src/state.stet)
+**Every change,** even one that's added later (src/state.stet). Waived calls don't count toward a limit or an offer here.
 
-- No change leaves someone with more calls than they offered, not counting waived ones, or with a call to a member they haven't ticked, unless it's a welcome.
-- No change gives someone more welcomes than they offered, or sets their offer below the welcomes they hold or above their limit. Waived ones don't count here either.
-- Only the secretary waives a call, only from "Not called yet", and it's only waived while the member stands as renewed.
-- Undoing a waiver takes nobody past their limit. Nor does it pass their offer of welcomes, unless that's blank, and was already blank when the call was waived, as for a welcome from before there were offers.
-- A welcome is only given if, just before, each of the member's friends had handed the call back or had no room left.
-- No call is given for a member who has decided, or to a volunteer who has stepped down or whose tick says that they handed it back. No welcome is given to someone who is on record as having handed that member back. The function that gives a call refuses none that these rules allow.
-- No change passes a confirmed call from one person to another, or ends a call while the member's decision stands. Only the secretary gives out a call, and only the secretary or its caller ends it or records how it went.
-- No change erases a reason while its member's answer is still "Left", or replaces one unless that answer is recorded at the same moment.
+- Nobody has more calls than they offered, or a call to a member they haven't ticked, unless it's a welcome.
+- Nobody is given more welcomes than they offered. An offer of welcomes is never set below the welcomes held, or above the limit.
+- Only the secretary waives a call, and only from "Not called yet". It's only waived while the member stands as renewed.
+- Undoing "Paid already" takes nobody past their limit or their offer of welcomes. The exception is a welcome from before there were offers, which needs no offer while theirs is blank.
+- A welcome is only given if each of the member's friends has handed the call back or has no room left.
+- No call is given for a member who has decided, or to a volunteer who has stepped down. A hand-back bars a caller who is picked by hand, just as it bars a suggestion or a planned welcome.
+- A confirmed call never passes straight from one person to another, and doesn't end while the member stands as renewed or left.
+- Only the secretary gives out a call. Only the secretary or its caller ends it, or records how it went.
+- A reason isn't erased while its member stands as left, and is only replaced by recording that answer again.
 - Only the secretary changes the list of members. Only you add your ticks, or set your limit or your offer of welcomes. Only you add or undo your hand-backs, unless the member is removed.
 - A member who is removed leaves no tick, hand-back, call, answer or reason in the tables.
 
-**Today's mutations,** by a claim on each. The four for signing in and passwords have none, and are only tested.
+**Each of today's actions.** The four for signing in and passwords are only tested.
 
-- Recording an answer changes only that member's answer and reason, clears any waiver of their call, and ends no call. Clearing it is only refused if the caller has no room. Handing or taking back ends no call but that one, and changes no answer or reason.
-- "Paid already" only works from "Not called yet", with or without a caller. The member has then renewed, any call to them is waived and keeps its caller, and nobody else's call, answer or reason has changed.
-- Undoing it together with a hand-back or a take-back only works on a waived call. It leaves that member undecided with no caller, and everyone else alone.
-- Handing back puts that on record, and being taken back doesn't. Offering again clears the record. None of the three adds or removes a tick.
-- Removing a member leaves everyone else's call, answer and reason alone. Starting the next drive leaves those of the undecided alone.
-- No other mutation ends a call, or changes an answer or a reason.
+- Recording or undoing an answer ends no call, and leaves everyone else's call, answer and reason alone. That member's call then counts again, if it was waived. That the chosen answer and reason are what's saved, and that Undo leads to "Not called yet", is only tested.
+- "Paid already" is refused unless the member is "Not called yet". Afterward they have renewed, any call to them is waived and keeps its caller, and nobody else's call, answer or reason has changed.
+- "Undo and hand back" and "Undo and take back" only work on a waived call. They leave that member undecided with no caller, and everyone else's call, answer and reason alone.
+- Handing or taking back ends no other call, and changes no answer or reason.
+- Handing back is put on record, and being taken back isn't. Offering again clears the record. None of the three adds or removes a tick.
+- Removing a member leaves everyone else's call, answer and reason alone. Starting the next drive leaves those of the undecided alone. What it does to those who renewed or left is only tested.
+- No other action ends a call, or changes an answer or a reason.
 
 **Reasons and phone numbers** (src/access.stet, src/privacy.stet, src/calling.stet)
 
-- One function alone can open a saved reason for leaving. It does so for that member's caller and the secretary, and nobody else. It can only be reached through three queries, which no other file's code may call. It only runs while the store is being read, so no change can open a reason, even one that's added later. A new mutation beside one of those queries could still read the store before its change began. Today none does, which is only tested.
-- The mutation that records a reason saves it in no table but the reasons'. That it doesn't log or mail it is only tested.
-- Changing a reason makes no difference to the reply or the refusal that anyone else gets from a volunteer's five queries, which src/privacy.stet lists by hand. That doesn't cover how long a reply takes, or hide that the member has left.
-- "My calls" has the user's own calls and no others, each with that member's phone number.
+- A saved reason for leaving is opened only for that member's caller and the secretary, and only for "My calls", the overview and the member's screen. That's never during a change, even one that's added later.
+- What a reason says makes no difference to what any other volunteer's screens are sent. That covers the five queries that src/privacy.stet lists by hand. It doesn't cover how long a reply takes, or hide that the member has left.
+- Recording a reason saves it in no other table. That it isn't logged, mailed or given away in the reply to a change is only tested.
+- New code could still get at a reason, by indexing the reasons, testing an exact guess, or reading one of those three screens' data just before a change. Today none does, which isn't proved.
+- "My calls" has the user's own calls and no others, each with that member's phone number. That no other reply gives a volunteer a phone number is only tested.
 
 ## What's only tested
 
 - That as many members as possible get a suggestion or a planned welcome. Small, random drives are compared with every possible plan.
 - That the volunteer with the most room is preferred.
-- That a hand-back stays on record through ticking, unticking and the next drive.
+- That a hand-back stays on record through ticking, unticking and the next drive. It then still bars a welcome, but someone who ticks the member afresh can be suggested as a friend.
 - That the mutations accept what they should and save what was asked, including an answer with its reason, a hand-back and next year's drive. src/drive.tests plays random drives on the server and on a plain model.
 - That a mutation with no claim of its own ends no unfinished call. src/unrelated.tests sends every mutation while it watches a call and a reason, and fails if a new one is left out.
 - That no mutation's reply gives away a reason, and no reply at all gives another volunteer a phone number. A scene is played twice with different secrets, and an outsider's replies are compared. For a reason, the outsiders are a visitor, another friend, an earlier caller and a demoted secretary.
