@@ -39,3 +39,37 @@ I saw each of these. They look deliberate, or no rule covers them, but they coul
 - **A phone number in a hint is accepted if there's a letter beside it,** as in `Tel 07700 900123` or `07700 900123 (m)`. Every volunteer sees hints.
 - **Names that look the same can be listed twice:** "Mo Farrow" with a doubled or non-breaking space, or "O'Brien" with a curly apostrophe, even with the same number.
 - **A very large club can't start its next drive.** With 20,000 members decided, it's refused with "the request is too large". By the request's size, that begins at about 19,000, or 13,000 if they all had callers.
+
+## 2027-01-08, of c142389
+
+This looked where the review above didn't. The code is the same, so its two bugs are still open. One more turned up, which is a nuisance and loses nothing.
+
+**What I tried,** on the built server unless it says otherwise:
+- Mail through an SMTP relay on the same machine: an outage with a kill and restart, refused and delayed addresses, 13 odd or repeated addresses, and 202 volunteers emailed at once.
+- In Chromium: confirming row by row, Back with a dialog open, ticking while offline, an offer changed from elsewhere, and a restart while a reason was being saved. Also ten tabs at once, signing out on a shared device, a session that ends in a form, plain HTTP on a LAN name, and two far time zones.
+- Two secretaries demoting each other at once, 150 times. A second server on the same data, and data files that were cut short or damaged.
+- 13 odd names, 26 more pastes, and what carries over into the next drive. In a scene, an invitation that has expired.
+- The page with 2,000 members, whose slowest screen took 2.4 s, and the server with 3,000 members and 200 volunteers.
+
+I didn't try a relay that needs TLS or a login, or an HTTPS proxy. `stet release` passed, but this copy of Stet lacks the tools for `--verify`, `stet deploy docker` and out/backup, so **backups are still untried.**
+
+### Bugs
+
+**1. "Confirm" and "Give" often refuse the very pair that's on the screen, though only the secretary is using the app.**
+- *Input.* Ann and Bo each offer three calls, and tick Mo, Ned and Pat, who are due on the same day. Suggestions shows Ann for Mo, Bo for Ned and Ann for Pat. The secretary confirms Ann for Pat, and the screen now shows Bo for Mo and Ann for Ned. She waits 15 seconds, and presses "Confirm" on Bo for Mo.
+- *Right answer.* Bo is given Mo. NOTES.md has "Confirm" save nothing if its pair "has changed since it was shown", and this pair is shown and is still suggested. src/pairing.tests also expects that "the secretary confirms one row after another, and isn't stopped".
+- *What it did.* It saved nothing, and said "That wasn't saved, because this has changed since you opened it." A second press worked, and then Ann for Ned was refused in the same way. "Give" does the same with three strangers, if each volunteer offers three welcomes.
+- *How often.* I made two random clubs of 60, with eight volunteers who each ticked 20 and offered six calls, one of them a welcome. Always pressing the top row's "Confirm", it took 75 presses to confirm 46 calls in one club, and 65 in the other. That teaches her to press through the warning that's meant for someone else's change.
+
+### For the owner to decide
+
+I saw each of these. They follow the rules, or no rule covers them, but they could hurt someone.
+
+- **An updated list doubles anyone whose number was updated.** Ned is listed with no number, the new list has one, and a second Ned is added with no warning. So too if a spreadsheet drops a leading 0, or the secretary corrects a number in the app and pastes her list again. README.md's "Pasting an updated list therefore doubles nobody" says too much. An updated due date is skipped, with its row.
+- **A volunteer can be given calls and never be told.** One untried call stops all further emails. Ann still had Ned from the last drive, and got no email for two calls in the new one. After Sue undid "Paid already", Bo got none for his next call, though his card had last said "No need to ring".
+- **The secretary isn't told of refused mail.** When the relay refuses an address, its invitee just stays "Invited", as does one whose link has expired. A refused email about calls isn't sent again, even when the volunteer is given another.
+- **Moving a due date on by hand skips a year.** Mo renews, and the secretary edits his date from 2027 to 2028. The next drive makes him due in 2029.
+- **Last drive's "Thinking it over" carries over,** so "Paid already" is refused for that member in the new drive, before anyone has rung them in it.
+- **A second tap on "Renewing" can renew the next member.** The next card moves under the pointer. A double click is safe, but a separate click 0.35 s later renewed Mo as well as Ned, and Mo's call then counted as finished.
+- **A paste's heading isn't checked against its columns.** Under "Name, Phone, Due, Email", each email address becomes a hint, which every volunteer sees. Under "Name, Phone, Joined", the date of joining becomes the due date. A lone heading "Full name" becomes a member.
+- **Two volunteers can have the same name,** and Bo can rename himself "Ann". Suggestions and its menus show only the name, so the secretary can't tell which she's confirming.
