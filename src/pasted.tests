@@ -48,6 +48,14 @@ expect summary("Mo,55 5234-56-78") == ["Mo|55 5234-56-78|2027-03-31|"]
 expect summary("Mo (1954),12-34-56,,Captain 1998-2004\nNed 3rd,030/123/4567,,No. 7")
   == ["Mo (1954)|12-34-56|2027-03-31|Captain 1998-2004", "Ned 3rd|030/123/4567|2027-03-31|No. 7"]
 
+test "a phone number may have other words beside it, and a name or a hint may have a month" {
+  number = each("555 0102 ext 12", "07700 900123 (m)", "555 0102 (Mark)")
+  expect summary("Mo,555 0101\nNed,{number}")
+    == ["Mo|555 0101|2027-03-31|", "Ned|{number}|2027-03-31|"]
+  expect summary("May Lee,555 0103,2027-05-15,Joined in June")
+    == ["May Lee|555 0103|2027-05-15|Joined in June"]
+}
+
 // ## Lists with slips in them
 
 fn write_row(

@@ -147,6 +147,36 @@ fn paste(tab: BrowserTab, rows: [Text]) {
   tab.click("Add them all")
 }
 
+test "a pasted date isn't taken for a phone number, though its month is written in words"
+    with scenarios, test_tabs {
+  set_time_limit(2m)
+  play(() => {
+    tab = signed_in("sue").open_tab("/members")
+    tab.click("Paste a list")
+    tab.type("Due date for rows that have none", "2027-12-31")
+    dates: List<Text> = ["30-Apr-27", "15 May 2027", "30 APRIL 2027", "3 Sept 27", "30Apr27"]
+    pastes = dates.map(date => "Mo,555 0101\nNed,{date}") + ["Mo\t555 0101\nNed\tApril 30, 2027"]
+    for rows in pastes {
+      tab.type("One member on each line", "")
+      tab.paste("One member on each line", rows)
+      tab.click("Add them all")
+      expect tab.is_visible("Ned's second column should be a phone number.")
+      expect tab.count(css(".row-link")) == 0
+    }
+
+    tab.click("Cancel")
+    tab.click("Add a member")
+    for (field, text) in [
+      ("Name", "Ned"), ("Phone", "555 0102 (Jan)"), ("Renewal due", "2027-04-30"),
+    ] {
+      tab.type(field, text)
+    }
+
+    tab.click("Add")
+    expect tab.texts(css(".row-link")) == ["Ned"]
+  })
+}
+
 test "a paste names each row that it skips, and says how to add a namesake"
     with scenarios, test_tabs {
   play(() => {
