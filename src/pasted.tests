@@ -103,3 +103,53 @@ test "a list is read as it was meant, or refused if it has a slip" (seed: u32) {
     expect members.all(member => not member.hint.contains("555"))
   }
 }
+
+// ## Months in the second column
+
+const months: List<Text> = [
+  "January", "February", "March", "April", "May", "June", "July", "August", "September", "October",
+  "November", "December",
+]
+
+// Every way to write a month: in full, as three letters or as "Sept", with any of it in capitals.
+fn month_spellings(edit rng: random.Rng) -> List<Text> {
+  names = months + months.map(month => Text(month.first_bytes(3))) + ["Sept"]
+  var spellings = names + names.flat_map(name => [name.lower_ascii(), name.upper_ascii()])
+  for name in names {
+    at = rng.below(name.size)
+    spellings.push(name[..at].lower_ascii() + name[at..].upper_ascii())
+  }
+
+  spellings
+}
+
+test "no date that names its month is saved as a phone number" (seed: u32) {
+  var rng = random.new(seed)
+  gaps: List<Text> = ["", " ", "-", "/", ".", ". ", ", ", "_", "–", "\u{a0}"]
+  for month in month_spellings(edit rng) {
+    (day, year, gap) = (1 + rng.below(28), 2020 + rng.below(20), gaps[rng.below(gaps.size)])
+    layouts: List<List<Text>> = [
+      ["{day}", month, "{year}"],
+      ["{day}", month, "{year % 100}"],
+      [month, "{day}", "{year}"],
+      ["{year}", month, "{day}"],
+      ["{day}", month],
+      [month, "{year % 100}"],
+      ["Fri {day}th ", month, "{year} 09:00"],
+    ]
+
+    date = layouts[rng.below(layouts.size)].join(gap)
+    expect summary("Mo\t555 0101\nNed\t{date}") fails e
+      and e.message == "Ned's second column should be a phone number."
+  }
+}
+
+test "a month that's only part of a word doesn't stop a phone number" (seed: u32) {
+  var rng = random.new(seed)
+  letters: List<Text> = ["k", "Z", "é", "ж"]
+  for month in month_spellings(edit rng) {
+    letter = letters[rng.below(letters.size)]
+    number = "555 0102 ({if rng.below(2) == 0 { letter + month } else { month + letter }})"
+    expect summary("Ned,{number}") == ["Ned|{number}|2027-03-31|"]
+  }
+}
