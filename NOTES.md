@@ -75,7 +75,7 @@ A *member* is someone whose renewal is due, and has no account. A *stranger* is 
 - Someone who is invited as a secretary isn't one until they accept, so changing their role withdraws nothing. Nor does it change whose invitation it is.
 - A paste's result lists each skipped row in order, by its own name and hint, and stays until it's closed. It says how to add a namesake, and so does the refusal on adding or editing one by hand.
 - One bad row stops all of a paste. Its dates are written like 2027-03-31. A first row that begins with "Name" is a heading, unless it has a phone number or a date.
-- A pasted row is bad if it runs over several lines, or its columns seem to have slipped: five digits in a name, a date for a phone number, or a hint with five digits and no words. Such a member can still be added by hand.
+- A pasted row is bad if it runs over several lines, or its columns seem to have slipped: five digits in a name, a date or an English month's name for a phone number, or a hint with five digits and no words. Such a member can still be added by hand.
 - A volunteer is emailed when they're given a call, unless they already have one that they haven't tried.
 - Starting the next drive removes those who left, and makes those who renewed due a year later. Ticks, hand-backs, limits, offers of welcomes and unfinished calls stay.
 - Members renew once a year. A due date of February 29 becomes February 28 in the next drive, and stays there.

@@ -17,6 +17,8 @@ Open http://127.0.0.1:8081 and sign in with those as the secretary. Until mail i
 
 **The same name and phone number mean one person,** whatever the hint, and so does the same name with no number. Pasting an updated list therefore doubles nobody, and names each row that it skips. To add a different person, vary the name, such as "John Smith Jr".
 
+**A paste is refused if a row has a date where its phone number should be.** That includes any English month's name that no other letter touches: in full, as three letters or as "Sept", in capitals or not. The rule goes by that word alone. So it also refuses `555 0102 (Jan)`, and such a member has to be added by hand. And it misses a month in another language, as in `30 avril 2027`, which is saved as the number to ring.
+
 When a secretary is demoted or steps down, the invitations that they sent last are withdrawn, along with any that an earlier release saved with no sender. **Accounts that have been accepted stay,** even a second one of their own, so look through Volunteers afterward. Upgrading withdraws nothing, so if a secretary was removed under an earlier release, withdraw their invitations by hand.
 
 After an upgrade from a release with no offers of welcomes, the welcomes already given stay. No more are planned or given until volunteers offer some, which their overview asks them to do. Going back to that release takes a backup. So does going back to one with no "Paid already", whose finished calls all go on counting after an upgrade.
@@ -89,6 +91,7 @@ NOTES.md has the rules. In the code, start with src/state.stet (the data and its
 - That no mutation's reply gives away a reason, and no reply at all gives another volunteer a phone number. A scene is played twice with different secrets, and an outsider's replies are compared. For a reason, the outsiders are a visitor, another friend, an earlier caller and a demoted secretary.
 - That every member in a paste is added or named as skipped. Random lists with repeats are pasted into the page.
 - That a pasted list's phone numbers don't end up in names or hints, which every volunteer sees. Random lists with common slips are tried. A number that's written among a hint's words, or typed into the wrong field, is shown as it is.
+- That a date which names its month is refused as a phone number. Every spelling of every month is tried, in random layouts.
 - That removing a secretary withdraws just the right invitations, names them and ends their links. Random histories are compared with a plain model, and there are scenes for races and for an invitation with no sender.
 - That a volunteer is refused the secretary's queries, and can't invite anyone.
 - That the screens' counts leave waived calls out, and that neither "Paid already" nor "Undo" sends mail.

@@ -70,7 +70,7 @@ fn check_not_slipped(name: Str, number: Str, hint: Str) {
     )
   }
 
-  if not number.is_empty() and (digit_count(number) == 0 or has_date(number)) {
+  if not number.is_empty() and (digit_count(number) == 0 or has_date(number) or has_month(number)) {
     fail refusal("{name}'s second column should be a phone number.")
   }
 
@@ -92,6 +92,18 @@ fn has_date(cell: Str) -> Bool {
       [1..=2, 1..=2, 2] => word.has('/')  // 12-34-56 is a phone number.
       else => false
     }
+  })
+}
+
+const month_names: List<Text> = [
+  "january", "february", "march", "april", "may", "june", "july", "august", "september", "october",
+  "november", "december",
+]
+
+// Only a letter joins onto a word here, so "30Apr27" has a month and "Mark" hasn't.
+fn has_month(cell: Str) -> Bool {
+  unicode.split_where(cell.lower_ascii(), c => not unicode.is_letter(c)).any(word => {
+    word == "sept" or month_names.any(month => word == month or word == month.first_bytes(3))
   })
 }
 
