@@ -16,6 +16,7 @@ import ./paid { mark_paid, undo, waiting }
 import ./pairing { call_counts, pair }
 import ./people { id_of }
 import ./reset
+import ./roster
 import ./state { Member, Outcome, Tick }
 import ./welcome { planned_pairs }
 
@@ -90,6 +91,18 @@ test "such a welcome can be marked as paid and undone, with no offer of welcomes
     expect call_counts(sue) == [0, 0]
     undo(sue, "una")
     expect call_counts(sue) == [1, 0]
+  })
+}
+
+// Ann has her welcome though she hasn't accepted her invitation.
+test "someone who holds a call can't be removed, even once it's waived" with scenarios {
+  is_waived = each(false, true)
+  play_after(give_una_to_ann_as_previous_release, _ => {
+    sue = signed_in("sue")
+    if is_waived { mark_paid(sue, "una") }
+    expect sue.send(Server.people.withdraw(id_of(sue, "ann"))) fails e
+      and e.message == "Take back their calls first."
+    expect sue.send(Server.roster.one("una")).caller == "ann"
   })
 }
 
