@@ -47,6 +47,12 @@ pub fn no_call_moves(before: State, after: State) -> Bool {
   })
 }
 
+pub fn callers_stay(before: State, after: State) -> Bool {
+  after.volunteers.all_changes(before.volunteers, (id, _, volunteer) => {
+    volunteer is not none or after.calls.count_by(it => it.caller, id) == 0
+  })
+}
+
 // A caller may hand a call back, or undo its waiver.
 pub fn only_own_calls(before: State, after: State, user_id: Str) -> Bool {
   after.calls.all_changes(before.calls, (_, old_call, _) => old_call?.caller_id == user_id)
@@ -87,7 +93,7 @@ pub fn welcomes_replace_no_friend(before: State, after: State) -> Bool {
   })
 }
 
-// `within_limits` keeps a volunteer who has a call that counts from being removed.
+// `callers_stay` keeps a volunteer who has any call from being removed.
 pub fn within_welcome_limits(before: State, after: State) -> Bool {
   new_welcomes_fit = after.calls.all_changes(before.calls, (_, old_call, new_call) => {
     call = new_call else return true

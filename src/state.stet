@@ -174,6 +174,12 @@ pub State is saved_state.Stored {
       tx.keeps_rule("a confirmed call never changes hands", rules.no_call_moves(before, after))
     proved require kept_callers
 
+    kept_holders = tx.keeps_rule(
+      "a volunteer who holds any call, even a waived one, isn't removed",
+      rules.callers_stay(before, after),
+    )
+    proved require kept_holders
+
     kept_calls = tx.keeps_rule(
       "only the secretary gives out a call, or ends someone else's",
       is_secretary or rules.only_own_calls(before, after, tx.user_id),

@@ -141,6 +141,17 @@ test "a confirmed call never changes hands" {
   expect not is_allowed("sue", db => give(edit db, "mo", "ann", is_welcome: true))
 }
 
+test "a volunteer who holds any call, even a waived one, isn't removed" {
+  (fate, is_welcome) = (each("untried", "finished", "waived", "taken back"), each(true, false))
+  var before = sample_state()
+  give(edit before, "pat", "bo", is_welcome)
+  if fate == "finished" { mark(edit before, "pat", :renewed) }
+  if fate == "waived" { waive(edit before, "pat") }
+  if fate == "taken back" { before.calls.remove("pat") }
+  expect is_allowed("sue", before: before, db => db.volunteers.remove("bo"))
+    == (fate == "taken back")
+}
+
 test "only the secretary gives out a call, or ends someone else's" {
   expect is_allowed("sue", db => give(edit db, "pat", "bo"))
   expect not is_allowed("bo", db => give(edit db, "pat", "bo"))
