@@ -47,6 +47,7 @@ A *member* is someone whose renewal is due, and has no account. A *stranger* is 
 - A call is *waived* for as long as its member is marked as paid already. It stays with its caller, and counts toward neither their limit nor their offer of welcomes. The member counts as renewed.
 - Undoing "Paid already" never takes the caller past their limit or their offer of welcomes.
 - A confirmed call ends only when it's handed back or taken back, its member is removed, or it's finished and the next drive starts.
+- A volunteer who holds any call can't be removed, even if it's waived. They can still step down.
 - A confirmed call never changes hands. Until the member has decided, its caller can hand it back, and the secretary can take it back.
 
 ## Other rules that a user would notice

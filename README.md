@@ -58,6 +58,7 @@ NOTES.md has the rules. In the code, start with src/state.stet (the data and its
 - A welcome is only given if each of the member's friends has handed the call back or has no room left.
 - No call is given for a member who has decided, or to a volunteer who has stepped down. A hand-back bars a caller who is picked by hand, just as it bars a suggestion or a planned welcome.
 - A confirmed call never passes straight from one person to another, and doesn't end while the member stands as renewed or left.
+- A volunteer who holds any call can't be removed, even if it's finished or waived.
 - Only the secretary gives out a call. Only the secretary or its caller ends it, or records how it went.
 - A reason isn't erased while its member stands as left, and is only replaced by recording that answer again.
 - Only the secretary changes the list of members. Only you add your ticks, or set your limit or your offer of welcomes. Only you add or undo your hand-backs, unless the member is removed.

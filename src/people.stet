@@ -96,7 +96,7 @@ export mutation withdraw(secretary: Staff, edit db: State, edit tx: Tx, id: Text
   claim terms.disturbs_nobody(old db, db)
 
   members.withdraw_invitation(edit tx, id, members.as_staff(secretary), database)
-  if db.call_count(id) > 0 { fail calls.invalid("Take back their calls first.") }
+  if db.holds_a_call(id) { fail calls.invalid("Take back their calls first.") }
   db.volunteers.remove(id)
 }
 
@@ -173,6 +173,8 @@ fn end_invitations(
 spec fn only_drops_the_idle(before: State, after: State) -> Bool {
   identical(after, State { ..before, volunteers: after.volunteers }) and every id: Text {
     identical(after.volunteers.row(id), before.volunteers.row(id))
-      or (after.volunteers.row(id) is none and terms.calls_held(after, id) == 0)
+      or (after.volunteers.row(id) is none
+        and not terms.holds_a_call(after, id)
+        and terms.calls_held(after, id) == 0)
   }
 }

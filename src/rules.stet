@@ -49,7 +49,7 @@ pub fn no_call_moves(before: State, after: State) -> Bool {
 
 pub fn callers_stay(before: State, after: State) -> Bool {
   after.volunteers.all_changes(before.volunteers, (id, _, volunteer) => {
-    volunteer is not none or after.calls.count_by(it => it.caller, id) == 0
+    volunteer is not none or not after.holds_a_call(id)
   })
 }
 

@@ -331,7 +331,14 @@ pub fn State.called_by(self, volunteer_id: Text) -> List<Text> {
   @calls.all_with_key(it => it.caller, volunteer_id).keys()
 }
 
-// The same for the calls that count toward their limit.
+pub fn State.holds_a_call(self, volunteer_id: Text) -> Bool {
+  claim result == terms.holds_a_call(self, volunteer_id)
+  claim result or terms.calls_held(self, volunteer_id) == 0
+
+  not @called_by(volunteer_id).is_empty()
+}
+
+// The ids of the members whose calls count toward this volunteer's limit.
 pub fn State.counted_for(self, volunteer_id: Text) -> List<Text> {
   // The claims about limits count calls by this index too, so these say that it leaves none out.
   claim every id: Text { result.has(id) == terms.counts_for(self, volunteer_id, id) }

@@ -47,6 +47,11 @@ pub spec fn calls_offered(db: State, volunteer_id: Text) -> Int {
   volunteer.limit else 0
 }
 
+// It may be finished, or waived.
+pub spec fn holds_a_call(db: State, volunteer_id: Text) -> Bool {
+  any member_id: Text { db.calls.row(member_id)?.caller_id == volunteer_id }
+}
+
 // A finished call counts too, unless it's waived.
 pub spec fn counts_for(db: State, volunteer_id: Text, member_id: Text) -> Bool {
   db.calls.row(member_id) is some(call) and call.caller_id == volunteer_id and call.waiver is none
