@@ -1,11 +1,16 @@
-import server/scenarios { checkpoint, last_as_reply, wait }
+import calls { Seen }
+import server/scenarios { Checkpoint, TestClient, checkpoint, last_as_reply, wait }
+import ../share/details { Name }
 import ./calling { seen_by }
-import ./club { Club, offer, small_club }
+import ./club { Club, Crew, add_member, crew, offer, small_club }
 import ./main { play }
+import ./next_drive { renew, start_next }
+import ./paid { mark_paid, undo }
 import ./pairing { pair }
 
-test "a volunteer is mailed about new calls, unless they have one that they haven't tried"
-    with scenarios {
+with scenarios
+
+test "a volunteer is mailed a link to their calls, and again once they've tried them" {
   play(() => {
     Club { sue, ann, ann_id, mo, ned, quin, .. } = small_club()
     offer(ann, 3)
@@ -26,5 +31,88 @@ test "a volunteer is mailed about new calls, unless they have one that they have
     wait(1m)
     expect since.outgoing_calls("MAIL ann@example.com").size == 2
     expect since.outgoing_calls("MAIL bo@example.com").is_empty()
+  })
+}
+
+fn add_members(sue: TestClient, names: [Str]) -> List<Text> {
+  names.map(name => add_member(sue, Name(name), "2027-03-10"))
+}
+
+// Confirms a suggestion, and lets a minute pass.
+fn confirm(sue: TestClient, member_id: Str, caller_id: Str) {
+  sue.send(Server.pairing.confirm_one(Seen.of(pair(member_id, caller_id))))
+  wait(1m)
+}
+
+pub fn mail_count(since: Checkpoint, name: Str) -> Int {
+  since.outgoing_calls("MAIL {name}@example.com").size
+}
+
+test "a call that's left unrung from the last drive doesn't stop the mail about the next" {
+  play(() => {
+    Crew { sue, ann, ann_id, .. } = crew()
+    [mo, ned, pat, quin] = add_members(sue, ["Mo", "Ned", "Pat", "Quin"]) else panic("four")
+    offer(ann, 3, [mo, ned, pat])
+    since = checkpoint()
+    confirm(sue, ned, ann_id)
+    expect mail_count(since, "ann") == 1
+
+    wait(48h)
+    renew(sue, quin)
+    start_next(sue)
+    for id in [mo, pat] {
+      confirm(sue, id, ann_id)
+      expect mail_count(since, "ann") == 2
+    }
+  })
+}
+
+test "after Paid already is undone, the next call is mailed" {
+  play(() => {
+    Crew { sue, bo, bo_id, .. } = crew()
+    [mo, pat] = add_members(sue, ["Mo", "Pat"]) else panic("two")
+    offer(bo, 2, [mo, pat])
+    since = checkpoint()
+    confirm(sue, pat, bo_id)
+    mark_paid(sue, pat)
+    undo(sue, pat)
+    wait(4m)
+    expect mail_count(since, "bo") == 1
+    confirm(sue, mo, bo_id)
+    expect mail_count(since, "bo") == 2
+  })
+}
+
+test "one mail covers an hour, though someone else has tried the calls, until an answer is recorded" {
+  has_answer = each(false, true)
+  play(() => {
+    Crew { sue, ann, bo, ann_id, bo_id } = crew()
+    tried = add_members(sue, ["Mo", "Ned", "Pat"])
+    [quin, una] = add_members(sue, ["Quin", "Una"]) else panic("two")
+    offer(ann, 3, tried)
+    for id in tried {
+      confirm(sue, id, ann_id)
+      ann.send(Server.calling.record(seen_by(ann, id), :no_answer))
+      ann.send(Server.calling.release(seen_by(ann, id)))
+    }
+
+    offer(bo, 5, tried + [quin, una])
+    since = checkpoint()
+    for id in tried {
+      confirm(sue, id, bo_id)
+      expect mail_count(since, "bo") == 1
+    }
+
+    // Quin is given 58 minutes after that mail, and Una 62.
+    wait(55m)
+    if has_answer {
+      bo.send(Server.calling.record(seen_by(bo, tried[0]), :no_answer))
+    }
+
+    confirm(sue, quin, bo_id)
+    expect mail_count(since, "bo") == 1 + Int(has_answer)
+    wait(3m)
+    confirm(sue, una, bo_id)
+    expect mail_count(since, "bo") == 2
   })
 }
