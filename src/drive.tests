@@ -2,11 +2,12 @@
 // change may do. This checks that each one is accepted when it should be, and saves what was asked.
 import calls { Edit, Seen }
 import random
-import server/scenarios { TestClient }
+import server/scenarios { Checkpoint, TestClient, checkpoint, kill, start, wait }
 import ../share/answers { Limit, Offer, Status }
 import ./account { signed_in }
+import ./call_mail { mail_count }
 import ./calling { lost_job }
-import ./club { offer, small_club }
+import ./club { add_member, crew, offer, small_club }
 import ./main { play }
 import ./next_drive
 import ./overview
@@ -31,6 +32,7 @@ type Action =
   | mark_paid
   | release
   | undo_and_release
+  | remove
   | set_disabled(Person, Bool)
   | next_drive
 
@@ -50,12 +52,17 @@ data Entry {
 
 fn Entry.is_open(self) -> Bool { @status is :due | :no_answer | :thinking }
 
+// Something that bears on a volunteer's mail. News is a call that ends, or an answer to one.
+type Event = mailed(minute: Int) | news
+
 data Model {
   ids: List<Text>,
   members: Map<Text, Entry>,
   limits: List<Int>,
   welcome_limits: List<Int>,
   stepped_down: Set<Person> = Set(),
+  minute: Int = 0,
+  events: List<(Person, Event)> = [],
 }
 
 fn Model.call_count(self, person: Person) -> Int {
@@ -108,16 +115,27 @@ fn Model.allows(self, step: Step) -> Bool {
     :undo_and_release => (is_sue or is_caller) and entry.has_paid
     :release => (is_sue or is_caller) and entry.is_open()
     :set_disabled(other, _) => is_sue and other != :sue
-    :confirm(_) | :give_welcomes(_) | :next_drive => is_sue
+    :confirm(_) | :give_welcomes(_) | :remove | :next_drive => is_sue
   }
 }
 
 fn Model.give(edit self, member_id: Text, caller: Person, is_welcome: Bool = false) {
   @members[member_id] = Entry { ..@members[member_id], caller, is_welcome }
+  latest = @events.last_where(((person, _)) => person == caller)
+  if latest is some((_, :mailed(minute))) and @minute - minute < 60 { return }
+  @events.push((caller, :mailed(@minute)))
+}
+
+fn Model.add_news(edit self, member_id: Text) {
+  if @members[member_id].caller is some(caller) { @events.push((caller, :news)) }
 }
 
 fn Model.apply(edit self, step: Step) {
   Step { by, member_id, action } = step
+  if action is :record(_) | :mark_paid | :release | :undo_and_release | :remove {
+    @add_news(member_id)
+  }
+
   match action {
     :tick => @members[member_id].ticks[by] = true
     :untick => {
@@ -164,9 +182,14 @@ fn Model.apply(edit self, step: Step) {
       if entry.caller == by and entry.is_welcome { entry.wont_welcome.add(by) }
       entry.caller = none
     }
+    :remove => @members.retain((id, _) => id != member_id)
     :set_disabled(other, true) => @stepped_down.add(other)
     :set_disabled(other, false) => @stepped_down.swap_remove(other)
     :next_drive => {
+      for id in @members.keys() {
+        if not @members[id].is_open() { @add_news(id) }
+      }
+
       @members.retain((_, entry) => entry.status != :left)
       for id in @members.keys() {
         if @members[id].status is :renewed {
@@ -236,6 +259,7 @@ fn is_accepted(clients: [TestClient], ids: [Text], step: Step) -> Bool {
     :mark_paid => client.post_call(Server.calling.mark_paid(seen))
     :release => client.post_call(Server.calling.release(seen))
     :undo_and_release => client.post_call(Server.calling.undo_and_release(seen))
+    :remove => client.post_call(Server.roster.remove(seen))
     :set_disabled(other, is_disabled) =>
       client.post_call(Server.people.set_disabled(ids[Int(other)], is_disabled))
     :next_drive =>
@@ -345,6 +369,77 @@ test "the server agrees with a plain model of the drive" (seed: u32) with scenar
         if not model.stepped_down.has(person) {
           check_volunteer(clients[Int(person)], person, model)
         }
+      }
+    }
+  })
+}
+
+// ## Mail
+
+// These are only the steps that give calls or bring news, so that those often follow each other.
+fn random_call_step(edit rng: random.Rng, model: Model) -> Step {
+  member_id = model.members.keys()[rng.below(model.members.size)]
+  (entry, volunteer) = (model.members[member_id], Person.all[rng.below(2)])
+  by = if rng.below(2) == 0 { entry.caller else :sue } else { :sue }
+  if entry.caller is none and entry.is_open() and rng.below(8) > 0 {
+    action: Action = if entry.ticks.is_empty() { :welcome(volunteer) } else { :choose(volunteer) }
+    return Step { by, member_id, action }
+  }
+
+  Step {
+    by,
+    member_id,
+    action: match rng.below(12) {
+      0..=2 => :record(Status.all[rng.below(5)])
+      3..=4 => :record(:due)
+      5..=6 => :mark_paid
+      7..=8 => :release
+      9 => :undo_and_release
+      10 => :remove
+      else => :next_drive
+    },
+  }
+}
+
+fn check_mail(since: Checkpoint, model: Model) {
+  expect Person.all.map(person => mail_count(since, person.name)) == Person.all.map(
+    person => model.events.count(((to, event)) => to == person and event != :news)
+  )
+}
+
+test "the server sends just the mail about calls that the model does" (seed: u32) with scenarios {
+  set_time_limit(5m)
+  play(() => {
+    // Ann and Bo both know the first eight members, and nobody knows the other four.
+    club = crew()
+    ids = List.filled_by(12, n => add_member(club.sue, "Member {n}", "2027-03-10"))
+    clients = [copy club.ann, copy club.bo, copy club.sue]
+    for volunteer in clients[..2] { offer(volunteer, 12, ids[..8], welcomes: 4) }
+    var model = Model {
+      ids: [club.ann_id, club.bo_id, id_of(club.sue, "sue")],
+      members: Map.of(ids, id => (id, ticked_by(if ids[..8].has(id) { [:ann, :bo] } else { [] }))),
+      limits: [12, 12, 0],
+      welcome_limits: [4, 4, 0],
+    }
+
+    var rng = random.new(seed)
+    since = checkpoint()
+    for _ in 0..50 {
+      if model.members.is_empty() { break }
+      step = random_call_step(edit rng, model)
+      is_allowed = model.allows(step)
+      expect (step, is_accepted(clients, model.ids, step)) == (step, is_allowed)
+      if is_allowed { model.apply(step) }
+      wait(2s)
+      check_mail(since, model)
+
+      // No sum of these pauses comes near enough to an hour for the seconds to matter.
+      minutes = [0, 0, 0, 7, 14, 56][rng.below(6)]
+      wait(1m * minutes)
+      model.minute += minutes
+      if rng.below(25) == 0 {
+        kill()
+        start([])
       }
     }
   })
