@@ -47,6 +47,7 @@ A *member* is someone whose renewal is due, and has no account. A *stranger* is 
 - A call is *waived* for as long as its member is marked as paid already. It stays with its caller, and counts toward neither their limit nor their offer of welcomes. The member counts as renewed.
 - Undoing "Paid already" never takes the caller past their limit or their offer of welcomes.
 - A confirmed call ends only when it's handed back or taken back, its member is removed, or it's finished and the next drive starts.
+- Nobody is given a call without an email, either then or within the hour before.
 - A volunteer who holds any call can't be removed, even if it's waived. They can still step down.
 - A confirmed call never changes hands. Until the member has decided, its caller can hand it back, and the secretary can take it back.
 
@@ -77,7 +78,8 @@ A *member* is someone whose renewal is due, and has no account. A *stranger* is 
 - A paste's result lists each skipped row in order, by its own name and hint, and stays until it's closed. It says how to add a namesake, and so does the refusal on adding or editing one by hand.
 - One bad row stops all of a paste. Its dates are written like 2027-03-31. A first row that begins with "Name" is a heading, unless it has a phone number or a date.
 - A pasted row is bad if it runs over several lines, or its columns seem to have slipped: five digits in a name, a date or an English month's name for a phone number, or a hint with five digits and no words. Such a member can still be added by hand.
-- A volunteer is emailed when they're given a call, unless they already have one that they haven't tried.
+- A volunteer is emailed whenever they're given a call or a welcome. The one exception is when they were emailed about calls in the past hour, and since then none of their calls has ended, or had an answer recorded or undone. "Paid already" counts as an answer.
+- That hour runs from when the email is queued, even if the relay then delays or refuses it. Emails from an earlier release don't count.
 - Starting the next drive removes those who left, and makes those who renewed due a year later. Ticks, hand-backs, limits, offers of welcomes and unfinished calls stay.
 - Members renew once a year. A due date of February 29 becomes February 28 in the next drive, and stays there.
 - Escape or Cancel closes a form's dialog and drops what was typed. A click beside it does nothing.

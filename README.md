@@ -21,7 +21,7 @@ Open http://127.0.0.1:8081 and sign in with those as the secretary. Until mail i
 
 When a secretary is demoted or steps down, the invitations that they sent last are withdrawn, along with any that an earlier release saved with no sender. **Accounts that have been accepted stay,** even a second one of their own, so look through Volunteers afterward. Upgrading withdraws nothing, so if a secretary was removed under an earlier release, withdraw their invitations by hand.
 
-After an upgrade from a release with no offers of welcomes, the welcomes already given stay. No more are planned or given until volunteers offer some, which their overview asks them to do. Going back to that release takes a backup. So does going back to one with no "Paid already", whose finished calls all go on counting after an upgrade.
+After an upgrade from a release with no offers of welcomes, the welcomes already given stay. No more are planned or given until volunteers offer some, which their overview asks them to do. Going back to that release takes a backup. So does going back to one with no "Paid already", whose finished calls all go on counting after an upgrade. Going back to one that keeps no record of its emails about calls may mean letting it drop that record (`stet doc STORE-MIGRATIONS.back`).
 
 NOTES.md has the rules. In the code, start with src/state.stet (the data and its rules), src/access.stet (who sees what) and src/plan.stet (the suggestions and the planned welcomes). The page is in site/src.
 
@@ -58,6 +58,7 @@ NOTES.md has the rules. In the code, start with src/state.stet (the data and its
 - A welcome is only given if each of the member's friends has handed the call back or has no room left.
 - No call is given for a member who has decided, or to a volunteer who has stepped down. A hand-back bars a caller who is picked by hand, just as it bars a suggestion or a planned welcome.
 - A confirmed call never passes straight from one person to another, and doesn't end while the member stands as renewed or left.
+- Nobody is given a call or a welcome unless an email to them is on record, from then or within the hour before. That each such record comes with a queued email is checked on every change. That the email is then sent is only tested.
 - A volunteer who holds any call can't be removed, even if it's finished or waived.
 - Only the secretary gives out a call. Only the secretary or its caller ends it, or records how it went.
 - A reason isn't erased while its member stands as left, and is only replaced by recording that answer again.
@@ -95,6 +96,7 @@ NOTES.md has the rules. In the code, start with src/state.stet (the data and its
 - That a date which names its month is refused as a phone number. Every spelling of every month is tried, in random layouts.
 - That removing a secretary withdraws just the right invitations, names them and ends their links. Random histories are compared with a plain model, and there are scenes for races and for an invitation with no sender.
 - That a volunteer is refused the secretary's queries, and can't invite anyone.
+- That a volunteer gets no second email within the hour, unless one of their calls has ended or had an answer recorded or undone, and that they then do. src/drive.tests counts everyone's mail against the model.
 - That the screens' counts leave waived calls out, and that neither "Paid already" nor "Undo" sends mail.
 - The screens and every link on them, the totals, pasting and mail, along with stale screens, races, lost replies and crashes. src/upgrade.tests starts on an earlier release's data. test/large_club.py runs 2,000 members through the built server, expects the secretary's screens within a second with 50 volunteers, and needs Python 3.
 

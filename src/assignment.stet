@@ -89,6 +89,7 @@ pub fn give_calls(edit db: State, secretary: Staff, pairs: [Pair], is_welcome: B
   }
 
   claim identical(db, State { ..old db, calls: db.calls })
+  claim db.calls.has_same_origin((old db).calls)
   claim if succeeds { are_given(old db, db, pairs, is_welcome) }
   claim every id: Text { is_kept_or_fairly_given(old db, db, id) }
   claim every id: Text { is_kept_or_within_limit(old db, db, id) }

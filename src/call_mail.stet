@@ -4,6 +4,7 @@ import smtp
 import server/jobs
 import server/mail
 import server/saved_state { Tx }
+import server/store
 import ./account_mail
 import ./mail_settings { Mailer }
 import ./state { database, State }
@@ -13,19 +14,63 @@ data CallMails {}
 
 CallMails is jobs.Queue { name = "call_mails" }
 
-// Someone who still has an untried call isn't told again, so confirming five calls one by one sends
-// one mail.
-pub fn queue(before: State, after: State, edit tx: Tx) {
-  if after.calls.size() <= before.calls.size() { return }
-  for id in after.volunteers.all().keys() {
-    if after.call_count(id) > before.call_count(id) and not has_untried_call(before, id) {
-      CallMails {}.add(edit tx, id, id)
-    }
+// Confirming five calls one by one sends one mail, so long as nothing else happens to them.
+const quiet_time = 1h
+
+// Mails each volunteer whom this change gives a call, unless their last mail still covers it.
+pub fn queue(before: State, edit after: State, edit tx: Tx) {
+  for id in callers_with_news(before, after) { after.mailed.remove(id) }
+  mail_each(edit after.mailed, edit tx, callers_given_calls(before, after))
+}
+
+fn mail_each(edit mailed: store.Table<Text, Moment>, edit tx: Tx, ids: [Text]) {
+  claim every id in ids { is_recent(mailed.row(id), (old tx).now) }
+
+  for at, id in ids {
+    invariant every done in ids[..at] { is_recent(mailed.row(done), (old tx).now) }
+
+    if is_recent(mailed.get(id), tx.now) { continue }
+    CallMails {}.add(edit tx, id, id)
+    mailed.put(id, tx.now)
   }
 }
 
-fn has_untried_call(db: State, caller_id: Str) -> Bool {
-  db.called_by(caller_id).any(id => db.status_of(id) is :due)
+// A mail may seem to be from the future, if the clock has been put right since.
+fn is_recent(mailed: Moment?, now: Moment) -> Bool {
+  mailed is some(sent) and sent <= now and now - sent < quiet_time
+}
+
+pub fn is_queued(tx: Tx, volunteer_id: Str) -> Bool { CallMails {}.count_for(tx, volunteer_id) > 0 }
+
+// One of their calls has ended, or has had an answer recorded or undone.
+fn callers_with_news(before: State, after: State) -> List<Text> {
+  var member_ids = List<Text>()
+  _ = after.calls.all_changes(before.calls, (id, _, call) => {
+    if call is none { member_ids.push(id) }
+    true
+  })
+
+  _ = after.outcomes.all_changes(before.outcomes, (id, _, _) => {
+    member_ids.push(id)
+    true
+  })
+
+  member_ids.filter_map(id => before.caller_of(id))
+}
+
+fn callers_given_calls(before: State, after: State) -> List<Text> {
+  claim every id: Text {
+    if after.calls.has_same_origin(before.calls) and before.calls.row(id) is none {
+      if after.calls.row(id) is some(call) { result.has(call.caller_id) }
+    }
+  }
+
+  // Most changes give no call, and this only reads the rows that they edited.
+  if after.calls.all_changes(before.calls, (_, old_call, _) => old_call is not none) { return [] }
+  after.calls.all()
+    .keys()
+    .filter(id => not before.calls.has(id))
+    .filter_map(id => after.caller_of(id))
 }
 
 // Runs until the server stops. account_mail logs what's wrong with the settings.

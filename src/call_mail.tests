@@ -1,5 +1,6 @@
 import calls { Seen }
-import server/scenarios { Checkpoint, TestClient, checkpoint, last_as_reply, wait }
+import tasks
+import server/scenarios { Checkpoint, TestClient, checkpoint, last_as_reply, move_clock, wait }
 import ../share/details { Name }
 import ./calling { seen_by }
 import ./club { Club, Crew, add_member, crew, offer, small_club }
@@ -114,5 +115,31 @@ test "one mail covers an hour, though someone else has tried the calls, until an
     wait(3m)
     confirm(sue, una, bo_id)
     expect mail_count(since, "bo") == 2
+  })
+}
+
+test "three calls that are given at once send one mail" {
+  play(() => {
+    Club { sue, ann, ann_id, mo, ned, quin, .. } = small_club()
+    offer(ann, 3)
+    since = checkpoint()
+    simulate(only: [], () => {
+      wanted = [mo, ned, quin].map(id => Server.pairing.choose(pair(id, ann_id)))
+      expect tasks.map_index(3, i => sue.post_call(wanted[i]).status()) == [200, 200, 200]
+      wait(1m)
+      expect mail_count(since, "ann") == 1
+    })
+  })
+}
+
+test "a mail that was sent while the clock was fast doesn't stop the next" {
+  play(() => {
+    Club { sue, ann_id, mo, ned, .. } = small_club()
+    since = checkpoint()
+    move_clock(24h)
+    confirm(sue, ned, ann_id)
+    move_clock(-22h)
+    confirm(sue, mo, ann_id)
+    expect mail_count(since, "ann") == 2
   })
 }

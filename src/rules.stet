@@ -1,6 +1,8 @@
 // The tests behind the rules in state.stet. Each compares the State before a change with the State
 // after it, and looks only at the rows that changed.
 import server/members { Members }
+import server/saved_state { Tx }
+import ./call_mail
 import ./roles { secretary_rank }
 import ./state { State }
 import ./terms
@@ -128,6 +130,21 @@ pub fn new_calls_are_wanted(before: State, after: State) -> Bool {
 pub fn finished_calls_stay(before: State, after: State) -> Bool {
   after.calls.all_changes(before.calls, (member_id, _, new_call) => {
     new_call is not none or not after.status_of(member_id).is_decided()
+  })
+}
+
+// ## Mail about calls
+
+pub fn new_calls_are_mailed(before: State, after: State, now: Moment) -> Bool {
+  after.calls.all_changes(before.calls, (_, old_call, new_call) => {
+    (none, some(call)) = (old_call, new_call) else return true
+    after.mailed.get(call.caller_id) is some(sent) and sent <= now and now - sent <= 1h
+  })
+}
+
+pub fn recorded_mails_are_queued(before: State, after: State, tx: Tx) -> Bool {
+  after.mailed.all_changes(before.mailed, (id, _, sent) => {
+    sent is none or (sent == tx.now and call_mail.is_queued(tx, id))
   })
 }
 

@@ -94,6 +94,10 @@ pub type State {
 
   // A reason's owner is the member's caller, or "" if they left without a call.
   pub reasons: store.Table<Text, Private<SavedReason>> = store.Table(),
+
+  // When each volunteer was last mailed about calls. Their row goes once one of their calls ends,
+  // or has an answer recorded or undone.
+  pub mailed: store.Table<Text, Moment> = store.Table(),
 }
 
 pub State is store.Tables
@@ -115,7 +119,7 @@ pub State is saved_state.Stored {
   staff_role = secretary_rank
 
   fn add_to_change(before: State, edit after: State, edit tx: saved_state.Tx) {
-    call_mail.queue(before, after, edit tx)
+    call_mail.queue(before, edit after, edit tx)
   }
 
   // Who may change what. Each `proved require` holds for every mutation, even one that's added
@@ -130,6 +134,7 @@ pub State is saved_state.Stored {
       calls: _,
       outcomes: _,
       reasons: _,
+      mailed: _,
     } = after
 
     is_secretary = tx.role >= secretary_rank
@@ -144,6 +149,12 @@ pub State is saved_state.Stored {
     tx.guard_rule(
       "an invitation ends when its sender stops being a secretary",
       not is_secretary or rules.invitations_have_senders(after, tx.members),
+    )
+
+    // Nor this, which is about the library's jobs. The rule about mail below goes by that record.
+    tx.guard_rule(
+      "a mail is only recorded as it's queued",
+      rules.recorded_mails_are_queued(before, after, tx),
     )
 
     kept_roster = tx.keeps_rule(
@@ -216,6 +227,12 @@ pub State is saved_state.Stored {
       rules.new_calls_are_wanted(before, after),
     )
     proved require kept_wanted
+
+    kept_told = tx.keeps_rule(
+      "nobody is given a call without a mail, then or within the hour before",
+      rules.new_calls_are_mailed(before, after, tx.now),
+    )
+    proved require kept_told
 
     kept_finished = tx.keeps_rule(
       "a finished call stays for as long as its answer does",

@@ -247,6 +247,24 @@ test "a call is only given for an undecided member, to someone who is willing" {
   }
 }
 
+// Every change queues its own mail before the rules run, so this one has to be asked directly.
+test "nobody is given a call without a mail, then or within the hour before" {
+  (mailed_id, minutes_ago) = (each("ann", "bo"), each(-1, 0, 59, 61))
+  (before, now) = (sample_state(), Moment.epoch() + 24h)
+  var after = copy before
+  give(edit after, "pat", "bo")
+  after.mailed.put(mailed_id, now - 1m * minutes_ago)
+  expect rules.new_calls_are_mailed(before, after, now)
+    == (mailed_id == "bo" and minutes_ago is 0 | 59)
+}
+
+test "a mail is only recorded as it's queued" {
+  expect not is_allowed("sue", db => {
+    db.mailed.put("bo", Moment.epoch())
+    give(edit db, "pat", "bo")
+  })
+}
+
 test "a finished call stays for as long as its answer does" {
   expect not is_allowed(each("di", "sue"), db => db.calls.remove("rex"))
   expect is_allowed("sue", db => {
