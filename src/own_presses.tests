@@ -1,7 +1,9 @@
 // Each press on Suggestions or the welcome list may reshuffle the other rows. That mustn't stop the
 // secretary's next press, as someone else's change does.
+import random
 import test_tabs { BrowserTab, css }
 import server/scenarios { TestClient, wait }
+import ../share/details { Name }
 import ./club { Crew, add_member, crew, offer }
 import ./main { play }
 import ./pairing { call_counts, pair, suggested_pairs }
@@ -118,5 +120,60 @@ test "someone else's change to a row stops its press, whether it came before the
     tab.click(screen.button_for(changed))
     expect tab.has_text(css("body"), "has changed since") and saved_rows(sue).size == 1
     press(sue, tab, screen.button_for(changed), [changed])
+  })
+}
+
+// Picks another caller from that member's menu, if it offers one.
+fn pick_by_hand(sue: TestClient, tab: BrowserTab, screen: Screen, member: Text) {
+  menu = match screen {
+    :friends => "Another friend for {member}"
+    :welcomes => "Choose who welcomes {member}"
+  }
+
+  if not tab.is_visible(menu) or tab.is_disabled(menu) { return }
+  tab.click(menu)
+  item = tab.texts(css("[role=menuitem]:not([disabled], [aria-disabled=true])")).first() else {
+    tab.press("escape")
+    return
+  }
+
+  press(sue, tab, item, [(member, item.replace("Confirm ", "").cut(' ').0)])
+}
+
+test "while nobody else acts, each of the secretary's presses saves just what it showed" (
+  seed: u32,
+) {
+  set_time_limit(5m)
+  play(() => {
+    var rng = random.new(seed)
+    Crew { sue, ann, bo, .. } = crew()
+    ids = List.filled_by(10, n => add_member(sue, Name("Member {n}"), "2027-03-10"))
+    for volunteer in [ann, bo] {
+      var known = List<Text>()
+      for id in ids[..6] {
+        if rng.below(6) > 0 { known.push(id) }
+      }
+
+      offer(volunteer, 6 + rng.below(2), known, welcomes: 2 + rng.below(3))
+    }
+
+    tab = sue.open_tab("/")
+    for screen in if rng.below(2) == 0 { Screen.all[..] } else { Screen.all.reversed() } {
+      tab.click(if screen is :friends { "Suggestions" } else { "Welcome" })
+      var earlier = screen.rows(tab)
+      for _ in ids {
+        rows = screen.rows(tab)
+        if rows.is_empty() { break }
+
+        // A row that the last press changed is the likeliest to go wrong.
+        row = rows.last_where(shown => not earlier.has(shown)) else rows[rng.below(rows.size)]
+        earlier = rows
+        match rng.below(10) {
+          0 if rows.size > 1 => press(sue, tab, "{screen.verb} all {rows.size}", rows)
+          1..=2 => pick_by_hand(sue, tab, screen, row.0)
+          else => press(sue, tab, screen.button_for(row), [row])
+        }
+      }
+    }
   })
 }
