@@ -36,6 +36,7 @@ A *member* is someone whose renewal is due, and has no account. A *stranger* is 
 - Welcomes and suggestions share the same limits. The members with the fewest acquaintances are placed first, so strangers come first. Nobody goes without if rearranging both lists would fit them in without dropping someone ahead of them.
 - An offer that no stranger needs holds nothing back from friends.
 - Confirming any part of either list, in any order, costs nobody else on them their place.
+- "Confirm" and "Give" save only the pair that was shown, and only while it's still suggested or planned.
 - A planned welcome isn't a suggestion. It's never listed among them, and "Confirm all" never gives one.
 - A member whom nobody knows is never in a suggestion, and is on the welcome list until they decide.
 - A member has one caller at most, who knows them unless the call is a personal welcome.
@@ -59,7 +60,8 @@ A *member* is someone whose renewal is due, and has no account. A *stranger* is 
 - A member whose friends can't or won't call waits on the suggestions screen, with no welcome planned. The secretary may pick a welcomer there, which counts toward that volunteer's offer of welcomes.
 - A welcomer's card reads the same whether or not anyone knew the member.
 - Picking by hand may override the plan, within the offers. Picking a welcomer warns if it takes a suggested call or a planned welcome, neither of which counts as spare. Picking a friend doesn't, even if someone less known loses their place.
-- "Confirm" and "Give" save nothing if their pair has changed since it was shown, and nor do "Confirm all" and "Give all" if any has.
+- "Confirm" and "Give" save nothing if someone else has changed their pair since it was shown, and nor do "Confirm all" and "Give all" if any has. Pressing again saves what's then shown.
+- The secretary's own presses on those screens never stop their next one. But a press that's made before the screen has caught up with the last is refused if its pair is no longer on the list.
 - A volunteer may leave their offer of welcomes blank, and their overview goes on asking for it.
 - A friend who hands a call back still counts as knowing the member, but isn't given them again until they offer to be.
 - Someone who hands a welcome back and then ticks the member can be given the call as a friend. If they untick them, the hand-back still stands. So does that of a friend who hands a call back and then unticks the member.

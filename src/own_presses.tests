@@ -84,6 +84,22 @@ test "the secretary presses the bottom row, and then the rows that it has reshuf
   })
 }
 
+test "a press whose reply was slow or lost doesn't stop the next" {
+  (screen, is_all) = (Screen.all[each(0..2)], each(false, true))
+  play(() => {
+    sue = even_club(screen).0.sue
+    tab = sue.open_tab(screen.address)
+    tab.set_network(each(:late_reply(1s), :lost_reply(2), :repeat(5s)))
+    tab.click(screen.button_for(("Pat", "ann")))
+    wait(15s)
+    if is_all {
+      press(sue, tab, "{screen.verb} all 2", [("Mo", "bo"), ("Ned", "ann")])
+    } else {
+      press(sue, tab, screen.button_for(("Mo", "bo")), [("Mo", "bo")])
+    }
+  })
+}
+
 test "a reshuffled pair isn't saved if its friend unticks the member just before the press arrives" {
   play(() => {
     (Crew { sue, bo, ann_id, .. }, ids) = even_club(:friends)

@@ -1,5 +1,5 @@
 // Where the secretary confirms who calls whom.
-import calls
+import calls { Seen }
 import icons { Icon }
 import locale
 import widgets/menus { Menu, MenuItem }
@@ -7,6 +7,7 @@ import widgets/toasts
 import ../../src/pairing { Candidate, Friend, Load, Pair }
 import ./layout { Shell }
 import ./parts { DueDate, EmptyState, PersonTag }
+import ./reshuffles { reshuffles }
 import ./welcomer_menu { WelcomerMenu }
 
 view SuggestionsScreen() at "/suggestions" in Shell {
@@ -15,6 +16,13 @@ view SuggestionsScreen() at "/suggestions" in Shell {
   live pairs =
     @board.candidates.filter_map(member => member.suggested.map(friend => pair_of(member, friend)))
   live decision = calls.deciding_on(@pairs)
+  live own_changes = reshuffles()
+
+  fn confirm_one(seen: Seen<Pair>) {
+    earlier = copy @pairs
+    await Server.pairing.confirm_one(seen)
+    @own_changes.record(earlier, @pairs)
+  }
 
   <title>"Suggestions"</title>
   <header>
@@ -44,7 +52,14 @@ view SuggestionsScreen() at "/suggestions" in Shell {
       }
       <ul class="list suggestions" tabindex="-1">
         for member in @board.candidates {
-          if member.suggested is some(caller) { <SuggestionRow member={member} caller={caller}/> }
+          if member.suggested is some(caller) {
+            <SuggestionRow
+              key={@own_changes.key_of(member.id)}
+              member={member}
+              caller={caller}
+              on.confirm={await confirm_one(value)}
+            />
+          }
         }
       </ul>
       if not @waiting.is_empty() { <WaitingList waiting={@waiting} loads={@board.loads}/> }
@@ -57,7 +72,7 @@ fn pair_of(member: Candidate, friend: Friend) -> Pair {
   Pair { member_id: member.id, caller_id: friend.id }
 }
 
-view SuggestionRow(member: Candidate, caller: Friend) {
+view SuggestionRow(member: Candidate, caller: Friend, on.confirm: Seen<Pair>) {
   live others = member.friends.filter(friend => friend.id != caller.id)
   live decision = calls.deciding_on(pair_of(member, caller))
 
@@ -80,7 +95,7 @@ view SuggestionRow(member: Candidate, caller: Friend) {
     <div class="actions">
       <button
         aria-label="Confirm {caller.name} for {member.name}"
-        on.click={await Server.pairing.confirm_one(@decision.seen)}
+        on.click={await on.confirm(@decision.seen)}
       >
         "Confirm"
       </button>

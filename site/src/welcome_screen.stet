@@ -1,5 +1,5 @@
 // The members whom nobody knows, where the secretary gives out their welcomes.
-import calls
+import calls { Seen }
 import icons { Icon }
 import locale
 import widgets/toasts
@@ -7,6 +7,7 @@ import ../../src/pairing { Load, Pair }
 import ../../src/welcome { Stranger }
 import ./layout { Shell }
 import ./parts { DueDate, EmptyState, PersonTag, StatusBadge }
+import ./reshuffles { reshuffles }
 import ./welcomer_menu { WelcomerMenu }
 
 view WelcomeScreen() at "/welcome" in Shell {
@@ -20,6 +21,13 @@ view WelcomeScreen() at "/welcome" in Shell {
     @list.strangers.filter(member => member.caller is none and member.planned_id is none)
   live called = @list.strangers.filter(member => member.caller is not none)
   live decision = calls.deciding_on(@pairs)
+  live own_changes = reshuffles()
+
+  fn give_one(seen: Seen<Pair>) {
+    earlier = copy @pairs
+    await Server.welcome.give_one(seen)
+    @own_changes.record(earlier, @pairs)
+  }
 
   <title>"Welcome list"</title>
   <header>
@@ -52,7 +60,13 @@ view WelcomeScreen() at "/welcome" in Shell {
   <Group title="Ready to give" count={@pairs.size}>
     for member in @list.strangers {
       if @list.loads.first_where(load => member.planned_id == load.id) is some(welcomer) {
-        <PlannedCard member={member} welcomer={welcomer} loads={@list.loads}/>
+        <PlannedCard
+          key={@own_changes.key_of(member.id)}
+          member={member}
+          welcomer={welcomer}
+          loads={@list.loads}
+          on.give={await give_one(value)}
+        />
       }
     }
   </Group>
@@ -105,7 +119,7 @@ view StrangerCard(member: Stranger, children: view()) {
   </li>
 }
 
-view PlannedCard(member: Stranger, welcomer: Load, loads: List<Load>) {
+view PlannedCard(member: Stranger, welcomer: Load, loads: List<Load>, on.give: Seen<Pair>) {
   live decision = calls.deciding_on(Pair { member_id: member.id, caller_id: welcomer.id })
 
   <StrangerCard member={member}>
@@ -113,7 +127,7 @@ view PlannedCard(member: Stranger, welcomer: Load, loads: List<Load>) {
     <div class="actions">
       <button
         aria-label="Give {member.name}'s welcome to {welcomer.name}"
-        on.click={await Server.welcome.give_one(@decision.seen)}
+        on.click={await on.give(@decision.seen)}
       >
         "Give"
       </button>
