@@ -1,13 +1,20 @@
 // Saving an answer moves the cards about, so a second press on the same spot may land on another
 // button. These tests need a layout, so they run in Chromium.
+import random
 import test_tabs { BrowserTab, css }
-import server/scenarios { TestClient, wait }
-import ./calling { club_with_calls }
+import server/scenarios { TestClient, becomes_true, checkpoint, wait }
+import ../share/answers { Status }
+import ../share/details { Hint, Name }
+import ./calling { club_with_calls, seen_by }
+import ./club { Club, Crew, add_member, crew, offer }
 import ./main { play }
+import ./pairing { confirm_all }
+import ./roster
 
 with scenarios, test_tabs
 
-// Presses the middle of a button, and after `pause` presses whatever is at that spot by then.
+// Presses the middle of a button, and after `pause` presses whatever is at that spot by then. A
+// test's tab holds that press back to about 0.7 seconds, so that it isn't half of a double click.
 fn press_twice(tab: BrowserTab, button: Str, pause: Duration) {
   tab.hover(button)
   for delay in [0s, pause] {
@@ -29,5 +36,96 @@ test "a second press on Renewing doesn't renew the next member, and a later one 
     wait(2s)
     tab.click("Mo is renewing")
     expect tab.texts(css(".call .badge")) == ["Renewed", "Renewed"]
+  })
+}
+
+// Ann is calling five members. Their hints differ in length, and so their cards do in height.
+fn club_with_five_calls(edit rng: random.Rng) -> (Crew, List<Text>) {
+  club = crew()
+  var ids = List<Text>()
+  for name in ["Mo", "Ned", "Pat", "Quin", "Una"] {
+    hint = Hint("Tuesday doubles. ".repeat(rng.below(3)))
+    ids.push(add_member(club.sue, Name(name), "2027-03-10", hint: hint))
+  }
+
+  offer(club.ann, 5, ids)
+  confirm_all(club.sue)
+  (club, ids)
+}
+
+fn answers_and_callers(sue: TestClient) -> List<(Text, Status, Text)> {
+  sue.send(Server.roster.list()).map(member => (member.name, member.status, member.caller))
+}
+
+// Presses that spot again at once, and again a second from now, which has to change nothing.
+fn keep_pressing(sue: TestClient, tab: BrowserTab, first: Str) {
+  (began, saved) = (checkpoint().at, answers_and_callers(sue))
+  for due in [began, began + 1_000] {
+    wait(Duration.from_ms(max(0, due - checkpoint().at)))
+    tab.pointer_down()
+    tab.pointer_up()
+    expect (first, answers_and_callers(sue), tab.count(css("dialog"))) == (first, saved, 0)
+  }
+}
+
+// Each of these buttons has to work, and the last is pressed at a random point, and then again.
+fn press_through(edit rng: random.Rng, sue: TestClient, tab: BrowserTab, buttons: [Text]) {
+  for button in buttons[..buttons.size - 1] { tab.click(button) }
+  last = buttons[buttons.size - 1]
+  tab.hover(last)
+  box = tab.bounding_box(last)
+  tab.point_at(last, box.width * (0.1 + 0.8 * rng.float()), box.height * (0.1 + 0.8 * rng.float()))
+  tab.pointer_down()
+  tab.pointer_up()
+  keep_pressing(sue, tab, last)
+  wait(6s)  // for any toast to go
+}
+
+test "no press on a card or in its dialogs does anything more if it's repeated for a second" {
+  set_time_limit(5m)
+  (width, is_secretary) = (each(320, 390, 800, 1280), each(false, true))
+  play(() => {
+    var rng = random.new(width)
+    (Crew { sue, ann, .. }, ids) = club_with_five_calls(edit rng)
+    tab = if is_secretary { sue.open_tab("/members/{ids[1]}") } else { ann.open_tab("/calls") }
+    tab.resize(width, 800)
+    (undo, accept) = (Text("Undo Ned's answer"), css("dialog .primary"))
+    release = if is_secretary { "Take back Ned" } else { "Hand back Ned" }
+    var steps: List<(List<Text>, Status)> = [
+      (["No answer from Ned"], :no_answer),
+      (["Ned is thinking it over"], :thinking),
+      (["Ned is renewing"], :renewed),
+      ([undo], :due),
+      (["Ned is leaving", "Cancel"], :due),
+      (["Ned is leaving", "Health", "Record it"], :left),
+      ([undo, "Cancel"], :left),
+      ([undo, accept], :due),
+      ([release, "Cancel"], :due),
+    ]
+
+    if is_secretary { steps += [(["Paid already"], :renewed), ([undo], :due)] }
+    steps.push(([release, accept], :due))
+    for (buttons, status) in steps {
+      press_through(edit rng, sue, tab, buttons)
+      expect answers_and_callers(sue).map(member => member.1) == [:due, status, :due, :due, :due]
+    }
+
+    expect answers_and_callers(sue).map(member => member.2) == ["ann", "", "ann", "ann", "ann"]
+  })
+}
+
+test "the second is counted from when the screen changes, however slow the answer, or if it's refused" {
+  set_time_limit(5m)
+  (width, is_taken_back) = (each(390, 1280), each(false, true))
+  play(() => {
+    Club { sue, ann, ned, .. } = club_with_calls()
+    tab = ann.open_tab("/calls")
+    tab.resize(width, 800)
+    tab.set_network(:late_request(1_500ms))
+    press_twice(tab, "Ned is renewing", 800ms)
+    if is_taken_back { sue.send(Server.calling.release(seen_by(ann, ned))) }
+    expect becomes_true(5s, () => tab.texts(css(".call .person strong"))[0] == "Mo")
+    keep_pressing(sue, tab, "Ned is renewing")
+    expect tab.texts(css(".call .badge"))[0] == "Not called yet"
   })
 }
