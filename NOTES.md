@@ -17,6 +17,7 @@ A *member* is someone whose renewal is due, and has no account. A *stranger* is 
 - Only the caller and the secretary can read a member's reason for leaving. Volunteers may work out who has left, since only the reason is private.
 - Only the caller and the secretary can see a member's phone number.
 - Only the caller and the secretary can record how a call went.
+- A repeated tap on one member's card never records an answer for another.
 - Only the secretary can mark a member as paid already, and only from "Not called yet".
 - Marking a member changes nobody else's confirmed call, answer or reason.
 - Only you can say whom you know, how many calls you can make, and how many of those may be welcomes.
@@ -73,6 +74,7 @@ A *member* is someone whose renewal is due, and has no account. A *stranger* is 
 - A waived call's card stays among the caller's finished ones, and says "Paid already. No need to ring." Every other count of a volunteer's calls leaves it out.
 - The caller or the secretary may undo "Paid already". If the caller has room, the call is theirs to make again, even if they've stepped down, or it's a welcome and a friend is now free. A welcome from before there were offers needs no offer, while theirs is blank.
 - Neither "Paid already" nor its "Undo" sends an email.
+- For a second and a quarter after a press on a card has been answered, or its dialog has closed, every card's buttons are dimmed and can't be tapped or clicked. So they are while an "Undo", a hand-back or a take-back is being saved. The keyboard still works.
 - Leaving needs a reason, which may be "Would rather not say". Undoing the answer erases it.
 - Every volunteer sees the drive's totals.
 - Whoever removes a secretary is shown the names and addresses withdrawn, until they close the message, and can invite each again from it.

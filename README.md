@@ -98,6 +98,7 @@ NOTES.md has the rules. In the code, start with src/state.stet (the data and its
 - That a volunteer is refused the secretary's queries, and can't invite anyone.
 - That a volunteer gets no second email within the hour, unless one of their calls has ended or had an answer recorded or undone, and that they then do. src/drive.tests counts everyone's mail against the model.
 - That "Confirm" and "Give" send the pair that was shown, and that the secretary's own presses don't stop their next one. Random runs of presses are made in the page.
+- That a second press on the same spot of a card records nothing, for a second after the first is saved. Each button is tried in Chromium, at four widths.
 - That the screens' counts leave waived calls out, and that neither "Paid already" nor "Undo" sends mail.
 - The screens and every link on them, the totals, pasting and mail, along with stale screens, races, lost replies and crashes. src/upgrade.tests starts on an earlier release's data. test/large_club.py runs 2,000 members through the built server, expects the secretary's screens within a second with 50 volunteers, and needs Python 3.
 

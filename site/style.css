@@ -111,6 +111,8 @@ h2 { font-size: 1.25rem }
 .call .hint { margin: 0; overflow-wrap: anywhere }
 .call .person strong { font-size: 1.1rem }
 .call.finished { align-self: start; background: none }
+/* This stops a second tap. Disabling the buttons would also take the keyboard's focus away. */
+.call.settling > :not(dialog) button { pointer-events: none; opacity: .5 }
 .phone { display: inline-flex; align-items: center; gap: .5rem; font-size: 1.35rem; font-weight: 600; text-decoration: none }
 .answers { display: grid; grid-template-columns: 1fr 1fr; gap: .5rem; margin-top: auto }
 .answers button { min-height: 2.5rem }

@@ -102,9 +102,11 @@ test "a volunteer works through their calls, and undoes a mistake" with test_tab
     expect tab.texts(css(".call .person strong")) == ["Ned", "Mo"]
     expect tab.texts(css(".phone")) == ["555 0102", "555 0101"]
     tab.click("No answer from Ned")
+    wait(2s)
     tab.click("Mo is thinking it over")
     expect tab.texts(css(".call .badge")) == ["No answer", "Thinking it over"]
 
+    wait(2s)
     tab.click("Ned is leaving")
     tab.click("Moved away")
     tab.type("Anything more? (optional)", "Gone to Leeds")
@@ -112,9 +114,11 @@ test "a volunteer works through their calls, and undoes a mistake" with test_tab
     expect tab.is_visible("1 of 2 finished. The most urgent come first.")
     expect tab.texts(css(".call .person strong")) == ["Mo", "Ned"]
     expect tab.texts(css(".reason strong, .reason p")) == ["Moved away", "Gone to Leeds"]
+    wait(2s)
     tab.click("Mo is renewing")
     expect tab.is_visible("All finished. Thank you!")
 
+    wait(2s)
     tab.click("Undo Ned's answer")
     tab.click("Reopen")
     expect tab.texts(css(".call .badge")) == ["Not called yet", "Renewed"]

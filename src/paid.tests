@@ -264,6 +264,7 @@ test "the secretary or the caller undoes a slip, and nobody is mailed" with test
     Club { sue, bo, pat, .. } = full_club()
     (tab, since) = (sue.open_tab("/members/{pat}"), checkpoint())
     tab.click("Paid already")
+    wait(2s)
     undoing = if is_by_caller { bo.open_tab("/calls") } else { tab }
     undoing.click("Undo Pat's answer")
     wait(1m)
@@ -309,6 +310,7 @@ test "a payment that bounces after the room has gone is undone by releasing the 
     tab.click("Cancel")
     expect tab.is_visible(no_need) and sheet_of(bo, pat).is_waived
 
+    wait(2s)
     tab.click("Undo Pat's answer")
     tab.click(if is_by_caller { "Undo and hand back" } else { "Undo and take back" })
     wait(1m)

@@ -5,9 +5,10 @@ import test_tabs { BrowserTab, css }
 import server/scenarios { TestClient, becomes_true, checkpoint, wait }
 import ../share/answers { Status }
 import ../share/details { Hint, Name }
-import ./calling { club_with_calls, seen_by }
+import ./calling { club_with_calls, lost_job, seen_by }
 import ./club { Club, Crew, add_member, crew, offer }
 import ./main { play }
+import ./paid { mark_paid }
 import ./pairing { confirm_all }
 import ./roster
 
@@ -127,5 +128,34 @@ test "the second is counted from when the screen changes, however slow the answe
     expect becomes_true(5s, () => tab.texts(css(".call .person strong"))[0] == "Mo")
     keep_pressing(sue, tab, "Ned is renewing")
     expect tab.texts(css(".call .badge"))[0] == "Not called yet"
+  })
+}
+
+test "a dialog closes before its save is answered, and the cards behind it can't be tapped meanwhile" {
+  set_time_limit(5m)
+  question = each("Hand back", "Reopen", "Undo and hand back")
+  play(() => {
+    Club { sue, ann, ned, .. } = club_with_calls()
+    if question == "Reopen" {
+      ann.send(Server.calling.record_leaving(seen_by(ann, ned), lost_job))
+    }
+
+    if question == "Undo and hand back" {
+      mark_paid(sue, ned)
+      offer(ann, 1)
+    }
+
+    // Any of Mo's buttons could be where the dialog's was.
+    tab = ann.open_tab("/calls")
+    behind = tab.bounding_box("Mo is renewing")
+    tab.click(if question == "Hand back" { "Hand back Ned" } else { "Undo Ned's answer" })
+    tab.set_network(:late_request(1_900ms))
+    tab.click(css("dialog .primary"))
+    wait(1_500ms)
+    tab.point_at(css("html"), behind.x + 10.0, behind.y + 10.0)
+    tab.pointer_down()
+    tab.pointer_up()
+    wait(5s)
+    expect tab.texts(css(".call .badge")).all(badge => badge == "Not called yet")
   })
 }

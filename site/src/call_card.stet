@@ -8,6 +8,21 @@ import ../../share/answers { Cause, Reason, Status, no_room_code }
 import ../../src/calling { CallSheet }
 import ./parts { DueDate, PersonTag, StatusBadge }
 
+// As a press ends, cards move or a dialog closes, which can put another button under the finger. So
+// each press ends by starting this. It outlasts a tap that begins a second later.
+action settle() {
+  restart if running
+
+  await sleep(1_250ms)
+}
+
+// No card's buttons can be tapped meanwhile. That includes the wait for a save that a question led
+// to, since its dialog has closed already.
+live is_settling = settle.running
+  or Server.calling.record.pending.any(call => call.args.status is :due)
+  or not Server.calling.release.pending.is_empty()
+  or not Server.calling.undo_and_release.pending.is_empty()
+
 // A card that isn't on "My calls" is on the member's screen, whose heading has their name and date.
 pub view CallCard(sheet: CallSheet, is_mine: Bool) {
   live member = sheet.details
@@ -19,6 +34,7 @@ pub view CallCard(sheet: CallSheet, is_mine: Bool) {
   action record(news: Status) {
     skip if running
 
+    on_exit(() => settle())
     name = copy @member.name
     if @status is :left {
       detail = "Their reason for leaving will be erased."
@@ -37,12 +53,14 @@ pub view CallCard(sheet: CallSheet, is_mine: Bool) {
   action mark_paid() {
     skip if running
 
+    on_exit(() => settle())
     await Server.calling.mark_paid(@decision.seen)
   }
 
   action undo_and_release() {
     skip if running
 
+    on_exit(() => settle())
     who = if is_mine { "You no longer have" } else { "Their caller no longer has" }
     if await dialog.confirm(
       "{@release_label} the call to {@member.name} too?",
@@ -56,6 +74,7 @@ pub view CallCard(sheet: CallSheet, is_mine: Bool) {
   action release() {
     skip if running
 
+    on_exit(() => settle())
     detail = "They will wait for another caller."
     if await dialog.confirm(
       "{@release_label} the call to {@member.name}?",
@@ -69,6 +88,7 @@ pub view CallCard(sheet: CallSheet, is_mine: Bool) {
   <article
     class="card call"
     class.finished={@status.is_decided()}
+    class.settling={@is_settling}
     aria-label={@member.name}
     tabindex="-1"
   >
@@ -120,8 +140,14 @@ pub view CallCard(sheet: CallSheet, is_mine: Bool) {
     if @is_leaving {
       <LeavingDialog
         name={@member.name}
-        on.save={await Server.calling.record_leaving(@decision.seen, value)}
-        on.close={@is_leaving = false}
+        on.save={
+          on_exit(() => settle())
+          await Server.calling.record_leaving(@decision.seen, value)
+        }
+        on.close={
+          @is_leaving = false
+          settle()
+        }
       />
     }
   </article>
