@@ -2,7 +2,7 @@
 
 ## Open questions
 
-- What should "Undo" on "Paid already" do once the caller's room has been used, or their offer lowered? Giving the call back would pass their limit or their offer of welcomes, so today it isn't given back. Whoever pressed is asked whether to take or hand the call back as well, and nothing is saved unless they agree.
+- Should "Confirm" and "Give" ignore a second tap for a moment, as a card's buttons do? The next row moves under the finger, so a tap that comes over half a second later saves that row's pair. Today they don't, since the secretary's own press must never stop their next one, and a call can be taken back.
 
 ## Rules that always hold
 
@@ -73,6 +73,7 @@ A *member* is someone whose renewal is due, and has no account. A *stranger* is 
 - "Paid already" is on the member's screen alone. For a member who has no caller, it's the same as "Renewing".
 - A waived call's card stays among the caller's finished ones, and says "Paid already. No need to ring." Every other count of a volunteer's calls leaves it out.
 - The caller or the secretary may undo "Paid already". If the caller has room, the call is theirs to make again, even if they've stepped down, or it's a welcome and a friend is now free. A welcome from before there were offers needs no offer, while theirs is blank.
+- Once the caller's room has gone, "Undo" on "Paid already" asks whether to take or hand the call back, and saves nothing without a yes.
 - Neither "Paid already" nor its "Undo" sends an email.
 - For a second and a quarter after a press on a card has been answered, or its dialog has closed, every card's buttons are dimmed and can't be tapped or clicked. So they are while an "Undo", a hand-back or a take-back is being saved. The keyboard still works.
 - Leaving needs a reason, which may be "Would rather not say". Undoing the answer erases it.
