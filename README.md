@@ -15,7 +15,7 @@ To try it, with Node 22.15 or later:
 
 Open http://127.0.0.1:8081 and sign in with those as the secretary. Until mail is set up, each invitation's link is printed in the terminal.
 
-**The same name and phone number mean one person,** whatever the hint, and so does the same name with no number. Pasting an updated list therefore doubles nobody, and names each row that it skips. To add a different person, vary the name, such as "John Smith Jr".
+**The same name and phone number mean one person,** whatever the hint, and so does the same name with no number. Pasting a list again therefore skips those rows, and names each. Someone whose number has been added or corrected since is added a second time. To add a different person, vary the name, such as "John Smith Jr".
 
 **A paste is refused if a row has a date where its phone number should be.** That includes any English month's name that no other letter touches: in full, as three letters or as "Sept", in capitals or not. The rule goes by that word alone. So it also refuses `555 0102 (Jan)`, and such a member has to be added by hand. And it misses a month in another language, as in `30 avril 2027`, which is saved as the number to ring.
 
@@ -58,7 +58,7 @@ NOTES.md has the rules. In the code, start with src/state.stet (the data and its
 - A welcome is only given if each of the member's friends has handed the call back or has no room left.
 - No call is given for a member who has decided, or to a volunteer who has stepped down. A hand-back bars a caller who is picked by hand, just as it bars a suggestion or a planned welcome.
 - A confirmed call never passes straight from one person to another, and doesn't end while the member stands as renewed or left.
-- Nobody is given a call or a welcome unless an email to them is on record, from then or within the hour before. That each such record comes with a queued email is checked on every change. That the email is then sent is only tested.
+- Nobody is given a call or a welcome unless an email to them is on record, from then or within the hour before. That the email is really sent is only tested.
 - A volunteer who holds any call can't be removed, even if it's finished or waived.
 - Only the secretary gives out a call. Only the secretary or its caller ends it, or records how it went.
 - A reason isn't erased while its member stands as left, and is only replaced by recording that answer again.
@@ -98,13 +98,13 @@ NOTES.md has the rules. In the code, start with src/state.stet (the data and its
 - That a volunteer is refused the secretary's queries, and can't invite anyone.
 - That a volunteer gets no second email within the hour, unless one of their calls has ended or had an answer recorded or undone, and that they then do. src/drive.tests counts everyone's mail against the model.
 - That "Confirm" and "Give" send the pair that was shown, and that the secretary's own presses don't stop their next one. Random runs of presses are made in the page.
-- That a second press on the same spot of a card records nothing, for a second after the first is saved. Each button is tried in Chromium, at four widths.
+- That a second press on the same spot of a card records nothing, for a second after the first is saved. Each of a card's buttons is tried in Chromium, at four widths.
 - That the screens' counts leave waived calls out, and that neither "Paid already" nor "Undo" sends mail.
 - The screens and every link on them, the totals, pasting and mail, along with stale screens, races, lost replies and crashes. src/upgrade.tests starts on an earlier release's data. test/large_club.py runs 2,000 members through the built server, expects the secretary's screens within a second with 50 volunteers, and needs Python 3.
 
 ## What's checked as it runs
 
-That only the secretary can rename or disable another volunteer is checked on every change, and isn't proved. That no unaccepted invitation's known sender has been removed is checked on every change that a secretary makes. Rows that another release saved are checked against the invariants in src/state.stet when the server starts. The data folder isn't encrypted, so whoever runs the server can read it. A reason or a member that's been erased can stay in its files for a day, and in backups for as long as they're kept. A list that's been pasted but not sent is kept in the secretary's browser, with its phone numbers.
+That only the secretary can rename or disable another volunteer is checked on every change, and isn't proved. So is that an email about calls is only put on record as it's queued. That no unaccepted invitation's known sender has been removed is checked on every change that a secretary makes. Rows that another release saved are checked against the invariants in src/state.stet when the server starts. The data folder isn't encrypted, so whoever runs the server can read it. A reason or a member that's been erased can stay in its files for a day, and in backups for as long as they're kept. A list that's been pasted but not sent is kept in the secretary's browser, with its phone numbers.
 
 ## Stet's page parts
 
