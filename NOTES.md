@@ -1,9 +1,5 @@
 # Notes
 
-## Open questions
-
-- Should "Confirm" and "Give" ignore a second tap for a moment, as a card's buttons do? The next row moves under the finger, so a tap that comes over half a second later saves that row's pair. Today they don't, since the secretary's own press must never stop their next one, and a call can be taken back.
-
 ## Rules that always hold
 
 A *member* is someone whose renewal is due, and has no account. A *stranger* is a member whom nobody knows. *Volunteers* and the *secretary* sign in, and the secretary is a volunteer too.
@@ -62,7 +58,7 @@ A *member* is someone whose renewal is due, and has no account. A *stranger* is 
 - A welcomer's card reads the same whether or not anyone knew the member.
 - Picking by hand may override the plan, within the offers. Picking a welcomer warns if it takes a suggested call or a planned welcome, neither of which counts as spare. Picking a friend doesn't, even if someone less known loses their place.
 - "Confirm" and "Give" save nothing if someone else has changed their pair since it was shown, and nor do "Confirm all" and "Give all" if any has. Pressing again saves what's then shown.
-- The secretary's own presses on those screens never stop their next one. But a press that's made before the screen has caught up with the last is refused if its pair is no longer on the list.
+- "Confirm" and "Give" have no pause after a press, and the secretary's own presses on those screens never stop their next one. But a press that's made before the screen has caught up with the last is refused if its pair is no longer on the list.
 - A volunteer may leave their offer of welcomes blank, and their overview goes on asking for it.
 - A friend who hands a call back still counts as knowing the member, but isn't given them again until they offer to be.
 - Someone who hands a welcome back and then ticks the member can be given the call as a friend. If they untick them, the hand-back still stands. So does that of a friend who hands a call back and then unticks the member.
