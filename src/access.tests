@@ -5,15 +5,16 @@ import server/scenarios { TestClient, anonymous }
 import server/two_worlds
 import ../share/answers { Reason }
 import ../share/details { Details }
-import ./account { signed_in }
+import ./account
 import ./calling { Standing, club_with_calls, lost_job, seen_by }
 import ./club { Club, add_member, day, offer, small_club }
 import ./main { play }
 import ./next_drive
 import ./pairing { Pair, pair }
-import ./people { id_of, invited }
+import ./people
 import ./roster
 import ./ticks
+import ./users { id_of, invited, signed_in }
 import ./welcome { planned_pairs }
 
 // This fails if a user can see or change what's another's, or use what's the secretary's. It finds

@@ -8,6 +8,7 @@ import ./main { play }
 import ./next_drive { renew, start_next }
 import ./paid { mark_paid, undo }
 import ./pairing { pair }
+import ./users { mail_count, mails_to }
 
 with scenarios
 
@@ -21,7 +22,7 @@ test "a volunteer is mailed a link to their calls, and again once they've tried 
       wait(1m)
     }
 
-    to_ann = since.outgoing_calls("MAIL ann@example.com")
+    to_ann = mails_to(since, "ann")
     expect to_ann.size == 1 and last_as_reply(to_ann).contains("https://app.example/calls")
 
     for id in [mo, ned] {
@@ -30,8 +31,8 @@ test "a volunteer is mailed a link to their calls, and again once they've tried 
 
     sue.send(Server.pairing.choose(pair(quin, ann_id)))
     wait(1m)
-    expect since.outgoing_calls("MAIL ann@example.com").size == 2
-    expect since.outgoing_calls("MAIL bo@example.com").is_empty()
+    expect mail_count(since, "ann") == 2
+    expect mail_count(since, "bo") == 0
   })
 }
 
@@ -43,10 +44,6 @@ fn add_members(sue: TestClient, names: [Str]) -> List<Text> {
 fn confirm(sue: TestClient, member_id: Str, caller_id: Str) {
   sue.send(Server.pairing.confirm_one(Seen.of(pair(member_id, caller_id))))
   wait(1m)
-}
-
-pub fn mail_count(since: Checkpoint, name: Str) -> Int {
-  since.outgoing_calls("MAIL {name}@example.com").size
 }
 
 test "a call that's left unrung from the last drive doesn't stop the mail about the next" {

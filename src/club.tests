@@ -5,10 +5,9 @@ import time
 import server/scenarios { TestClient }
 import ../share/answers { Limit, Offer }
 import ../share/details { Details, Hint, Name, Phone }
-import ./account { signed_in }
-import ./people { invited }
 import ./roster
 import ./ticks
+import ./users { invited, signed_in }
 
 // The members are given by their ids.
 pub data Club {

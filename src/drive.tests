@@ -4,17 +4,16 @@ import calls { Edit, Seen }
 import random
 import server/scenarios { Checkpoint, TestClient, checkpoint, kill, start, wait }
 import ../share/answers { Limit, Offer, Status }
-import ./account { signed_in }
-import ./call_mail { mail_count }
 import ./calling { lost_job }
 import ./club { add_member, crew, offer, small_club }
 import ./main { play }
 import ./next_drive
 import ./overview
 import ./pairing { Pair, pair, suggested_pairs }
-import ./people { id_of }
+import ./people
 import ./roster
 import ./ticks
+import ./users { id_of, mail_count, signed_in }
 import ./welcome { planned_pairs }
 
 type Person = ann | bo | sue

@@ -11,12 +11,13 @@ import server/scenarios { TestClient, anonymous, checkpoint, wait }
 import server/store
 import ../share/answers { Limit }
 import ../share/details { Name }
-import ./account { mailed_code, signed_in }
+import ./account
 import ./main { play, play_after }
-import ./people { Withdrawn, id_of, invited }
+import ./people { Withdrawn }
 import ./reset
 import ./roles { Role }
 import ./state
+import ./users { id_of, invited, mailed_code, signed_in, total_mail_count }
 
 with scenarios
 
@@ -78,7 +79,7 @@ test "a removed secretary's invitations let nobody in, even once the secretary i
     }
 
     wait(1m)
-    expect since.outgoing_calls("MAIL").is_empty()
+    expect total_mail_count(since) == 0
 
     restore(sue, tom_id, removal)
     expect not codes.any(code => lets_in(code))

@@ -1,11 +1,11 @@
 import test_tabs { css }
 import server/scenarios { TestClient }
-import ./account { signed_in }
 import ./calling { club_with_calls, lost_job, seen_by }
 import ./club { Club, add_member }
 import ./main { play }
 import ./pairing { pair }
 import ./ticks
+import ./users { signed_in }
 
 test "the next drive keeps those who renewed, drops those who left, and leaves the rest alone"
     with scenarios, test_tabs {

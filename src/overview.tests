@@ -1,10 +1,10 @@
 import test_tabs { css }
 import server/scenarios
-import ./account { signed_in }
 import ./calling { club_with_calls, lost_job, seen_by }
 import ./club { Club, add_member, bar_widths, offer, small_club }
 import ./main { play }
 import ./people
+import ./users { signed_in }
 
 with scenarios
 

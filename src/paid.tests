@@ -11,6 +11,7 @@ import ./pairing { call_counts, confirm_all, pair, suggested_pairs }
 import ./people
 import ./roster
 import ./ticks
+import ./users { mail_count, total_mail_count }
 import ./welcome { club_with_a_welcome, give_all, planned_pairs }
 
 with scenarios
@@ -201,7 +202,7 @@ test "a member who has paid already frees their caller for someone who is waitin
     tab.click("Overview")
     expect tab.texts(css(".headline")) == ["1 of 5 members renewed so far"]
     wait(1m)
-    expect since.outgoing_calls("MAIL").is_empty()
+    expect total_mail_count(since) == 0
 
     bo_tab = bo.open_tab("/calls")
     expect names_on(bo_tab) == ["Pat"] and bo_tab.texts(css(".finished .inset")) == [no_need]
@@ -212,8 +213,8 @@ test "a member who has paid already frees their caller for someone who is waitin
 
     tab.click("Confirm bo for Mo")
     wait(1m)
-    expect since.outgoing_calls("MAIL").size == 1
-    expect since.outgoing_calls("MAIL bo@example.com").size == 1
+    expect total_mail_count(since) == 1
+    expect mail_count(since, "bo") == 1
     expect names_on(bo_tab) == ["Mo", "Pat"]
   })
 }
@@ -271,7 +272,7 @@ test "the secretary or the caller undoes a slip, and nobody is mailed" with test
     expect undoing.texts(css(".call .badge")) == ["Not called yet"]
     expect not undoing.is_visible(no_need) and sheet_of(bo, pat).standing.status is :due
     expect call_counts(sue) == [2, 1, 0] and waiting(sue) == ["Mo", "Quin"]
-    expect since.outgoing_calls("MAIL").is_empty()
+    expect total_mail_count(since) == 0
   })
 }
 
@@ -315,7 +316,7 @@ test "a payment that bounces after the room has gone is undone by releasing the 
     tab.click(if is_by_caller { "Undo and hand back" } else { "Undo and take back" })
     wait(1m)
     expect standing(sue, pat).value.status is :due and waiting(sue) == ["Pat", "Quin"]
-    expect names_on(bo.open_tab("/calls")) == ["Mo"] and since.outgoing_calls("MAIL").is_empty()
+    expect names_on(bo.open_tab("/calls")) == ["Mo"] and total_mail_count(since) == 0
     expect sue.open_tab("/suggestions").is_visible("bo handed it back.") == is_by_caller
   })
 }

@@ -1,27 +1,13 @@
 import tasks
 import test_tabs { css, open_tab }
 import server/scenarios { TestClient, anonymous, checkpoint }
-import ./account { mailed_code, signed_in }
 import ./calling { club_with_calls, seen_by }
 import ./club { Club, bar_widths, offer }
 import ./main { play }
 import ./pairing
 import ./people
 import ./reset
-import ./roles { Role }
-
-// Returns someone whom the secretary has invited, and their account's id.
-pub fn invited(name: Str, role: Role = :volunteer) -> (TestClient, Text) {
-  (sue, since) = (signed_in("sue"), checkpoint())
-  sue.send(Server.people.invite(name, "{name}@example.com", role))
-  anonymous().send(Server.reset.set_password(mailed_code(name, since), "a-password"))
-  (signed_in(name), id_of(sue, name))
-}
-
-pub fn id_of(secretary: TestClient, name: Str) -> Text {
-  everyone = secretary.send(Server.people.list())
-  copy (everyone.first_where(it => it.email == "{name}@example.com") else panic("not listed")).id
-}
+import ./users { id_of, invited, mailed_code, signed_in }
 
 test "the secretary invites another, demotes them, and disables them" with scenarios, test_tabs {
   play(() => {

@@ -1,12 +1,12 @@
 import random
 import test_tabs { BrowserTab, css }
 import server/scenarios { wait }
-import ./account { signed_in }
 import ./calling { club_with_calls, lost_job, seen_by, sheet_of }
 import ./club { Club, add_member, small_club }
 import ./main { play }
 import ./pairing { pair, suggested_pairs }
 import ./ticks
+import ./users { signed_in }
 
 test "the secretary adds a member, but not without a name" with scenarios, test_tabs {
   play(() => {

@@ -4,7 +4,7 @@ import ./calling { seen_by }
 import ./club { Crew, add_strangers, crew, offer, small_club }
 import ./main { play }
 import ./pairing { pair }
-import ./people { invited }
+import ./users { invited }
 import ./welcome
 
 with scenarios

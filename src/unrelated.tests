@@ -4,17 +4,18 @@ import test_tabs { css }
 import server/scenarios { TestClient, anonymous, checkpoint, served_routes, stored_rows, wait }
 import ../share/answers { Offer, Reason }
 import ../share/details { Details }
-import ./account { mailed_code, signed_in }
+import ./account
 import ./calling { Standing, club_with_calls, seen_by, sheet_of }
 import ./club { Club, add_member, day, offer }
 import ./main { play }
 import ./next_drive
 import ./pairing { confirm_all, pair }
-import ./people { id_of, invited }
+import ./people
 import ./reset
 import ./roles { Role }
 import ./roster
 import ./ticks
+import ./users { id_of, invited, mailed_code, signed_in }
 import ./welcome
 
 with scenarios

@@ -3,16 +3,16 @@ import tasks
 import test_tabs { BrowserTab, css }
 import server/scenarios { TestClient, becomes_true, checkpoint, stored_rows, wait }
 import ../share/answers { Offer }
-import ./account { signed_in }
 import ./calling { lost_job, seen_by, sheet_of }
 import ./club { Club, Crew, add_member, add_strangers, crew, day, offer, small_club }
 import ./main { play }
 import ./next_drive { renew, start_next }
+import ./overview
 import ./pairing { call_counts, confirm_all, pair, suggested_pairs }
-import ./people { invited }
+import ./people
 import ./roster
 import ./ticks
-import ./overview
+import ./users { invited, mail_count, signed_in }
 
 with scenarios
 
@@ -160,7 +160,7 @@ test "giving all sends one mail, and the offer is used up until the next drive" 
     give_all(sue)
     wait(1m)
     expect names_called_by(ann) == ["Una", "Vi"]
-    expect since.outgoing_calls("MAIL ann@example.com").size == 1
+    expect mail_count(since, "ann") == 1
 
     renew(sue, una)
     expect planned_pairs(sue).is_empty()
