@@ -6,16 +6,17 @@ import server/two_worlds
 import ../share/answers { Reason }
 import ../share/details { Details }
 import ./account
-import ./calling { Standing, club_with_calls, lost_job, seen_by }
-import ./club { Club, add_member, day, offer, small_club }
+import ./calling { Standing }
+import ./club { Club, club_with_calls, small_club }
 import ./main { play }
 import ./next_drive
-import ./pairing { Pair, pair }
+import ./pairing { Pair }
 import ./people
 import ./roster
+import ./steps { add_member, day, lost_job, offer, pair, planned_pairs, seen_by, standing }
 import ./ticks
 import ./users { id_of, invited, signed_in }
-import ./welcome { planned_pairs }
+import ./welcome
 
 // This fails if a user can see or change what's another's, or use what's the secretary's. It finds
 // each export by itself, so what the app is meant to share is listed here.
@@ -124,7 +125,7 @@ test "a demoted secretary can't even read a reason that they recorded, and the n
     with scenarios, test_tabs {
   play(() => {
     club = small_club()
-    club.sue.send(Server.calling.record_leaving(standing_of_mo(club), lost_job))
+    club.sue.send(Server.calling.record_leaving(standing(club.sue, club.mo), lost_job))
     _ = club.sue.send(Server.people.set_role(club.bo_id, :secretary))
     _ = club.bo.send(Server.people.set_role(id_of(club.bo, "sue"), :volunteer))
 
@@ -172,21 +173,17 @@ test "a volunteer can't tell a member's phone number, even after ticking them" w
   })
 }
 
-fn standing_of_mo(club: Club) -> Seen<Standing> {
-  Seen.of(club.sue.send(Server.roster.one(club.mo)).sheet.standing)
-}
-
 // If Ann doesn't hand the call back, Sue takes it back.
 fn pass_mo_from_ann_to_bo(club: Club, is_handed_back: Bool) {
   club.sue.send(Server.pairing.choose(pair(club.mo, club.ann_id)))
-  releasing = Server.calling.release(standing_of_mo(club))
+  releasing = Server.calling.release(standing(club.sue, club.mo))
   if is_handed_back { club.ann.send(releasing) } else { club.sue.send(releasing) }
   club.sue.send(Server.pairing.choose(pair(club.mo, club.bo_id)))
 }
 
 // Mo gives a different reason in each world.
 fn mo_leaves(edit worlds: two_worlds.Worlds, club: Club, told: TestClient, outsider: TestClient) {
-  seen = standing_of_mo(club)
+  seen = standing(club.sue, club.mo)
   _ = worlds.secretly_either(
     owner: told,
     outsiders: [copy outsider, anonymous()],
@@ -198,7 +195,7 @@ fn mo_leaves(edit worlds: two_worlds.Worlds, club: Club, told: TestClient, outsi
 // The test can't make up a Standing that's current, or a Pair, so the scene tries these itself.
 fn pry(outsider: TestClient, club: Club) {
   expect not outsider.send(Server.account.me()).is_secretary  // They're still signed in.
-  seen = standing_of_mo(club)
+  seen = standing(club.sue, club.mo)
   _ = outsider.post_call(Server.calling.record(seen, :renewed))
   _ = outsider.post_call(Server.calling.record_leaving(seen, lost_job))
   _ = outsider.post_call(Server.calling.release(seen))

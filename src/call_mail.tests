@@ -2,12 +2,11 @@ import calls { Seen }
 import tasks
 import server/scenarios { Checkpoint, TestClient, checkpoint, last_as_reply, move_clock, wait }
 import ../share/details { Name }
-import ./calling { seen_by }
-import ./club { Club, Crew, add_member, crew, offer, small_club }
+import ./calling
+import ./club { Club, Crew, crew, small_club }
 import ./main { play }
-import ./next_drive { renew, start_next }
-import ./paid { mark_paid, undo }
-import ./pairing { pair }
+import ./pairing
+import ./steps { add_member, mark_paid, offer, pair, renew, seen_by, start_next, undo }
 import ./users { mail_count, mails_to }
 
 with scenarios

@@ -1,31 +1,14 @@
 import tasks
 import test_tabs { css }
 import server/scenarios { TestClient, anonymous, becomes_true, kill, start, wait }
-import ./club { Club, offer, small_club }
+import ./club { Club, club_with_calls, small_club }
 import ./main { play }
-import ./pairing { confirm_all, pair, suggested_pairs }
+import ./pairing
+import ./steps { lost_job, offer, pair, seen_by, sheet_of, suggested_pairs }
 import ./ticks
 import ./welcome
 
 with scenarios
-
-// Ann is calling Ned and Mo, and Bo is calling Pat.
-pub fn club_with_calls() -> Club {
-  club = small_club()
-  confirm_all(club.sue)
-  club
-}
-
-pub fn sheet_of(caller: TestClient, member_id: Str) -> CallSheet {
-  sheets = caller.send(Server.calling.mine()).sheets
-  sheets.first_where(sheet => sheet.standing.member_id == member_id) else panic("not their call")
-}
-
-pub fn seen_by(caller: TestClient, member_id: Str) -> Seen<Standing> {
-  Seen.of(sheet_of(caller, member_id).standing)
-}
-
-pub const lost_job = Reason { cause: :cost, note: "Lost his job" }
 
 test "a reason survives a restart, and is erased if the member stays after all" {
   play(() => {

@@ -1,12 +1,6 @@
-// A small club for the scenes to start from.
-import calls { Edit }
-import test_tabs { BrowserTab, css }
-import time
+// The clubs for scenes to start from.
 import server/scenarios { TestClient }
-import ../share/answers { Limit, Offer }
-import ../share/details { Details, Hint, Name, Phone }
-import ./roster
-import ./ticks
+import ./steps { add_member, confirm_all, offer }
 import ./users { invited, signed_in }
 
 // The members are given by their ids.
@@ -37,6 +31,20 @@ pub fn small_club() -> Club {
   Club { sue, ann, bo, ann_id, bo_id, mo, ned, pat, quin, una }
 }
 
+// Ann is calling Ned and Mo, and Bo is calling Pat.
+pub fn club_with_calls() -> Club {
+  club = small_club()
+  confirm_all(club.sue)
+  club
+}
+
+// Ann offers two calls, of which one may be a welcome.
+pub fn club_with_a_welcome() -> Club {
+  club = small_club()
+  offer(club.ann, 2, welcomes: 1)
+  club
+}
+
 // Sue is the secretary, and offers no calls. Ann and Bo haven't offered anything yet.
 pub data Crew { sue: TestClient, ann: TestClient, bo: TestClient, ann_id: Text, bo_id: Text }
 
@@ -50,34 +58,4 @@ pub fn crew() -> Crew {
 pub fn add_strangers(sue: TestClient) -> (Text, Text, Text) {
   (wes, vi) = (add_member(sue, "Wes", "2027-03-23"), add_member(sue, "Vi", "2027-03-22"))
   (add_member(sue, "Una", "2027-03-21"), vi, wes)
-}
-
-pub fn day(text: Str) -> time.Date { time.Date.parse(text) else panic("that's a date") }
-
-pub fn add_member(
-  sue: TestClient,
-  name: Name,
-  due: Str,
-  phone: Phone = "",
-  hint: Hint = "",
-) -> Text {
-  sue.send(Server.roster.add(Details { name, phone, due: day(due), hint }))
-}
-
-pub fn offer(volunteer: TestClient, limit: Limit, known_ids: [Text] = [], welcomes: Limit? = 0) {
-  earlier = volunteer.send(Server.ticks.list()).offer
-  _ = volunteer.send(Server.ticks.set_offer(Edit.of(earlier, Offer {
-    limit,
-    welcome_limit: welcomes,
-  })))
-
-  for id in known_ids { volunteer.send(Server.ticks.set_known(id, true)) }
-}
-
-// The relative width of each part of the bar that's in this element.
-pub fn bar_widths(tab: BrowserTab, selector: Str) -> List<Int> {
-  List.filled_by(tab.count(css("{selector} .bar span")), i => {
-    style = tab.attribute(css("{selector} .bar span:nth-child({i + 1})"), "style") else ""
-    style.replace("flex-grow:", "").replace(";", "").trim().to_int() else panic("it has no width")
-  })
 }

@@ -4,17 +4,18 @@ import calls { Edit, Seen }
 import random
 import server/scenarios { Checkpoint, TestClient, checkpoint, kill, start, wait }
 import ../share/answers { Limit, Offer, Status }
-import ./calling { lost_job }
-import ./club { add_member, crew, offer, small_club }
+import ./calling
+import ./club { crew, small_club }
 import ./main { play }
 import ./next_drive
 import ./overview
-import ./pairing { Pair, pair, suggested_pairs }
+import ./pairing { Pair }
 import ./people
 import ./roster
+import ./steps { add_member, lost_job, offer, pair, planned_pairs, standing, suggested_pairs }
 import ./ticks
 import ./users { id_of, mail_count, signed_in }
-import ./welcome { planned_pairs }
+import ./welcome
 
 type Person = ann | bo | sue
 
@@ -233,7 +234,7 @@ fn random_step(
 
 fn is_accepted(clients: [TestClient], ids: [Text], step: Step) -> Bool {
   (client, sue, id) = (clients[Int(step.by)], clients[Int(Person.sue)], step.member_id)
-  seen = Seen.of(sue.send(Server.roster.one(id)).sheet.standing)
+  seen = standing(sue, id)
   reply = match step.action {
     :tick => client.post_call(Server.ticks.set_known(id, true))
     :untick => client.post_call(Server.ticks.set_known(id, false))

@@ -1,9 +1,10 @@
 import test_tabs { css }
 import server/scenarios { TestClient }
-import ./calling { club_with_calls, lost_job, seen_by }
-import ./club { Club, add_member }
+import ./calling
+import ./club { Club, club_with_calls }
 import ./main { play }
-import ./pairing { pair }
+import ./pairing
+import ./steps { add_member, lost_job, pair, renew, seen_by, start_next }
 import ./ticks
 import ./users { signed_in }
 
@@ -32,15 +33,6 @@ test "the next drive keeps those who renewed, drops those who left, and leaves t
         "Pat 2027-03-20 1 due bo",
       ]
   })
-}
-
-pub fn renew(sue: TestClient, member_id: Text) {
-  standing = sue.send(Server.roster.one(member_id)).sheet.standing
-  sue.send(Server.calling.record(Seen.of(standing), :renewed))
-}
-
-pub fn start_next(sue: TestClient) {
-  sue.send(Server.next_drive.start(Seen.of(sue.send(Server.next_drive.finished()))))
 }
 
 fn due_dates(sue: TestClient) -> List<Text> {

@@ -1,9 +1,10 @@
 import test_tabs { css }
 import server/scenarios
-import ./calling { club_with_calls, lost_job, seen_by }
-import ./club { Club, add_member, bar_widths, offer, small_club }
+import ./calling
+import ./club { Club, club_with_calls, small_club }
 import ./main { play }
 import ./people
+import ./steps { add_member, bar_widths, lost_job, offer, seen_by }
 import ./users { signed_in }
 
 with scenarios

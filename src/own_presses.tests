@@ -4,10 +4,10 @@ import random
 import test_tabs { BrowserTab, css }
 import server/scenarios { TestClient, wait }
 import ../share/details { Name }
-import ./club { Crew, add_member, crew, offer }
+import ./club { Crew, crew }
 import ./main { play }
-import ./pairing { call_counts, pair, suggested_pairs }
 import ./roster
+import ./steps { add_member, call_counts, offer, pair, suggested_pairs }
 import ./ticks
 
 with scenarios, test_tabs

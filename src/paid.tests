@@ -3,16 +3,18 @@ import calls { Seen }
 import tasks
 import test_tabs { BrowserTab, css, role }
 import server/scenarios { TestClient, anonymous, checkpoint, kill, start, wait }
-import ./calling { Standing, lost_job, seen_by, sheet_of }
-import ./club { Club, add_member, day, offer }
+import ./calling
+import ./club { Club, club_with_a_welcome }
 import ./main { play }
-import ./next_drive { start_next }
-import ./pairing { call_counts, confirm_all, pair, suggested_pairs }
+import ./pairing
 import ./people
 import ./roster
+import ./steps {
+  add_member, call_counts, confirm_all, day, give_all, lost_job, mark_paid, offer, pair,
+  planned_pairs, seen_by, sheet_of, standing, start_next, suggested_pairs, undo, waiting,
+}
 import ./ticks
 import ./users { mail_count, total_mail_count }
-import ./welcome { club_with_a_welcome, give_all, planned_pairs }
 
 with scenarios
 
@@ -25,22 +27,6 @@ fn full_club() -> Club {
   give_all(club.sue)
   wait(1m)
   club
-}
-
-fn standing(sue: TestClient, id: Text) -> Seen<Standing> {
-  Seen.of(sue.send(Server.roster.one(id)).sheet.standing)
-}
-
-pub fn mark_paid(sue: TestClient, id: Text) {
-  sue.send(Server.calling.mark_paid(standing(sue, id)))
-}
-
-pub fn undo(sue: TestClient, id: Text) { sue.send(Server.calling.record(standing(sue, id), :due)) }
-
-// The names on the suggestions screen that have no suggestion.
-pub fn waiting(sue: TestClient) -> List<Text> {
-  candidates = sue.send(Server.pairing.board()).candidates
-  candidates.filter(member => member.suggested is none).map(member => member.name)
 }
 
 test "a waived welcome makes room for a stranger, and a friend's call makes room for a friend" {

@@ -2,29 +2,16 @@ import tasks
 import test_tabs { css }
 import server/scenarios { TestClient, wait }
 import ./calling
-import ./club { Club, Crew, add_member, bar_widths, crew, offer, small_club }
+import ./club { Club, Crew, club_with_a_welcome, crew, small_club }
 import ./main { play }
 import ./people
+import ./steps {
+  add_member, bar_widths, call_counts, confirm_all, offer, pair, planned_pairs, suggested_pairs,
+}
 import ./ticks
-import ./welcome { club_with_a_welcome, planned_pairs }
+import ./welcome
 
 with scenarios
-
-pub fn pair(member_id: Str, caller_id: Str) -> Pair { Pair { member_id, caller_id } }
-
-pub fn suggested_pairs(sue: TestClient) -> List<Pair> {
-  candidates = sue.send(Server.pairing.board()).candidates
-  candidates.filter_map(member => member.suggested.map(friend => pair(member.id, friend.id)))
-}
-
-pub fn confirm_all(sue: TestClient) {
-  sue.send(Server.pairing.confirm(Seen.of(suggested_pairs(sue))))
-}
-
-// Ann's, Bo's and then the secretary's own.
-pub fn call_counts(sue: TestClient) -> List<Int> {
-  sue.send(Server.pairing.board()).loads.map(load => load.confirmed)
-}
 
 test "a confirmed call stays put, even when moving it would help someone less known" {
   play(() => {

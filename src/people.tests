@@ -1,12 +1,13 @@
 import tasks
 import test_tabs { css, open_tab }
 import server/scenarios { TestClient, anonymous, checkpoint }
-import ./calling { club_with_calls, seen_by }
-import ./club { Club, bar_widths, offer }
+import ./calling
+import ./club { Club, club_with_calls }
 import ./main { play }
 import ./pairing
 import ./people
 import ./reset
+import ./steps { bar_widths, offer, seen_by }
 import ./users { id_of, invited, mailed_code, signed_in }
 
 test "the secretary invites another, demotes them, and disables them" with scenarios, test_tabs {

@@ -1,10 +1,11 @@
 import random
 import test_tabs { BrowserTab, css }
 import server/scenarios { wait }
-import ./calling { club_with_calls, lost_job, seen_by, sheet_of }
-import ./club { Club, add_member, small_club }
+import ./calling
+import ./club { Club, club_with_calls, small_club }
 import ./main { play }
-import ./pairing { pair, suggested_pairs }
+import ./pairing
+import ./steps { add_member, lost_job, pair, seen_by, sheet_of, suggested_pairs }
 import ./ticks
 import ./users { signed_in }
 

@@ -2,11 +2,12 @@
 import calls { Seen }
 import test_tabs { BrowserTab, css }
 import server/scenarios { wait }
-import ./calling { club_with_calls, lost_job, seen_by }
-import ./club { add_member, offer }
+import ./calling
+import ./club { club_with_calls }
 import ./main { play }
 import ./people
-import ./welcome { planned_pairs }
+import ./steps { add_member, lost_job, offer, planned_pairs, seen_by }
+import ./welcome
 
 with scenarios
 

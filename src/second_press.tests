@@ -5,12 +5,11 @@ import test_tabs { BrowserTab, css }
 import server/scenarios { TestClient, becomes_true, checkpoint, wait }
 import ../share/answers { Status }
 import ../share/details { Hint, Name }
-import ./calling { club_with_calls, lost_job, seen_by }
-import ./club { Club, Crew, add_member, crew, offer }
+import ./calling
+import ./club { Club, Crew, club_with_calls, crew }
 import ./main { play }
-import ./paid { mark_paid }
-import ./pairing { confirm_all }
 import ./roster
+import ./steps { add_member, confirm_all, lost_job, mark_paid, offer, seen_by }
 
 with scenarios, test_tabs
 

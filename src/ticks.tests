@@ -1,9 +1,9 @@
 import test_tabs { css }
 import server/scenarios { becomes_true, wait }
-import ./calling { seen_by }
-import ./club { Crew, add_strangers, crew, offer, small_club }
+import ./calling
+import ./club { Crew, add_strangers, crew, small_club }
 import ./main { play }
-import ./pairing { pair }
+import ./steps { offer, pair, seen_by }
 import ./users { invited }
 import ./welcome
 

@@ -5,15 +5,16 @@ import server/scenarios { TestClient, anonymous, checkpoint, served_routes, stor
 import ../share/answers { Offer, Reason }
 import ../share/details { Details }
 import ./account
-import ./calling { Standing, club_with_calls, seen_by, sheet_of }
-import ./club { Club, add_member, day, offer }
+import ./calling { Standing }
+import ./club { Club, club_with_calls }
 import ./main { play }
 import ./next_drive
-import ./pairing { confirm_all, pair }
+import ./pairing
 import ./people
 import ./reset
 import ./roles { Role }
 import ./roster
+import ./steps { add_member, confirm_all, day, offer, pair, seen_by, sheet_of, standing }
 import ./ticks
 import ./users { id_of, invited, mailed_code, signed_in }
 import ./welcome
@@ -64,10 +65,6 @@ test "a secretary who is demoted keeps their call" with test_tabs {
 }
 
 // ## Every mutation
-
-fn standing(sue: TestClient, id: Text) -> Seen<Standing> {
-  Seen.of(sue.send(Server.roster.one(id)).sheet.standing)
-}
 
 // Who is calling each of these members, how it went, and why.
 fn news_of(sue: TestClient, ids: [Text]) -> List<(Standing, Reason?)> {

@@ -8,17 +8,16 @@ import server/scenarios { anonymous }
 import server/store
 import ../share/answers { Limit }
 import ../share/details { Name }
-import ./calling { sheet_of }
-import ./club { add_member, day, offer }
 import ./main { play_after }
-import ./paid { mark_paid, undo, waiting }
-import ./pairing { call_counts, pair }
 import ./people
 import ./reset
 import ./roster
 import ./state { Member, Outcome, Tick }
+import ./steps {
+  add_member, call_counts, day, mark_paid, offer, pair, planned_pairs, sheet_of, undo, waiting,
+}
 import ./users { id_of, mailed_code, signed_in }
-import ./welcome { planned_pairs }
+import ./welcome
 
 data OldVolunteer {
   name: Name,

@@ -3,25 +3,21 @@ import tasks
 import test_tabs { BrowserTab, css }
 import server/scenarios { TestClient, becomes_true, checkpoint, stored_rows, wait }
 import ../share/answers { Offer }
-import ./calling { lost_job, seen_by, sheet_of }
-import ./club { Club, Crew, add_member, add_strangers, crew, day, offer, small_club }
+import ./calling
+import ./club { Club, Crew, add_strangers, club_with_a_welcome, crew, small_club }
 import ./main { play }
-import ./next_drive { renew, start_next }
 import ./overview
-import ./pairing { call_counts, confirm_all, pair, suggested_pairs }
+import ./pairing
 import ./people
 import ./roster
+import ./steps {
+  add_member, call_counts, confirm_all, day, give_all, lost_job, offer, pair, planned_pairs, renew,
+  seen_by, sheet_of, standing, start_next, suggested_pairs,
+}
 import ./ticks
 import ./users { invited, mail_count, signed_in }
 
 with scenarios
-
-pub fn planned_pairs(sue: TestClient) -> List<Pair> {
-  strangers = sue.send(Server.welcome.list()).strangers
-  strangers.filter_map(member => member.planned_id.map(id => pair(member.id, id)))
-}
-
-pub fn give_all(sue: TestClient) { sue.send(Server.welcome.give(Seen.of(planned_pairs(sue)))) }
 
 // Each member in that part of the screen, followed by their welcomer or by why they have none.
 fn shown_in(tab: BrowserTab, group: Str) -> List<Text> {
@@ -102,13 +98,6 @@ test "a member who is due today is overdue after midnight, with no reload" with 
 }
 
 // ## The plan
-
-// Ann offers two calls, of which one may be a welcome.
-pub fn club_with_a_welcome() -> Club {
-  club = small_club()
-  offer(club.ann, 2, welcomes: 1)
-  club
-}
 
 test "a call is kept for a stranger, whichever list is confirmed first" with test_tabs {
   is_welcome_first = each(true, false)
@@ -390,7 +379,7 @@ test "removing a member erases their hand-back" {
     sue.send(Server.welcome.ask(pair(una, bo_id)))
     bo.send(Server.calling.release(seen_by(bo, una)))
     expect stored_rows().count(row => row.table == "hand_backs") == 1
-    sue.send(Server.roster.remove(Seen.of(sue.send(Server.roster.one(una)).sheet.standing)))
+    sue.send(Server.roster.remove(standing(sue, una)))
     expect stored_rows().count(row => row.table == "hand_backs") == 0
   })
 }
