@@ -3,20 +3,13 @@ import calls { ExportCall }
 import random
 import tasks
 import test_tabs { css }
-import server/members
-import server/password_reset
-import server/rules
-import server/saved_state
 import server/scenarios { TestClient, anonymous, checkpoint, wait }
-import server/store
-import ../share/answers { Limit }
-import ../share/details { Name }
 import ./account
+import ./earlier_releases { invite_vic_before_senders }
 import ./main { play, play_after }
 import ./people { Withdrawn }
 import ./reset
 import ./roles { Role }
-import ./state
 import ./users { id_of, invited, mailed_code, signed_in, total_mail_count }
 
 with scenarios
@@ -171,38 +164,9 @@ test "someone who accepts as their sender is removed either joins or is named as
 
 // ## Invitations with no known sender
 
-// The part of the previous release's store that holds an invitation.
-data OldVolunteer { name: Name, limit: Limit? = none, is_active: Bool = true }
-type OldState { volunteers: store.Table<Text, OldVolunteer> = store.Table() }
-
-OldState is store.Tables
-
-OldState is saved_state.Stored {
-  keeps_members = true
-  keeps_jobs = true
-
-  fn rules(_before: OldState, _after: OldState, edit _tx: saved_state.Tx) {}
-}
-
-const old_database = saved_state.Database<OldState>.new()
-
-fn invite_vic_as_previous_release() {
-  with saved_state.Store = old_database.open(state.store_options) {
-    old_database.change(rules.no_caller(), (db, tx) => {
-      vic = password_reset.invite(
-        edit tx,
-        "vic@example.com",
-        members.allowed_by_app(),
-        old_database,
-      )
-      db.volunteers.put(vic.id, OldVolunteer { name: "Vic" })
-    })
-  }
-}
-
-test "an invitation that the previous release saved ends when any secretary is next removed" {
+test "an invitation from before senders were saved ends when any secretary is next removed" {
   removal: Removal = each(:demotion, :stepping_down)
-  play_after(invite_vic_as_previous_release, since => {
+  play_after(invite_vic_before_senders, since => {
     (code, sue) = (mailed_code("vic", since), signed_in("sue"))
     ((_, tom_id), (_, bo_id)) = (invited("tom", :secretary), invited("bo"))
     _ = invite(sue, "Wes", :secretary)
