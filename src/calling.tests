@@ -1,11 +1,14 @@
 import tasks
 import test_tabs { css }
-import server/scenarios { TestClient, anonymous, becomes_true, kill, start, wait }
-import ./club { Club, club_with_calls, small_club }
+import server/scenarios { TestClient, anonymous, becomes_true, checkpoint, kill, start, wait }
+import ./club { Club, Crew, club_with_calls, crew, small_club }
 import ./main { play }
 import ./pairing
-import ./steps { lost_job, offer, pair, seen_by, sheet_of, suggested_pairs }
+import ./steps {
+  add_member, confirm_all, lost_job, offer, pair, seen_by, sheet_of, suggested_pairs,
+}
 import ./ticks
+import ./users { mails_to, signed_in }
 import ./welcome
 
 with scenarios
@@ -121,6 +124,51 @@ test "a volunteer hands a call back, and then offers to make it after all" with 
     expect tab.texts(css(".tile:has(.primary) strong")) == ["Mo"]
     tab.click("Offer to call Ned after all")
     expect suggested_pairs(club.sue) == [pair(club.ned, club.ann_id)]
+  })
+}
+
+test "a secretary who takes back their own call has handed it back" with test_tabs {
+  play(() => {
+    sue = signed_in("sue")
+    mo = add_member(sue, "Mo", "2027-03-10")
+    offer(sue, 1, [mo])
+    tab = sue.open_tab("/suggestions")
+    tab.click("Confirm Club secretary for Mo")
+    tab.visit("/members/{mo}")
+    expect tab.texts(css(".small-print button")) == ["Take back"]
+    tab.click("Take back Mo")
+    tab.click(css("dialog .primary"))
+    tab.click("Suggestions")
+    expect tab.texts(css(".waiting p")) == ["Club secretary handed it back."]
+    tab.click("Who I know")
+    expect tab.texts(css(".tile button")) == ["Handed back. Offer again?"]
+  })
+}
+
+test "a card links to a number that can be dialed, and the mail has no name or number"
+    with test_tabs {
+  play(() => {
+    Crew { sue, ann, .. } = crew()
+    offer(ann, 3, [
+      add_member(sue, "Mo", "2027-03-10", "555 0101"),
+      add_member(sue, "Ned", "2027-03-10"),
+      add_member(sue, "Pat", "2027-03-10", "ask his wife"),
+    ])
+
+    since = checkpoint()
+    confirm_all(sue)
+    tab = ann.open_tab("/calls")
+    expect tab.texts(css("[aria-label=Mo] a")) == ["555 0101"]
+    expect tab.attribute(css(".call a"), "href") == "tel:5550101"
+    expect tab.has_text(css("[aria-label=Ned]"), "No number on file")
+    expect tab.texts(css("[aria-label=Pat] .phone")) == ["ask his wife"]
+    expect tab.count(css(".call a")) == 1
+
+    wait(1m)
+    [mail] = mails_to(since, "ann") else panic("she's sent one mail")
+    words = "{mail.header("subject")} {mail.body}"
+    expect words.contains("/calls")
+    expect ["Mo", "Ned", "Pat", "555", "0101", "wife"].all(secret => not words.contains(secret))
   })
 }
 

@@ -2,12 +2,12 @@ import tasks
 import test_tabs { css, open_tab }
 import server/scenarios { TestClient, anonymous, checkpoint }
 import ./calling
-import ./club { Club, club_with_calls }
+import ./club { Club, Crew, club_with_calls, crew }
 import ./main { play }
 import ./pairing
 import ./people
 import ./reset
-import ./steps { bar_widths, offer, seen_by }
+import ./steps { add_member, bar_widths, offer, seen_by }
 import ./users { id_of, invited, mailed_code, signed_in }
 
 test "the secretary invites another, demotes them, and disables them" with scenarios, test_tabs {
@@ -107,6 +107,24 @@ test "the secretary sees how far each volunteer has got" with scenarios, test_ta
       "Knows 3, offered 1, no word on welcomes",
       "0 of 1 finished",
     ]
+  })
+}
+
+test "a volunteer who is brought back knows their members again" with scenarios, test_tabs {
+  play(() => {
+    Crew { sue, ann, .. } = crew()
+    offer(ann, 1, [add_member(sue, "Mo", "2027-03-10")])
+    tab = sue.open_tab("/volunteers")
+    for button in ["Manage ann", "Mark as stepped down", "Sign them out"] { tab.click(button) }
+    expect tab.is_visible("Stepped down")
+    expect sue.open_tab("/welcome").texts(css(".stranger .who a")) == ["Mo"]
+
+    for button in ["Manage ann", "Bring back"] { tab.click(button) }
+    expect not tab.is_visible("Stepped down")
+    tab.click("Welcome")
+    expect tab.is_visible("No strangers here")
+    tab.click("Suggestions")
+    expect tab.texts(css(".suggestions :is(.who a, .person strong)")) == ["Mo", "ann"]
   })
 }
 

@@ -201,6 +201,39 @@ test "a paste names each row that it skips, and says how to add a namesake"
   })
 }
 
+test "a skipped row doesn't update the due date, and a new number makes a second member"
+    with scenarios, test_tabs {
+  play(() => {
+    sue = signed_in("sue")
+    tab = sue.open_tab("/members")
+    paste(tab, ["Mo,555 0101,2027-03-31", "Ned,,2027-03-31"])
+    paste(tab, ["Mo,555-0101,2027-05-31", "Ned,555 0102,2027-03-31"])
+    expect tab.texts(css(".report strong")) == ["Mo"]
+    expect sue.send(Server.roster.list()).map(row => "{row.name} {row.due}")
+      == ["Mo 2027-03-31", "Ned 2027-03-31", "Ned 2027-03-31"]
+  })
+}
+
+test "a number or a hint that's too long stops all of a paste" with scenarios, test_tabs {
+  (digits, letters, told) = each(
+    (41, 120, "Ned's phone number is too long."),
+    (40, 121, "Keep Ned's hint to 120 characters."),
+    (40, 120, "Added 2 members."),
+  )
+
+  play(() => {
+    sue = signed_in("sue")
+    tab = sue.open_tab("/members")
+    paste(tab, [
+      "Mo,555 0101,2027-03-31",
+      "Ned,{"5".repeat(digits)},2027-03-31,{"a".repeat(letters)}",
+    ])
+
+    expect tab.is_visible(told)
+    expect sue.send(Server.roster.list()).size == if told == "Added 2 members." { 2 } else { 0 }
+  })
+}
+
 test "adding or editing a namesake by hand is refused, with the way round it"
     with scenarios, test_tabs {
   is_new = each(true, false)

@@ -210,6 +210,21 @@ test "the secretary gives one welcome and then the rest, and each moves to Being
   })
 }
 
+test "Confirm all and Give all each say how many they saved" with test_tabs {
+  play(() => {
+    Crew { sue, ann, bo, .. } = crew()
+    offer(ann, 2, [add_member(sue, "Mo", "2027-03-10"), add_member(sue, "Ned", "2027-03-10")])
+    offer(bo, 3, welcomes: 3)
+    _ = add_strangers(sue)
+    tab = sue.open_tab("/suggestions")
+    tab.click("Confirm all 2")
+    expect tab.is_visible("2 calls confirmed.")
+    tab.click("Welcome")
+    tab.click("Give all 3")
+    expect tab.is_visible("3 welcomes given.") and call_counts(sue) == [2, 3, 0]
+  })
+}
+
 test "picking by hand overrides the plan, with a warning" with test_tabs {
   play(() => {
     Crew { sue, ann, .. } = crew()
@@ -343,6 +358,25 @@ test "a welcome that's handed back isn't given to them again until they offer, e
   })
 }
 
+test "a stranger's card says who handed them back, and why nobody else is planned" with test_tabs {
+  play(() => {
+    Crew { sue, ann, bo, ann_id, .. } = crew()
+    (_, _, wes) = add_strangers(sue)
+    for volunteer in [copy ann, bo] { offer(volunteer, 1, welcomes: 1) }
+    sue.send(Server.welcome.ask(pair(wes, ann_id)))
+    ann.send(Server.calling.release(seen_by(ann, wes)))
+    tab = sue.open_tab("/welcome")
+    expect shown_in(tab, "No welcomer yet") == [
+      "Wes",
+      "ann handed it back. Every other free welcome is planned for someone ahead of them.",
+    ]
+
+    tab.click("Give all 2")
+    expect shown_in(tab, "No welcomer yet")
+      == ["Wes", "ann handed it back. No other volunteer has room for another welcome."]
+  })
+}
+
 test "a welcome that's taken back can be given to them again at once" {
   play(() => {
     Crew { sue, bo, bo_id, .. } = crew()
@@ -368,6 +402,23 @@ test "a hand-back outlasts a tick, whether it was of a welcome or of a friend's 
     expect bo.send(Server.ticks.list()).rows[0].is_handed_back
     expect sue.send(Server.welcome.ask(pair(una, bo_id))) fails e
       and e.message == "bo has handed this call back."
+  })
+}
+
+test "a tick sets a welcome's hand-back aside, until it's unticked" with test_tabs {
+  play(() => {
+    Crew { sue, bo, bo_id, .. } = crew()
+    mo = add_member(sue, "Mo", "2027-03-10")
+    offer(bo, 1, welcomes: 1)
+    give_all(sue)
+    bo.send(Server.calling.release(seen_by(bo, mo)))
+    tab = bo.open_tab("/who-i-know")
+    expect tab.texts(css(".tile button")) == ["Handed back. Offer again?"]
+    tab.click("I know Mo")
+    expect tab.count(css(".tile button")) == 0 and suggested_pairs(sue) == [pair(mo, bo_id)]
+    tab.click("I know Mo")
+    expect tab.texts(css(".tile button")) == ["Handed back. Offer again?"]
+    expect planned_pairs(sue).is_empty() and suggested_pairs(sue).is_empty()
   })
 }
 
