@@ -70,10 +70,12 @@ fn check_can_give(db: State, secretary: Staff, pair: Pair, is_welcome: Bool) {
     if db.has_handed_back(caller_id, member_id) {
       fail calls.invalid("{caller} has handed this call back.")
     }
-  } else {
-    tick = db.ticks.get((member_id, caller_id))
-      else fail calls.invalid("{caller} doesn't know {member}.")
-    if not tick.will_call { fail calls.invalid("{caller} has handed this call back.") }
+  } else if not db.will_call_as_friend(caller_id, member_id) {
+    if not db.ticks.has((member_id, caller_id)) {
+      fail calls.invalid("{caller} doesn't know {member}.")
+    }
+
+    fail calls.invalid("{caller} has handed this call back.")
   }
 
   if db.room_of(caller_id) == 0 { fail calls.invalid("{caller} has no room for another call.") }

@@ -5,7 +5,7 @@ import server/private_rows { Private }
 import ../share/answers { Reason, Status, no_room_code }
 import ../share/details { Details }
 import ./access
-import ./state { HandBack, Outcome, PhoneCall, SavedReason, State, Waiver }
+import ./state { Outcome, PhoneCall, SavedReason, State, Waiver }
 import ./terms
 
 // Where a member stood when someone pressed a button. Nothing is saved if this has changed since.
@@ -220,12 +220,8 @@ export mutation undo_and_release(user: User, edit db: State, edit tx: Tx, seen: 
   end_call(edit db, user, id)
 }
 
+// Whoever ends their own call has handed it back, even if they're the secretary.
 fn end_call(edit db: State, user: User, id: Text) {
-  // Otherwise the call would be suggested or planned straight back to them.
-  if db.caller_of(id) == user.id {
-    _ = db.ticks.update((id, user.id), tick => { tick.will_call = false })
-    if db.calls.get(id)?.is_welcome == true { db.hand_backs.put((id, user.id), HandBack {}) }
-  }
-
+  if db.calls.get(id) is some(call) and call.caller_id == user.id { db.record_hand_back(id, call) }
   db.calls.remove(id)
 }

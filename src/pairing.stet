@@ -93,7 +93,7 @@ fn candidate(db: State, secretary: Staff, id: Text, caller_id: Text?) -> Candida
     due: member.due,
     friends,
     suggested,
-    handed_back_by: handed_back_by(db, id),
+    handed_back_by: db.handed_back_by(id),
   }
 }
 
@@ -107,18 +107,11 @@ pub fn friends_of(db: State, member_id: Text) -> List<Friend> {
     name: db.name_of(id),
     has_offered: db.limit_of(id) > 0,
     room: db.room_of(id),
-    will_call: db.ticks.get((member_id, id))?.will_call == true,
+    will_call: db.will_call_as_friend(id, member_id),
   })
 
   text_order.sort_by(edit friends, friend => friend.name)
   friends
-}
-
-// The ids of the volunteers who mustn't be given this member's welcome.
-pub fn handed_back_by(db: State, member_id: Text) -> List<Text> {
-  as_friends = db.ticks.all().under(member_id).to_list().filter(((_, tick)) => not tick.will_call)
-  keys = db.hand_backs.keys_in(:under(member_id)) + as_friends.map(((key, _)) => key)
-  keys.map(((_, volunteer_id)) => volunteer_id)
 }
 
 pub fn loads(db: State, secretary: Staff, planned: [PhoneCall]) -> List<Load> {

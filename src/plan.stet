@@ -169,7 +169,7 @@ fn need_of(db: State, id: Text, active_ids: [Text]) -> Need {
     quotas_of(active_ids.filter(other => not db.has_handed_back(other, id)), allows_welcomes: true)
   } else {
     // A friend's welcomes are used last, in case a stranger has to be moved there.
-    friends = acquaintances.filter(friend => db.ticks.get((id, friend))?.will_call == true)
+    friends = acquaintances.filter(friend => db.will_call_as_friend(friend, id))
     quotas_of(friends, allows_welcomes: false) + quotas_of(friends, allows_welcomes: true)
   }
 

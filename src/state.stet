@@ -1,5 +1,7 @@
 // What the server saves, and the rules that every change has to keep. rules.stet spells each one
 // out.
+part hand_backs
+
 import time
 import unicode
 import server/members
@@ -46,8 +48,7 @@ pub MemberIndexes is store.Indexes<Text, Member> {
   fn add_keys(edit self, _id: Text, member: Member) { @identity.add_unique(member.identity()) }
 }
 
-// A volunteer's word that they know a member. One who has handed the call back still knows the
-// member, but isn't suggested for them again.
+// A volunteer's word that they know a member. hand_backs.stet explains `will_call`.
 pub data Tick { will_call: Bool = true }
 
 // A volunteer's word that they won't welcome a member. It doesn't say that they know them.
@@ -428,14 +429,6 @@ pub fn State.status_of(self, member_id: Str) -> Status {
   @outcomes.get(member_id)?.status else :due
 }
 
-// It may have been a welcome, or a friend's call.
-pub fn State.has_handed_back(self, volunteer_id: Text, member_id: Text) -> Bool {
-  claim result == terms.has_handed_back(self, volunteer_id, member_id)
-
-  key = (member_id, volunteer_id)
-  @hand_backs.has(key) or @ticks.get(key)?.will_call == false
-}
-
 // The ids of the active volunteers who know this member.
 pub fn State.acquaintances(self, member_id: Text) -> List<Text> {
   claim every id: Text { result.has(id) == terms.knows(self, id, member_id) }
@@ -452,8 +445,7 @@ pub fn State.acquaintances(self, member_id: Text) -> List<Text> {
 pub fn State.has_free_friend(self, member_id: Text) -> Bool {
   claim result != terms.no_friend_can_call(self, member_id)
 
-  @acquaintances(member_id)
-    .any(id => @ticks.get((member_id, id))?.will_call == true and @room_of(id) > 0)
+  @acquaintances(member_id).any(id => @will_call_as_friend(id, member_id) and @room_of(id) > 0)
 }
 
 fn State.ticked_by(self, member_id: Text) -> List<Text> {

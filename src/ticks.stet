@@ -4,7 +4,7 @@ import extra/text_order
 import server/backend { User }
 import ../share/answers { Offer }
 import ./access { Face }
-import ./state { HandBack, State, Tick, Volunteer }
+import ./state { State, Volunteer }
 import ./terms
 
 pub data TickRow {
@@ -29,32 +29,25 @@ export query list(user: User, db: State) -> TickList {
 }
 
 fn tick_row(db: State, user: User, face: Face) -> TickRow {
-  tick = db.ticks.get((face.id, user.id))
   TickRow {
     face,
-    is_ticked: tick is not none,
-    is_handed_back: tick?.will_call != true and db.has_handed_back(user.id, face.id),
+    is_ticked: db.ticks.has((face.id, user.id)),
+    is_handed_back: db.can_offer_again(user.id, face.id),
     is_my_call: db.caller_of(face.id) == user.id,
     is_known: not db.acquaintances(face.id).is_empty(),
   }
 }
 
-// Ticking someone again offers to call them after all.
 export mutation set_known(user: User, edit db: State, member_id: Text, is_known: Bool) {
   claim terms.disturbs_nobody(old db, db)
 
   name = access.face(db, user, member_id).name
   if is_known {
-    db.ticks.put((member_id, user.id), Tick {})
+    db.tick(user.id, member_id)
   } else if db.calls_as_friend(user.id, member_id) {
     fail calls.invalid("You're {name}'s caller. Hand the call back before you untick them.")
   } else {
-    // Otherwise a call that they had handed back could be planned for them as a welcome.
-    if db.has_handed_back(user.id, member_id) {
-      db.hand_backs.put((member_id, user.id), HandBack {})
-    }
-
-    db.ticks.remove((member_id, user.id))
+    db.untick(user.id, member_id)
   }
 }
 
@@ -64,8 +57,7 @@ export mutation offer_again(user: User, edit db: State, member_id: Text) {
   claim if succeeds { not terms.has_handed_back(db, user.id, member_id) }
 
   _ = access.face(db, user, member_id)
-  _ = db.ticks.update((member_id, user.id), tick => { tick.will_call = true })
-  db.hand_backs.remove((member_id, user.id))
+  db.clear_hand_back(user.id, member_id)
 }
 
 export mutation set_offer(user: User, edit db: State, change: Edit<Offer>) -> Offer {

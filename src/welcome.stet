@@ -85,7 +85,7 @@ fn stranger(db: State, secretary: Staff, id: Text, planned_id: Text?) -> Strange
     caller: db.caller_name(id),
     planned_id,
     status: db.status_of(id),
-    handed_back_by: pairing.handed_back_by(db, id),
+    handed_back_by: db.handed_back_by(id),
   }
 }
 
