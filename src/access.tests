@@ -5,12 +5,13 @@ import server/scenarios { TestClient, anonymous }
 import server/two_worlds
 import ../share/answers { Reason }
 import ../share/details { Details }
+import ./assignment { Pair }
 import ./account
 import ./calling { Standing }
 import ./club { Club, club_with_calls, small_club }
 import ./main { play }
 import ./next_drive
-import ./pairing { Pair }
+import ./pairing
 import ./people
 import ./roster
 import ./steps { add_member, day, lost_job, offer, pair, planned_pairs, seen_by, standing }

@@ -3,12 +3,13 @@
 import calls
 import server/backend { Staff }
 import ./access
-import ./pairing { Pair }
 import ./state { PhoneCall, State }
 import ./terms {
   calls_held, calls_offered, is_willing, needs_caller, nobody_knows, welcomes_held,
   welcomes_offered,
 }
+
+pub data Pair { member_id: Text, caller_id: Text }
 
 pub fn give_call(edit db: State, secretary: Staff, pair: Pair, is_welcome: Bool) {
   // A call that the rules allow is never refused.

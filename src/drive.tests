@@ -4,12 +4,13 @@ import calls { Edit, Seen }
 import random
 import server/scenarios { Checkpoint, TestClient, checkpoint, kill, start, wait }
 import ../share/answers { Limit, Offer, Status }
+import ./assignment { Pair }
 import ./calling
 import ./club { crew, small_club }
 import ./main { play }
 import ./next_drive
 import ./overview
-import ./pairing { Pair }
+import ./pairing
 import ./people
 import ./roster
 import ./steps { add_member, lost_job, offer, pair, planned_pairs, standing, suggested_pairs }

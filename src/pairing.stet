@@ -4,12 +4,11 @@ import time
 import extra/text_order
 import server/backend { Staff }
 import ./access
-import ./assignment
+import ./assignment { Pair }
 import ./plan
-import ./state { PhoneCall, State }
+import ./plan_lists { Load, are_confirmed }
+import ./state { State }
 import ./terms { comes_before, knows, needs_caller, nobody_knows }
-
-pub data Pair { member_id: Text, caller_id: Text }
 
 // One of a member's acquaintances. `room` leaves out calls that are only suggested.
 pub data Friend { key id: Text, name: Text, has_offered: Bool, room: Int, will_call: Bool }
@@ -22,18 +21,6 @@ pub data Candidate {
   friends: List<Friend>,
   suggested: Friend?,
   handed_back_by: List<Text>,
-}
-
-// `planned` counts their planned welcomes, which `welcome_room` leaves out.
-pub data Load {
-  key id: Text,
-  name: Text,
-  limit: Int?,
-  confirmed: Int,
-  suggested: Int,
-  planned: Int,
-  welcome_limit: Int,
-  welcome_room: Int,
 }
 
 pub data Board { candidates: List<Candidate>, loads: List<Load> }
@@ -71,7 +58,7 @@ export query board(secretary: Staff, db: State) -> Board {
 
   Board {
     candidates: waiting.filter(member => not member.friends.is_empty()),
-    loads: loads(db, secretary, planned.values()),
+    loads: plan_lists.loads(db, secretary, planned.values()),
   }
 }
 
@@ -114,31 +101,18 @@ pub fn friends_of(db: State, member_id: Text) -> List<Friend> {
   friends
 }
 
-pub fn loads(db: State, secretary: Staff, planned: [PhoneCall]) -> List<Load> {
-  access.active_volunteers(db, secretary).map(((id, volunteer)) => Load {
-    id,
-    name: volunteer.name,
-    limit: volunteer.limit,
-    confirmed: db.call_count(id),
-    suggested: planned.count(call => call.caller_id == id and not call.is_welcome),
-    planned: planned.count(call => call.caller_id == id and call.is_welcome),
-    welcome_limit: db.welcome_limit_of(id),
-    welcome_room: db.welcome_room_of(id),
-  })
-}
-
 // Confirms all of the suggestions that the secretary saw, or none if any of them has changed.
 export mutation confirm(secretary: Staff, edit db: State, seen: Seen<List<Pair>>) {
   claim terms.disturbs_nobody(old db, db)
   claim if succeeds { are_confirmed(old db, db, seen.value, is_welcome: false) }
 
-  check_planned(
-    db,
+  plan_lists.confirm(
+    edit db,
+    secretary,
     seen,
     is_welcome: false,
     "The suggestions have just changed, so nothing was confirmed. Please look again.",
   )
-  assignment.give_calls(edit db, secretary, seen.value, is_welcome: false)
 }
 
 export mutation confirm_one(secretary: Staff, edit db: State, seen: Seen<Pair>) {
@@ -146,35 +120,6 @@ export mutation confirm_one(secretary: Staff, edit db: State, seen: Seen<Pair>) 
   claim if succeeds { are_confirmed(old db, db, [seen.value], is_welcome: false) }
 
   confirm(secretary, edit db, Seen.of([seen.value]))
-}
-
-// Fails unless every pair that the secretary saw is still on that one of the plan's two lists.
-pub fn check_planned(db: State, seen: Seen<List<Pair>>, is_welcome: Bool, refusal: Str) {
-  claim if succeeds { are_planned(db, seen.value, is_welcome) }
-  claim if succeeds and is_welcome {
-    every pair in seen.value { nobody_knows(db, pair.member_id) }
-  }
-
-  planned = plan.calls(db)
-  seen.check_unchanged(
-    seen.value.filter(
-      pair => plan.caller_in(planned, pair.member_id, is_welcome) == pair.caller_id
-    ),
-    refusal,
-  )
-}
-
-spec fn are_planned(db: State, pairs: [Pair], is_welcome: Bool) -> Bool {
-  if plan.calls(db) returns planned {
-    every pair in pairs {
-      planned.get(pair.member_id) == PhoneCall { caller_id: pair.caller_id, is_welcome }
-    }
-  }
-}
-
-// Each pair was on that list and is now a call, and no other call has changed.
-pub spec fn are_confirmed(before: State, after: State, pairs: [Pair], is_welcome: Bool) -> Bool {
-  are_planned(before, pairs, is_welcome) and assignment.are_given(before, after, pairs, is_welcome)
 }
 
 // Gives a call to a friend whom the secretary has picked, whatever is suggested.

@@ -5,9 +5,10 @@ import time
 import server/scenarios { TestClient }
 import ../share/answers { Limit, Offer, Reason }
 import ../share/details { Details, Hint, Name, Phone }
+import ./assignment { Pair }
 import ./calling { CallSheet, Standing }
 import ./next_drive
-import ./pairing { Pair }
+import ./pairing
 import ./roster
 import ./ticks
 import ./welcome

@@ -4,9 +4,10 @@ import time
 import server/backend { Staff }
 import ../share/answers { Status }
 import ./access
-import ./assignment
-import ./pairing { Load, Pair, are_confirmed }
+import ./assignment { Pair }
+import ./pairing
 import ./plan
+import ./plan_lists { Load, are_confirmed }
 import ./state { State }
 import ./terms { is_undecided, needs_caller, nobody_knows }
 
@@ -43,7 +44,7 @@ export query list(secretary: Staff, db: State) -> WelcomeList {
   }
 
   planned = plan.calls(db)
-  loads = pairing.loads(db, secretary, planned.values())
+  loads = plan_lists.loads(db, secretary, planned.values())
   strangers = unknown_ids(db)
     .map(id => stranger(db, secretary, id, plan.caller_in(planned, id, is_welcome: true)))
   WelcomeList {
@@ -94,13 +95,13 @@ export mutation give(secretary: Staff, edit db: State, seen: Seen<List<Pair>>) {
   claim terms.disturbs_nobody(old db, db)
   claim if succeeds { are_confirmed(old db, db, seen.value, is_welcome: true) }
 
-  pairing.check_planned(
-    db,
+  plan_lists.confirm(
+    edit db,
+    secretary,
     seen,
     is_welcome: true,
     "The planned welcomes have just changed, so none was given. Please look again.",
   )
-  assignment.give_calls(edit db, secretary, seen.value, is_welcome: true)
 }
 
 export mutation give_one(secretary: Staff, edit db: State, seen: Seen<Pair>) {

@@ -1,7 +1,7 @@
 // Confirming one row may give other rows a new caller. `calls.deciding_on` takes that for someone
 // else's change, and would stop their next press. So a row's key is how often the secretary's own
 // presses have changed it, and each time it starts over with a new decision.
-import ../../src/pairing { Pair }
+import ../../src/assignment { Pair }
 
 pub helper reshuffles() {
   var counts = Map<Text, Int>()  // by member

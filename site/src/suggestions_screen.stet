@@ -4,7 +4,9 @@ import icons { Icon }
 import locale
 import widgets/menus { Menu, MenuItem }
 import widgets/toasts
-import ../../src/pairing { Candidate, Friend, Load, Pair }
+import ../../src/assignment { Pair }
+import ../../src/pairing { Candidate, Friend }
+import ../../src/plan_lists { Load }
 import ./layout { Shell }
 import ./parts { DueDate, EmptyState, PersonTag }
 import ./reshuffles { reshuffles }

@@ -3,7 +3,8 @@ import calls { Seen }
 import icons { Icon }
 import locale
 import widgets/toasts
-import ../../src/pairing { Load, Pair }
+import ../../src/assignment { Pair }
+import ../../src/plan_lists { Load }
 import ../../src/welcome { Stranger }
 import ./layout { Shell }
 import ./parts { DueDate, EmptyState, PersonTag, StatusBadge }

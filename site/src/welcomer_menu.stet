@@ -1,7 +1,8 @@
 // Where the secretary picks a member's welcomer by hand.
 import icons { Icon }
 import widgets/menus { Menu, MenuItem }
-import ../../src/pairing { Load, Pair }
+import ../../src/assignment { Pair }
+import ../../src/plan_lists { Load }
 import ../../src/welcome
 
 // It's only drawn if someone other than the planned welcomer has room for a welcome.
