@@ -1,30 +1,19 @@
 // Where the secretary confirms who calls whom.
-import calls { Seen }
 import icons { Icon }
 import locale
 import widgets/menus { Menu, MenuItem }
-import widgets/toasts
 import ../../src/assignment { Pair }
 import ../../src/pairing { Candidate, Friend }
 import ../../src/plan_lists { Load }
 import ./layout { Shell }
+import ./list_presses { AllButton, RowButton, list_presses }
 import ./parts { DueDate, EmptyState, PersonTag }
-import ./reshuffles { reshuffles }
 import ./welcomer_menu { WelcomerMenu }
 
 view SuggestionsScreen() at "/suggestions" in Shell {
   live board = await Server.pairing.board()
   live waiting = @board.candidates.filter(member => member.suggested is none)
-  live pairs =
-    @board.candidates.filter_map(member => member.suggested.map(friend => pair_of(member, friend)))
-  live decision = calls.deciding_on(@pairs)
-  live own_changes = reshuffles()
-
-  fn confirm_one(seen: Seen<Pair>) {
-    earlier = copy @pairs
-    await Server.pairing.confirm_one(seen)
-    @own_changes.record(earlier, @pairs)
-  }
+  live presses = list_presses(:suggestions, () => @board.candidates.filter_map(suggested_pair))
 
   <title>"Suggestions"</title>
   <header>
@@ -32,22 +21,11 @@ view SuggestionsScreen() at "/suggestions" in Shell {
       <h1>"Who should call whom"</h1>
       <p>"Those with the fewest acquaintances come first. Nobody is asked until you confirm."</p>
     </hgroup>
-    if @pairs.size > 1 {
-      <button
-        class="primary"
-        on.click={
-          count = @pairs.size
-          await Server.pairing.confirm(@decision.seen)
-          toasts.show("{count} calls confirmed.", kind: :success)
-        }
-      >
-        <Icon name={icons.check_check}/>"Confirm all {@pairs.size}"
-      </button>
-    }
+    <AllButton presses={@presses}/>
   </header>
   <div class="with-aside">
     <div class="stack">
-      if @pairs.is_empty() {
+      if @presses.count == 0 {
         <EmptyState title="Nothing to confirm">
           "Suggestions appear here as volunteers tick people and offer calls."
         </EmptyState>
@@ -56,10 +34,10 @@ view SuggestionsScreen() at "/suggestions" in Shell {
         for member in @board.candidates {
           if member.suggested is some(caller) {
             <SuggestionRow
-              key={@own_changes.key_of(member.id)}
+              key={@presses.key_of(member.id)}
               member={member}
               caller={caller}
-              on.confirm={await confirm_one(value)}
+              presses={@presses}
             />
           }
         }
@@ -74,9 +52,10 @@ fn pair_of(member: Candidate, friend: Friend) -> Pair {
   Pair { member_id: member.id, caller_id: friend.id }
 }
 
-view SuggestionRow(member: Candidate, caller: Friend, on.confirm: Seen<Pair>) {
+fn suggested_pair(member: Candidate) -> Pair? { pair_of(member, try member.suggested) }
+
+view SuggestionRow(member: Candidate, caller: Friend, presses: list_presses) {
   live others = member.friends.filter(friend => friend.id != caller.id)
-  live decision = calls.deciding_on(pair_of(member, caller))
 
   <li>
     <div class="who">
@@ -95,12 +74,11 @@ view SuggestionRow(member: Candidate, caller: Friend, on.confirm: Seen<Pair>) {
       }
     />
     <div class="actions">
-      <button
-        aria-label="Confirm {caller.name} for {member.name}"
-        on.click={await on.confirm(@decision.seen)}
-      >
-        "Confirm"
-      </button>
+      <RowButton
+        presses={presses}
+        pair={pair_of(member, caller)}
+        label="Confirm {caller.name} for {member.name}"
+      />
       <Menu
         class="ghost icon"
         aria-label="Another friend for {member.name}"

@@ -1,34 +1,19 @@
 // The members whom nobody knows, where the secretary gives out their welcomes.
-import calls { Seen }
-import icons { Icon }
 import locale
-import widgets/toasts
 import ../../src/assignment { Pair }
 import ../../src/plan_lists { Load }
 import ../../src/welcome { Stranger }
 import ./layout { Shell }
+import ./list_presses { AllButton, RowButton, list_presses }
 import ./parts { DueDate, EmptyState, PersonTag, StatusBadge }
-import ./reshuffles { reshuffles }
 import ./welcomer_menu { WelcomerMenu }
 
 view WelcomeScreen() at "/welcome" in Shell {
   live list = await Server.welcome.list()
-  live pairs = @list.strangers.filter_map(member => member.planned_id.map(id => Pair {
-    member_id: member.id,
-    caller_id: id,
-  }))
-
   live lacking =
     @list.strangers.filter(member => member.caller is none and member.planned_id is none)
   live called = @list.strangers.filter(member => member.caller is not none)
-  live decision = calls.deciding_on(@pairs)
-  live own_changes = reshuffles()
-
-  fn give_one(seen: Seen<Pair>) {
-    earlier = copy @pairs
-    await Server.welcome.give_one(seen)
-    @own_changes.record(earlier, @pairs)
-  }
+  live presses = list_presses(:welcomes, () => @list.strangers.filter_map(planned_pair))
 
   <title>"Welcome list"</title>
   <header>
@@ -36,18 +21,7 @@ view WelcomeScreen() at "/welcome" in Shell {
       <h1>"Nobody knows them yet"</h1>
       <p>"These members could slip away unnoticed. Ask someone to ring and say hello."</p>
     </hgroup>
-    if @pairs.size > 1 {
-      <button
-        class="primary"
-        on.click={
-          count = @pairs.size
-          await Server.welcome.give(@decision.seen)
-          toasts.show("{count} welcomes given.", kind: :success)
-        }
-      >
-        <Icon name={icons.check_check}/>"Give all {@pairs.size}"
-      </button>
-    }
+    <AllButton presses={@presses}/>
   </header>
   if @list.strangers.is_empty() {
     <EmptyState title="No strangers here">
@@ -58,15 +32,15 @@ view WelcomeScreen() at "/welcome" in Shell {
       "This list may still shrink. We haven't heard from {locale.list(@list.unheard)}."
     </p>
   }
-  <Group title="Ready to give" count={@pairs.size}>
+  <Group title="Ready to give" count={@presses.count}>
     for member in @list.strangers {
       if @list.loads.first_where(load => member.planned_id == load.id) is some(welcomer) {
         <PlannedCard
-          key={@own_changes.key_of(member.id)}
+          key={@presses.key_of(member.id)}
           member={member}
           welcomer={welcomer}
           loads={@list.loads}
-          on.give={await give_one(value)}
+          presses={@presses}
         />
       }
     }
@@ -96,6 +70,10 @@ view WelcomeScreen() at "/welcome" in Shell {
   </Group>
 }
 
+fn planned_pair(member: Stranger) -> Pair? {
+  Pair { member_id: member.id, caller_id: try member.planned_id }
+}
+
 view Group(title: Str, count: Int, children: view()) {
   if count > 0 {
     <section class="stack" aria-label={title}>
@@ -120,18 +98,15 @@ view StrangerCard(member: Stranger, children: view()) {
   </li>
 }
 
-view PlannedCard(member: Stranger, welcomer: Load, loads: List<Load>, on.give: Seen<Pair>) {
-  live decision = calls.deciding_on(Pair { member_id: member.id, caller_id: welcomer.id })
-
+view PlannedCard(member: Stranger, welcomer: Load, loads: List<Load>, presses: list_presses) {
   <StrangerCard member={member}>
     <PersonTag name={welcomer.name} note="is planned, and hasn't been asked yet"/>
     <div class="actions">
-      <button
-        aria-label="Give {member.name}'s welcome to {welcomer.name}"
-        on.click={await on.give(@decision.seen)}
-      >
-        "Give"
-      </button>
+      <RowButton
+        presses={presses}
+        pair={Pair { member_id: member.id, caller_id: welcomer.id }}
+        label="Give {member.name}'s welcome to {welcomer.name}"
+      />
       <WelcomerMenu
         member_id={member.id}
         name={member.name}
