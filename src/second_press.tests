@@ -9,7 +9,7 @@ import ./calling
 import ./club { Club, Crew, club_with_calls, crew }
 import ./main { play }
 import ./roster
-import ./steps { add_member, confirm_all, lost_job, mark_paid, offer, seen_by }
+import ./steps { add_member, confirm_all, lost_job, mark_paid, offer, renew, seen_by }
 
 with scenarios, test_tabs
 
@@ -156,5 +156,30 @@ test "a dialog closes before its save is answered, and the cards behind it can't
     tab.pointer_up()
     wait(5s)
     expect tab.texts(css(".call .badge")).all(badge => badge == "Not called yet")
+  })
+}
+
+test "the cards wait for a slow Undo or take-back to be saved, but not for a slow answer" {
+  chosen = each(0..5)
+  play(() => {
+    Club { sue, ned, .. } = club_with_calls()
+    presses: List<(List<Text>, Bool)> = [
+      (["No answer from Ned"], false),
+      (["Paid already"], false),
+      (["Ned is leaving", "Health", "Record it"], false),
+      (["Undo Ned's answer"], true),
+      (["Take back Ned", css("dialog .primary")], true),
+    ]
+
+    (buttons, is_waited_for) = presses[chosen]
+    if buttons[0] == "Undo Ned's answer" { renew(sue, ned) }
+    tab = sue.open_tab("/members/{ned}")
+    tab.set_network(:late_request(3s))
+    for button in buttons { tab.click(button) }
+    wait(2s)
+    expect tab.count(css(".settling")) == Int(is_waited_for)
+    expect becomes_true(2s, () => tab.count(css(".settling")) == 1)
+    wait(3s)
+    expect tab.count(css(".settling")) == 0
   })
 }
