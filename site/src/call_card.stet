@@ -1,5 +1,4 @@
 // One member's card, on which their caller or the secretary records how the call went.
-import calls
 import icons { Icon }
 import widgets/dialog
 import widgets/relative_time { RelativeTime }
@@ -7,93 +6,85 @@ import widgets/toasts
 import ../../share/answers { Cause, Reason, Status, no_room_code }
 import ../../src/calling { CallSheet }
 import ./parts { DueDate, PersonTag, StatusBadge }
+import ./tap_guard { tap_guard }
 
-// As a press ends, cards move or a dialog closes, which can put another button under the finger. So
-// each press ends by starting this. It outlasts a tap that begins a second later.
-action settle() {
-  restart if running
-
-  await sleep(1_250ms)
+// Where a card is shown. The member's screen is the secretary's, and its heading has their name and
+// due date.
+pub table Place | release_label: Str | lacks_room: Str {
+  my_calls      | "Hand back"        | "You no longer have"
+  member_screen | "Take back"        | "Their caller no longer has"
 }
 
-// No card's buttons can be tapped meanwhile. That includes the wait for a save that a question led
-// to, since its dialog has closed already.
-live is_settling = settle.running
-  or Server.calling.record.pending.any(call => call.args.status is :due)
-  or not Server.calling.release.pending.is_empty()
-  or not Server.calling.undo_and_release.pending.is_empty()
-
-// A card that isn't on "My calls" is on the member's screen, whose heading has their name and date.
-pub view CallCard(sheet: CallSheet, is_mine: Bool) {
+pub view CallCard(sheet: CallSheet, place: Place) {
   live member = sheet.details
   live status = sheet.standing.status
-  live decision = calls.deciding_on(sheet.standing)
-  live release_label = if is_mine { "Hand back" } else { "Take back" }
+  live guard = tap_guard(sheet.standing)
   var is_leaving = false
 
-  action record(news: Status) {
+  action record(answer: Status) {
     skip if running
 
-    on_exit(() => settle())
     name = copy @member.name
-    if @status is :left {
-      detail = "Their reason for leaving will be erased."
-      if not await dialog.confirm("Reopen {name}'s renewal?", detail, accept: "Reopen") { return }
-    }
-
-    await Server.calling.record(@decision.seen, news) catch e {
-      if e.code != no_room_code { fail e }
-      undo_and_release()
-      return
-    }
-
-    if news is :renewed { toasts.show("{name} is staying. Well done!", kind: :success) }
+    await @guard.save_answer(seen => await Server.calling.record(seen, answer))
+    if answer is :renewed { toasts.show("{name} is staying. Well done!", kind: :success) }
   }
 
   action mark_paid() {
     skip if running
 
-    on_exit(() => settle())
-    await Server.calling.mark_paid(@decision.seen)
+    await @guard.save_answer(seen => await Server.calling.mark_paid(seen))
   }
 
+  // To the server, this is recording "Not called yet".
+  action undo() {
+    skip if running
+
+    if @status is :left {
+      detail = "Their reason for leaving will be erased."
+      if not await @guard.confirm("Reopen {@member.name}'s renewal?", detail, "Reopen") { return }
+    }
+
+    await @guard.save(seen => await Server.calling.record(seen, :due)) catch e {
+      if e.code != no_room_code { fail e }
+      undo_and_release()
+    }
+  }
+
+  // This is offered when the caller's room has gone since "Paid already".
   action undo_and_release() {
     skip if running
 
-    on_exit(() => settle())
-    who = if is_mine { "You no longer have" } else { "Their caller no longer has" }
-    if await dialog.confirm(
-      "{@release_label} the call to {@member.name} too?",
-      "{who} room for it. If you undo “Paid already”, {@member.name} will wait for another caller.",
-      accept: "Undo and {@release_label.lower_ascii()}",
+    outcome = "If you undo “Paid already”, {@member.name} will wait for another caller."
+    if await @guard.confirm(
+      "{place.release_label} the call to {@member.name} too?",
+      "{place.lacks_room} room for it. {outcome}",
+      accept: "Undo and {place.release_label.lower_ascii()}",
     ) {
-      await Server.calling.undo_and_release(@decision.seen)
+      await @guard.save(seen => await Server.calling.undo_and_release(seen))
     }
   }
 
   action release() {
     skip if running
 
-    on_exit(() => settle())
-    detail = "They will wait for another caller."
-    if await dialog.confirm(
-      "{@release_label} the call to {@member.name}?",
-      detail,
-      accept: @release_label,
+    if await @guard.confirm(
+      "{place.release_label} the call to {@member.name}?",
+      "They will wait for another caller.",
+      accept: place.release_label,
     ) {
-      await Server.calling.release(@decision.seen)
+      await @guard.save(seen => await Server.calling.release(seen))
     }
   }
 
   <article
     class="card call"
     class.finished={@status.is_decided()}
-    class.settling={@is_settling}
+    class.settling={@guard.is_blocking}
     aria-label={@member.name}
     tabindex="-1"
   >
     <div class="row spread">
-      if is_mine {
+      if place is :my_calls {
         <PersonTag name={@member.name} note={@member.hint}/>
       } else {
         <p class="hint muted">{@member.hint}</p>
@@ -105,7 +96,7 @@ pub view CallCard(sheet: CallSheet, is_mine: Bool) {
     if not @status.is_decided() {
       <div class="row spread">
         <PhoneLink number={@member.phone}/>
-        if is_mine { <DueDate due={@member.due}/> }
+        if place is :my_calls { <DueDate due={@member.due}/> }
       </div>
       if sheet.is_welcome {
         <p class="inset">
@@ -116,7 +107,7 @@ pub view CallCard(sheet: CallSheet, is_mine: Bool) {
         name={@member.name}
         on.pick={if value is :left { @is_leaving = true } else { record(value) }}
       >
-        if @status is :due and not is_mine {
+        if @status is :due and place is :member_screen {
           <button class="paid" on.click={mark_paid()}>
             <Icon name={icons.wallet}/>"Paid already"
           </button>
@@ -128,25 +119,26 @@ pub view CallCard(sheet: CallSheet, is_mine: Bool) {
         <span>"Updated " <RelativeTime at={recorded} is_past={true}/></span>
       }
       if @status.is_decided() {
-        <button class="link end" aria-label="Undo {@member.name}'s answer" on.click={record(:due)}>
+        <button class="link end" aria-label="Undo {@member.name}'s answer" on.click={undo()}>
           "Undo"
         </button>
       } else if sheet.standing.caller_id is not none {
-        <button class="link end" aria-label="{@release_label} {@member.name}" on.click={release()}>
-          {@release_label}
+        <button
+          class="link end"
+          aria-label="{place.release_label} {@member.name}"
+          on.click={release()}
+        >
+          {place.release_label}
         </button>
       }
     </div>
     if @is_leaving {
       <LeavingDialog
         name={@member.name}
-        on.save={
-          on_exit(() => settle())
-          await Server.calling.record_leaving(@decision.seen, value)
-        }
+        on.save={await @guard.save_answer(seen => await Server.calling.record_leaving(seen, value))}
         on.close={
           @is_leaving = false
-          settle()
+          @guard.dialog_closed()
         }
       />
     }

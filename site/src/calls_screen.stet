@@ -31,7 +31,7 @@ view CallsScreen() at "/calls" in Shell {
   }
   <div class="cards">
     for sheet in @open_first key sheet.standing.member_id {
-      <CallCard sheet={sheet} is_mine={true}/>
+      <CallCard sheet={sheet} place={:my_calls}/>
     }
   </div>
 }

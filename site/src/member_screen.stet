@@ -44,7 +44,7 @@ view MemberScreen(id: Text) at "/members/{id}" in Shell {
     <button on.click={@is_editing = true}><Icon name={icons.pencil}/>"Edit"</button>
   </header>
   <div class="with-aside">
-    <CallCard sheet={@file.sheet} is_mine={false}/>
+    <CallCard sheet={@file.sheet} place={:member_screen}/>
     <aside class="stack">
       <h2>"Caller"</h2>
       if @file.caller is some(caller) {
