@@ -37,7 +37,7 @@ export query mine(user: User, db: State) -> MyCalls {
     }
   }
 
-  sheets = db.called_by(user.id).map(id => call_sheet(db, user, id))
+  sheets = db.all_calls_of(user.id).map(id => call_sheet(db, user, id))
   MyCalls {
     limit: access.own_row(db, user).limit,
     sheets: sheets.sorted_by(sheet => sheet.details.due),

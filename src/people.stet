@@ -60,7 +60,7 @@ export query list(secretary: Staff) -> List<Person> {
 }
 
 fn effort_of(db: State, id: Text) -> Effort {
-  member_ids = db.counted_for(id)
+  member_ids = db.counted_calls_of(id)
   Effort {
     tick_count: db.members.all().keys().count(member_id => db.ticks.has((member_id, id))),
     limit: db.volunteers.get(id)?.limit,

@@ -64,7 +64,7 @@ fn save(edit db: State, member_id: Text, call: PhoneCall) {
   db.calls.put(member_id, call)
 
   // Reading the index shows the prover that the new call is in it.
-  (held, welcomed) = (db.counted_for(call.caller_id), db.welcomed_by(call.caller_id))
+  (held, welcomed) = (db.counted_calls_of(call.caller_id), db.counted_welcomes_of(call.caller_id))
   prove held.has(member_id) and welcomed.has(member_id) == call.is_welcome
 }
 

@@ -339,7 +339,7 @@ pub fn State.welcome_count(self, volunteer_id: Str) -> Int {
 }
 
 // The ids of the members whose calls this volunteer has, finished, waived or not.
-pub fn State.called_by(self, volunteer_id: Text) -> List<Text> {
+pub fn State.all_calls_of(self, volunteer_id: Text) -> List<Text> {
   claim every id: Text {
     result.has(id) == (@calls.row(id)?.caller_id == volunteer_id)
   }
@@ -353,11 +353,11 @@ pub fn State.holds_a_call(self, volunteer_id: Text) -> Bool {
   claim result == terms.holds_a_call(self, volunteer_id)
   claim result or terms.calls_held(self, volunteer_id) == 0
 
-  not @called_by(volunteer_id).is_empty()
+  not @all_calls_of(volunteer_id).is_empty()
 }
 
 // The ids of the members whose calls count toward this volunteer's limit.
-pub fn State.counted_for(self, volunteer_id: Text) -> List<Text> {
+pub fn State.counted_calls_of(self, volunteer_id: Text) -> List<Text> {
   // The claims about limits count calls by this index too, so these say that it leaves none out.
   claim every id: Text { result.has(id) == terms.counts_for(self, volunteer_id, id) }
   claim result.all_distinct(id => id) and result.size == terms.calls_held(self, volunteer_id)
@@ -366,7 +366,7 @@ pub fn State.counted_for(self, volunteer_id: Text) -> List<Text> {
 }
 
 // The same for the welcomes among those.
-pub fn State.welcomed_by(self, volunteer_id: Text) -> List<Text> {
+pub fn State.counted_welcomes_of(self, volunteer_id: Text) -> List<Text> {
   claim every id: Text {
     result.has(id)
       == (terms.counts_for(self, volunteer_id, id) and @calls.row(id)?.is_welcome == true)

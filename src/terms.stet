@@ -57,7 +57,7 @@ pub spec fn counts_for(db: State, volunteer_id: Text, member_id: Text) -> Bool {
   db.calls.row(member_id) is some(call) and call.caller_id == volunteer_id and call.waiver is none
 }
 
-// How many count. The app fills this index, so `State.counted_for` claims that it's right.
+// How many count. The app fills this index, so `State.counted_calls_of` claims that it's right.
 pub spec fn calls_held(db: State, volunteer_id: Text) -> Int {
   db.calls.rows_with(it => it.counted, volunteer_id).size()
 }
@@ -76,7 +76,7 @@ pub spec fn welcomes_offered(db: State, volunteer_id: Text) -> Int {
   volunteer.welcome_limit else 0
 }
 
-// How many of those are welcomes. `State.welcomed_by` claims that this index is right.
+// How many of those are welcomes. `State.counted_welcomes_of` claims that this index is right.
 pub spec fn welcomes_held(db: State, volunteer_id: Text) -> Int {
   db.calls.rows_with(it => it.welcomer, volunteer_id).size()
 }

@@ -23,7 +23,7 @@ export query list(user: User, db: State) -> TickList {
   TickList {
     offer: access.own_row(db, user).offer(),
     call_count: db.call_count(user.id),
-    welcome_count: db.welcomed_by(user.id).size,
+    welcome_count: db.welcome_count(user.id),
     rows,
   }
 }
