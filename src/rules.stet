@@ -1,5 +1,5 @@
-// The tests behind the rules in state.stet. Each compares the State before a change with the State
-// after it, and looks only at the rows that changed.
+// The tests behind the rules in state_rules.stet. Each compares the State before a change with the
+// State after it, and looks only at the rows that changed.
 import server/members { Members }
 import server/saved_state { Tx }
 import ./call_mail
