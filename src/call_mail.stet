@@ -17,8 +17,9 @@ CallMails is jobs.Queue { name = "call_mails" }
 // Confirming five calls one by one sends one mail, so long as nothing else happens to them.
 const quiet_time = 1h
 
-// Mails each volunteer whom this change gives a call, unless their last mail still covers it.
-pub fn queue(before: State, edit after: State, edit tx: Tx) {
+// Every change ends with this. It forgets the last mail of each volunteer who has news, so that it
+// no longer covers new calls. Then it mails each who has been given a call that no mail covers.
+pub fn forget_and_queue(before: State, edit after: State, edit tx: Tx) {
   for id in callers_with_news(before, after) { after.mailed.remove(id) }
   mail_each(edit after.mailed, edit tx, callers_given_calls(before, after))
 }
@@ -44,18 +45,25 @@ pub fn is_queued(tx: Tx, volunteer_id: Str) -> Bool { CallMails {}.count_for(tx,
 
 // One of their calls has ended, or has had an answer recorded or undone.
 fn callers_with_news(before: State, after: State) -> List<Text> {
-  var member_ids = List<Text>()
-  _ = after.calls.all_changes(before.calls, (id, _, call) => {
-    if call is none { member_ids.push(id) }
+  ended = changed_keys(before.calls, after.calls).filter(id => not after.calls.has(id))
+  answered = changed_keys(before.outcomes, after.outcomes)
+  (ended + answered).filter_map(id => before.caller_of(id))
+}
+
+// The keys of the rows that this change added, edited or removed.
+fn changed_keys<V: Copy + Owned + Equal, By: store.Indexes<Text, V>>(
+  before: store.Table<Text, V, store.InMemory, By>,
+  after: store.Table<Text, V, store.InMemory, By>,
+) -> List<Text> {
+  // The store has no list of a change's edits, and comparing whole tables would slow every change.
+  // `all_changes` visits just those rows, and goes on for as long as its test is true.
+  var keys = List<Text>()
+  _ = after.all_changes(before, (key, _, _) => {
+    keys.push(key)
     true
   })
 
-  _ = after.outcomes.all_changes(before.outcomes, (id, _, _) => {
-    member_ids.push(id)
-    true
-  })
-
-  member_ids.filter_map(id => before.caller_of(id))
+  keys
 }
 
 fn callers_given_calls(before: State, after: State) -> List<Text> {
@@ -65,7 +73,9 @@ fn callers_given_calls(before: State, after: State) -> List<Text> {
     }
   }
 
-  // Most changes give no call, and this only reads the rows that they edited.
+  // The proof that each new call is mailed rests on that claim. The prover can't tell that
+  // `changed_keys` misses no row, so this looks through all of the calls instead. It's spared that
+  // if every row that changed was already there, as in most changes.
   if after.calls.all_changes(before.calls, (_, old_call, _) => old_call is not none) { return [] }
   after.calls.all()
     .keys()

@@ -7,7 +7,7 @@ pub State is saved_state.Stored {
   staff_role = secretary_rank
 
   fn add_to_change(before: State, edit after: State, edit tx: saved_state.Tx) {
-    call_mail.queue(before, edit after, edit tx)
+    call_mail.forget_and_queue(before, edit after, edit tx)
   }
 
   // Who may change what. Each `proved require` holds for every mutation, even one that's added
