@@ -28,11 +28,11 @@ A *member* is someone whose renewal is due, and has no account. A *stranger* is 
 - A member has one caller at most, who knows them unless the call is a welcome. No call is suggested, planned or given for a member who has decided, or to a volunteer who has stepped down.
 - **Limits.** Nobody is planned or given more calls or welcomes than they offered, even if both lists are confirmed in full. A welcome counts as a call too. An offer is for the whole drive, so a finished call still counts, unless it's waived. An offer of welcomes is from zero up to the limit, and neither number is ever set below what counts toward it. Someone who hasn't said gets none. Welcomes from before there were offers stay, and count.
 - **The two lists.** A suggestion never pairs strangers, and a planned welcome is only for a stranger, who is on the welcome list until they decide. An undecided member without a caller is on that list or the suggestions screen, and never on both.
-- **Fairness.** The members with the fewest acquaintances are placed first, so strangers come first. Nobody goes without if rearranging both lists would fit them in without dropping someone ahead of them. So an offer that no stranger needs holds nothing back from friends.
-- **"Confirm" and "Give"** save only the pair that was shown, and only while it's still on that list. "Confirm all" and "Give all" save all of their own list's pairs on those terms, or none. Confirming any part of either list, in any order, costs nobody else on them their place.
+- **Fairness.** The members with the fewest acquaintances are placed first, so strangers come first. Nobody goes without if rearranging both lists would fit them in without dropping someone ahead of them. So an offer that no stranger needs holds nothing back from friends. Confirming any part of either list, in any order, costs nobody else on them their place.
+- **"Confirm" and "Give"** save only the pair that was shown, and only while it's still on that list. Their "all" buttons save all of their own list's pairs on those terms, or none. If someone else has changed a pair, the press is stopped, and pressing again saves what's then shown. There's no pause after a press, and the secretary's own presses never stop the next, unless it's made before the screen has caught up and its pair has left the list.
 - **Welcomes.** One is only given while no friend could take the call: nobody knows the member, or each friend has handed it back or has no room, counting confirmed calls alone. It stays if someone ticks them later.
 - **Hand-backs.** A volunteer who hands a member back isn't planned or given that member's welcome, even next drive, until they offer again. Neither step changes whom they know. Being taken back isn't remembered.
-- **Waived calls.** Only the secretary can mark a member as paid already, and only from "Not called yet". The member then counts as renewed, and their call is waived for as long as the mark stays. It remains with its caller, and is left out of every count toward their offer. Undoing the mark never takes the caller past their offer.
+- **Waived calls.** Only the secretary can mark a member as paid already, and only from "Not called yet". The member then counts as renewed, and their call is waived. Its card stays among the caller's finished ones, saying "Paid already. No need to ring.", and every other count of their calls leaves it out. The caller or the secretary may undo the mark, which never takes the caller past their offer. If they have room, the call is theirs to make again, even if they've stepped down, or it's a welcome and a friend is now free. If not, "Undo" asks whether to take or hand the call back, and saves nothing without a yes.
 - **Emails.** A volunteer is emailed whenever they're given a call or a welcome, and never for "Paid already" or its "Undo". The one exception is when an email about calls was queued for them in the past hour, even if the relay delayed or refused it. That exception ends once one of their calls ends, or has an answer recorded or undone, which includes "Paid already".
 
 ## Other rules that a user would notice
@@ -44,7 +44,6 @@ A *member* is someone whose renewal is due, and has no account. A *stranger* is 
 - A member is placed however far off their renewal is. So if the next drive starts early, someone who has just renewed can take the call of someone better known who is lapsing now.
 - A member whose friends can't or won't call waits on the suggestions screen, with no welcome planned, until the secretary picks a welcomer there.
 - Picking by hand may override the plan, within the offers. Picking a welcomer warns if it takes a suggested call or a planned welcome, neither of which counts as spare. Picking a friend doesn't, even if someone less known loses their place.
-- "Confirm", "Give" and their "all" buttons are stopped once if someone else has changed what they showed, and pressing again saves what's then shown. They have no pause after a press, and the secretary's own presses never stop the next, unless it's made before the screen has caught up and its pair has left the list.
 
 ### Volunteers
 
@@ -60,8 +59,6 @@ A *member* is someone whose renewal is due, and has no account. A *stranger* is 
 
 - Leaving needs a reason, which may be "Would rather not say". Undoing the answer erases it.
 - The secretary can record an answer for a member who has no caller, and "Paid already" is then the same as "Renewing". Only a current secretary can read that member's reason.
-- A waived call's card stays among the caller's finished ones, and says "Paid already. No need to ring." No other count of their calls includes it.
-- The caller or the secretary may undo "Paid already". If the caller has room, the call is theirs to make again, even if they've stepped down, or it's a welcome and a friend is now free. If not, "Undo" asks whether to take or hand the call back, and saves nothing without a yes.
 - For a second and a quarter after a press on a card has been answered, or its dialog has closed, every card's buttons are dimmed and can only be pressed by keyboard. So they are while an "Undo", a hand-back or a take-back is being saved.
 - The next drive keeps ticks, hand-backs, offers and unfinished calls. A due date of February 29 becomes February 28, and stays there.
 
